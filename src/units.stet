@@ -1,0 +1,43 @@
+// Distances, speeds and hours. The arithmetic is exact, so rounding never lets a late ship pass.
+
+// Nautical miles. The upper bounds here are far beyond any real voyage or ship.
+pub type Miles = Int where 0 <= it <= 99_999
+pub type Knots = Decimal(1)
+pub type Speed = Knots where 1 <= it <= 99.9
+
+// A mile takes ten hours at a tenth of a knot.
+const micros_per_mile_at_a_tenth = 36_000_000_000
+
+// Returns the shortest time in which a ship covers the distance without exceeding the speed.
+pub fn sailing_time(miles: Miles, speed: Speed) -> Duration {
+  claim covers(result.micros(), speed, miles) and not covers(result.micros() - 1, speed, miles)
+
+  (miles * micros_per_mile_at_a_tenth).ceil_div(speed.units) * 1us
+}
+
+// Knots times hours is at least the distance. A speed's units are tenths of a knot.
+pub spec fn covers(micros: Int, speed: Speed, miles: Int) -> Bool {
+  speed.units * micros >= miles * 10 * 3600 * 1_000_000
+}
+
+// Returns the average speed that covers the distance in this time, rounded up.
+pub fn needed_speed(miles: Miles, time: Duration) -> Knots {
+  require time > 0s
+
+  Knots.units((miles * micros_per_mile_at_a_tenth).ceil_div(time.micros()))
+}
+
+// Shows hours and minutes, as in 312:30. Decimal hours couldn't show 20 minutes exactly.
+pub fn hours_text(time: Duration) -> Text {
+  require time >= 0s
+
+  minutes = time / 1m
+  "{minutes / 60}:{(minutes % 60).zero_pad(2)}"
+}
+
+expect sailing_time(480, 16) == 30h
+expect sailing_time(37, 18.5) == 2h
+expect sailing_time(0, 20) == 0s
+expect needed_speed(480, 30h) == 16
+expect needed_speed(481, 30h) == 16.1
+expect hours_text(312h + 5m) == "312:05"
