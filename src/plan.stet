@@ -1,0 +1,40 @@
+// What the voyage planners wrote, with every name resolved.
+import time
+import zone { Zone }
+import ./berth { Window }
+import ./units { Miles, Speed }
+
+pub type PortId = index of Plan.ports
+pub type ShipId = index of Plan.ships
+pub type ServiceId = index of Plan.services
+
+pub data Plan { ports: List<Port> = [], ships: List<Ship> = [], services: List<Service> = [] }
+
+pub data Port {
+  code: Text,
+  name: Text,
+  clock: Zone,
+  cutoff: Duration,     // How long before its ship arrives cargo has to be at the terminal.
+  handling: Duration?,  // The least time in which cargo can change ships. Only a hub has one.
+}
+
+pub data Ship { code: Text, name: Text, top_speed: Speed }
+
+// Until 1972 some clocks were a fraction of a minute off UTC, which the sheets couldn't show.
+pub type Day = time.Date where 1973 <= it.year <= 2999, "must be in the years 1973 to 2999"
+
+// A loop of ports. A voyage is one trip around it, and one begins each week.
+pub data Service {
+  code: Text,
+  name: Text,
+  starts: Day,  // When the first voyage berths at the first port.
+  first_voyage: Int,
+  ships: List<ShipId>,  // In the order in which they take turns.
+  rotation: List<Stop>,
+} where ships.size >= 1, rotation.size >= 2
+
+// A port of a loop, with the leg from there to the next one.
+pub data Stop { port: PortId, window: Window, miles: Miles, speed: Speed }
+
+// Why a plan can't be used, in words for its author.
+pub data Mistake { line: Int? = none, message: Text }
