@@ -2,3 +2,16 @@ import time
 
 pub fn moment(text: Str) -> Moment { time.parse(text) else panic("not a timestamp") }
 pub fn day(text: Str) -> time.Date { time.Date.parse(text) else panic("not a date") }
+
+// Two ships shuttle across the date line. Tokyo's clocks never change, but Los Angeles's do.
+pub const shuttle: Str = """
+  port JPTYO Tokyo Asia/Tokyo cutoff 24h hub 12h
+  port USLAX "Los Angeles" America/Los_Angeles cutoff 48h
+  ship A Aurora max 36 kn
+  ship B Boreas max 36 kn
+  service TP Shuttle starts 2027-03-01 voyage 1
+    ships A B
+    call JPTYO Mon 08:00 to Mon 20:00 then 4800 nm at 32 kn
+    call USLAX Sun 18:00 to Mon 06:00 then 4800 nm at 32 kn
+
+  """

@@ -11,12 +11,12 @@ const code_chars = ascii_set_where(c => c is 'A'..='Z' | '0'..='9' | '_')
 const word_ends = ascii_set(" \t#")
 
 // Returns the lines that have more than a comment.
-pub fn split(text: Str) -> List<Line> {
-  var lines = List<Line>()
+pub fn split(text: Str) -> Deque<Line> {
+  var lines = Deque<Line>()
   for index, content in text.trim_prefix("\u{feff}").lines() {
     number = index + 1
     words = split_words(content) else fail Mistake { line: number, message: "a quote isn't closed" }
-    if not words.is_empty() { lines.push(Line { number, words }) }
+    if not words.is_empty() { lines.push_back(Line { number, words }) }
   }
 
   lines
@@ -44,15 +44,15 @@ pub fn Line.mistake(self, message: Str) -> Mistake { Mistake { line: @number, me
 
 // Says that the next word isn't what belongs there.
 pub fn Line.expected(self, what: Str) -> Mistake {
-  found: Text = if @words.get(@position) is some(word) { "\"{word}\"" } else { "nothing more" }
+  found: Text = if @peek() is some(word) { "\"{word}\"" } else { "nothing more" }
   @mistake("expected {what}, but found {found}")
 }
 
-pub fn Line.begins_with(self, keyword: Str) -> Bool { @words[0] == keyword }
+pub fn Line.peek(self) -> Str? { try @words.get(@position) }
 
 // Reads the next word only if it's this keyword.
 pub fn Line.accept(edit self, keyword: Str) -> Bool {
-  matches = @words.get(@position) is some(word) and word == keyword
+  matches = @peek() is some(word) and word == keyword
   if matches { @position += 1 }
   matches
 }
@@ -62,12 +62,12 @@ pub fn Line.keyword(edit self, keyword: Str) {
 }
 
 pub fn Line.end(self) {
-  if @position < @words.size { fail @expected("the end of the line") }
+  if @peek() is not none { fail @expected("the end of the line") }
 }
 
 // Reads the next word by `parse`. `what` describes the words that it accepts.
 pub fn Line.value<T: Owned>(edit self, what: Str, parse: fn(Str) -> T?) -> T {
-  word = @words.get(@position) else fail @expected(what)
+  word = @peek() else fail @expected(what)
   value = parse(word) else fail @expected(what)
   @position += 1
   value

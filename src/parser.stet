@@ -1,0 +1,130 @@
+// Reads a plan. README.md describes the format.
+import tzdata
+import ./berth { Window }
+import ./line as lines { Line }
+import ./plan { Mistake, Plan, Port, PortId, Service, ServiceId, Ship, ShipId, Stop }
+
+// The words that begin a line, outside a service.
+type Statement = port | ship | service
+
+const statement_names: Text = Statement.all.map(statement => statement.name).join(", ")
+
+pub fn parse(text: Str) -> Plan {
+  var plan = Plan {}, rest = lines.split(text)
+  loop {
+    var line = rest.pop_front() else break
+    match line.value("one of {statement_names}", word => Statement.from_name(word)) {
+      :port => plan.ports.push(read_port(plan, edit line))
+      :ship => plan.ships.push(read_ship(plan, edit line))
+      :service => plan.services.push(read_service(plan, edit line, edit rest))
+    }
+
+    line.end()
+  }
+
+  if plan.services.is_empty() { fail Mistake { message: "the plan has no service" } }
+  plan
+}
+
+// port SGSIN "Singapore" Asia/Singapore cutoff 24h hub 18h
+fn read_port(plan: Plan, edit line: Line) -> Port {
+  code = line.code()
+  if find_port(plan, code) is not none { fail line.mistake("there's already a port {code}") }
+  name = line.name()
+  clock = line.value("a time zone, such as Asia/Shanghai", word => tzdata.load(word))
+  line.keyword("cutoff")
+  cutoff = line.hours()
+  Port { code, name, clock, cutoff, handling: if line.accept("hub") { line.hours() } else { none } }
+}
+
+// ship AURORA "Pacific Aurora" max 22 kn
+fn read_ship(plan: Plan, edit line: Line) -> Ship {
+  code = line.code()
+  if find_ship(plan, code) is not none { fail line.mistake("there's already a ship {code}") }
+  name = line.name()
+  line.keyword("max")
+  Ship { code, name, top_speed: line.speed() }
+}
+
+// service TPX "Transpacific Express" starts 2027-01-04 voyage 101
+// Its `ships` line and its `call` lines follow.
+fn read_service(plan: Plan, edit line: Line, edit rest: Deque<Line>) -> Service {
+  code = line.code()
+  if find_service(plan, code) is not none { fail line.mistake("there's already a service {code}") }
+  name = line.name()
+  line.keyword("starts")
+  starts = line.day()
+  line.keyword("voyage")
+  first_voyage = line.voyage()
+
+  var ships = List<ShipId>(), rotation = List<Stop>()
+  while rest.first() is some(next) and not begins_statement(next) {
+    var member = rest.pop_front() else panic("it has a first line")
+    if member.accept("ships") {
+      read_turns(plan, edit member, edit ships)
+    } else if member.accept("call") {
+      rotation.push(read_stop(plan, edit member))
+    } else {
+      fail member.expected("one of ships, call, {statement_names}")
+    }
+
+    member.end()
+  }
+
+  if ships.is_empty() { fail line.mistake("{code} has no ships") }
+  if rotation.size < 2 { fail line.mistake("{code} needs at least two calls") }
+
+  // A start on another day is more likely a slip than meant, and would renumber every voyage.
+  weekday = berth.weekday_names[rotation[0].window.opens / berth.minutes_per_day]
+  if weekday != berth.weekday_names[starts.weekday() - 1] {
+    fail line.mistake("the first call of {code} is on a {weekday}, but {starts} isn't")
+  }
+
+  Service { code, name, starts, first_voyage, ships, rotation }
+}
+
+fn begins_statement(line: Line) -> Bool {
+  line.peek() is some(word) and Statement.from_name(word) is not none
+}
+
+// ships AURORA BOREAS
+fn read_turns(plan: Plan, edit line: Line, edit ships: List<ShipId>) {
+  while line.peek() is not none {
+    ship = known_ship(plan, edit line)
+    if ships.has(ship) { fail line.mistake("{plan.ships[ship].code} is listed twice") }
+    ships.push(ship)
+  }
+}
+
+// call CNSHA Mon 08:00 to Tue 14:00 then 490 nm at 16 kn
+fn read_stop(plan: Plan, edit line: Line) -> Stop {
+  port = known_port(plan, edit line)
+  opens = line.minute_of_week()
+  line.keyword("to")
+  closes = line.minute_of_week()
+  if opens == closes { fail line.mistake("the berth window closes as it opens") }
+  line.keyword("then")
+  miles = line.miles()
+  line.keyword("at")
+  Stop { port, window: Window { opens, closes }, miles, speed: line.speed() }
+}
+
+fn known_port(plan: Plan, edit line: Line) -> PortId {
+  line.value("a port that's declared above", code => find_port(plan, code))
+}
+
+fn known_ship(plan: Plan, edit line: Line) -> ShipId {
+  line.value("a ship that's declared above", code => find_ship(plan, code))
+}
+
+fn find_port(plan: Plan, code: Str) -> PortId? {
+  PortId.at(plan.ports, try plan.ports.find_where(port => port.code == code))
+}
+
+fn find_ship(plan: Plan, code: Str) -> ShipId? {
+  ShipId.at(plan.ships, try plan.ships.find_where(ship => ship.code == code))
+}
+
+fn find_service(plan: Plan, code: Str) -> ServiceId? {
+  ServiceId.at(plan.services, try plan.services.find_where(service => service.code == code))
+}

@@ -1,0 +1,52 @@
+import ./helpers { day, shuttle }
+
+// Returns the complaint about the shuttle's plan, once `from` is replaced by `to` in it.
+fn complaint(from: Str, to: Str) -> Text {
+  _ = parse(shuttle.replace(from, to)) catch e { return "{e.line else 0}: {e.message}" }
+  "accepted"
+}
+
+test "reads ports, ships and a service" {
+  plan = parse(shuttle)
+  expect plan.ports.map(port => (port.name, port.cutoff, port.handling))
+    == [("Tokyo", 24h, some(12h)), ("Los Angeles", 48h, none)]
+  expect plan.ships[1] == Ship { code: "B", name: "Boreas", top_speed: 36 }
+
+  service = plan.services[0]
+  expect service.starts == day("2027-03-01") and service.first_voyage == 1
+  expect service.ships.map(ship => Int(ship)) == [0, 1]
+  expect service.rotation[1] == Stop {
+    port: PortId.at(plan.ports, 1),
+    window: Window { opens: (6 * 24 + 18) * 60, closes: 6 * 60 },
+    miles: 4800,
+    speed: 32,
+  }
+}
+
+test "a word that doesn't belong is named, with its line" {
+  expect complaint("Asia/Tokyo", "Tokio")
+    == `1: expected a time zone, such as Asia/Shanghai, but found "Tokio"`
+  expect complaint(" cutoff 48h", "") == `2: expected "cutoff", but found nothing more`
+  expect complaint("hub 12h", "hob 12h") == `1: expected the end of the line, but found "hob"`
+  expect complaint("ships A B", "ships A C")
+    == `6: expected a ship that's declared above, but found "C"`
+  expect complaint("call USLAX", "call USOAK")
+    == `8: expected a port that's declared above, but found "USOAK"`
+  expect complaint("ship B", "boat B").starts_with("4: expected one of port, ship, service")
+  expect complaint("call USLAX", "cal USLAX").starts_with("8: expected one of ships, call, port")
+}
+
+test "nothing is declared twice" {
+  expect complaint("port USLAX", "port JPTYO") == "2: there's already a port JPTYO"
+  expect complaint("ship B", "ship A") == "4: there's already a ship A"
+  expect complaint("ships A B", "ships A B A") == "6: A is listed twice"
+  expect parse("{shuttle}service TP") fails Mistake { message: "there's already a service TP", .. }
+}
+
+test "a service has to be whole" {
+  expect complaint("ships A B", "") == "5: TP has no ships"
+  expect complaint("call USLAX", "#") == "5: TP needs at least two calls"
+  expect complaint("Mon 20:00", "Mon 08:00") == "7: the berth window closes as it opens"
+  expect complaint("03-01", "03-02") == "5: the first call of TP is on a Mon, but 2027-03-02 isn't"
+  expect parse("") fails Mistake { message: "the plan has no service", .. }
+}
