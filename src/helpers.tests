@@ -12,6 +12,6 @@ pub const shuttle: Str = """
   service TP Shuttle starts 2027-03-01 voyage 1
     ships A B
     call JPTYO Mon 08:00 to Mon 20:00 then 4800 nm at 32 kn
-    call USLAX Sun 18:00 to Mon 06:00 then 4800 nm at 32 kn
+    call USLAX Sun 18:00 to Mon 06:00 then 4600 nm at 32 kn
 
   """

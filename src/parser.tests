@@ -18,7 +18,7 @@ test "reads ports, ships and a service" {
   expect service.rotation[1] == Stop {
     port: PortId.at(plan.ports, 1),
     window: Window { opens: (6 * 24 + 18) * 60, closes: 6 * 60 },
-    miles: 4800,
+    miles: 4600,
     speed: 32,
   }
 }

@@ -33,6 +33,10 @@ pub data Service {
   rotation: List<Stop>,
 } where ships.size >= 1, rotation.size >= 2
 
+pub fn Service.ship_of(self, voyage: Int) -> ShipId {
+  @ships[(voyage - @first_voyage).floor_mod(@ships.size)]
+}
+
 // A port of a loop, with the leg from there to the next one.
 pub data Stop { port: PortId, window: Window, miles: Miles, speed: Speed }
 

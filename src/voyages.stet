@@ -1,0 +1,80 @@
+// Expands a service's loop into dated, numbered voyages.
+import ./berth { Slot }
+import ./plan { Mistake, Plan, PortId, Service, ServiceId, ShipId }
+import ./units
+
+// A ship's visit to a port. `number` is its place in the voyage, from 1.
+pub data Call {
+  service: ServiceId,
+  voyage: Int,
+  number: Int,
+  ship: ShipId,
+  port: PortId,
+  arrival: Moment,
+  departure: Moment,
+} where arrival <= departure
+
+pub data Voyage { ship: ShipId, calls: List<Call> }
+
+// Returns the service's voyages, from its first to the last that's due to begin by `horizon`.
+pub fn expand(plan: Plan, id: ServiceId, horizon: Moment) -> List<Voyage> {
+  service = plan.services[id]
+  home = plan.ports[service.rotation[0].port]
+  slots = first_voyage_slots(plan, service)
+
+  var voyages = List<Voyage>()
+  while slots[0].weeks_later(voyages.size).stay(home.clock).arrival <= horizon {
+    voyage = service.first_voyage + voyages.size
+    var calls = List<Call>()
+    for index, slot in slots { calls.push(date_call(plan, id, voyage, index + 1, slot)) }
+    voyages.push(Voyage { ship: service.ship_of(voyage), calls })
+  }
+
+  voyages
+}
+
+// Every voyage keeps the first one's local times, so a change of clocks never shifts a window.
+fn date_call(plan: Plan, id: ServiceId, voyage: Int, number: Int, first_slot: Slot) -> Call {
+  service = plan.services[id]
+  port = service.rotation[number - 1].port
+  stay = first_slot.weeks_later(voyage - service.first_voyage).stay(plan.ports[port].clock)
+  Call {
+    service: id,
+    voyage,
+    number,
+    ship: service.ship_of(voyage),
+    port,
+    arrival: stay.arrival,
+    departure: stay.departure,
+  }
+}
+
+// Sails the loop once at its planned speeds, taking the first window within reach at each port.
+// Fails if the ship isn't back in time for its next turn.
+fn first_voyage_slots(plan: Plan, service: Service) -> List<Slot> {
+  first = service.rotation[0].window.in_week_of(service.starts)
+  var slots = List<Slot>(), waits = List<(Duration, PortId)>(), slot = first
+  for index, stop in service.rotation {
+    slots.push(slot)
+    departure = slot.stay(plan.ports[stop.port].clock).departure
+    ready = departure + units.sailing_time(stop.miles, stop.speed)
+
+    next = service.rotation[(index + 1) % service.rotation.size]
+    clock = plan.ports[next.port].clock
+    slot = next.window.first_from(ready, clock)
+    waits.push((slot.stay(clock).arrival - ready, next.port))
+  }
+
+  weeks = (slot.opens - first.opens) / berth.minutes_per_week
+  if weeks > service.ships.size {
+    // The usual cause is a window that's only just missed.
+    (wait, port) = waits.max() else panic("a loop has legs")
+    fail Mistake {
+      message: "{service.code} takes {weeks} weeks to go around, so it needs {weeks} ships, but has "
+        + "{service.ships.size}. Its longest wait for a berth is {units.hours_text(wait)} hours, "
+        + "at {plan.ports[port].code}",
+    }
+  }
+
+  slots
+}

@@ -1,0 +1,38 @@
+import ./helpers { moment, shuttle }
+import ./parser
+
+fn voyages_until(text: Str, horizon: Str) -> List<Voyage> {
+  plan = parser.parse(text)
+  expand(plan, ServiceId.at(plan.services, 0), moment(horizon))
+}
+
+fn march(text: Str) -> List<Voyage> { voyages_until(text, "2027-03-31T00:00:00Z") }
+
+test "a voyage begins each week, and the ships take turns" {
+  calls = voyages_until(shuttle, "2027-03-15T08:00:00+09:00").flat_map(voyage => voyage.calls)
+  expect calls.map(call => (call.voyage, call.number, Int(call.ship)))
+    == [(1, 1, 0), (1, 2, 0), (2, 1, 1), (2, 2, 1), (3, 1, 0), (3, 2, 0)]
+  expect voyages_until(shuttle, "2027-03-01T07:59:00+09:00").is_empty()
+}
+
+test "a call keeps its local time when the port's clocks change" {
+  voyages = march(shuttle)
+  expect voyages[0].calls[1].arrival == moment("2027-03-07T18:00:00-08:00")
+  expect voyages[1].calls[1].arrival == moment("2027-03-14T18:00:00-07:00")
+}
+
+// There are 159 hours from Monday 20:00 in Tokyo to Sunday 18:00 in Los Angeles.
+test "a leg takes the first window that its speed reaches" {
+  plan = "ship C Castor max 36 kn\n" + shuttle.replace("ships A B", "ships A B C")
+  just_in_time = march(plan.replace("20:00 then 4800", "20:00 then {159 * 32}"))
+  a_mile_short = march(plan.replace("20:00 then 4800", "20:00 then {159 * 32 + 1}"))
+  expect just_in_time[0].calls[1].arrival == moment("2027-03-07T18:00:00-08:00")
+  expect a_mile_short[0].calls[1].arrival == moment("2027-03-14T18:00:00-07:00")
+}
+
+test "a loop needs a ship for each of its weeks" {
+  expect march(shuttle.replace("ships A B", "ships A")) fails Mistake {
+    message: "TP takes 2 weeks to go around, so it needs 2 ships, but has 1. Its longest wait for a berth is 9:15 hours, at JPTYO",
+    ..,
+  }
+}
