@@ -15,16 +15,23 @@ pub fn sailing_time(miles: Miles, speed: Speed) -> Duration {
   (miles * micros_per_mile_at_a_tenth).ceil_div(speed.units) * 1us
 }
 
+pub fn can_sail(miles: Size, speed: Speed, time: Duration) -> Bool {
+  claim result == covers(time.micros(), speed, miles)
+
+  i128(speed.units) * time.micros() >= i128(miles) * micros_per_mile_at_a_tenth
+}
+
 // Knots times hours is at least the distance. A speed's units are tenths of a knot.
 pub spec fn covers(micros: Int, speed: Speed, miles: Int) -> Bool {
   speed.units * micros >= miles * 10 * 3600 * 1_000_000
 }
 
 // Returns the average speed that covers the distance in this time, rounded up.
-pub fn needed_speed(miles: Miles, time: Duration) -> Knots {
+pub fn needed_speed(miles: Size, time: Duration) -> Knots {
   require time > 0s
 
-  Knots.units((miles * micros_per_mile_at_a_tenth).ceil_div(time.micros()))
+  tenths = miles.mul_div(micros_per_mile_at_a_tenth, time.micros(), :up)
+  Knots.units(tenths else panic("no plan is long enough to hold such a distance"))
 }
 
 // Shows hours and minutes, as in 312:30. Decimal hours couldn't show 20 minutes exactly.
@@ -38,6 +45,7 @@ pub fn hours_text(time: Duration) -> Text {
 expect sailing_time(480, 16) == 30h
 expect sailing_time(37, 18.5) == 2h
 expect sailing_time(0, 20) == 0s
+expect can_sail(480, 16, 30h) and not can_sail(480, 16, 30h - 1m)
 expect needed_speed(480, 30h) == 16
 expect needed_speed(481, 30h) == 16.1
 expect hours_text(312h + 5m) == "312:05"

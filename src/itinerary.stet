@@ -1,0 +1,54 @@
+// The calls that one ship really makes. It's impossible to build one that the ship couldn't sail.
+import ./plan { ShipId }
+import ./units { Speed }
+import ./voyages { Call }
+
+pub data Visit {
+  call: Call,
+  miles: Size,      // From the ship's previous visit.
+  has_cargo: Bool,  // Whether cargo stays aboard from the previous visit.
+}
+
+pub type Itinerary {
+  pub readonly ship: ShipId,
+  pub readonly top_speed: Speed,
+  pub readonly visits: List<Visit> = [],
+}
+  claim every visit in @visits { visit.call.ship == @ship }
+
+  // The ship is never in two places at once.
+  claim every later in 0..@visits.size {
+    every earlier in 0..later {
+      @visits[earlier].call.departure < @visits[later].call.arrival
+    }
+  }
+
+  // It never needs more than its top speed.
+  claim every i in 1..@visits.size { in_reach(@visits[i - 1], @visits[i], @top_speed) }
+
+spec fn in_reach(from: Visit, to: Visit, speed: Speed) -> Bool {
+  at_sea = to.call.arrival.micros() - from.call.departure.micros()
+  at_sea > 0 and units.covers(at_sea, speed, to.miles)
+}
+
+// Why a ship can't get from `previous` to its next call.
+pub type Conflict = overlap(previous: Call) | too_slow(previous: Call)
+
+pub fn Itinerary.new(ship: ShipId, top_speed: Speed) -> Itinerary { Itinerary { ship, top_speed } }
+
+pub fn Itinerary.add(edit self, visit: Visit) {
+  require visit.call.ship == @ship
+
+  // A visit is refused only if the ship can't make it.
+  claim fails == ((old @visits).last() is some(last) and not in_reach(last, visit, @top_speed))
+  claim @visits == if fails { old @visits } else { old @visits + [visit] }
+
+  if @visits.last() is some(last) {
+    if visit.call.arrival <= last.call.departure { fail Conflict.overlap(last.call) }
+    if not units.can_sail(visit.miles, @top_speed, visit.call.arrival - last.call.departure) {
+      fail Conflict.too_slow(last.call)
+    }
+  }
+
+  @visits.push(visit)
+}

@@ -1,0 +1,32 @@
+import ./helpers { moment, shuttle }
+import ./parser
+
+fn march(text: Str) -> Schedule { build(parser.parse(text), moment("2027-03-31T00:00:00Z")) }
+
+// Shows a ship's visits as voyage.number, with the miles between them. An empty ship's are in
+// brackets.
+fn track_of(ship: Int, text: Str) -> Text {
+  steps = march(text).itineraries[ship].visits.map(visit => {
+    miles = if visit.has_cargo { "{visit.miles}" } else { "({visit.miles})" }
+    "{miles} {visit.call.voyage}.{visit.call.number}"
+  })
+
+  steps.join(" ")
+}
+
+fn complaint(text: Str) -> Text {
+  _ = march(text) catch e { return e.message }
+  "accepted"
+}
+
+test "a ship sails on from one turn into its next" {
+  expect track_of(1, shuttle) == "(0) 2.1 4800 2.2 4600 4.1 4800 4.2"
+}
+
+// The crossing has 159 hours in winter, and 158 once Los Angeles has moved its clocks forward.
+test "the hour that's lost to summer time can make a ship too slow" {
+  expect complaint(shuttle.replace("Boreas max 36", "Boreas max 30.4")) == "accepted"
+  expect complaint(shuttle.replace("Boreas max 36", "Boreas max 30.3"))
+    == "B would need 30.4 kn for 4800 nm, but its top speed is 30.3 kn: it leaves JPTYO on "
+      + "2027-03-08 20:00 +09:00 (TP 2), and is due at USLAX on 2027-03-14 18:00 -07:00 (TP 2)"
+}
