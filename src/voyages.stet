@@ -14,6 +14,8 @@ pub data Call {
   departure: Moment,
 } where arrival <= departure
 
+pub fn Call.cargo_deadline(self, plan: Plan) -> Moment { @arrival - plan.ports[@port].cutoff }
+
 pub data Voyage { ship: ShipId, calls: List<Call> }
 
 // Returns the service's voyages, from its first to the last that's due to begin by `horizon`.

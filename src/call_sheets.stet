@@ -1,0 +1,123 @@
+// Ship schedules and ports' arrival sheets: the same calls, seen from the bridge and the quay.
+import ./itinerary { Visit }
+import ./period { Period }
+import ./plan { Plan, PortId, ShipId }
+import ./schedule { Schedule }
+import ./sheet { Format, Group, Sheet, numbers, words }
+import ./units
+import ./voyages { Call }
+
+// A call, with how its ship gets there and where it goes on to.
+pub type Entry { call: Call, approach: Approach? = none, next_port: PortId? = none }
+type Approach { from: Call, miles: Size }
+
+// Returns the calls that lie at least partly in the period, in order of arrival.
+pub fn entries(plan: Plan, schedule: Schedule, period: Period) -> List<Entry> {
+  var all = List<Entry>()
+  for route in schedule.itineraries {
+    for index in 0..route.visits.size { all.push(entry_for(route.visits, index)) }
+  }
+
+  spans = plan.ports.map(port => period.at(port))
+  all.retain(
+    entry => spans[Int(entry.call.port)].overlaps(entry.call.arrival, entry.call.departure)
+  )
+  all.sort_by(entry => entry.call.arrival)
+  all
+}
+
+fn entry_for(visits: [Visit], index: Int) -> Entry {
+  var entry = Entry { call: visits[index].call }
+  if visits.get(index - 1) is some(previous) {
+    entry.approach = Approach { from: previous.call, miles: visits[index].miles }
+  }
+
+  if visits.get(index + 1) is some(next) and next.has_cargo { entry.next_port = next.call.port }
+  entry
+}
+
+pub fn ship_sheet(plan: Plan, all: [Entry], id: ShipId, period: Period, format: Format) -> Sheet {
+  ship = plan.ships[id]
+  own = all.filter(entry => entry.call.ship == id)
+  var groups = List<Group>()
+  for (service, voyage), calls in own.group_by(entry => (entry.call.service, entry.call.voyage)) {
+    groups.push(Group {
+      leading: [plan.services[service].code, "{voyage}"],
+      rows: calls.map(entry => ship_row(plan, entry, format)),
+    })
+  }
+
+  Sheet {
+    heading: "Schedule of {ship.name} ({ship.code}), {period.first} to {period.last}\n"
+      + "Times are local. Miles and knots are from the previous call. Top speed {ship.top_speed} kn.",
+    columns: [
+      words("Service"),
+      numbers("Voyage"),
+      numbers("Call"),
+      words("Port"),
+      words("Port name"),
+      words("Arrives"),
+      words("Departs"),
+      numbers("Miles"),
+      numbers("Knots"),
+    ],
+    groups,
+  }
+}
+
+fn ship_row(plan: Plan, entry: Entry, format: Format) -> List<Text> {
+  call = entry.call
+  port = plan.ports[call.port]
+  var miles = "", knots = ""
+  if entry.approach is some(approach) {
+    miles = "{approach.miles}"
+    knots = "{units.needed_speed(approach.miles, call.arrival - approach.from.departure)}"
+  }
+
+  [
+    "{call.number}",
+    port.code,
+    port.name,
+    format.local_time(port, call.arrival),
+    format.local_time(port, call.departure),
+    miles,
+    knots,
+  ]
+}
+
+pub fn port_sheet(plan: Plan, all: [Entry], id: PortId, period: Period, format: Format) -> Sheet {
+  port = plan.ports[id]
+  own = all.filter(entry => entry.call.port == id)
+  Sheet {
+    heading: "Arrivals at {port.name} ({port.code}), {period.first} to {period.last}\n"
+      + "Times are local.",
+    columns: [
+      words("Arrives"),
+      words("Departs"),
+      words("Ship"),
+      words("Service"),
+      numbers("Voyage"),
+      numbers("Call"),
+      words("From"),
+      words("Next"),
+      words("Cargo deadline"),
+    ],
+    groups: own.map(entry => Group { leading: [], rows: [port_row(plan, entry, format)] }),
+  }
+}
+
+fn port_row(plan: Plan, entry: Entry, format: Format) -> List<Text> {
+  call = entry.call
+  port = plan.ports[call.port]
+  [
+    format.local_time(port, call.arrival),
+    format.local_time(port, call.departure),
+    plan.ships[call.ship].name,
+    plan.services[call.service].code,
+    "{call.voyage}",
+    "{call.number}",
+    if entry.approach is some(approach) { plan.ports[approach.from.port].code } else { "" },
+    if entry.next_port is some(next) { plan.ports[next].code } else { "" },
+    if entry.next_port is none { "" } else { format.local_time(port, call.cargo_deadline(plan)) },
+  ]
+}

@@ -1,0 +1,39 @@
+import ./helpers { day, moment, shuttle }
+import ./parser
+
+type Subject = ship(Int) | port(Int)
+
+// Returns a sheet's rows for some days of March 2027, with commas between the cells.
+fn rows(text: Str, subject: Subject, first: Str, last: Str) -> List<Text> {
+  plan = parser.parse(text)
+  period = Period { first: day("2027-03-{first}"), last: day("2027-03-{last}") }
+  all = entries(plan, schedule.build(plan, moment("2027-05-01T00:00:00Z")), period)
+  found = match subject {
+    :ship(index) => ship_sheet(plan, all, ShipId.at(plan.ships, index), period, :csv)
+    :port(index) => port_sheet(plan, all, PortId.at(plan.ports, index), period, :csv)
+  }
+
+  found.groups.flat_map(group => group.rows.map(row => (group.leading + row).join(",")))
+}
+
+test "a ship's schedule has each leg's distance and the speed that it needs" {
+  expect rows(shuttle, :ship(0), "01", "15") == [
+    "TP,1,1,JPTYO,Tokyo,2027-03-01T08:00+09:00,2027-03-01T20:00+09:00,,",
+    "TP,1,2,USLAX,Los Angeles,2027-03-07T18:00-08:00,2027-03-08T06:00-08:00,4800,30.2",
+    "TP,3,1,JPTYO,Tokyo,2027-03-15T08:00+09:00,2027-03-15T20:00+09:00,4600,30.1",
+  ]
+}
+
+// The second deadline is 48 real hours before the ship, though the clocks change in between.
+test "an arrival sheet is in the port's local time" {
+  expect rows(shuttle, :port(1), "01", "15") == [
+    "2027-03-07T18:00-08:00,2027-03-08T06:00-08:00,Aurora,TP,1,2,JPTYO,JPTYO,2027-03-05T18:00-08:00",
+    "2027-03-14T18:00-07:00,2027-03-15T06:00-07:00,Boreas,TP,2,2,JPTYO,JPTYO,2027-03-12T17:00-08:00",
+  ]
+}
+
+test "a call is listed if the ship is in port on one of the days, by the port's calendar" {
+  expect rows(shuttle, :port(1), "07", "07").size == 1  // In UTC it arrives on the 8th.
+  expect rows(shuttle, :port(1), "08", "08").size == 1
+  expect rows(shuttle, :port(1), "09", "13").is_empty()
+}
