@@ -42,3 +42,7 @@ pub data Stop { port: PortId, window: Window, miles: Miles, speed: Speed }
 
 // Why a plan can't be used, in words for its author.
 pub data Mistake { line: Int? = none, message: Text }
+
+pub fn Mistake.text(self) -> Text {
+  if @line is some(number) { "line {number}: {@message}" } else { @message }
+}

@@ -49,7 +49,7 @@ fn Sheet.as_csv(self) -> Text {
   var writer = csv.Writer.for_people(',')
   writer.write_row(@titles())
   for group in @groups {
-    for row in group.rows { writer.write_row(group.leading + row) }
+    for row in group.rows { writer.write_row(copy group.leading + row) }
   }
 
   "\u{feff}{writer.take_text()}"  // Without the mark, Excel garbles accented names.
