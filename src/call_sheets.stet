@@ -1,7 +1,7 @@
 // Ship schedules and ports' arrival sheets: the same calls, seen from the bridge and the quay.
 import ./itinerary { Visit }
 import ./period { Period }
-import ./plan { Plan, PortId, ShipId }
+import ./plan { Plan, Port, PortId, ShipId }
 import ./schedule { Schedule }
 import ./sheet { Format, Group, Sheet, numbers, words }
 import ./units
@@ -13,7 +13,7 @@ type Approach { from: Call, miles: Size }
 
 // Returns the calls that lie at least partly in the period, in order of arrival.
 pub fn entries(plan: Plan, schedule: Schedule, period: Period) -> List<Entry> {
-  var all = List<Entry>()
+  var all = schedule.dropped.map(call => Entry { call })
   for route in schedule.itineraries {
     for index in 0..route.visits.size { all.push(entry_for(route.visits, index)) }
   }
@@ -60,6 +60,7 @@ pub fn ship_sheet(plan: Plan, all: [Entry], id: ShipId, period: Period, format: 
       words("Departs"),
       numbers("Miles"),
       numbers("Knots"),
+      words("Remarks"),
     ],
     groups,
   }
@@ -68,6 +69,7 @@ pub fn ship_sheet(plan: Plan, all: [Entry], id: ShipId, period: Period, format: 
 fn ship_row(plan: Plan, entry: Entry, format: Format) -> List<Text> {
   call = entry.call
   port = plan.ports[call.port]
+  (arrives, departs) = berth_times(port, call, format)
   var miles = "", knots = ""
   if entry.approach is some(approach) {
     miles = "{approach.miles}"
@@ -78,10 +80,11 @@ fn ship_row(plan: Plan, entry: Entry, format: Format) -> List<Text> {
     "{call.number}",
     port.code,
     port.name,
-    format.local_time(port, call.arrival),
-    format.local_time(port, call.departure),
+    arrives,
+    departs,
     miles,
     knots,
+    remarks(plan, call, format),
   ]
 }
 
@@ -101,6 +104,7 @@ pub fn port_sheet(plan: Plan, all: [Entry], id: PortId, period: Period, format: 
       words("From"),
       words("Next"),
       words("Cargo deadline"),
+      words("Remarks"),
     ],
     groups: own.map(entry => Group { leading: [], rows: [port_row(plan, entry, format)] }),
   }
@@ -109,9 +113,10 @@ pub fn port_sheet(plan: Plan, all: [Entry], id: PortId, period: Period, format: 
 fn port_row(plan: Plan, entry: Entry, format: Format) -> List<Text> {
   call = entry.call
   port = plan.ports[call.port]
+  (arrives, departs) = berth_times(port, call, format)
   [
-    format.local_time(port, call.arrival),
-    format.local_time(port, call.departure),
+    arrives,
+    departs,
     plan.ships[call.ship].name,
     plan.services[call.service].code,
     "{call.voyage}",
@@ -119,5 +124,20 @@ fn port_row(plan: Plan, entry: Entry, format: Format) -> List<Text> {
     if entry.approach is some(approach) { plan.ports[approach.from.port].code } else { "" },
     if entry.next_port is some(next) { plan.ports[next].code } else { "" },
     if entry.next_port is none { "" } else { format.local_time(port, call.cargo_deadline(plan)) },
+    remarks(plan, call, format),
   ]
+}
+
+// A call that isn't made has no times, so that nobody waits for it.
+fn berth_times(port: Port, call: Call, format: Format) -> (Text, Text) {
+  if call.status is not :made { return (call.status.name.upper_ascii(), "") }
+  (format.local_time(port, call.arrival), format.local_time(port, call.departure))
+}
+
+fn remarks(plan: Plan, call: Call, format: Format) -> Text {
+  if call.status is not :made {
+    return "was due {format.local_time(plan.ports[call.port], call.arrival)}"
+  }
+
+  ""
 }

@@ -1,4 +1,4 @@
-import ./helpers { day, moment, shuttle }
+import ./helpers { day, feeder, moment, shuttle }
 import ./parser
 
 type Subject = ship(Int) | port(Int)
@@ -18,17 +18,17 @@ fn rows(text: Str, subject: Subject, first: Str, last: Str) -> List<Text> {
 
 test "a ship's schedule has each leg's distance and the speed that it needs" {
   expect rows(shuttle, :ship(0), "01", "15") == [
-    "TP,1,1,JPTYO,Tokyo,2027-03-01T08:00+09:00,2027-03-01T20:00+09:00,,",
-    "TP,1,2,USLAX,Los Angeles,2027-03-07T18:00-08:00,2027-03-08T06:00-08:00,4800,30.2",
-    "TP,3,1,JPTYO,Tokyo,2027-03-15T08:00+09:00,2027-03-15T20:00+09:00,4600,30.1",
+    "TP,1,1,JPTYO,Tokyo,2027-03-01T08:00+09:00,2027-03-01T20:00+09:00,,,",
+    "TP,1,2,USLAX,Los Angeles,2027-03-07T18:00-08:00,2027-03-08T06:00-08:00,4800,30.2,",
+    "TP,3,1,JPTYO,Tokyo,2027-03-15T08:00+09:00,2027-03-15T20:00+09:00,4600,30.1,",
   ]
 }
 
 // The second deadline is 48 real hours before the ship, though the clocks change in between.
 test "an arrival sheet is in the port's local time" {
   expect rows(shuttle, :port(1), "01", "15") == [
-    "2027-03-07T18:00-08:00,2027-03-08T06:00-08:00,Aurora,TP,1,2,JPTYO,JPTYO,2027-03-05T18:00-08:00",
-    "2027-03-14T18:00-07:00,2027-03-15T06:00-07:00,Boreas,TP,2,2,JPTYO,JPTYO,2027-03-12T17:00-08:00",
+    "2027-03-07T18:00-08:00,2027-03-08T06:00-08:00,Aurora,TP,1,2,JPTYO,JPTYO,2027-03-05T18:00-08:00,",
+    "2027-03-14T18:00-07:00,2027-03-15T06:00-07:00,Boreas,TP,2,2,JPTYO,JPTYO,2027-03-12T17:00-08:00,",
   ]
 }
 
@@ -36,4 +36,14 @@ test "a call is listed if the ship is in port on one of the days, by the port's 
   expect rows(shuttle, :port(1), "07", "07").size == 1  // In UTC it arrives on the 8th.
   expect rows(shuttle, :port(1), "08", "08").size == 1
   expect rows(shuttle, :port(1), "09", "13").is_empty()
+}
+
+test "a skipped call is marked, and its neighbors no longer name it" {
+  plan = shuttle + feeder + "skip JF 11 JPNGO"
+  expect rows(plan, :ship(2), "03", "03")
+    == ["JF,11,2,JPNGO,Nagoya,SKIPPED,,,,was due 2027-03-03T08:00+09:00"]
+  expect rows(plan, :port(2), "01", "07")
+    == ["SKIPPED,,Fuji,JF,11,2,,,,was due 2027-03-03T08:00+09:00"]
+  expect rows(plan, :port(0), "02", "02")[0].contains("Fuji,JF,11,1,,JPUKB,")
+  expect rows(plan, :port(3), "01", "07")[0].contains("Fuji,JF,11,3,JPTYO,JPTYO,")
 }

@@ -15,3 +15,16 @@ pub const shuttle: Str = """
     call USLAX Sun 18:00 to Mon 06:00 then 4600 nm at 32 kn
 
   """
+
+// To follow `shuttle`: one ship goes around three Japanese ports each week.
+pub const feeder: Str = """
+  port JPNGO Nagoya Asia/Tokyo cutoff 12h
+  port JPUKB Kobe Asia/Tokyo cutoff 12h
+  ship F Fuji max 15 kn
+  service JF Feeder starts 2027-03-02 voyage 11
+    ships F
+    call JPTYO Tue 00:00 to Tue 08:00 then 200 nm at 12 kn
+    call JPNGO Wed 08:00 to Wed 20:00 then 250 nm at 12 kn
+    call JPUKB Fri 08:00 to Fri 20:00 then 360 nm at 12 kn
+
+  """

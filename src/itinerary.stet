@@ -14,7 +14,7 @@ pub type Itinerary {
   pub readonly top_speed: Speed,
   pub readonly visits: List<Visit> = [],
 }
-  claim every visit in @visits { visit.call.ship == @ship }
+  claim every visit in @visits { visit.call.ship == @ship and visit.call.status is :made }
 
   // The ship is never in two places at once.
   claim every later in 0..@visits.size {
@@ -37,7 +37,7 @@ pub type Conflict = overlap(previous: Call) | too_slow(previous: Call)
 pub fn Itinerary.new(ship: ShipId, top_speed: Speed) -> Itinerary { Itinerary { ship, top_speed } }
 
 pub fn Itinerary.add(edit self, visit: Visit) {
-  require visit.call.ship == @ship
+  require visit.call.ship == @ship, visit.call.status is :made
 
   // A visit is refused only if the ship can't make it.
   claim fails == ((old @visits).last() is some(last) and not in_reach(last, visit, @top_speed))

@@ -18,7 +18,7 @@ test "writes a sheet for each ship and port" with scenarios {
       Schedule of Aurora (A), 2027-03-01 to 2027-03-07
       Times are local. Miles and knots are from the previous call. Top speed 36.0 kn.
 
-      Service  Voyage  Call  Port   Port name    Arrives                      Departs                      Miles  Knots
+      Service  Voyage  Call  Port   Port name    Arrives                      Departs                      Miles  Knots  Remarks
       TP            1     1  JPTYO  Tokyo        Mon 2027-03-01 08:00 +09:00  Mon 2027-03-01 20:00 +09:00
                           2  USLAX  Los Angeles  Sun 2027-03-07 18:00 -08:00  Mon 2027-03-08 06:00 -08:00   4800   30.2
 

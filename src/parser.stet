@@ -2,10 +2,10 @@
 import tzdata
 import ./berth { Window }
 import ./line as lines { Line }
-import ./plan { Mistake, Plan, Port, PortId, Service, ServiceId, Ship, ShipId, Stop }
+import ./plan { Exceptions, Mistake, Plan, Port, PortId, Service, ServiceId, Ship, ShipId, Stop }
 
 // The words that begin a line, outside a service.
-type Statement = port | ship | service
+type Statement = port | ship | service | distance | skip
 
 const statement_names: Text = Statement.all.map(statement => statement.name).join(", ")
 
@@ -17,6 +17,8 @@ pub fn parse(text: Str) -> Plan {
       :port => plan.ports.push(read_port(plan, edit line))
       :ship => plan.ships.push(read_ship(plan, edit line))
       :service => plan.services.push(read_service(plan, edit line, edit rest))
+      :distance => read_distance(edit plan, edit line)
+      :skip => read_skip(edit plan, edit line)
     }
 
     line.end()
@@ -107,6 +109,62 @@ fn read_stop(plan: Plan, edit line: Line) -> Stop {
   miles = line.miles()
   line.keyword("at")
   Stop { port, window: Window { opens, closes }, miles, speed: line.speed() }
+}
+
+// distance CNSHA USLAX 5700 nm
+fn read_distance(edit plan: Plan, edit line: Line) {
+  from = known_port(plan, edit line)
+  to = known_port(plan, edit line)
+  if plan.distance(from, to) is some(miles) {
+    fail line.mistake("that distance is already {miles} nm")
+  }
+
+  plan.distances[(from, to)] = line.miles()
+}
+
+// skip TPX 103 KRPUS
+fn read_skip(edit plan: Plan, edit line: Line) {
+  (service, voyage) = known_voyage(plan, edit line)
+  call = known_call(plan, plan.services[service], edit line)
+  edit exceptions = plan.services[service].exceptions.get_or_insert(voyage, Exceptions {})
+  if exceptions.skipped.has(call) { fail line.mistake("that call is already skipped") }
+  exceptions.skipped.add(call)
+}
+
+// Reads "TPX 103".
+fn known_voyage(plan: Plan, edit line: Line) -> (ServiceId, Int) {
+  id = line.value("a service that's declared above", code => find_service(plan, code))
+  service = plan.services[id]
+  voyage = line.voyage()
+  if voyage < service.first_voyage {
+    fail line.mistake("{service.code} begins with voyage {service.first_voyage}")
+  }
+
+  (id, voyage)
+}
+
+// Reads "SGSIN", or "SGSIN call 6" for a port that the loop has twice. Returns the call's number.
+fn known_call(plan: Plan, service: Service, edit line: Line) -> Int {
+  port = known_port(plan, edit line)
+  code = plan.ports[port].code
+  var numbers = List<Int>()
+  for index, stop in service.rotation {
+    if stop.port == port { numbers.push(index + 1) }
+  }
+
+  if numbers.is_empty() { fail line.mistake("{service.code} doesn't call at {code}") }
+  choices = numbers.map(number => "{number}").join(" or ")
+  if line.accept("call") {
+    return line.value<Int>(choices, word => try numbers.first_where(n => word.to_int() == n))
+  }
+
+  if numbers.size > 1 {
+    fail line.mistake(
+      "{service.code} calls at {code} more than once, so add \"call\" and {choices}"
+    )
+  }
+
+  numbers[0]
 }
 
 fn known_port(plan: Plan, edit line: Line) -> PortId {

@@ -1,4 +1,4 @@
-import ./helpers { day, shuttle }
+import ./helpers { day, feeder, shuttle }
 
 // Returns the complaint about the shuttle's plan, once `from` is replaced by `to` in it.
 fn complaint(from: Str, to: Str) -> Text {
@@ -49,4 +49,30 @@ test "a service has to be whole" {
   expect complaint("Mon 20:00", "Mon 08:00") == "7: the berth window closes as it opens"
   expect complaint("03-01", "03-02") == "5: the first call of TP is on a Mon, but 2027-03-02 isn't"
   expect parse("") fails Mistake { message: "the plan has no service", .. }
+}
+
+// Returns the complaint about these lines, at the end of a good plan.
+fn complaint_about(more: Str) -> Text {
+  _ = parse(shuttle + feeder + more) catch e { return e.message }
+  "accepted"
+}
+
+test "a skip names one call that exists" {
+  expect complaint_about("skip JF 10 JPNGO") == "JF begins with voyage 11"
+  expect complaint_about("skip JF 11 USLAX") == "JF doesn't call at USLAX"
+  expect complaint_about("skip XX 11 JPNGO").starts_with("expected a service")
+  expect complaint_about("skip JF 11 JPNGO\nskip JF 11 JPNGO") == "that call is already skipped"
+}
+
+test "a port that a loop has twice needs its call's number" {
+  again = "call JPNGO Sun 08:00 to Sun 20:00 then 200 nm at 12 kn\nskip JF 11 JPNGO"
+  expect complaint_about(again) == `JF calls at JPNGO more than once, so add "call" and 2 or 4`
+  expect complaint_about("{again} call 3") == `expected 2 or 4, but found "3"`
+  plan = parse("{shuttle}{feeder}{again} call 4")
+  expect plan.services[1].skips(11, 4) and not plan.services[1].skips(11, 2)
+}
+
+test "two ports have one distance" {
+  expect complaint_about("distance JPTYO JPUKB 355 nm\ndistance JPUKB JPTYO 360 nm")
+    == "that distance is already 355 nm"
 }

@@ -8,7 +8,18 @@ pub type PortId = index of Plan.ports
 pub type ShipId = index of Plan.ships
 pub type ServiceId = index of Plan.services
 
-pub data Plan { ports: List<Port> = [], ships: List<Ship> = [], services: List<Service> = [] }
+pub data Plan {
+  ports: List<Port> = [],
+  ships: List<Ship> = [],
+  services: List<Service> = [],
+  distances: Map<(PortId, PortId), Miles> = Map(),  // For passages that no loop has.
+}
+
+// A distance holds in both directions.
+pub fn Plan.distance(self, from: PortId, to: PortId) -> Miles? {
+  if from == to { return 0 }
+  try (@distances.get((from, to)) else @distances.get((to, from)))
+}
 
 pub data Port {
   code: Text,
@@ -31,11 +42,19 @@ pub data Service {
   first_voyage: Int,
   ships: List<ShipId>,  // In the order in which they take turns.
   rotation: List<Stop>,
+  exceptions: Map<Int, Exceptions> = Map(),  // By voyage number.
 } where ships.size >= 1, rotation.size >= 2
 
 pub fn Service.ship_of(self, voyage: Int) -> ShipId {
   @ships[(voyage - @first_voyage).floor_mod(@ships.size)]
 }
+
+pub fn Service.skips(self, voyage: Int, call: Int) -> Bool {
+  @exceptions.get(voyage) is some(exceptions) and exceptions.skipped.has(call)
+}
+
+// How one voyage differs from its loop. Calls are given by their numbers.
+pub data Exceptions { skipped: Set<Int> = Set() }
 
 // A port of a loop, with the leg from there to the next one.
 pub data Stop { port: PortId, window: Window, miles: Miles, speed: Speed }

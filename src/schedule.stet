@@ -7,46 +7,82 @@ import ./berth
 
 pub data Schedule {
   itineraries: List<Itinerary>,  // One for each of the plan's ships, in the same order.
+  dropped: List<Call>,           // The calls that aren't made.
 }
 
 // Schedules every voyage that's due to begin by `horizon`, or fails if a ship couldn't sail them.
 pub fn build(plan: Plan, horizon: Moment) -> Schedule {
-  var by_ship = List.filled(plan.ships.size, List<Voyage>())
+  var by_ship = List.filled(plan.ships.size, List<Voyage>()), dropped = List<Call>()
   for id: ServiceId, service in plan.services {
     expanded = voyages.expand(plan, id, horizon) catch berth.PastCalendar(_) {
       fail Mistake { message: "{service.code} runs past the year 9999" }
     }
 
-    for voyage in take expanded { by_ship[Int(voyage.ship)].push(voyage) }
+    for voyage in take expanded {
+      dropped.append(voyage.calls.filter(call => call.status is not :made))
+      by_ship[Int(voyage.ship)].push(voyage)
+    }
   }
 
   var itineraries = List<Itinerary>()
   for ship: ShipId, _ in plan.ships { itineraries.push(follow(plan, ship, by_ship[Int(ship)])) }
-  Schedule { itineraries }
+  Schedule { itineraries, dropped }
 }
 
 // A ship finishes one voyage before it begins another.
 fn follow(plan: Plan, ship: ShipId, assigned: [Voyage]) -> Itinerary {
-  track = assigned.sorted_by(voyage => voyage.calls[0].arrival).flat_map(voyage => voyage.calls)
-  var route = Itinerary(ship, plan.ships[ship].top_speed)
+  track = assigned.sorted_by(first_arrival).flat_map(voyage => voyage.calls)
+  var route = Itinerary(ship, plan.ships[ship].top_speed), last_made: Int? = none
   for index, call in track {
-    visit = if index > 0 {
-      passage(plan, track[index - 1], call)
+    if call.status is not :made { continue }
+    visit = if last_made is some(from) {
+      passage(plan, track[from..=index])
     } else {
       Visit { call, miles: 0, has_cargo: false }
     }
 
     route.add(visit) catch conflict { fail explain(plan, conflict, visit) }
+    last_made = index
   }
 
   route
 }
 
-// Works out how a ship comes from one call to its next.
-fn passage(plan: Plan, from: Call, to: Call) -> Visit {
-  miles = leg_miles(plan, from, to)
-    else fail Mistake { message: "{plan.ships[to.ship].code} sails on two services" }
-  Visit { call: to, miles, has_cargo: true }
+// A ship may join a voyage partway, if the calls before that are skipped.
+fn first_arrival(voyage: Voyage) -> Moment {
+  voyage.calls.first_where(call => call.status is :made)?.arrival else voyage.calls[0].arrival
+}
+
+// Works out how a ship comes from the first of these calls to the last, skipping those between.
+fn passage(plan: Plan, calls: [Call]) -> Visit {
+  from = calls[0]
+  to = calls[calls.size - 1]
+  if calls.size == 2 and leg_miles(plan, from, to) is some(leg) {
+    return Visit { call: to, miles: leg, has_cargo: true }
+  }
+
+  miles = plan.distance(from.port, to.port) else miles_past(plan, calls) else {
+    ports = "{plan.ports[from.port].code} {plan.ports[to.port].code}"
+    fail Mistake {
+      message: "{plan.ships[to.ship].code} needs a line \"distance {ports} … nm\": "
+        + describe(plan, from, to),
+    }
+  }
+
+  keeps_to_loop = every i in 1..calls.size { leg_miles(plan, calls[i - 1], calls[i]) is not none }
+  Visit { call: to, miles, has_cargo: keeps_to_loop }
+}
+
+// Without a direct distance, a ship is taken to sail past each port that it skips.
+fn miles_past(plan: Plan, calls: [Call]) -> Int? {
+  var total = 0
+  for i in 1..calls.size {
+    from = calls[i - 1]
+    to = calls[i]
+    total += try (leg_miles(plan, from, to) else plan.distance(from.port, to.port))
+  }
+
+  total
 }
 
 // Returns the leg's length, or none unless `to` is next as the ship goes on around the same loop.

@@ -1,4 +1,4 @@
-import ./helpers { moment, shuttle }
+import ./helpers { feeder, moment, shuttle }
 import ./parser
 
 fn march(text: Str) -> Schedule { build(parser.parse(text), moment("2027-03-31T00:00:00Z")) }
@@ -29,4 +29,18 @@ test "the hour that's lost to summer time can make a ship too slow" {
   expect complaint(shuttle.replace("Boreas max 36", "Boreas max 30.3"))
     == "B would need 30.4 kn for 4800 nm, but its top speed is 30.3 kn: it leaves JPTYO on "
       + "2027-03-08 20:00 +09:00 (TP 2), and is due at USLAX on 2027-03-14 18:00 -07:00 (TP 2)"
+}
+
+test "a ship sails past a skipped port, unless there's a direct distance" {
+  plan = shuttle + feeder + "skip JF 11 JPNGO\n"
+  expect track_of(2, plan).starts_with("(0) 11.1 450 11.3 360 12.1 200 12.2")
+  expect track_of(2, plan + "distance JPUKB JPTYO 355 nm")
+    .starts_with("(0) 11.1 355 11.3 360 12.1 200 12.2")
+}
+
+test "a skip can be at either end of a voyage, or cover all of it" {
+  expect track_of(1, shuttle + "skip TP 2 JPTYO") == "(0) 2.2 4600 4.1 4800 4.2"
+  expect track_of(1, shuttle + "skip TP 2 USLAX") == "(0) 2.1 0 4.1 4800 4.2"
+  expect track_of(0, shuttle + "skip TP 3 JPTYO\nskip TP 3 USLAX")
+    == "(0) 1.1 4800 1.2 14000 5.1 4800 5.2"
 }

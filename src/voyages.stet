@@ -3,7 +3,9 @@ import ./berth { Slot }
 import ./plan { Mistake, Plan, PortId, Service, ServiceId, ShipId }
 import ./units
 
-// A ship's visit to a port. `number` is its place in the voyage, from 1.
+pub type Status = made | skipped
+
+// A ship's turn at a port. `number` is its place in the voyage, from 1.
 pub data Call {
   service: ServiceId,
   voyage: Int,
@@ -12,6 +14,7 @@ pub data Call {
   port: PortId,
   arrival: Moment,
   departure: Moment,
+  status: Status,
 } where arrival <= departure
 
 pub fn Call.cargo_deadline(self, plan: Plan) -> Moment { @arrival - plan.ports[@port].cutoff }
@@ -48,6 +51,7 @@ fn date_call(plan: Plan, id: ServiceId, voyage: Int, number: Int, first_slot: Sl
     port,
     arrival: stay.arrival,
     departure: stay.departure,
+    status: if service.skips(voyage, number) { :skipped } else { :made },
   }
 }
 
