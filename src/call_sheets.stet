@@ -139,5 +139,9 @@ fn remarks(plan: Plan, call: Call, format: Format) -> Text {
     return "was due {format.local_time(plan.ports[call.port], call.arrival)}"
   }
 
-  ""
+  var notes = List<Text>()
+  rostered = plan.services[call.service].rostered_ship(call.voyage)
+  if call.ship != rostered { notes.push("replaces {plan.ships[rostered].name}") }
+  if call.is_closing(plan) { notes.push("discharge only") }
+  notes.join("; ")
 }

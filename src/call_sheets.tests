@@ -47,3 +47,12 @@ test "a skipped call is marked, and its neighbors no longer name it" {
   expect rows(plan, :port(0), "02", "02")[0].contains("Fuji,JF,11,1,,JPUKB,")
   expect rows(plan, :port(3), "01", "07")[0].contains("Fuji,JF,11,3,JPTYO,JPTYO,")
 }
+
+test "the sheets show a canceled sailing, a replacement and a closing call" {
+  times = "2027-03-15T08:00+09:00,2027-03-15T20:00+09:00"
+  closing = "{times},Aurora,TP,1,3,USLAX,,,discharge only"
+  expect rows(shuttle + "cancel TP 3", :port(0), "15", "15")
+    == ["CANCELED,,Aurora,TP,3,1,,,,was due 2027-03-15T08:00+09:00", closing]
+  expect rows(shuttle + "ship C Castor max 36 kn\nreplace TP 3 with C", :port(0), "15", "15")
+    == [closing, "{times},Castor,TP,3,1,,USLAX,2027-03-14T08:00+09:00,replaces Aurora"]
+}

@@ -5,7 +5,7 @@ import ./line as lines { Line }
 import ./plan { Exceptions, Mistake, Plan, Port, PortId, Service, ServiceId, Ship, ShipId, Stop }
 
 // The words that begin a line, outside a service.
-type Statement = port | ship | service | distance | skip
+type Statement = port | ship | service | distance | skip | cancel | replace
 
 const statement_names: Text = Statement.all.map(statement => statement.name).join(", ")
 
@@ -19,6 +19,8 @@ pub fn parse(text: Str) -> Plan {
       :service => plan.services.push(read_service(plan, edit line, edit rest))
       :distance => read_distance(edit plan, edit line)
       :skip => read_skip(edit plan, edit line)
+      :cancel => read_cancel(edit plan, edit line)
+      :replace => read_replace(edit plan, edit line)
     }
 
     line.end()
@@ -129,6 +131,27 @@ fn read_skip(edit plan: Plan, edit line: Line) {
   edit exceptions = plan.services[service].exceptions.get_or_insert(voyage, Exceptions {})
   if exceptions.skipped.has(call) { fail line.mistake("that call is already skipped") }
   exceptions.skipped.add(call)
+}
+
+// cancel TPX 104
+fn read_cancel(edit plan: Plan, edit line: Line) {
+  (service, voyage) = known_voyage(plan, edit line)
+  edit exceptions = plan.services[service].exceptions.get_or_insert(voyage, Exceptions {})
+  if exceptions.is_canceled { fail line.mistake("that voyage is already canceled") }
+  exceptions.is_canceled = true
+}
+
+// replace TPX 105 with ZEPHYR
+fn read_replace(edit plan: Plan, edit line: Line) {
+  (service, voyage) = known_voyage(plan, edit line)
+  line.keyword("with")
+  ship = known_ship(plan, edit line)
+  edit exceptions = plan.services[service].exceptions.get_or_insert(voyage, Exceptions {})
+  if exceptions.replacement is not none {
+    fail line.mistake("that voyage already has a replacement")
+  }
+
+  exceptions.replacement = ship
 }
 
 // Reads "TPX 103".

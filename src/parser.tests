@@ -76,3 +76,9 @@ test "two ports have one distance" {
   expect complaint_about("distance JPTYO JPUKB 355 nm\ndistance JPUKB JPTYO 360 nm")
     == "that distance is already 355 nm"
 }
+
+test "a voyage is canceled or replaced only once" {
+  expect complaint_about("cancel TP 2\ncancel TP 2") == "that voyage is already canceled"
+  expect complaint_about("replace TP 2 with F\nreplace TP 2 with A")
+    == "that voyage already has a replacement"
+}

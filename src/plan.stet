@@ -45,8 +45,20 @@ pub data Service {
   exceptions: Map<Int, Exceptions> = Map(),  // By voyage number.
 } where ships.size >= 1, rotation.size >= 2
 
-pub fn Service.ship_of(self, voyage: Int) -> ShipId {
+// Returns the ship whose turn the voyage is, even if another replaces it.
+pub fn Service.rostered_ship(self, voyage: Int) -> ShipId {
   @ships[(voyage - @first_voyage).floor_mod(@ships.size)]
+}
+
+pub fn Service.ship_of(self, voyage: Int) -> ShipId {
+  @exceptions.get(voyage)?.replacement else @rostered_ship(voyage)
+}
+
+// Returns the voyage that begins as this one gets back to the first port.
+pub fn Service.next_turn(self, voyage: Int) -> Int { voyage + @ships.size }
+
+pub fn Service.cancels(self, voyage: Int) -> Bool {
+  @exceptions.get(voyage) is some(exceptions) and exceptions.is_canceled
 }
 
 pub fn Service.skips(self, voyage: Int, call: Int) -> Bool {
@@ -54,7 +66,11 @@ pub fn Service.skips(self, voyage: Int, call: Int) -> Bool {
 }
 
 // How one voyage differs from its loop. Calls are given by their numbers.
-pub data Exceptions { skipped: Set<Int> = Set() }
+pub data Exceptions {
+  is_canceled: Bool = false,
+  replacement: ShipId? = none,
+  skipped: Set<Int> = Set(),
+}
 
 // A port of a loop, with the leg from there to the next one.
 pub data Stop { port: PortId, window: Window, miles: Miles, speed: Speed }

@@ -1,5 +1,5 @@
 // Puts the voyages of all services together, ship by ship. Every output is drawn from the result.
-import ./itinerary { Conflict, Itinerary, Visit }
+import ./itinerary { Itinerary, Visit }
 import ./plan { Mistake, Plan, ServiceId, ShipId }
 import ./units
 import ./voyages { Call, Voyage }
@@ -20,7 +20,7 @@ pub fn build(plan: Plan, horizon: Moment) -> Schedule {
 
     for voyage in take expanded {
       dropped.append(voyage.calls.filter(call => call.status is not :made))
-      by_ship[Int(voyage.ship)].push(voyage)
+      if voyage.calls[0].status is not :canceled { by_ship[Int(voyage.ship)].push(voyage) }
     }
   }
 
@@ -41,7 +41,13 @@ fn follow(plan: Plan, ship: ShipId, assigned: [Voyage]) -> Itinerary {
       Visit { call, miles: 0, has_cargo: false }
     }
 
-    route.add(visit) catch conflict { fail explain(plan, conflict, visit) }
+    route.add(visit) catch conflict {
+      fail match conflict {
+        :overlap(previous) => two_places(plan, previous, call)
+        :too_slow(previous) => too_slow(plan, previous, visit)
+      }
+    }
+
     last_made = index
   }
 
@@ -62,6 +68,7 @@ fn passage(plan: Plan, calls: [Call]) -> Visit {
   }
 
   miles = plan.distance(from.port, to.port) else miles_past(plan, calls) else {
+    if to.arrival <= from.departure { fail two_places(plan, from, to) }  // No distance would help.
     ports = "{plan.ports[from.port].code} {plan.ports[to.port].code}"
     fail Mistake {
       message: "{plan.ships[to.ship].code} needs a line \"distance {ports} … nm\": "
@@ -87,30 +94,28 @@ fn miles_past(plan: Plan, calls: [Call]) -> Int? {
 
 // Returns the leg's length, or none unless `to` is next as the ship goes on around the same loop.
 fn leg_miles(plan: Plan, from: Call, to: Call) -> units.Miles? {
+  if to.service != from.service or from.is_closing(plan) { return none }
   service = plan.services[from.service]
-  next = if from.number < service.rotation.size {
-    (from.voyage, from.number + 1)
-  } else {
-    (from.voyage + service.ships.size, 1)
-  }
+  continues = to.voyage == from.voyage and to.number == from.number + 1
+  comes_around = from.number == service.rotation.size
+    and to.voyage == service.next_turn(from.voyage)
+    and to.number == 1
 
-  if to.service != from.service or (to.voyage, to.number) != next { return none }
-  service.rotation[from.number - 1].miles
+  if continues or comes_around { service.rotation[from.number - 1].miles } else { none }
 }
 
-fn explain(plan: Plan, conflict: Conflict, visit: Visit) -> Mistake {
-  ship = plan.ships[visit.call.ship]
-  message = match conflict {
-    :overlap(from) =>
-      "{ship.code} would be in two places at once: {describe(plan, from, visit.call)}"
-    :too_slow(from) => {
-      speed = units.needed_speed(visit.miles, visit.call.arrival - from.departure)
-      "{ship.code} would need {speed} kn for {visit.miles} nm, but its top speed is "
-        + "{ship.top_speed} kn: {describe(plan, from, visit.call)}"
-    }
-  }
+fn two_places(plan: Plan, from: Call, to: Call) -> Mistake {
+  ship = plan.ships[to.ship]
+  Mistake { message: "{ship.code} would be in two places at once: {describe(plan, from, to)}" }
+}
 
-  Mistake { message }
+fn too_slow(plan: Plan, from: Call, to: Visit) -> Mistake {
+  ship = plan.ships[from.ship]
+  speed = units.needed_speed(to.miles, to.call.arrival - from.departure)
+  Mistake {
+    message: "{ship.code} would need {speed} kn for {to.miles} nm, but its top speed is "
+      + "{ship.top_speed} kn: {describe(plan, from, to.call)}",
+  }
 }
 
 fn describe(plan: Plan, from: Call, to: Call) -> Text {

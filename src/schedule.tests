@@ -44,3 +44,47 @@ test "a skip can be at either end of a voyage, or cover all of it" {
   expect track_of(0, shuttle + "skip TP 3 JPTYO\nskip TP 3 USLAX")
     == "(0) 1.1 4800 1.2 14000 5.1 4800 5.2"
 }
+
+test "a ship whose next turn is canceled brings its cargo home, and waits there" {
+  expect track_of(0, shuttle + "cancel TP 3") == "(0) 1.1 4800 1.2 4600 1.3 (0) 5.1 4800 5.2"
+  expect march(shuttle + "cancel TP 3").dropped.map(call => (call.voyage, call.number, call.status))
+    == [(3, 1, :canceled), (3, 2, :canceled)]
+}
+
+const relief: Str = "ship C Castor max 36 kn\nreplace TP 3 with C\n"
+
+test "a replacement sails one round trip" {
+  expect track_of(0, shuttle + relief) == "(0) 1.1 4800 1.2 4600 1.3 (0) 5.1 4800 5.2"
+  expect track_of(2, shuttle + relief) == "(0) 3.1 4800 3.2 4600 3.3"
+  expect complaint(shuttle + relief.replace("36", "30")).starts_with("C would need 30.4 kn")
+}
+
+test "a skipped first call doesn't come back as a closing call" {
+  plan = shuttle + "skip TP 3 JPTYO\n" + each(relief, "cancel TP 3")
+  expect track_of(0, plan) == "(0) 1.1 4800 1.2 (4600) 5.1 4800 5.2"
+}
+
+test "a ship can't take a voyage while it's away on another" {
+  expect complaint(shuttle + "replace TP 2 with A")
+    == "A would be in two places at once: it leaves USLAX on 2027-03-08 06:00 -08:00 (TP 1), "
+      + "and is due at JPTYO on 2027-03-08 08:00 +09:00 (TP 2)"
+  expect complaint(shuttle + feeder.replace("ships F", "ships A")).contains("two places at once")
+}
+
+test "a ship that moves to another port's service needs the distance, and the time" {
+  plan = shuttle + feeder + """
+    service KN Inland starts 2027-03-11 voyage 1
+      ships G
+      call JPUKB Thu 08:00 to Thu 12:00 then 250 nm at 12 kn
+      call JPNGO Sat 08:00 to Sat 12:00 then 250 nm at 12 kn
+    cancel JF 12
+    cancel JF 13
+    replace KN 1 with F
+
+    """
+  moved = "ship G Ginga max 15 kn\n{plan}"
+  expect complaint(moved).starts_with(`F needs a line "distance JPTYO JPUKB … nm"`)
+  expect complaint(moved + "distance JPTYO JPUKB 721 nm").starts_with("F would need 15.1 kn")
+  expect track_of(3, moved + "distance JPTYO JPUKB 720 nm")
+    .contains("11.3 360 11.4 (720) 1.1 250 1.2 250 1.3 (720) 14.1")
+}

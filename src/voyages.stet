@@ -3,7 +3,7 @@ import ./berth { Slot }
 import ./plan { Mistake, Plan, PortId, Service, ServiceId, ShipId }
 import ./units
 
-pub type Status = made | skipped
+pub type Status = made | skipped | canceled
 
 // A ship's turn at a port. `number` is its place in the voyage, from 1.
 pub data Call {
@@ -19,6 +19,10 @@ pub data Call {
 
 pub fn Call.cargo_deadline(self, plan: Plan) -> Moment { @arrival - plan.ports[@port].cutoff }
 
+// A voyage ends at the first call of its ship's next turn. If the ship won't sail that turn, the
+// voyage gets a closing call there, only to discharge, so that homeward cargo isn't stranded.
+pub fn Call.is_closing(self, plan: Plan) -> Bool { @number > plan.services[@service].rotation.size }
+
 pub data Voyage { ship: ShipId, calls: List<Call> }
 
 // Returns the service's voyages, from its first to the last that's due to begin by `horizon`.
@@ -32,7 +36,15 @@ pub fn expand(plan: Plan, id: ServiceId, horizon: Moment) -> List<Voyage> {
     voyage = service.first_voyage + voyages.size
     var calls = List<Call>()
     for index, slot in slots { calls.push(date_call(plan, id, voyage, index + 1, slot)) }
-    voyages.push(Voyage { ship: service.ship_of(voyage), calls })
+
+    ship = service.ship_of(voyage)
+    next = service.next_turn(voyage)
+    ends_alone = service.cancels(next) or service.ship_of(next) != ship
+    if ends_alone and not service.cancels(voyage) {
+      calls.push(date_call(plan, id, voyage, slots.size + 1, slots[0]))
+    }
+
+    voyages.push(Voyage { ship, calls })
   }
 
   voyages
@@ -41,8 +53,16 @@ pub fn expand(plan: Plan, id: ServiceId, horizon: Moment) -> List<Voyage> {
 // Every voyage keeps the first one's local times, so a change of clocks never shifts a window.
 fn date_call(plan: Plan, id: ServiceId, voyage: Int, number: Int, first_slot: Slot) -> Call {
   service = plan.services[id]
-  port = service.rotation[number - 1].port
-  stay = first_slot.weeks_later(voyage - service.first_voyage).stay(plan.ports[port].clock)
+
+  // A closing call has the berth window of the next turn's first call, and shares its exceptions.
+  (turn, stop) = if number > service.rotation.size {
+    (service.next_turn(voyage), 1)
+  } else {
+    (voyage, number)
+  }
+
+  port = service.rotation[stop - 1].port
+  stay = first_slot.weeks_later(turn - service.first_voyage).stay(plan.ports[port].clock)
   Call {
     service: id,
     voyage,
@@ -51,8 +71,14 @@ fn date_call(plan: Plan, id: ServiceId, voyage: Int, number: Int, first_slot: Sl
     port,
     arrival: stay.arrival,
     departure: stay.departure,
-    status: if service.skips(voyage, number) { :skipped } else { :made },
+    status: status_of(service.cancels(voyage), service.skips(turn, stop)),
   }
+}
+
+table status_of(is_canceled: Bool, is_skipped: Bool) -> Status {
+  true  | _     => :canceled
+  false | true  => :skipped
+  false | false => :made
 }
 
 // Sails the loop once at its planned speeds, taking the first window within reach at each port.
