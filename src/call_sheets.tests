@@ -56,3 +56,9 @@ test "the sheets show a canceled sailing, a replacement and a closing call" {
   expect rows(shuttle + "ship C Castor max 36 kn\nreplace TP 3 with C", :port(0), "15", "15")
     == [closing, "{times},Castor,TP,3,1,,USLAX,2027-03-14T08:00+09:00,replaces Aurora"]
 }
+
+test "a delay moves a call and its cargo deadline" {
+  expect rows(shuttle + "delay TP 1 JPTYO by 2h30m", :port(0), "01", "01") == [
+    "2027-03-01T10:30+09:00,2027-03-01T22:30+09:00,Aurora,TP,1,1,,USLAX,2027-02-28T10:30+09:00,2:30 hours late",
+  ]
+}

@@ -39,8 +39,14 @@ fn run(options: Options) {
   plan = parser.parse(io.read_text(options.plan.path()))
   period = Period { first: options.from, last: options.to }
   dated = schedule.build(plan, horizon(plan, period))
-  calls = call_sheets.entries(plan, dated, period)
 
+  // A mistyped voyage number would otherwise leave a skipped call on sale, with no sign of it.
+  for (service, voyage) in dated.unreached {
+    name = "{plan.services[service].code} {voyage}"
+    io.print_error("sailings: note: {name} is beyond these sheets, so its exceptions aren't used")
+  }
+
+  calls = call_sheets.entries(plan, dated, period)
   format = options.format
   folder.replace(options.out.path(), add => {
     for id: ShipId, ship in plan.ships {

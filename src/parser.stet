@@ -5,7 +5,7 @@ import ./line as lines { Line }
 import ./plan { Exceptions, Mistake, Plan, Port, PortId, Service, ServiceId, Ship, ShipId, Stop }
 
 // The words that begin a line, outside a service.
-type Statement = port | ship | service | distance | skip | cancel | replace
+type Statement = port | ship | service | distance | skip | cancel | replace | delay
 
 const statement_names: Text = Statement.all.map(statement => statement.name).join(", ")
 
@@ -21,6 +21,7 @@ pub fn parse(text: Str) -> Plan {
       :skip => read_skip(edit plan, edit line)
       :cancel => read_cancel(edit plan, edit line)
       :replace => read_replace(edit plan, edit line)
+      :delay => read_delay(edit plan, edit line)
     }
 
     line.end()
@@ -152,6 +153,16 @@ fn read_replace(edit plan: Plan, edit line: Line) {
   }
 
   exceptions.replacement = ship
+}
+
+// delay TPX 103 USLAX by 18h
+fn read_delay(edit plan: Plan, edit line: Line) {
+  (service, voyage) = known_voyage(plan, edit line)
+  call = known_call(plan, plan.services[service], edit line)
+  line.keyword("by")
+  edit exceptions = plan.services[service].exceptions.get_or_insert(voyage, Exceptions {})
+  if exceptions.delays.has(call) { fail line.mistake("that call is already delayed") }
+  exceptions.delays[call] = line.hours()
 }
 
 // Reads "TPX 103".

@@ -77,7 +77,8 @@ test "two ports have one distance" {
     == "that distance is already 355 nm"
 }
 
-test "a voyage is canceled or replaced only once" {
+test "a voyage is canceled, replaced or delayed only once" {
+  expect complaint_about("delay TP 2 USLAX by 1h\n".repeat(2)) == "that call is already delayed"
   expect complaint_about("cancel TP 2\ncancel TP 2") == "that voyage is already canceled"
   expect complaint_about("replace TP 2 with F\nreplace TP 2 with A")
     == "that voyage already has a replacement"

@@ -65,11 +65,17 @@ pub fn Service.skips(self, voyage: Int, call: Int) -> Bool {
   @exceptions.get(voyage) is some(exceptions) and exceptions.skipped.has(call)
 }
 
+pub fn Service.delay(self, voyage: Int, call: Int) -> Duration {
+  exceptions = @exceptions.get(voyage) else return 0s
+  exceptions.delays.get(call) else 0s
+}
+
 // How one voyage differs from its loop. Calls are given by their numbers.
 pub data Exceptions {
   is_canceled: Bool = false,
   replacement: ShipId? = none,
   skipped: Set<Int> = Set(),
+  delays: Map<Int, Duration> = Map(),
 }
 
 // A port of a loop, with the leg from there to the next one.

@@ -6,16 +6,22 @@ import ./voyages { Call, Voyage }
 import ./berth
 
 pub data Schedule {
-  itineraries: List<Itinerary>,  // One for each of the plan's ships, in the same order.
-  dropped: List<Call>,           // The calls that aren't made.
+  itineraries: List<Itinerary>,       // One for each of the plan's ships, in the same order.
+  dropped: List<Call>,                // The calls that aren't made.
+  unreached: List<(ServiceId, Int)>,  // Voyages that have exceptions, but begin past the horizon.
 }
 
 // Schedules every voyage that's due to begin by `horizon`, or fails if a ship couldn't sail them.
 pub fn build(plan: Plan, horizon: Moment) -> Schedule {
   var by_ship = List.filled(plan.ships.size, List<Voyage>()), dropped = List<Call>()
+  var unreached = List<(ServiceId, Int)>()
   for id: ServiceId, service in plan.services {
     expanded = voyages.expand(plan, id, horizon) catch berth.PastCalendar(_) {
       fail Mistake { message: "{service.code} runs past the year 9999" }
+    }
+
+    for voyage, _ in service.exceptions {
+      if voyage >= service.first_voyage + expanded.size { unreached.push((id, voyage)) }
     }
 
     for voyage in take expanded {
@@ -26,7 +32,7 @@ pub fn build(plan: Plan, horizon: Moment) -> Schedule {
 
   var itineraries = List<Itinerary>()
   for ship: ShipId, _ in plan.ships { itineraries.push(follow(plan, ship, by_ship[Int(ship)])) }
-  Schedule { itineraries, dropped }
+  Schedule { itineraries, dropped, unreached }
 }
 
 // A ship finishes one voyage before it begins another.

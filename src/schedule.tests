@@ -88,3 +88,13 @@ test "a ship that moves to another port's service needs the distance, and the ti
   expect track_of(3, moved + "distance JPTYO JPUKB 720 nm")
     .contains("11.3 360 11.4 (720) 1.1 250 1.2 250 1.3 (720) 14.1")
 }
+
+// There are 24 hours from Tokyo to Nagoya, and 200 nm take 13:20 at 15 kn.
+test "a delay has to be made up by the next call, unless that's delayed too" {
+  late = shuttle + feeder + "delay JF 12 JPTYO by"
+  expect complaint("{late} 10h40m") == "accepted"
+  expect complaint("{late} 10h41m").starts_with("F would need 15.1 kn for 200 nm")
+  expect complaint("{late} 24h").starts_with("F would be in two places at once")
+  expect complaint("{late} 24h\ndelay JF 12 JPNGO by 14h") == "accepted"
+  expect complaint("{late} 24h\nskip JF 12 JPNGO") == "accepted"
+}

@@ -14,6 +14,7 @@ pub data Call {
   port: PortId,
   arrival: Moment,
   departure: Moment,
+  delay: Duration,  // The times above include it.
   status: Status,
 } where arrival <= departure
 
@@ -63,14 +64,16 @@ fn date_call(plan: Plan, id: ServiceId, voyage: Int, number: Int, first_slot: Sl
 
   port = service.rotation[stop - 1].port
   stay = first_slot.weeks_later(turn - service.first_voyage).stay(plan.ports[port].clock)
+  delay = service.delay(turn, stop)
   Call {
     service: id,
     voyage,
     number,
     ship: service.ship_of(voyage),
     port,
-    arrival: stay.arrival,
-    departure: stay.departure,
+    arrival: stay.arrival + delay,
+    departure: stay.departure + delay,
+    delay,
     status: status_of(service.cancels(voyage), service.skips(turn, stop)),
   }
 }
