@@ -1,0 +1,152 @@
+// Finds the journeys that are worth listing from a port.
+//
+// Every direct sailing is listed. A journey with transfers is listed only if no other leaves as
+// late, arrives as early and has as few transfers.
+//
+// This is the range form of RAPTOR, the round-based search for timetables. It takes the origin's
+// departures latest first, and gives each a round for every number of transfers. What later
+// departures have achieved is kept, so an earlier one only explores what it can improve.
+import ./itinerary { Itinerary }
+import ./journey { Journey, Ride }
+import ./period { Span }
+import ./plan { Port, PortId }
+import ./voyages { Call }
+
+pub type Transfers = Int where 0 <= it <= 9
+pub data Limits { max_transfers: Transfers, max_transit: Duration }
+
+pub type Network {
+  ports: [Port],
+  itineraries: [Itinerary],
+  departures: List<List<Departure>>,  // For each port, in order of time.
+}
+
+// A ship leaving port. `route` and `visit` are indexes into the itineraries.
+type Departure { time: Moment, route: Size, visit: Size }
+
+// What's known so far about the journeys that have at most some number of transfers.
+type Round {
+  earliest: List<Moment?>,  // The earliest arrival at each port.
+  // How many of each hub's departures, from its first, have yet to be boarded.
+  untried: List<Size>,
+}
+
+// The journeys of one round that beat all that was known, by destination.
+type Improvements = Map<PortId, Journey>
+
+pub fn Network.new(ports: [Port], itineraries: [Itinerary]) -> Network {
+  var departures = List.filled(ports.size, List<Departure>())
+  for route, ship in itineraries {
+    for visit, stop in ship.visits {
+      departures[Int(stop.call.port)].push(Departure { time: stop.call.departure, route, visit })
+    }
+  }
+
+  for edit list in departures { list.sort_by(departure => departure.time) }
+  Network { ports, itineraries, departures }
+}
+
+// Returns the journeys that leave `origin` during `span`, in no particular order. The itineraries
+// have to reach `limits.max_transit` past its end.
+pub fn Network.journeys_from(self, origin: PortId, span: Span, limits: Limits) -> List<Journey> {
+  unexplored = Round {
+    earliest: List<Moment?>.filled(@ports.size, none),
+    untried: @departures.map(list => list.size),
+  }
+
+  // Departures after the span are searched too, since they may beat one that's in it.
+  searched = @departures[Int(origin)]
+    .filter(departure => span.start <= departure.time < span.end + limits.max_transit)
+    .reversed()
+
+  var rounds = List.filled(limits.max_transfers + 1, unexplored), found = List<Journey>()
+  for together in searched.chunks_by(departure => departure.time) {
+    leaves = together[0].time
+    journeys = @explore(together, leaves + limits.max_transit, edit rounds)
+    if leaves < span.end { found.append(journeys) }
+  }
+
+  found
+}
+
+// Returns the journeys that begin with one of these departures, which are all at the same time.
+fn Network.explore(
+  self,
+  together: [Departure],
+  deadline: Moment,
+  edit rounds: List<Round>,
+) -> List<Journey> {
+  var found = List<Journey>(), improved = Improvements()
+  for departure in together {
+    for ride in @rides(departure, deadline) {
+      found.push(Journey { rides: [ride] })
+      if record(edit rounds, ride.discharge) {
+        improved[ride.discharge.port] = Journey { rides: [ride] }
+      }
+    }
+  }
+
+  for transfers in 1..rounds.size {
+    var next = Improvements()
+    for _, inbound in improved {
+      @transfer(inbound, deadline, edit rounds[transfers..], edit next)
+    }
+
+    found.append(next.values())
+    improved = next
+  }
+
+  found
+}
+
+// Extends a journey by each ship that it can catch where it ends, and keeps the improvements.
+// `rounds` begins with the one for the extended journeys.
+fn Network.transfer(
+  self,
+  inbound: Journey,
+  deadline: Moment,
+  edit rounds: [Round],
+  edit improved: Improvements,
+) {
+  hub = Int(inbound.destination().port)
+  while rounds[0].untried[hub] > 0 {
+    departure = @departures[hub][rounds[0].untried[hub] - 1]
+    outbound = @itineraries[departure.route].visits[departure.visit].call
+    if not journey.can_transfer(@ports, inbound.destination(), outbound) { break }
+
+    rounds[0].untried[hub] -= 1
+    for ride in @rides(departure, deadline) {
+      if ride.discharge.port != inbound.origin().port and record(edit rounds, ride.discharge) {
+        improved[ride.discharge.port] = Journey { rides: copy inbound.rides + [ride] }
+      }
+    }
+  }
+}
+
+// Returns a ride to the ship's next call at each port, until the deadline, or until it comes back
+// to this port or has to be empty.
+fn Network.rides(self, departure: Departure, deadline: Moment) -> List<Ride> {
+  route = @itineraries[departure.route]
+  from = route.visits[departure.visit].call.port
+  var rides = List<Ride>()
+  for index in departure.visit + 1..route.visits.size {
+    visit = route.visits[index]
+    if not visit.has_cargo or visit.call.port == from or visit.call.arrival > deadline { break }
+    if rides.any(ride => ride.discharge.port == visit.call.port) { continue }
+    rides.push(Ride(route, departure.visit, index))
+  }
+
+  rides
+}
+
+// Returns whether this is the first round's earliest arrival at that port, and if so records it.
+// It counts for the later rounds too, which allow more transfers.
+fn record(edit rounds: [Round], call: Call) -> Bool {
+  for index in 0..rounds.size {
+    edit earliest = rounds[index].earliest[Int(call.port)]
+    if earliest is some(best) and best <= call.arrival { return index > 0 }
+    earliest = call.arrival
+  }
+
+  true
+}

@@ -1,0 +1,95 @@
+import ./helpers { day, feeder, moment, shuttle }
+import ./parser
+import ./period { Period }
+import ./schedule
+import ./units
+
+const usual = Limits { max_transfers: 2, max_transit: 30 * 24h }
+
+// Lists the journeys that leave by 14 March, each as its rides' calls and its transit hours.
+fn between(text: Str, from: Str, to: Str, limits: Limits = usual) -> List<Text> {
+  plan = parser.parse(text)
+  origin = plan.ports.find_where(port => port.code == from) else panic("no such port")
+  span = Period { first: day("2027-03-01"), last: day("2027-03-14") }.at(plan.ports[origin])
+  dated = schedule.build(plan, moment("2027-05-01T00:00:00Z"))
+  Network(plan.ports, dated.itineraries)
+    .journeys_from(PortId.at(plan.ports, origin), span, limits)
+    .filter(found => plan.ports[found.destination().port].code == to)
+    .sorted_by(found => (found.origin().departure, found.transit()))
+    .map(found => "{found.rides.map(show).join(" ")} in {units.hours_text(found.transit())}")
+}
+
+fn show(ride: Ride) -> Text {
+  "{ride.load.voyage}.{ride.load.number}-{ride.discharge.voyage}.{ride.discharge.number}"
+}
+
+// By the ports' clocks, these crossings seem to take 142 hours eastward and 170 westward.
+test "transit hours are exact across the date line, and across a change of clocks" {
+  expect between(shuttle, "JPTYO", "USLAX") == ["1.1-1.2 in 159:00", "2.1-2.2 in 158:00"]
+  expect between(shuttle, "USLAX", "JPTYO") == ["1.2-3.1 in 153:00"]
+}
+
+test "a ship can arrive the day before it left" {
+  samoa = """
+    port WSAPW Apia Pacific/Apia cutoff 6h
+    port ASPPG "Pago Pago" Pacific/Pago_Pago cutoff 6h
+    ship L Lupe max 14 kn
+    service SA Samoa starts 2027-03-09 voyage 1
+      ships L
+      call WSAPW Tue 02:00 to Tue 08:00 then 80 nm at 10 kn
+      call ASPPG Mon 16:00 to Mon 22:20 then 80 nm at 10 kn
+    """
+  expect between(samoa, "WSAPW", "ASPPG") == ["1.1-1.2 in 8:00"]
+  expect between(samoa, "ASPPG", "WSAPW") == ["1.2-2.1 in 147:40"]
+}
+
+// The shuttle reaches Tokyo on Monday at 08:00, and the feeder leaves 24 hours later. Voyage 2 is
+// canceled, so that cargo which misses the feeder isn't beaten by next week's shuttle.
+fn to_kobe(handling: Str, exceptions: Str = "", limits: Limits = usual) -> List<Text> {
+  plan = shuttle.replace("hub 12h", handling) + feeder + "cancel TP 2\n{exceptions}"
+  between(plan, "USLAX", "JPUKB", limits)
+}
+
+test "a transfer needs a hub, and its handling time to the minute" {
+  expect to_kobe("hub 24h") == ["1.2-3.1 13.1-13.3 in 249:00"]
+  expect to_kobe("hub 24h1m") == ["1.2-3.1 14.1-14.3 in 417:00"]
+  expect to_kobe("hub 24h", "delay TP 3 JPTYO by 0h1m") == ["1.2-3.1 14.1-14.3 in 417:00"]
+  expect to_kobe("").is_empty()
+}
+
+test "a call that isn't made is never an origin, a transfer or a destination" {
+  expect to_kobe("hub 24h", "skip TP 1 USLAX").is_empty()
+  expect to_kobe("hub 24h", "skip TP 3 JPTYO").is_empty()
+  expect to_kobe("hub 24h", each("skip JF 13 JPTYO", "skip JF 13 JPUKB", "cancel JF 13"))
+    == ["1.2-3.1 14.1-14.3 in 417:00"]
+}
+
+test "cargo that's brought home to a closing call can transfer there" {
+  expect to_kobe("hub 24h", "cancel TP 3") == ["1.2-1.3 13.1-13.3 in 249:00"]
+}
+
+test "cargo stays aboard into a ship's next turn, but doesn't jump to its replacement" {
+  expect between(shuttle + feeder, "JPUKB", "JPNGO")
+    == ["11.3-12.2 in 108:00", "12.3-13.2 in 108:00"]
+  expect between(
+    shuttle + feeder + "ship G Ginga max 15 kn\nreplace JF 13 with G",
+    "JPUKB",
+    "JPNGO",
+  ) == ["11.3-12.2 in 108:00", "12.3-12.4 14.1-14.2 in 276:00"]
+}
+
+test "the limits on transfers and transit are kept" {
+  expect to_kobe("hub 24h", "", Limits { ..usual, max_transfers: 0 }).is_empty()
+  expect to_kobe("hub 24h", "", Limits { max_transfers: 1, max_transit: 249h }).size == 1
+  expect to_kobe("hub 24h", "", Limits { ..usual, max_transit: 249h - 1m }).is_empty()
+}
+
+test "a connection is left out if a later departure arrives as early" {
+  expect between(shuttle + feeder, "JPUKB", "USLAX").size == 2
+  expect between(shuttle + feeder + "cancel TP 3", "JPUKB", "USLAX")
+    == ["12.3-13.1 4.1-4.2 in 398:00"]
+}
+
+test "the later departure may be after the period" {
+  expect between(shuttle + feeder + "cancel JF 13", "USLAX", "JPUKB").is_empty()
+}
