@@ -8,7 +8,7 @@ import ./units
 import ./voyages { Call }
 
 // A call, with how its ship gets there and where it goes on to.
-pub type Entry { call: Call, approach: Approach? = none, next_port: PortId? = none }
+pub type Entry { pub readonly call: Call, approach: Approach? = none, next_port: PortId? = none }
 type Approach { from: Call, miles: Size }
 
 // Returns the calls that lie at least partly in the period, in order of arrival.

@@ -4,20 +4,26 @@ import error
 import io
 import system
 import ./call_sheets
+import ./connection_sheet
+import ./connections { Limits, Network }
 import ./folder
 import ./parser
 import ./period { Period }
 import ./plan { Day, Mistake, Plan, PortId, ShipId }
-import ./schedule
+import ./schedule { Schedule }
 import ./sheet { Format }
 
-// Expands a container line's port loops into dated voyages, and writes sheets for ships and ports.
+type Days = Int where 1 <= it <= 999
+
+// Expands a container line's port loops into ship schedules, arrival sheets and sailing tables.
 data Options {
   plan: cli.File,
-  from: Day,               // the first day of the sheets, as YYYY-MM-DD
-  to: Day,                 // their last day
-  out: cli.File,           // the folder for the sheets, which replace those of an earlier run
+  from: Day,  // the first day of the sheets, as YYYY-MM-DD
+  to: Day,  // their last day
+  out: cli.File,  // the folder for the sheets, which replace those of an earlier run
   format: Format = :text,  // how to lay them out
+  max_transfers: connections.Transfers = 2,  // how often cargo may change ships
+  max_days: Days = 90,  // the longest transit to list
 } where from <= to, "--from is after --to"
 
 Options is cli.Cli {
@@ -25,20 +31,24 @@ Options is cli.Cli {
   from as "--from DATE",
   to as "--to DATE",
   out as "--out FOLDER",
-  format as "--format"
+  format as "--format",
+  max_transfers as "--max-transfers N",
+  max_days as "--max-days N"
 }
 
-// Voyages are scheduled past the period, far enough to know each ship's next port.
-fn horizon(plan: Plan, period: Period) -> Moment {
-  longest_loop =
+// Voyages are scheduled past the period, until its last cargo has arrived and each ship's next port
+// is known.
+fn horizon(plan: Plan, period: Period, limits: Limits) -> Moment {
+  loop_weeks =
     plan.services.map(service => service.ships.size).max() else panic("a plan has a service")
-  period.end(plan) + longest_loop * 7 * 24h
+  period.end(plan) + max(limits.max_transit, loop_weeks * 7 * 24h)
 }
 
 fn run(options: Options) {
   plan = parser.parse(io.read_text(options.plan.path()))
   period = Period { first: options.from, last: options.to }
-  dated = schedule.build(plan, horizon(plan, period))
+  limits = Limits { max_transfers: options.max_transfers, max_transit: options.max_days * 24h }
+  dated = schedule.build(plan, horizon(plan, period, limits))
 
   // A mistyped voyage number would otherwise leave a skipped call on sale, with no sign of it.
   for (service, voyage) in dated.unreached {
@@ -46,21 +56,36 @@ fn run(options: Options) {
     io.print_error("sailings: note: {name} is beyond these sheets, so its exceptions aren't used")
   }
 
+  publish(plan, dated, period, limits, options.format, options.out.path())
+}
+
+// Makes one sheet at a time, so that a large network's tables are never all in memory.
+fn publish(plan: Plan, dated: Schedule, period: Period, limits: Limits, format: Format, out: Path) {
   calls = call_sheets.entries(plan, dated, period)
-  format = options.format
-  folder.replace(options.out.path(), add => {
+  network = Network(plan.ports, dated.itineraries)
+  var sailings = 0
+  folder.replace(out, add => {
     for id: ShipId, ship in plan.ships {
-      ship_sheet = call_sheets.ship_sheet(plan, calls, id, period, format)
-      add("ships/{ship.code}.{format.extension}", ship_sheet.render(format))
+      voyages = call_sheets.ship_sheet(plan, calls, id, period, format)
+      add("ships/{ship.code}.{format.extension}", voyages.render(format))
     }
 
     for id: PortId, port in plan.ports {
-      port_sheet = call_sheets.port_sheet(plan, calls, id, period, format)
-      add("ports/{port.code}.{format.extension}", port_sheet.render(format))
+      arrivals = call_sheets.port_sheet(plan, calls, id, period, format)
+      add("ports/{port.code}.{format.extension}", arrivals.render(format))
+
+      journeys = network.journeys_from(id, period.at(port), limits)
+      sailings += journeys.size
+      offers = connection_sheet.build(plan, journeys, port, period, format)
+      add("connections/{port.code}.{format.extension}", offers.render(format))
     }
   })
 
-  Console.print("Wrote {calls.size.with_noun("call", "calls")}.")
+  dropped = calls.count(entry => entry.call.status is not :made)
+  Console.print(
+    "Wrote {calls.size.with_noun("call", "calls")} ({dropped} skipped or canceled) and "
+      + "{sailings.with_noun("port-to-port sailing", "port-to-port sailings")}."
+  )
 }
 
 fn report(exit_code: u8, message: Str) -> u8 {

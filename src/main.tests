@@ -2,7 +2,7 @@
 import server/scenarios {
   CommandResult, check_all_or_nothing, check_concurrent, read_file, run_command, write_file,
 }
-import ./helpers { shuttle }
+import ./helpers { feeder, shuttle }
 
 const first_week = "plan --from 2027-03-01 --to 2027-03-07 --out sheets"
 const second_week = "plan --from 2027-03-08 --to 2027-03-14 --out sheets"
@@ -13,7 +13,10 @@ fn with_plan(text: Str, scene: fn()) {
 
 test "writes a sheet for each ship and port" with scenarios {
   with_plan(shuttle, () => {
-    expect run_command(first_week) == CommandResult { stdout: "Wrote 2 calls.\n" }
+    expect run_command(first_week) == CommandResult {
+      stdout: "Wrote 2 calls (0 skipped or canceled) and 1 port-to-port sailing.\n",
+    }
+
     expect read_file("sheets/ships/A.txt") == """
       Schedule of Aurora (A), 2027-03-01 to 2027-03-07
       Times are local. Miles and knots are from the previous call. Top speed 36.0 kn.
@@ -26,6 +29,38 @@ test "writes a sheet for each ship and port" with scenarios {
     for name in ["ships/B.txt", "ports/JPTYO.txt", "ports/USLAX.txt"] {
       expect read_file("sheets/{name}") is not none
     }
+  })
+}
+
+test "a port-to-port table has deadlines, transit hours and a line for each ship" with scenarios {
+  with_plan(shuttle + feeder + "skip JF 13 JPNGO", () => {
+    expect run_command(second_week).exit_code == 0
+    expect read_file("sheets/connections/USLAX.txt") == """
+      Sailings from Los Angeles (USLAX), 2027-03-08 to 2027-03-14
+      Times are local. Each further line of a sailing is a transfer.
+
+      No.  Destination  Cargo deadline               Transit hours  From   Departs                      To     Arrives                      Service  Voyage  Ship
+        1  JPTYO        Fri 2027-03-05 18:00 -08:00         153:00  USLAX  Mon 2027-03-08 06:00 -08:00  JPTYO  Mon 2027-03-15 08:00 +09:00  TP            1  Aurora
+        2  JPUKB        Fri 2027-03-05 18:00 -08:00         249:00  USLAX  Mon 2027-03-08 06:00 -08:00  JPTYO  Mon 2027-03-15 08:00 +09:00  TP            1  Aurora
+                                                                    JPTYO  Tue 2027-03-16 08:00 +09:00  JPUKB  Fri 2027-03-19 08:00 +09:00  JF           13  Fuji
+
+      """
+
+    for limit in ["--max-transfers 0", "--max-days 10"] {
+      expect run_command("{second_week} {limit}").exit_code == 0
+      expect read_file("sheets/connections/USLAX.txt") is some(text)
+        and text.contains("153:00")
+        and not text.contains("JPUKB")
+    }
+  })
+}
+
+const example: Str = embed "../examples/pacific.plan"
+
+test "the example, which has every kind of line, can be sailed" with scenarios {
+  with_plan(example, () => {
+    march = run_command("plan --from 2027-03-01 --to 2027-03-31 --out sheets --format csv")
+    expect march.stdout.starts_with("Wrote 57 calls (5 skipped or canceled)") and march.stderr == ""
   })
 }
 
