@@ -22,7 +22,7 @@ pub fn entries(plan: Plan, schedule: Schedule, period: Period) -> List<Entry> {
   all.retain(
     entry => spans[Int(entry.call.port)].overlaps(entry.call.arrival, entry.call.departure)
   )
-  all.sort_by(entry => entry.call.arrival)
+  all.sort_by(entry => (entry.call.arrival, entry.call.service, entry.call.voyage))
   all
 }
 

@@ -52,7 +52,7 @@ test "the sheets show a canceled sailing, a replacement and a closing call" {
   times = "2027-03-15T08:00+09:00,2027-03-15T20:00+09:00"
   closing = "{times},Aurora,TP,1,3,USLAX,,,discharge only"
   expect rows(shuttle + "cancel TP 3", :port(0), "15", "15")
-    == ["CANCELED,,Aurora,TP,3,1,,,,was due 2027-03-15T08:00+09:00", closing]
+    == [closing, "CANCELED,,Aurora,TP,3,1,,,,was due 2027-03-15T08:00+09:00"]
   expect rows(shuttle + "ship C Castor max 36 kn\nreplace TP 3 with C", :port(0), "15", "15")
     == [closing, "{times},Castor,TP,3,1,,USLAX,2027-03-14T08:00+09:00,replaces Aurora"]
 }
