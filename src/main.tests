@@ -1,8 +1,11 @@
 // These tests run the real main on a simulated machine.
+import csv
+import zone
 import server/scenarios {
   CommandResult, check_all_or_nothing, check_concurrent, read_file, run_command, write_file,
 }
-import ./helpers { feeder, shuttle }
+import ./helpers { feeder, moment, shuttle }
+import ./model { Berthing, Place, Trip, World }
 
 const first_week = "plan --from 2027-03-01 --to 2027-03-07 --out sheets"
 const second_week = "plan --from 2027-03-08 --to 2027-03-14 --out sheets"
@@ -119,4 +122,131 @@ test "whatever fails, the sheets are all old or all new" with scenarios {
 
 test "two runs at once act as if one came after the other" with scenarios {
   with_plan(shuttle, () => check_concurrent(first_week, second_week, busy: ["busy"]))
+}
+
+data CallRow { service: Text, voyage: Int, call: Int, arrives: Text, departs: Text }
+
+CallRow is csv.Csv {
+  service as "Service",
+  voyage as "Voyage",
+  call as "Call",
+  arrives as "Arrives",
+  departs as "Departs"
+}
+
+data RideRow {
+  number: Int,
+  destination: Text,
+  deadline: Text,
+  transit: Text,
+  from: Text,
+  departs: Text,
+  to: Text,
+  arrives: Text,
+  ship: Text,
+}
+
+RideRow is csv.Csv {
+  number as "No.",
+  destination as "Destination",
+  deadline as "Cargo deadline",
+  transit as "Transit hours",
+  from as "From",
+  departs as "Departs",
+  to as "To",
+  arrives as "Arrives",
+  ship as "Ship"
+}
+
+fn written(name: Str) -> Text { read_file("sheets/{name}.csv") else panic("no such sheet") }
+
+fn model_hour(cell: Str) -> Int {
+  shown = zone.parse_iso8601(cell)?.moment() else panic("not a time with an offset")
+  (shown - moment("2027-03-01T00:00:00Z")) / 1h
+}
+
+fn model_place(code: Str) -> Place {
+  Place.from_name(code.lower_ascii()) else panic("no such port")
+}
+
+fn check_calls(sheet_name: Str, calls: [Berthing]) {
+  listed = csv.decode<CallRow>(written(sheet_name), ',').map(row => {
+    times: Text = if row.departs == "" {
+      row.arrives.lower_ascii()
+    } else {
+      "{model_hour(row.arrives)} {model_hour(row.departs)}"
+    }
+
+    "{row.service} {row.voyage} {row.call} {times}"
+  })
+
+  expected = calls.filter(call => call.is_in_period()).map(call => {
+    times: Text = if call.fate is :made {
+      "{call.arrival} {call.departure}"
+    } else {
+      call.fate.name
+    }
+
+    "S{call.service} {call.voyage} {call.number} {times}"
+  })
+
+  expect listed.sorted() == expected.sorted()
+}
+
+// Checks that cargo could really travel as each sailing of a table says, and returns them as trips.
+fn checked_trips(world: World, origin: Place) -> List<Trip> {
+  hops = world.hops()
+  var trips = List<Trip>()
+  for _, rows in csv.decode<RideRow>(written("connections/{origin.code()}"), ',')
+      .group_by(row => row.number) {
+    leaves = model_hour(rows[0].departs)
+    var at = origin, arrives = leaves
+    for index, row in rows {
+      departs = model_hour(row.departs)
+      if index > 0 {
+        expect world.handling.get(at) is some(hours) and departs - arrives >= hours
+      }
+
+      expect model_place(row.from) == at
+      ride = (row.ship, at, departs, model_place(row.to), model_hour(row.arrives))
+      expect hops.any(hop => (hop.ship, hop.from, hop.leaves, hop.to, hop.arrives) == ride)
+      at = model_place(row.to)
+      arrives = model_hour(row.arrives)
+    }
+
+    expect rows[0].destination == at.code() and rows[0].transit == "{arrives - leaves}:00"
+    berths = model_hour(rows[0].deadline) + model.cutoff
+    expect world.calls.any(
+      call => call.ship == rows[0].ship and call.departure == leaves and call.arrival == berths
+    )
+    trips.push(Trip { from: origin, leaves, to: at, arrives, transfers: rows.size - 1 })
+  }
+
+  trips
+}
+
+test "every sheet of a random network matches the model" (seed: u32) with scenarios {
+  set_time_limit(120s)
+  world = model.generate(seed)
+  with_plan(world.plan, () => {
+    outcome = run_command("plan {model.options} --out sheets --format csv")
+    if not world.can_be_sailed() {
+      expect outcome.exit_code == 1
+      expect outcome.stderr.contains("two places at once") or outcome.stderr.contains("top speed")
+      return
+    }
+
+    expect outcome.stderr == "" and outcome.exit_code == 0
+    for ship, _ in world.top_speeds {
+      check_calls("ships/{ship}", world.calls.filter(call => call.ship == ship))
+    }
+
+    var listed = List<Trip>()
+    for place in Place.all {
+      check_calls("ports/{place.code()}", world.calls.filter(call => call.place == place))
+      listed.append(checked_trips(world, place))
+    }
+
+    expect listed.map(trip => "{trip}").sorted() == world.trips().map(trip => "{trip}").sorted()
+  })
 }
