@@ -225,8 +225,7 @@ fn checked_trips(world: World, origin: Place) -> List<Trip> {
   trips
 }
 
-test "every sheet of a random network matches the model" (seed: u32) with scenarios {
-  set_time_limit(120s)
+fn compare_with_model(seed: u32) {
   world = model.generate(seed)
   with_plan(world.plan, () => {
     outcome = run_command("plan {model.options} --out sheets --format csv")
@@ -249,4 +248,14 @@ test "every sheet of a random network matches the model" (seed: u32) with scenar
 
     expect listed.map(trip => "{trip}").sorted() == world.trips().map(trip => "{trip}").sorted()
   })
+}
+
+test "every sheet of a random network matches the model" (seed: u32) with scenarios {
+  set_time_limit(120s)
+  compare_with_model(seed)
+}
+
+test "a spare that's booked twice on one loop isn't asked for that loop's own distance"
+    with scenarios {
+  compare_with_model(2227921693)
 }

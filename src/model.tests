@@ -189,8 +189,14 @@ fn weekly(hour: Int) -> Text {
   "{weekday} {hour.floor_mod(24).zero_pad(2)}:00"
 }
 
+// A ship takes its voyages in the order in which it joins them.
 fn World.track(self, ship: Str) -> List<Berthing> {
-  @calls.filter(call => call.ship == ship and call.fate is not :canceled)
+  own = @calls.filter(call => call.ship == ship and call.fate is not :canceled)
+  own
+    .group_by(call => call.voyage)
+    .values()
+    .sorted_by(calls => calls.filter(call => call.fate is :made)[0].arrival)
+    .flat_map(calls => calls)
 }
 
 pub fn World.can_be_sailed(self) -> Bool {

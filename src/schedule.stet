@@ -103,10 +103,7 @@ fn leg_miles(plan: Plan, from: Call, to: Call) -> units.Miles? {
   if to.service != from.service or from.is_closing(plan) { return none }
   service = plan.services[from.service]
   continues = to.voyage == from.voyage and to.number == from.number + 1
-  comes_around = from.number == service.rotation.size
-    and to.voyage == service.next_turn(from.voyage)
-    and to.number == 1
-
+  comes_around = from.number == service.rotation.size and to.number == 1
   if continues or comes_around { service.rotation[from.number - 1].miles } else { none }
 }
 
