@@ -16,7 +16,7 @@ pub type Transfers = Int where 0 <= it <= 9
 pub data Limits { max_transfers: Transfers, max_transit: Duration }
 
 pub type Network {
-  ports: [Port],
+  pub readonly ports: [Port],
   itineraries: [Itinerary],
   departures: List<List<Departure>>,  // For each port, in order of time.
 }
@@ -35,6 +35,8 @@ type Round {
 type Improvements = Map<PortId, Journey>
 
 pub fn Network.new(ports: [Port], itineraries: [Itinerary]) -> Network {
+  claim identical(result.ports, ports)
+
   var departures = List.filled(ports.size, List<Departure>())
   for route, ship in itineraries {
     for visit, stop in ship.visits {
@@ -49,6 +51,9 @@ pub fn Network.new(ports: [Port], itineraries: [Itinerary]) -> Network {
 // Returns the journeys that leave `origin` during `span`, in no particular order. The itineraries
 // have to reach `limits.max_transit` past its end.
 pub fn Network.journeys_from(self, origin: PortId, span: Span, limits: Limits) -> List<Journey> {
+  // Cargo changes ships only at a hub, and always has its handling time.
+  claim every listed in result { listed.connects(@ports) }
+
   unexplored = Round {
     earliest: List<Moment?>.filled(@ports.size, none),
     untried: @departures.map(list => list.size),
@@ -76,6 +81,8 @@ fn Network.explore(
   deadline: Moment,
   edit rounds: List<Round>,
 ) -> List<Journey> {
+  claim every listed in result { listed.connects(@ports) }
+
   var found = List<Journey>(), improved = Improvements()
   for departure in together {
     for ride in @rides(departure, deadline) {
@@ -108,24 +115,33 @@ fn Network.transfer(
   edit rounds: [Round],
   edit improved: Improvements,
 ) {
+  proved require inbound.connects(@ports)
+  proved require every _, kept in improved { kept.connects(@ports) }
+  claim every _, kept in improved { kept.connects(@ports) }
+
   hub = Int(inbound.destination().port)
   while rounds[0].untried[hub] > 0 {
     departure = @departures[hub][rounds[0].untried[hub] - 1]
-    outbound = @itineraries[departure.route].visits[departure.visit].call
-    if not journey.can_transfer(@ports, inbound.destination(), outbound) { break }
+    if not journey.can_transfer(@ports, inbound.destination(), @call_at(departure)) { break }
 
     rounds[0].untried[hub] -= 1
     for ride in @rides(departure, deadline) {
       if ride.discharge.port != inbound.origin().port and record(edit rounds, ride.discharge) {
-        improved[ride.discharge.port] = Journey { rides: copy inbound.rides + [ride] }
+        improved[ride.discharge.port] = inbound.followed_by(ride, @ports)
       }
     }
   }
 }
 
+fn Network.call_at(self, departure: Departure) -> Call {
+  @itineraries[departure.route].visits[departure.visit].call
+}
+
 // Returns a ride to the ship's next call at each port, until the deadline, or until it comes back
 // to this port or has to be empty.
 fn Network.rides(self, departure: Departure, deadline: Moment) -> List<Ride> {
+  claim every ride in result { ride.load == @call_at(departure) }
+
   route = @itineraries[departure.route]
   from = route.visits[departure.visit].call.port
   var rides = List<Ride>()

@@ -22,11 +22,42 @@ pub fn Journey.destination(self) -> Call { @rides[@rides.size - 1].discharge }
 pub fn Journey.transfers(self) -> Size { @rides.size - 1 }
 
 // Both ends are real times, so no port's clock or calendar comes into it.
-pub fn Journey.transit(self) -> Duration { @destination().arrival - @origin().departure }
+pub fn Journey.transit(self) -> Duration {
+  claim result.micros()
+    == @rides[@rides.size - 1].discharge.arrival.micros() - @rides[0].load.departure.micros()
+
+  @destination().arrival - @origin().departure
+}
+
+pub fn Journey.followed_by(self, ride: Ride, ports: [Port]) -> Journey {
+  proved require @connects(ports), allows_handling(ports, @destination(), ride.load)
+  claim result.connects(ports) and result.rides == @rides + [ride]
+
+  Journey { rides: @rides + [ride] }
+}
 
 // Whether cargo that's discharged at one call can be loaded at the other.
 pub fn can_transfer(ports: [Port], inbound: Call, outbound: Call) -> Bool {
+  claim result == allows_handling(ports, inbound, outbound)
+
+  // Cargo is never booked on a ship that leaves before it gets there.
+  claim if result { inbound.arrival <= outbound.departure }
+
   inbound.port == outbound.port
     and ports[Int(inbound.port)].handling is some(handling)
     and outbound.departure - inbound.arrival >= handling
+}
+
+// Both calls are at the same hub, and its handling time fits between them.
+pub spec fn allows_handling(ports: [Port], inbound: Call, outbound: Call) -> Bool {
+  inbound.port == outbound.port
+    and ports.get(Int(outbound.port)) is some(hub)
+    and hub.handling is some(handling)
+    and inbound.arrival.micros() + handling.micros() <= outbound.departure.micros()
+}
+
+pub spec fn Journey.connects(self, ports: [Port]) -> Bool {
+  every i in 1..@rides.size {
+    allows_handling(ports, @rides[i - 1].discharge, @rides[i].load)
+  }
 }

@@ -2,7 +2,7 @@
 import time
 import ./berth { MinuteOfWeek }
 import ./plan { Day, Mistake }
-import ./units { Knots, Miles, Speed }
+import ./units { Hours, Knots, Miles, Speed }
 
 pub type Line { number: Int, words: List<Text>, position: Size = 0 }
 
@@ -103,7 +103,7 @@ pub fn Line.speed(edit self) -> Speed {
   speed
 }
 
-pub fn Line.hours(edit self) -> Duration {
+pub fn Line.hours(edit self) -> Hours {
   @value("up to 9999 hours, such as 24h or 1h30m", parse_hours)
 }
 

@@ -2,7 +2,7 @@
 import time
 import zone { Zone }
 import ./berth { Window }
-import ./units { Miles, Speed }
+import ./units { Hours, Miles, Speed }
 
 pub type PortId = index of Plan.ports
 pub type ShipId = index of Plan.ships
@@ -25,8 +25,8 @@ pub data Port {
   code: Text,
   name: Text,
   clock: Zone,
-  cutoff: Duration,     // How long before its ship arrives cargo has to be at the terminal.
-  handling: Duration?,  // The least time in which cargo can change ships. Only a hub has one.
+  cutoff: Hours,     // How long before its ship arrives cargo has to be at the terminal.
+  handling: Hours?,  // The least time in which cargo can change ships. Only a hub has one.
 }
 
 pub data Ship { code: Text, name: Text, top_speed: Speed }

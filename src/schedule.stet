@@ -13,6 +13,20 @@ pub data Schedule {
 
 // Schedules every voyage that's due to begin by `horizon`, or fails if a ship couldn't sail them.
 pub fn build(plan: Plan, horizon: Moment) -> Schedule {
+  // No ship makes a call that the planners skipped or canceled.
+  claim if succeeds {
+    every route in result.itineraries {
+      every visit in route.visits { visit.call.heeds_exceptions(plan) }
+    }
+  }
+
+  // Each ship has one itinerary, which is held to its own top speed.
+  claim if succeeds {
+    result.itineraries.size == plan.ships.size and every i, route in result.itineraries {
+      Int(route.ship) == i and route.top_speed == plan.ships[i].top_speed
+    }
+  }
+
   var by_ship = List.filled(plan.ships.size, List<Voyage>()), dropped = List<Call>()
   var unreached = List<(ServiceId, Int)>()
   for id: ServiceId, service in plan.services {
@@ -37,6 +51,15 @@ pub fn build(plan: Plan, horizon: Moment) -> Schedule {
 
 // A ship finishes one voyage before it begins another.
 fn follow(plan: Plan, ship: ShipId, assigned: [Voyage]) -> Itinerary {
+  proved require every voyage in assigned { voyage.heeds_exceptions(plan) }
+  claim if succeeds {
+    every visit in result.visits { visit.call.heeds_exceptions(plan) }
+  }
+
+  claim if succeeds {
+    result.ship == ship and result.top_speed == plan.ships[ship].top_speed
+  }
+
   track = assigned.sorted_by(first_arrival).flat_map(voyage => voyage.calls)
   var route = Itinerary(ship, plan.ships[ship].top_speed), last_made: Int? = none
   for index, call in track {

@@ -4,6 +4,7 @@
 pub type Miles = Int where 0 <= it <= 99_999
 pub type Knots = Decimal(1)
 pub type Speed = Knots where 1 <= it <= 99.9
+pub type Hours = Duration where it >= 0s
 
 // A mile takes ten hours at a tenth of a knot.
 const micros_per_mile_at_a_tenth = 36_000_000_000

@@ -24,10 +24,33 @@ pub fn Call.cargo_deadline(self, plan: Plan) -> Moment { @arrival - plan.ports[@
 // voyage gets a closing call there, only to discharge, so that homeward cargo isn't stranded.
 pub fn Call.is_closing(self, plan: Plan) -> Bool { @number > plan.services[@service].rotation.size }
 
+// A call is made unless the planners canceled its voyage, or skipped the call in its berth window.
+pub spec fn Call.heeds_exceptions(self, plan: Plan) -> Bool {
+  service = plan.services.get(Int(@service)) else return false
+  is_canceled = service.exceptions.get(@voyage) is some(own) and own.is_canceled
+  is_skipped = if @number <= service.rotation.size {
+    service.exceptions.get(@voyage) is some(own) and own.skipped.has(@number)
+  } else {
+    any voyage, next in service.exceptions {
+      voyage == @voyage + service.ships.size and next.skipped.has(1)
+    }
+  }
+
+  (@status is :made) == not (is_canceled or is_skipped)
+}
+
 pub data Voyage { ship: ShipId, calls: List<Call> }
+
+pub spec fn Voyage.heeds_exceptions(self, plan: Plan) -> Bool {
+  every call in @calls { call.heeds_exceptions(plan) }
+}
 
 // Returns the service's voyages, from its first to the last that's due to begin by `horizon`.
 pub fn expand(plan: Plan, id: ServiceId, horizon: Moment) -> List<Voyage> {
+  claim if succeeds {
+    every voyage in result { voyage.heeds_exceptions(plan) }
+  }
+
   service = plan.services[id]
   home = plan.ports[service.rotation[0].port]
   slots = first_voyage_slots(plan, service)
@@ -53,6 +76,8 @@ pub fn expand(plan: Plan, id: ServiceId, horizon: Moment) -> List<Voyage> {
 
 // Every voyage keeps the first one's local times, so a change of clocks never shifts a window.
 fn date_call(plan: Plan, id: ServiceId, voyage: Int, number: Int, first_slot: Slot) -> Call {
+  claim if succeeds { result.heeds_exceptions(plan) }
+
   service = plan.services[id]
 
   // A closing call has the berth window of the next turn's first call, and shares its exceptions.
