@@ -102,7 +102,7 @@ fn main() -> u8 {
         "the --out folder has \"{file.name}\" in it, which this program didn't write. Move that, or choose another folder",
       )
       io.Error(e) => report(2, "{e}")
-      error.Error(e) => report(2, "couldn't write the sheets: {e}")
+      error.Error(e) => report(2, "couldn't write the --out folder: {e}")
     }
   }
 

@@ -46,6 +46,7 @@ expect_exit 2 march sheets/plan --out sheets
 expect_exit 2 march sheets/plan --out link
 expect_exit 2 march plan --out .
 expect_exit 2 march plan --out plan
+expect_text err "couldn't write the --out folder"
 cmp plan sheets/plan
 
 expect_exit 2 march missing --out other
