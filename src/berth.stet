@@ -1,6 +1,6 @@
 // Weekly berth windows, and how a port's clock relates to real time.
 import time
-import zone { LocalTime, Zone }
+import zone { Zone }
 
 pub const minutes_per_day = 24 * 60
 pub const minutes_per_week = 7 * minutes_per_day
@@ -20,17 +20,86 @@ pub data Stay { arrival: Moment, departure: Moment } where arrival <= departure
 
 pub data PastCalendar {}
 
+// No clock is this far from UTC.
+const beyond_any_offset = 8 * 24h
+
+// Whether the clock shows this time or a later one. Each side of the date line has its own offset.
+pub spec fn has_reached(clock: Zone, minutes: Int, at: Moment) -> Bool {
+  at.micros() + clock.offset_at(at).seconds * 1_000_000 >= minutes * 60_000_000
+}
+
+// Whether `at` is the real time that a berth time means: the first at which the clock reaches it.
+pub spec fn means(clock: Zone, minutes: Int, at: Moment) -> Bool {
+  has_reached(clock, minutes, at) and every earlier: Moment {
+    if earlier < at { not has_reached(clock, minutes, earlier) }
+  }
+}
+
+// Weeks run from Monday to Sunday, and 1970 began on a Thursday.
+pub spec fn week_number(minutes: Int) -> Int {
+  (minutes + 3 * minutes_per_day).floor_div(minutes_per_week)
+}
+
+spec fn minute_of_week(minutes: Int) -> Int {
+  (minutes + 3 * minutes_per_day).floor_mod(minutes_per_week)
+}
+
+// Whether the slot is this window, in some week.
+pub spec fn Window.has(self, slot: Slot) -> Bool {
+  minute_of_week(slot.opens) == @opens
+    and minute_of_week(slot.closes) == @closes
+    and 0 <= slot.closes - slot.opens < minutes_per_week
+}
+
+// Whether the time is in the years 0 to 9999.
+spec fn is_in_calendar(minutes: Int) -> Bool {
+  time.min_millis <= minutes * 60_000 <= time.max_millis
+}
+
 // Returns the window in the week, from Monday to Sunday, that has this date.
 pub fn Window.in_week_of(self, date: time.Date) -> Slot {
-  opens = date.monday().day_number() * minutes_per_day + @opens
+  claim @has(result)
+  claim week_number(result.opens) == week_number(date.day_number() * minutes_per_day)
+
+  monday = date.day_number() + 1 - date.weekday()
+  opens = monday * minutes_per_day + @opens
   Slot { opens, closes: opens + (@closes - @opens).floor_mod(minutes_per_week) }
 }
 
 // Returns the first window that opens at or after `ready`.
 pub fn Window.first_from(self, ready: Moment, clock: Zone) -> Slot {
-  var slot = @in_week_of(clock.to_local(ready).date)
-  while slot.stay(clock).arrival < ready { slot = slot.weeks_later(1) }
+  claim if succeeds { @has(result) and result.is_first_from(ready, clock) }
+
+  // The clocks may jump into a new week at `ready`, over the opening of the last week's window.
+  var slot = @in_week_of(local_date(clock, ready - 1us))
+  while slot.stay(clock).arrival < ready {
+    invariant @has(slot) and comes_before(clock, slot.opens - minutes_per_week, ready)
+
+    slot = slot.weeks_later(1)
+  }
+
   slot
+}
+
+// Whether a ship that's ready then is in time for this slot, but not for the one a week earlier.
+pub spec fn Slot.is_first_from(self, ready: Moment, clock: Zone) -> Bool {
+  not comes_before(clock, @opens, ready) and comes_before(clock, @opens - minutes_per_week, ready)
+}
+
+// Whether the clock reaches this time before `limit`.
+pub spec fn comes_before(clock: Zone, minutes: Int, limit: Moment) -> Bool {
+  any at: Moment { at < limit and has_reached(clock, minutes, at) }
+}
+
+// Unlike `Zone.to_local`, this never clamps a date to the calendar.
+fn local_date(clock: Zone, at: Moment) -> time.Date {
+  claim if succeeds {
+    has_reached(clock, result.day_number() * minutes_per_day, at)
+  }
+
+  seconds = at.seconds() + clock.offset_at(at).seconds
+  day = time.DayNumber.of(seconds.floor_div(60 * minutes_per_day)) else fail PastCalendar {}
+  time.Date.from_day_number(day)
 }
 
 pub fn Slot.weeks_later(self, weeks: Int) -> Slot {
@@ -38,17 +107,34 @@ pub fn Slot.weeks_later(self, weeks: Int) -> Slot {
 }
 
 pub fn Slot.stay(self, clock: Zone) -> Stay {
+  claim if succeeds {
+    means(clock, @opens, result.arrival) and means(clock, @closes, result.departure)
+  }
+
+  claim succeeds == (is_in_calendar(@opens) and is_in_calendar(@closes))
+
   Stay { arrival: first_reaches(clock, @opens), departure: first_reaches(clock, @closes) }
 }
 
 // Returns the first moment at which the clock shows this time or a later one. Any other reading of
 // a time that the clocks jump over could make a window close before it opens.
 fn first_reaches(clock: Zone, minutes: Int) -> Moment {
-  day = time.DayNumber.of(minutes.floor_div(minutes_per_day)) else fail PastCalendar {}
-  date = time.Date.from_day_number(day)
-  time_of_day = time.time_of_day(Moment.epoch() + minutes.floor_mod(minutes_per_day) * 1m)
-  match clock.to_moment(LocalTime { date, time: time_of_day }) {
-    :unique(moment) | :ambiguous(moment, _) => moment
-    :skipped(before_jump, _) => clock.next_change(before_jump) else panic("the clocks jump here")
+  claim if succeeds { means(clock, minutes, result) }
+  claim succeeds == is_in_calendar(minutes)
+
+  if time.DayNumber.of(minutes.floor_div(minutes_per_day)) is none { fail PastCalendar {} }
+  in_utc = Moment.from_seconds(minutes * 60)
+
+  // Each pass tries one stretch of time in which the clocks don't change.
+  var since = in_utc - beyond_any_offset
+  loop {
+    invariant every earlier: Moment {
+      if earlier < since { not has_reached(clock, minutes, earlier) }
+    }
+
+    reached = max(since, in_utc - clock.offset_at(since).seconds * 1s)
+    change = clock.next_change(since) else return reached
+    if reached < change { return reached }
+    since = change
   }
 }
