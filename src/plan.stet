@@ -70,6 +70,32 @@ pub fn Service.delay(self, voyage: Int, call: Int) -> Duration {
   exceptions.delays.get(call) else 0s
 }
 
+// The rules above, as claims state them. They share no code, so that one slip can't change both.
+pub spec fn Service.changes(self, voyage: Int) -> Exceptions {
+  if not Int.min_value() <= voyage <= Int.max_value() { return Exceptions {} }
+  @exceptions.get(voyage) else Exceptions {}
+}
+
+pub spec fn Service.planned_ship(self, voyage: Int) -> ShipId {
+  if @changes(voyage).replacement is some(ship) { return ship }
+  @ships[(voyage - @first_voyage).floor_mod(@ships.size)]
+}
+
+pub spec fn Service.planned_delay(self, voyage: Int, call: Int) -> Duration {
+  @changes(voyage).delays.get(call) else 0s
+}
+
+// A voyage that sails has one more call than its loop, unless its ship goes on to the next turn.
+pub spec fn Service.planned_calls(self, voyage: Int) -> Int {
+  next = voyage + @ships.size
+  goes_on = not @changes(next).is_canceled and @planned_ship(next) == @planned_ship(voyage)
+  if @changes(voyage).is_canceled or goes_on { @rotation.size } else { @rotation.size + 1 }
+}
+
+pub spec fn Service.has_call(self, voyage: Int, number: Int) -> Bool {
+  voyage >= @first_voyage and 1 <= number <= @planned_calls(voyage)
+}
+
 // How one voyage differs from its loop. Calls are given by their numbers.
 pub data Exceptions {
   is_canceled: Bool = false,

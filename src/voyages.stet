@@ -1,7 +1,10 @@
 // Expands a service's loop into dated, numbered voyages.
-import ./berth { Slot }
-import ./plan { Mistake, Plan, PortId, Service, ServiceId, ShipId }
+import zone { Zone }
+import ./berth { Slot, Stay }
+import ./plan { Mistake, Plan, PortId, Service, ServiceId, ShipId, Stop }
 import ./units
+
+part spec/voyages
 
 pub type Status = made | skipped | canceled
 
@@ -24,29 +27,23 @@ pub fn Call.cargo_deadline(self, plan: Plan) -> Moment { @arrival - plan.ports[@
 // voyage gets a closing call there, only to discharge, so that homeward cargo isn't stranded.
 pub fn Call.is_closing(self, plan: Plan) -> Bool { @number > plan.services[@service].rotation.size }
 
-// A call is made unless the planners canceled its voyage, or skipped the call in its berth window.
-pub spec fn Call.heeds_exceptions(self, plan: Plan) -> Bool {
-  service = plan.services.get(Int(@service)) else return false
-  is_canceled = service.exceptions.get(@voyage) is some(own) and own.is_canceled
-  is_skipped = if @number <= service.rotation.size {
-    service.exceptions.get(@voyage) is some(own) and own.skipped.has(@number)
-  } else {
-    any voyage, next in service.exceptions {
-      voyage == @voyage + service.ships.size and next.skipped.has(1)
-    }
-  }
-
-  (@status is :made) == not (is_canceled or is_skipped)
-}
-
 pub data Voyage { ship: ShipId, calls: List<Call> }
-
-pub spec fn Voyage.heeds_exceptions(self, plan: Plan) -> Bool {
-  every call in @calls { call.heeds_exceptions(plan) }
-}
 
 // Returns the service's voyages, from its first to the last that's due to begin by `horizon`.
 pub fn expand(plan: Plan, id: ServiceId, horizon: Moment) -> List<Voyage> {
+  claim if succeeds {
+    every week, voyage in result {
+      voyage.is_numbered(plan, id, plan.services[id].first_voyage + week)
+    }
+  }
+
+  claim if succeeds {
+    every voyage: Int {
+      begins_by(plan, id, voyage, horizon)
+        == (0 <= voyage - plan.services[id].first_voyage < result.size)
+    }
+  }
+
   claim if succeeds {
     every voyage in result { voyage.heeds_exceptions(plan) }
   }
@@ -57,25 +54,51 @@ pub fn expand(plan: Plan, id: ServiceId, horizon: Moment) -> List<Voyage> {
 
   var voyages = List<Voyage>()
   while slots[0].weeks_later(voyages.size).stay(home.clock).arrival <= horizon {
-    voyage = service.first_voyage + voyages.size
-    var calls = List<Call>()
-    for index, slot in slots { calls.push(date_call(plan, id, voyage, index + 1, slot)) }
-
-    ship = service.ship_of(voyage)
-    next = service.next_turn(voyage)
-    ends_alone = service.cancels(next) or service.ship_of(next) != ship
-    if ends_alone and not service.cancels(voyage) {
-      calls.push(date_call(plan, id, voyage, slots.size + 1, slots[0]))
+    invariant every week, voyage in voyages {
+      voyage.is_numbered(plan, id, service.first_voyage + week)
     }
 
-    voyages.push(Voyage { ship, calls })
+    invariant voyages.is_empty()
+      or begins_by(plan, id, service.first_voyage + voyages.size - 1, horizon)
+
+    voyages.push(date_voyage(plan, id, service.first_voyage + voyages.size, slots))
   }
 
   voyages
 }
 
+fn date_voyage(plan: Plan, id: ServiceId, voyage: Int, slots: [Slot]) -> Voyage {
+  proved require plan.services.get(Int(id)) is some(own)
+    and voyage >= own.first_voyage
+    and is_first_voyage(plan, own, slots)
+  claim if succeeds { result.is_numbered(plan, id, voyage) }
+  claim if succeeds { result.heeds_exceptions(plan) }
+
+  service = plan.services[id]
+  var calls = List<Call>()
+  for index, slot in slots {
+    invariant calls.size == index
+    invariant every i, call in calls { call.is_at(plan, id, voyage, i + 1) }
+
+    calls.push(date_call(plan, id, voyage, index + 1, slot))
+  }
+
+  ship = service.ship_of(voyage)
+  next = service.next_turn(voyage)
+  ends_alone = service.cancels(next) or service.ship_of(next) != ship
+  if ends_alone and not service.cancels(voyage) {
+    calls.push(date_call(plan, id, voyage, slots.size + 1, slots[0]))
+  }
+
+  Voyage { ship, calls }
+}
+
 // Every voyage keeps the first one's local times, so a change of clocks never shifts a window.
 fn date_call(plan: Plan, id: ServiceId, voyage: Int, number: Int, first_slot: Slot) -> Call {
+  proved require plan.services.get(Int(id)) is some(own)
+    and own.has_call(voyage, number)
+    and is_first_slot(plan, own, stop_index(own, number), first_slot)
+  claim if succeeds { result.is_at(plan, id, voyage, number) }
   claim if succeeds { result.heeds_exceptions(plan) }
 
   service = plan.services[id]
@@ -112,9 +135,15 @@ table status_of(is_canceled: Bool, is_skipped: Bool) -> Status {
 // Sails the loop once at its planned speeds, taking the first window within reach at each port.
 // Fails if the ship isn't back in time for its next turn.
 fn first_voyage_slots(plan: Plan, service: Service) -> List<Slot> {
+  claim if succeeds { is_first_voyage(plan, service, result) }
+
   first = service.rotation[0].window.in_week_of(service.starts)
   var slots = List<Slot>(), waits = List<(Duration, PortId)>(), slot = first
   for index, stop in service.rotation {
+    invariant slots.size == index
+      and every i, taken in slots { is_first_slot(plan, service, i, taken) }
+    invariant if index < service.rotation.size { is_first_slot(plan, service, index, slot) }
+
     slots.push(slot)
     departure = slot.stay(plan.ports[stop.port].clock).departure
     ready = departure + units.sailing_time(stop.miles, stop.speed)
