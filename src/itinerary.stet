@@ -1,5 +1,5 @@
 // The calls that one ship really makes. It's impossible to build one that the ship couldn't sail.
-import ./plan { ShipId }
+import ./plan { Plan, ShipId }
 import ./units { Speed }
 import ./voyages { Call }
 
@@ -29,6 +29,14 @@ pub type Itinerary {
 spec fn in_reach(from: Visit, to: Visit, speed: Speed) -> Bool {
   at_sea = to.call.arrival.micros() - from.call.departure.micros()
   at_sea > 0 and units.covers(at_sea, speed, to.miles)
+}
+
+pub spec fn Itinerary.has(self, call: Call) -> Bool {
+  any visit in @visits { visit.call == call }
+}
+
+pub spec fn Itinerary.is_planned(self, plan: Plan) -> Bool {
+  every visit in @visits { visit.call.is_planned(plan) }
 }
 
 // Why a ship can't get from `previous` to its next call.

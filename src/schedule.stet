@@ -2,8 +2,10 @@
 import ./itinerary { Itinerary, Visit }
 import ./plan { Mistake, Plan, ServiceId, ShipId }
 import ./units
-import ./voyages { Call, Voyage }
+import ./voyages { Call, Voyage, any_has }
 import ./berth
+
+part spec/schedule
 
 pub data Schedule {
   itineraries: List<Itinerary>,       // One for each of the plan's ships, in the same order.
@@ -13,6 +15,15 @@ pub data Schedule {
 
 // Schedules every voyage that's due to begin by `horizon`, or fails if a ship couldn't sail them.
 pub fn build(plan: Plan, horizon: Moment) -> Schedule {
+  // No call goes missing, so none escapes its ship's checks. Nor is any made up.
+  claim if succeeds {
+    every call: Call {
+      if call.is_planned_by(plan, horizon) { result.has(call) }
+    }
+  }
+
+  claim if succeeds { result.is_planned(plan) }
+
   // No ship makes a call that the planners skipped or canceled.
   claim if succeeds {
     every route in result.itineraries {
@@ -30,6 +41,13 @@ pub fn build(plan: Plan, horizon: Moment) -> Schedule {
   var by_ship = List.filled(plan.ships.size, List<Voyage>()), dropped = List<Call>()
   var unreached = List<(ServiceId, Int)>()
   for id: ServiceId, service in plan.services {
+    invariant are_planned(plan, by_ship, dropped) and by_ship.size == plan.ships.size
+    invariant every call: Call {
+      if Int(call.service) < Int(id) and call.is_planned_by(plan, horizon) {
+        is_assigned(by_ship, dropped, call)
+      }
+    }
+
     expanded = voyages.expand(plan, id, horizon) catch berth.PastCalendar(_) {
       fail Mistake { message: "{service.code} runs past the year 9999" }
     }
@@ -38,23 +56,53 @@ pub fn build(plan: Plan, horizon: Moment) -> Schedule {
       if voyage >= service.first_voyage + expanded.size { unreached.push((id, voyage)) }
     }
 
-    for voyage in take expanded {
-      dropped.append(voyage.calls.filter(call => call.status is not :made))
-      if voyage.calls[0].status is not :canceled { by_ship[Int(voyage.ship)].push(voyage) }
-    }
+    assign(plan, expanded, edit by_ship, edit dropped)
   }
 
   var itineraries = List<Itinerary>()
-  for ship: ShipId, _ in plan.ships { itineraries.push(follow(plan, ship, by_ship[Int(ship)])) }
+  for ship: ShipId, _ in plan.ships {
+    invariant itineraries.size == Int(ship)
+    invariant every i, route in itineraries { makes_all(route, by_ship[i]) }
+
+    itineraries.push(follow(plan, ship, by_ship[Int(ship)]))
+  }
+
   Schedule { itineraries, dropped, unreached }
+}
+
+// Gives each voyage that sails to its ship, and sets aside the calls that aren't made.
+fn assign(
+  plan: Plan,
+  take expanded: List<Voyage>,
+  edit by_ship: [List<Voyage>],
+  edit dropped: List<Call>,
+) {
+  proved require are_planned(plan, by_ship, dropped),
+    every voyage in expanded { voyage.is_planned(plan) }
+  claim are_planned(plan, by_ship, dropped)
+  claim every call: Call {
+    if is_assigned(old by_ship, old dropped, call) or any_has(old expanded, call) {
+      is_assigned(by_ship, dropped, call)
+    }
+  }
+
+  for index, voyage in take expanded {
+    invariant are_planned(plan, by_ship, dropped)
+    invariant every call: Call {
+      if is_assigned(old by_ship, old dropped, call) or any_has((old expanded)[..index], call) {
+        is_assigned(by_ship, dropped, call)
+      }
+    }
+
+    dropped.append(voyage.calls.filter(call => call.status is not :made))
+    if voyage.calls[0].status is not :canceled { by_ship[Int(voyage.ship)].push(voyage) }
+  }
 }
 
 // A ship finishes one voyage before it begins another.
 fn follow(plan: Plan, ship: ShipId, assigned: [Voyage]) -> Itinerary {
-  proved require every voyage in assigned { voyage.heeds_exceptions(plan) }
-  claim if succeeds {
-    every visit in result.visits { visit.call.heeds_exceptions(plan) }
-  }
+  proved require every voyage in assigned { voyage.is_planned(plan) }
+  claim if succeeds { result.is_planned(plan) and makes_all(result, assigned) }
 
   claim if succeeds {
     result.ship == ship and result.top_speed == plan.ships[ship].top_speed
@@ -63,6 +111,11 @@ fn follow(plan: Plan, ship: ShipId, assigned: [Voyage]) -> Itinerary {
   track = assigned.sorted_by(first_arrival).flat_map(voyage => voyage.calls)
   var route = Itinerary(ship, plan.ships[ship].top_speed), last_made: Int? = none
   for index, call in track {
+    invariant route.is_planned(plan)
+    invariant every i in 0..index {
+      if track[i].status is :made { route.has(track[i]) }
+    }
+
     if call.status is not :made { continue }
     visit = if last_made is some(from) {
       passage(plan, track[from..=index])

@@ -45,7 +45,13 @@ pub fn expand(plan: Plan, id: ServiceId, horizon: Moment) -> List<Voyage> {
   }
 
   claim if succeeds {
-    every voyage in result { voyage.heeds_exceptions(plan) }
+    every voyage in result { voyage.is_planned(plan) }
+  }
+
+  claim if succeeds {
+    every call: Call {
+      if call.service == id and call.is_planned_by(plan, horizon) { any_has(result, call) }
+    }
   }
 
   service = plan.services[id]
@@ -64,6 +70,12 @@ pub fn expand(plan: Plan, id: ServiceId, horizon: Moment) -> List<Voyage> {
     voyages.push(date_voyage(plan, id, service.first_voyage + voyages.size, slots))
   }
 
+  prove every call: Call {
+    if call.service == id and call.is_planned_by(plan, horizon) { any_has(voyages, call) }
+  } by {
+    voyage_has_call(plan, voyages[call.voyage - service.first_voyage], call)
+  }
+
   voyages
 }
 
@@ -71,8 +83,9 @@ fn date_voyage(plan: Plan, id: ServiceId, voyage: Int, slots: [Slot]) -> Voyage 
   proved require plan.services.get(Int(id)) is some(own)
     and voyage >= own.first_voyage
     and is_first_voyage(plan, own, slots)
-  claim if succeeds { result.is_numbered(plan, id, voyage) }
-  claim if succeeds { result.heeds_exceptions(plan) }
+  claim if succeeds {
+    result.is_numbered(plan, id, voyage) and result.is_planned(plan)
+  }
 
   service = plan.services[id]
   var calls = List<Call>()
@@ -99,7 +112,6 @@ fn date_call(plan: Plan, id: ServiceId, voyage: Int, number: Int, first_slot: Sl
     and own.has_call(voyage, number)
     and is_first_slot(plan, own, stop_index(own, number), first_slot)
   claim if succeeds { result.is_at(plan, id, voyage, number) }
-  claim if succeeds { result.heeds_exceptions(plan) }
 
   service = plan.services[id]
 

@@ -53,12 +53,29 @@ spec fn Call.is_due(self, clock: Zone, opens: Int, closes: Int) -> Bool {
 // Whether the plan has this call, exactly as it's given here. It may be one that isn't made.
 pub spec fn Call.is_planned(self, plan: Plan) -> Bool {
   opaque
+
+  claim if result { @heeds_exceptions(plan) }
+
   service = plan.services.get(Int(@service)) else return false
   service.has_call(@voyage, @number) and @heeds_exceptions(plan) and @keeps_to(plan, service)
 }
 
-pub spec fn Voyage.heeds_exceptions(self, plan: Plan) -> Bool {
-  every call in @calls { call.heeds_exceptions(plan) }
+// Whether the plan has this call, on a voyage that begins by `horizon`.
+pub spec fn Call.is_planned_by(self, plan: Plan, horizon: Moment) -> Bool {
+  @is_planned(plan) and begins_by(plan, @service, @voyage, horizon)
+}
+
+// Its calls are the plan's, and one ship's. They're canceled together or not at all.
+pub spec fn Voyage.is_planned(self, plan: Plan) -> Bool {
+  @calls.size >= 2 and every call in @calls {
+    call.is_planned(plan)
+      and call.ship == @ship
+      and (call.status is :canceled) == (@calls[0].status is :canceled)
+  }
+}
+
+pub spec fn any_has(voyages: [Voyage], call: Call) -> Bool {
+  any voyage in voyages { voyage.calls.has(call) }
 }
 
 pub spec fn Call.is_at(self, plan: Plan, id: ServiceId, voyage: Int, number: Int) -> Bool {
@@ -75,6 +92,7 @@ pub spec fn Voyage.is_numbered(self, plan: Plan, id: ServiceId, voyage: Int) -> 
 
 // Whether the voyage's first berth window opens by `horizon`.
 pub spec fn begins_by(plan: Plan, id: ServiceId, voyage: Int, horizon: Moment) -> Bool {
+  opaque
   service = plan.services.get(Int(id)) else return false
   home = plan.ports.get(Int(service.rotation[0].port)) else return false
   first = service.rotation[0].window.in_week_of(service.starts)
@@ -145,4 +163,11 @@ proof fn next_slot_is_unique(plan: Plan, from: Stop, left: Slot, to: Stop, a: Sl
   require leads_to(plan, from, left, to, a), leads_to(plan, from, left, to, b)
 
   claim a == b
+}
+
+proof fn voyage_has_call(plan: Plan, voyage: Voyage, call: Call) {
+  require call.is_planned(plan), voyage.is_numbered(plan, call.service, call.voyage)
+  claim voyage.calls.has(call)
+
+  numbers_settle_call(plan, call, voyage.calls[call.number - 1])
 }
