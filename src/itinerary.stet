@@ -5,9 +5,12 @@ import ./voyages { Call }
 
 pub data Visit {
   call: Call,
-  miles: Size,      // From the ship's previous visit.
-  has_cargo: Bool,  // Whether cargo stays aboard from the previous visit.
+  miles: Size,                    // From the ship's previous visit.
+  has_cargo: Bool,                // Whether cargo stays aboard from the previous visit.
+  passed: ProofOnly<List<Call>>,  // The calls that the ship has skipped on its way here.
 }
+
+pub spec fn Visit.way_from(self, previous: Call) -> [Call] { [previous] + @passed + [@call] }
 
 pub type Itinerary {
   pub readonly ship: ShipId,

@@ -17,8 +17,17 @@ pub data Plan {
 
 // A distance holds in both directions.
 pub fn Plan.distance(self, from: PortId, to: PortId) -> Miles? {
+  claim result == @given_distance(from, to)
+
   if from == to { return 0 }
   try (@distances.get((from, to)) else @distances.get((to, from)))
+}
+
+pub spec fn Plan.given_distance(self, from: PortId, to: PortId) -> Miles? {
+  if from == to { return 0 }
+  if @distances.get((from, to)) is some(miles) { return miles }
+  if @distances.get((to, from)) is some(miles) { return miles }
+  none
 }
 
 pub data Port {

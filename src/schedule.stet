@@ -1,6 +1,6 @@
 // Puts the voyages of all services together, ship by ship. Every output is drawn from the result.
 import ./itinerary { Itinerary, Visit }
-import ./plan { Mistake, Plan, ServiceId, ShipId }
+import ./plan { Mistake, Plan, PortId, ServiceId, ShipId }
 import ./units
 import ./voyages { Call, Voyage, any_has }
 import ./berth
@@ -23,6 +23,11 @@ pub fn build(plan: Plan, horizon: Moment) -> Schedule {
   }
 
   claim if succeeds { result.is_planned(plan) }
+
+  // The miles that a ship's speed is checked against are the plan's.
+  claim if succeeds {
+    every route in result.itineraries { has_planned_legs(plan, route) }
+  }
 
   // No ship makes a call that the planners skipped or canceled.
   claim if succeeds {
@@ -62,9 +67,13 @@ pub fn build(plan: Plan, horizon: Moment) -> Schedule {
   var itineraries = List<Itinerary>()
   for ship: ShipId, _ in plan.ships {
     invariant itineraries.size == Int(ship)
-    invariant every i, route in itineraries { makes_all(route, by_ship[i]) }
+    invariant every i, route in itineraries {
+      every call: Call {
+        if call.status is :made and any_has(by_ship[i], call) { route.has(call) }
+      }
+    }
 
-    itineraries.push(follow(plan, ship, by_ship[Int(ship)]))
+    itineraries.push(follow(plan, ship, track_through(by_ship[Int(ship)])))
   }
 
   Schedule { itineraries, dropped, unreached }
@@ -100,18 +109,38 @@ fn assign(
 }
 
 // A ship finishes one voyage before it begins another.
-fn follow(plan: Plan, ship: ShipId, assigned: [Voyage]) -> Itinerary {
-  proved require every voyage in assigned { voyage.is_planned(plan) }
-  claim if succeeds { result.is_planned(plan) and makes_all(result, assigned) }
+fn track_through(assigned: [Voyage]) -> List<Call> {
+  claim every call: Call { result.has(call) == any_has(assigned, call) }
+
+  assigned.sorted_by(first_arrival).flat_map(voyage => voyage.calls)
+}
+
+// Takes a ship along its track, stopping at each call that's made.
+fn follow(plan: Plan, ship: ShipId, track: [Call]) -> Itinerary {
+  proved require every call in track {
+    call.is_planned(plan) and call.ship == ship and call.status is not :canceled
+  }
+
+  claim if succeeds { result.is_planned(plan) and makes_all(result, track) }
+  claim if succeeds { has_planned_legs(plan, result) }
+
+  // No skipped call is left out of the way between two visits.
+  claim if succeeds { course(result.visits).is_prefix_of(track) }
 
   claim if succeeds {
     result.ship == ship and result.top_speed == plan.ships[ship].top_speed
   }
 
-  track = assigned.sorted_by(first_arrival).flat_map(voyage => voyage.calls)
   var route = Itinerary(ship, plan.ships[ship].top_speed), last_made: Int? = none
   for index, call in track {
-    invariant route.is_planned(plan)
+    invariant route.is_planned(plan) and has_planned_legs(plan, route)
+    invariant match last_made {
+      some(at) => 0 <= at < index and route.visits.last() is some(last) and last.call == track[at]
+      none => route.visits.is_empty()
+    }
+
+    invariant every i in (last_made else -1) + 1..index { track[i].status is not :made }
+    invariant course(route.visits) == track[..(last_made else -1) + 1]
     invariant every i in 0..index {
       if track[i].status is :made { route.has(track[i]) }
     }
@@ -120,7 +149,7 @@ fn follow(plan: Plan, ship: ShipId, assigned: [Voyage]) -> Itinerary {
     visit = if last_made is some(from) {
       passage(plan, track[from..=index])
     } else {
-      Visit { call, miles: 0, has_cargo: false }
+      Visit { call, miles: 0, has_cargo: false, passed: proof_only(track[..index]) }
     }
 
     route.add(visit) catch conflict {
@@ -143,10 +172,22 @@ fn first_arrival(voyage: Voyage) -> Moment {
 
 // Works out how a ship comes from the first of these calls to the last, skipping those between.
 fn passage(plan: Plan, calls: [Call]) -> Visit {
+  proved require calls.size >= 2
+  claim if succeeds {
+    result.way_from(calls[0]) == calls and result.call == calls[calls.size - 1]
+  }
+
+  claim if succeeds {
+    result.miles == planned_miles(plan, calls) and result.has_cargo == is_on_loop(plan, calls)
+  }
+
+  // A distance is asked for only if the plan has no way to tell it.
+  claim fails == (planned_miles(plan, calls) is none)
+
   from = calls[0]
   to = calls[calls.size - 1]
   if calls.size == 2 and leg_miles(plan, from, to) is some(leg) {
-    return Visit { call: to, miles: leg, has_cargo: true }
+    return Visit { call: to, miles: leg, has_cargo: true, passed: proof_only([]) }
   }
 
   miles = plan.distance(from.port, to.port) else miles_past(plan, calls) else {
@@ -159,13 +200,18 @@ fn passage(plan: Plan, calls: [Call]) -> Visit {
   }
 
   keeps_to_loop = every i in 1..calls.size { leg_miles(plan, calls[i - 1], calls[i]) is not none }
-  Visit { call: to, miles, has_cargo: keeps_to_loop }
+  Visit { call: to, miles, has_cargo: keeps_to_loop, passed: proof_only(calls[1..calls.size - 1]) }
 }
 
 // Without a direct distance, a ship is taken to sail past each port that it skips.
 fn miles_past(plan: Plan, calls: [Call]) -> Int? {
+  proved require calls.size >= 1
+  claim result == miles_along(plan, calls)
+
   var total = 0
   for i in 1..calls.size {
+    invariant total == miles_along(plan, calls[..i])
+
     from = calls[i - 1]
     to = calls[i]
     total += try (leg_miles(plan, from, to) else plan.distance(from.port, to.port))
@@ -176,6 +222,8 @@ fn miles_past(plan: Plan, calls: [Call]) -> Int? {
 
 // Returns the leg's length, or none unless `to` is next as the ship goes on around the same loop.
 fn leg_miles(plan: Plan, from: Call, to: Call) -> units.Miles? {
+  claim result == loop_leg(plan, from, to)
+
   if to.service != from.service or from.is_closing(plan) { return none }
   service = plan.services[from.service]
   continues = to.voyage == from.voyage and to.number == from.number + 1

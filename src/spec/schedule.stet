@@ -21,19 +21,142 @@ pub proof fn never_in_two_places(plan: Plan, horizon: Moment, a: Call, b: Call) 
   claim if build(plan, horizon) returns _ { a.departure < b.arrival or b.departure < a.arrival }
 }
 
-spec fn are_planned(plan: Plan, by_ship: [List<Voyage>], dropped: [Call]) -> Bool {
-  (every own in by_ship {
-    every voyage in own { voyage.is_planned(plan) }
-  }) and every call in dropped { call.is_planned(plan) and call.status is not :made }
-}
-
-spec fn is_assigned(by_ship: [List<Voyage>], dropped: [Call], call: Call) -> Bool {
-  if call.status is not :made { return dropped.has(call) }
-  by_ship.get(Int(call.ship)) is some(own) and any_has(own, call)
-}
-
-spec fn makes_all(route: Itinerary, assigned: [Voyage]) -> Bool {
-  every call: Call {
-    if call.status is :made and any_has(assigned, call) { route.has(call) }
+// Each visit has the plan's miles from the one before, by way of its ship's skipped calls. Cargo
+// stays aboard just if the ship keeps to its loop.
+pub spec fn has_planned_legs(plan: Plan, route: Itinerary) -> Bool {
+  every i in 1..route.visits.size {
+    is_planned_leg(plan, route.visits[i - 1].call, route.visits[i])
   }
+}
+
+pub spec fn is_planned_leg(plan: Plan, from: Call, to: Visit) -> Bool {
+  opaque
+  to.miles == planned_miles(plan, to.way_from(from))
+    and to.has_cargo == is_on_loop(plan, to.way_from(from))
+    and every call in to.passed {
+      call.is_planned(plan) and call.ship == to.call.ship and call.status is :skipped
+    }
+}
+
+// A loop's own leg comes first, then a distance line, and last the way past each skipped port.
+spec fn planned_miles(plan: Plan, way: [Call]) -> Int? {
+  (from, to) = (try way.first(), try way.last())
+  if way.size == 2 and loop_leg(plan, from, to) is some(leg) { return leg }
+  if plan.given_distance(from.port, to.port) is some(direct) { return direct }
+  miles_along(plan, way)
+}
+
+spec fn miles_along(plan: Plan, way: [Call]) -> Int? {
+  claim (result is none) == any i in 1..way.size { step_miles(plan, way[i - 1], way[i]) is none }
+
+  if way.size < 2 { return 0 }
+  before = try miles_along(plan, way[..way.size - 1])
+  before + try step_miles(plan, way[way.size - 2], way[way.size - 1])
+}
+
+spec fn step_miles(plan: Plan, from: Call, to: Call) -> units.Miles? {
+  loop_leg(plan, from, to) else plan.given_distance(from.port, to.port)
+}
+
+spec fn is_on_loop(plan: Plan, way: [Call]) -> Bool {
+  every i in 1..way.size { loop_leg(plan, way[i - 1], way[i]) is not none }
+}
+
+// A leg leads to its voyage's next call. The last leg also leads to the start of any voyage of that
+// loop. No leg leaves a closing call.
+spec fn loop_leg(plan: Plan, from: Call, to: Call) -> units.Miles? {
+  service = try plan.services.get(Int(from.service))
+  if to.service != from.service or not 1 <= from.number <= service.rotation.size { return none }
+  is_next = if to.number == 1 {
+    from.number == service.rotation.size
+  } else {
+    to.voyage == from.voyage and to.number == from.number + 1
+  }
+
+  if is_next { service.rotation[from.number - 1].miles } else { none }
+}
+
+// The calls that a ship comes by, whether or not it stops.
+spec fn course(visits: [Visit]) -> [Call] { visits.flat_map(visit => visit.passed + [visit.call]) }
+
+spec fn are_planned(plan: Plan, by_ship: [List<Voyage>], dropped: [Call]) -> Bool {
+  are_own = every ship, own in by_ship {
+    every voyage in own {
+      voyage.is_planned(plan)
+        and Int(voyage.ship) == ship
+        and voyage.calls[0].status is not :canceled
+    }
+  }
+
+  are_own and every call in dropped { call.is_planned(plan) and call.status is not :made }
+}
+
+// A skipped call is in both places, since its ship still sails past it.
+spec fn is_assigned(by_ship: [List<Voyage>], dropped: [Call], call: Call) -> Bool {
+  (call.status is :made or dropped.has(call))
+    and (call.status is :canceled
+      or (by_ship.get(Int(call.ship)) is some(own) and any_has(own, call)))
+}
+
+spec fn makes_all(route: Itinerary, track: [Call]) -> Bool {
+  every call in track {
+    if call.status is :made { route.has(call) }
+  }
+}
+
+// Whether `sea` could be the true distances between ports: no detour is shorter than going direct,
+// and none of the plan's legs or distance lines is too short.
+pub spec fn could_be_true(plan: Plan, sea: fn(PortId, PortId) -> Int) -> Bool {
+  has_no_shortcuts = every a: PortId {
+    every b: PortId {
+      every c: PortId { sea(a, c) <= sea(a, b) + sea(b, c) }
+    }
+  }
+
+  fits_distances = every a: PortId {
+    every b: PortId {
+      if plan.given_distance(a, b) is some(miles) { sea(a, b) <= miles }
+    }
+  }
+
+  fits_legs = every service in plan.services {
+    every i, stop in service.rotation {
+      sea(stop.port, (service.rotation.get(i + 1) else service.rotation[0]).port) <= stop.miles
+    }
+  }
+
+  has_no_shortcuts and fits_distances and fits_legs
+}
+
+// If the planners' own figures aren't too short, no skip or change of service makes a passage seem
+// shorter than it is, which would let a ship pass that's too slow.
+pub proof fn miles_are_never_too_few(
+  plan: Plan,
+  sea: fn(PortId, PortId) -> Int,
+  from: Call,
+  to: Visit,
+) {
+  require could_be_true(plan, sea)
+  require from.is_planned(plan), to.call.is_planned(plan), is_planned_leg(plan, from, to)
+  claim to.miles >= sea(from.port, to.call.port)
+
+  way_is_long_enough(plan, sea, to.way_from(from))
+  step_is_long_enough(plan, sea, from, to.call)
+}
+
+proof fn way_is_long_enough(plan: Plan, sea: fn(PortId, PortId) -> Int, way: [Call]) {
+  require could_be_true(plan, sea), way.size >= 1, every call in way { call.is_planned(plan) }
+  claim if miles_along(plan, way) is some(miles) {
+    miles >= sea(way[0].port, way[way.size - 1].port)
+  }
+
+  if way.size >= 2 {
+    way_is_long_enough(plan, sea, way[..way.size - 1])
+    step_is_long_enough(plan, sea, way[way.size - 2], way[way.size - 1])
+  }
+}
+
+proof fn step_is_long_enough(plan: Plan, sea: fn(PortId, PortId) -> Int, from: Call, to: Call) {
+  require could_be_true(plan, sea), from.is_planned(plan), to.is_planned(plan)
+  claim if step_miles(plan, from, to) is some(miles) { miles >= sea(from.port, to.port) }
 }
