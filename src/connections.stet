@@ -12,14 +12,19 @@ import ./period { Span }
 import ./plan { Port, PortId }
 import ./voyages { Call }
 
+part spec/connections
+
 pub type Transfers = Int where 0 <= it <= 9
 pub data Limits { max_transfers: Transfers, max_transit: Duration }
 
 pub type Network {
   pub readonly ports: [Port],
-  itineraries: [Itinerary],
+  pub readonly itineraries: [Itinerary],
   departures: List<List<Departure>>,  // For each port, in order of time.
 }
+  claim every port, list in @departures {
+    every departure in list { departure.leaves(port, @itineraries) }
+  }
 
 // A ship leaving port. `route` and `visit` are indexes into the itineraries.
 type Departure { time: Moment, route: Size, visit: Size }
@@ -31,11 +36,14 @@ type Round {
   untried: List<Size>,
 }
 
+// A search for the journeys that leave a port at one time, and arrive by `deadline`.
+type Search { origin: PortId, leaves: Moment, deadline: Moment }
+
 // The journeys of one round that beat all that was known, by destination.
 type Improvements = Map<PortId, Journey>
 
 pub fn Network.new(ports: [Port], itineraries: [Itinerary]) -> Network {
-  claim identical(result.ports, ports)
+  claim identical(result.ports, ports) and identical(result.itineraries, itineraries)
 
   var departures = List.filled(ports.size, List<Departure>())
   for route, ship in itineraries {
@@ -53,6 +61,7 @@ pub fn Network.new(ports: [Port], itineraries: [Itinerary]) -> Network {
 pub fn Network.journeys_from(self, origin: PortId, span: Span, limits: Limits) -> List<Journey> {
   // Cargo changes ships only at a hub, and always has its handling time.
   claim every listed in result { listed.connects(@ports) }
+  claim every listed in result { @offers(listed, origin) and is_within(listed, span, limits) }
 
   unexplored = Round {
     earliest: List<Moment?>.filled(@ports.size, none),
@@ -67,7 +76,8 @@ pub fn Network.journeys_from(self, origin: PortId, span: Span, limits: Limits) -
   var rounds = List.filled(limits.max_transfers + 1, unexplored), found = List<Journey>()
   for together in searched.chunks_by(departure => departure.time) {
     leaves = together[0].time
-    journeys = @explore(together, leaves + limits.max_transit, edit rounds)
+    search = Search { origin, leaves, deadline: leaves + limits.max_transit }
+    journeys = @explore(together, search, edit rounds)
     if leaves < span.end { found.append(journeys) }
   }
 
@@ -78,14 +88,28 @@ pub fn Network.journeys_from(self, origin: PortId, span: Span, limits: Limits) -
 fn Network.explore(
   self,
   together: [Departure],
-  deadline: Moment,
+  search: Search,
   edit rounds: List<Round>,
 ) -> List<Journey> {
-  claim every listed in result { listed.connects(@ports) }
+  proved require rounds.size >= 1
+  proved require every departure in together {
+    departure.leaves(Int(search.origin), @itineraries) and departure.time == search.leaves
+  }
+
+  claim rounds.size == old rounds.size
+  claim every listed in result {
+    @answers(search, listed, listed.rides.size) and listed.rides.size <= rounds.size
+  }
 
   var found = List<Journey>(), improved = Improvements()
   for departure in together {
-    for ride in @rides(departure, deadline) {
+    invariant every listed in found { @answers(search, listed, 1) }
+    invariant every _, kept in improved { @answers(search, kept, 1) }
+
+    for ride in @rides(departure, search.deadline) {
+      invariant every listed in found { @answers(search, listed, 1) }
+      invariant every _, kept in improved { @answers(search, kept, 1) }
+
       found.push(Journey { rides: [ride] })
       if record(edit rounds, ride.discharge) {
         improved[ride.discharge.port] = Journey { rides: [ride] }
@@ -94,9 +118,17 @@ fn Network.explore(
   }
 
   for transfers in 1..rounds.size {
+    invariant every listed in found {
+      @answers(search, listed, listed.rides.size) and listed.rides.size <= rounds.size
+    }
+
+    invariant every _, kept in improved { @answers(search, kept, transfers) }
+
     var next = Improvements()
     for _, inbound in improved {
-      @transfer(inbound, deadline, edit rounds[transfers..], edit next)
+      invariant every _, kept in next { @answers(search, kept, transfers + 1) }
+
+      @transfer(inbound, search, edit rounds[transfers..], edit next)
     }
 
     found.append(next.values())
@@ -111,13 +143,13 @@ fn Network.explore(
 fn Network.transfer(
   self,
   inbound: Journey,
-  deadline: Moment,
+  search: Search,
   edit rounds: [Round],
   edit improved: Improvements,
 ) {
-  proved require inbound.connects(@ports)
-  proved require every _, kept in improved { kept.connects(@ports) }
-  claim every _, kept in improved { kept.connects(@ports) }
+  proved require @answers(search, inbound, inbound.rides.size)
+  proved require every _, kept in improved { @answers(search, kept, inbound.rides.size + 1) }
+  claim every _, kept in improved { @answers(search, kept, inbound.rides.size + 1) }
 
   hub = Int(inbound.destination().port)
   while rounds[0].untried[hub] > 0 {
@@ -125,8 +157,8 @@ fn Network.transfer(
     if not journey.can_transfer(@ports, inbound.destination(), @call_at(departure)) { break }
 
     rounds[0].untried[hub] -= 1
-    for ride in @rides(departure, deadline) {
-      if ride.discharge.port != inbound.origin().port and record(edit rounds, ride.discharge) {
+    for ride in @rides(departure, search.deadline) {
+      if ride.discharge.port != search.origin and record(edit rounds, ride.discharge) {
         improved[ride.discharge.port] = inbound.followed_by(ride, @ports)
       }
     }
@@ -141,6 +173,11 @@ fn Network.call_at(self, departure: Departure) -> Call {
 // to this port or has to be empty.
 fn Network.rides(self, departure: Departure, deadline: Moment) -> List<Ride> {
   claim every ride in result { ride.load == @call_at(departure) }
+  claim every ride in result {
+    ride.is_scheduled(@itineraries)
+      and ride.discharge.port != ride.load.port
+      and ride.discharge.arrival <= deadline
+  }
 
   route = @itineraries[departure.route]
   from = route.visits[departure.visit].call.port

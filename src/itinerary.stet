@@ -42,6 +42,11 @@ pub spec fn Itinerary.is_planned(self, plan: Plan) -> Bool {
   every visit in @visits { visit.call.is_planned(plan) }
 }
 
+// Whether cargo stays aboard from one of the visits to a later one.
+pub spec fn Itinerary.carries(self, from: Int, to: Int) -> Bool {
+  0 <= from < to < @visits.size and every i in from + 1..=to { @visits[i].has_cargo }
+}
+
 // Why a ship can't get from `previous` to its next call.
 pub type Conflict = overlap(previous: Call) | too_slow(previous: Call)
 

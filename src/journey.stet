@@ -11,8 +11,27 @@ pub type Ride { pub readonly load: Call, pub readonly discharge: Call }
 // Returns the ride between two of a ship's visits.
 pub fn Ride.new(route: Itinerary, from: Size, to: Size) -> Ride {
   require from < to < route.visits.size
+  proved require route.carries(from, to)
+  claim result.load == route.visits[from].call and result.discharge == route.visits[to].call
+  claim result.is_on(route)
 
   Ride { load: route.visits[from].call, discharge: route.visits[to].call }
+}
+
+// Both calls are this ship's own, and cargo stays aboard all the way from one to the other.
+pub spec fn Ride.is_on(self, route: Itinerary) -> Bool {
+  opaque
+  any to in 0..route.visits.size {
+    any from in 0..to {
+      @load == route.visits[from].call
+        and @discharge == route.visits[to].call
+        and route.carries(from, to)
+    }
+  }
+}
+
+pub spec fn Ride.is_scheduled(self, itineraries: [Itinerary]) -> Bool {
+  any route in itineraries { @is_on(route) }
 }
 
 pub data Journey { rides: List<Ride> } where rides.size >= 1
@@ -60,4 +79,8 @@ pub spec fn Journey.connects(self, ports: [Port]) -> Bool {
   every i in 1..@rides.size {
     allows_handling(ports, @rides[i - 1].discharge, @rides[i].load)
   }
+}
+
+pub spec fn Journey.is_scheduled(self, itineraries: [Itinerary]) -> Bool {
+  every ride in @rides { ride.is_scheduled(itineraries) }
 }
