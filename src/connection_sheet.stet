@@ -12,6 +12,10 @@ pub fn build(
   period: Period,
   format: Format,
 ) -> Sheet {
+  // Whoever prints a table has to prove that it has no skipped call, and no transfer that's too
+  // short.
+  proved require every found in journeys { found.is_planned(plan) }
+
   journeys.sort_by(
     found => (
       plan.ports[found.destination().port].code[..],

@@ -1,7 +1,10 @@
 // How a container travels: a ride on one ship, or several with transfers between them.
 import ./itinerary { Itinerary }
-import ./plan { Port }
+import ./plan { Plan, Port }
+import ./schedule { Schedule }
 import ./voyages { Call }
+
+part spec/journey
 
 pub type Ride { pub readonly load: Call, pub readonly discharge: Call }
   // Cargo is never loaded or discharged at a call that's skipped or canceled.
@@ -16,22 +19,6 @@ pub fn Ride.new(route: Itinerary, from: Size, to: Size) -> Ride {
   claim result.is_on(route)
 
   Ride { load: route.visits[from].call, discharge: route.visits[to].call }
-}
-
-// Both calls are this ship's own, and cargo stays aboard all the way from one to the other.
-pub spec fn Ride.is_on(self, route: Itinerary) -> Bool {
-  opaque
-  any to in 0..route.visits.size {
-    any from in 0..to {
-      @load == route.visits[from].call
-        and @discharge == route.visits[to].call
-        and route.carries(from, to)
-    }
-  }
-}
-
-pub spec fn Ride.is_scheduled(self, itineraries: [Itinerary]) -> Bool {
-  any route in itineraries { @is_on(route) }
 }
 
 pub data Journey { rides: List<Ride> } where rides.size >= 1
@@ -65,22 +52,4 @@ pub fn can_transfer(ports: [Port], inbound: Call, outbound: Call) -> Bool {
   inbound.port == outbound.port
     and ports[Int(inbound.port)].handling is some(handling)
     and outbound.departure - inbound.arrival >= handling
-}
-
-// Both calls are at the same hub, and its handling time fits between them.
-pub spec fn allows_handling(ports: [Port], inbound: Call, outbound: Call) -> Bool {
-  inbound.port == outbound.port
-    and ports.get(Int(outbound.port)) is some(hub)
-    and hub.handling is some(handling)
-    and inbound.arrival.micros() + handling.micros() <= outbound.departure.micros()
-}
-
-pub spec fn Journey.connects(self, ports: [Port]) -> Bool {
-  every i in 1..@rides.size {
-    allows_handling(ports, @rides[i - 1].discharge, @rides[i].load)
-  }
-}
-
-pub spec fn Journey.is_scheduled(self, itineraries: [Itinerary]) -> Bool {
-  every ride in @rides { ride.is_scheduled(itineraries) }
 }

@@ -61,6 +61,8 @@ fn run(options: Options) {
 
 // Makes one sheet at a time, so that a large network's tables are never all in memory.
 fn publish(plan: Plan, dated: Schedule, period: Period, limits: Limits, format: Format, out: Path) {
+  proved require dated.is_planned(plan)
+
   calls = call_sheets.entries(plan, dated, period)
   network = Network(plan.ports, dated.itineraries)
   var sailings = 0

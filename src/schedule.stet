@@ -24,11 +24,6 @@ pub fn build(plan: Plan, horizon: Moment) -> Schedule {
 
   claim if succeeds { result.is_planned(plan) }
 
-  // The miles that a ship's speed is checked against are the plan's.
-  claim if succeeds {
-    every route in result.itineraries { has_planned_legs(plan, route) }
-  }
-
   // No ship makes a call that the planners skipped or canceled.
   claim if succeeds {
     every route in result.itineraries {

@@ -7,9 +7,10 @@ pub spec fn Schedule.has(self, call: Call) -> Bool {
   @itineraries.get(Int(call.ship)) is some(route) and route.has(call)
 }
 
-// Every call here is one that the plan has, with the plan's ship, port, times and status.
+// Every call here is one that the plan has, with the plan's ship, port, times and status. The
+// miles that a ship's speed is checked against are the plan's too.
 pub spec fn Schedule.is_planned(self, plan: Plan) -> Bool {
-  (every route in @itineraries { route.is_planned(plan) })
+  (every route in @itineraries { route.is_planned(plan) and has_planned_legs(plan, route) })
     and every call in @dropped { call.is_planned(plan) and call.status is not :made }
 }
 
@@ -159,4 +160,32 @@ proof fn way_is_long_enough(plan: Plan, sea: fn(PortId, PortId) -> Int, way: [Ca
 proof fn step_is_long_enough(plan: Plan, sea: fn(PortId, PortId) -> Int, from: Call, to: Call) {
   require could_be_true(plan, sea), from.is_planned(plan), to.is_planned(plan)
   claim if step_miles(plan, from, to) is some(miles) { miles >= sea(from.port, to.port) }
+}
+
+// Both calls are of one service, and the first isn't a closing call.
+pub spec fn goes_around(plan: Plan, from: Call, to: Call) -> Bool {
+  service = plan.services.get(Int(from.service)) else return false
+  to.service == from.service and from.number <= service.rotation.size
+}
+
+// Cargo is never carried into another service, or past a call that's only for discharging.
+pub proof fn cargo_keeps_to_loop(plan: Plan, route: Itinerary, to: Int) {
+  require has_planned_legs(plan, route)
+  claim every from in 0..to {
+    if route.carries(from, to) {
+      goes_around(plan, route.visits[from].call, route.visits[to].call)
+    }
+  }
+
+  if 0 < to < route.visits.size {
+    cargo_keeps_to_loop(plan, route, to - 1)
+    loop_has_one_service(plan, route.visits[to].way_from(route.visits[to - 1].call))
+  }
+}
+
+proof fn loop_has_one_service(plan: Plan, way: [Call]) {
+  require way.size >= 2
+  claim if is_on_loop(plan, way) { goes_around(plan, way[0], way[way.size - 1]) }
+
+  if way.size > 2 { loop_has_one_service(plan, way[..way.size - 1]) }
 }
