@@ -1,11 +1,13 @@
 // Ship schedules and ports' arrival sheets: the same calls, seen from the bridge and the quay.
 import ./itinerary { Visit }
-import ./period { Period }
+import ./period { Period, Span }
 import ./plan { Plan, Port, PortId, ShipId }
 import ./schedule { Schedule }
 import ./sheet { Format, Group, Sheet, numbers, words }
 import ./units
 import ./voyages { Call }
+
+part spec/call_sheets
 
 // A call, with how its ship gets there and where it goes on to.
 pub type Entry { pub readonly call: Call, approach: Approach? = none, next_port: PortId? = none }
@@ -13,9 +15,24 @@ type Approach { from: Call, miles: Size }
 
 // Returns the calls that lie at least partly in the period, in order of arrival.
 pub fn entries(plan: Plan, schedule: Schedule, period: Period) -> List<Entry> {
+  proved require schedule.is_planned(plan)
+  claim every entry in result {
+    entry.call.is_planned(plan) and is_during(plan, entry.call, period)
+  }
+
+  claim every call: Call {
+    if schedule.has(call) and is_during(plan, call, period) { lists(result, call) }
+  }
+
   var all = schedule.dropped.map(call => Entry { call })
-  for route in schedule.itineraries {
-    for index in 0..route.visits.size { all.push(entry_for(route.visits, index)) }
+  for ship, route in schedule.itineraries {
+    invariant every entry in all { entry.call.is_planned(plan) }
+    invariant every call in schedule.dropped { lists(all, call) }
+    invariant every done in schedule.itineraries[..ship] {
+      every visit in done.visits { lists(all, visit.call) }
+    }
+
+    all.append(List.filled_by(route.visits.size, index => entry_for(route.visits, index)))
   }
 
   spans = plan.ports.map(port => period.at(port))

@@ -39,6 +39,8 @@ Options is cli.Cli {
 // Voyages are scheduled past the period, until its last cargo has arrived and each ship's next port
 // is known.
 fn horizon(plan: Plan, period: Period, limits: Limits) -> Moment {
+  claim every port in plan.ports { period.at(port).end + limits.max_transit <= result }
+
   loop_weeks =
     plan.services.map(service => service.ships.size).max() else panic("a plan has a service")
   period.end(plan) + max(limits.max_transit, loop_weeks * 7 * 24h)
