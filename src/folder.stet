@@ -38,13 +38,14 @@ fn first_stranger(folder: Path) -> Text? {
   if not io.exists(folder) { return none }
   manifest = io.read_text("{folder}/{manifest_name}") catch io.Error { reason: :missing, .. } { "" }
 
-  var ours = Set<Text>()
-  ours.add(manifest_name)
+  // A name alone isn't enough, since someone may have put their own file where our folder was.
+  var ours = Map<Text, system.FileKind>()
+  ours[manifest_name] = :file
   for name in manifest.lines() {
-    ours.add(name)
-    ours.add(name.cut('/').0)
+    ours[name] = :file
+    if name.cut('/') is (parent, some(_)) { ours[parent] = :folder }
   }
 
-  entries = io.walk(folder, below => ours.has(below))
-  (try entries.first_where(entry => not ours.has(entry.name))).name
+  entries = io.walk(folder, below => ours.get(below) == :folder)
+  (try entries.first_where(entry => ours.get(entry.name) != entry.stat.kind)).name
 }
