@@ -1,11 +1,14 @@
 // These tests run the real main on a simulated machine.
 import csv
-import zone
 import server/scenarios {
   CommandResult, check_all_or_nothing, check_concurrent, read_file, run_command, write_file,
 }
-import ./helpers { feeder, moment, shuttle }
-import ./model { Berthing, Place, Trip, World }
+import ./helpers { feeder, shuttle }
+import ./model/fleet { Berthing }
+import ./model/generator
+import ./model/places { Place }
+import ./model/trips { Hop, Trip }
+import ./model/world { World }
 
 const first_week = "plan --from 2027-03-01 --to 2027-03-07 --out sheets"
 const second_week = "plan --from 2027-03-08 --to 2027-03-14 --out sheets"
@@ -134,128 +137,119 @@ CallRow is csv.Csv {
   departs as "Departs"
 }
 
-data RideRow {
-  number: Int,
-  destination: Text,
-  deadline: Text,
-  transit: Text,
-  from: Text,
-  departs: Text,
-  to: Text,
-  arrives: Text,
-  ship: Text,
-}
-
-RideRow is csv.Csv {
-  number as "No.",
-  destination as "Destination",
-  deadline as "Cargo deadline",
-  transit as "Transit hours",
-  from as "From",
-  departs as "Departs",
-  to as "To",
-  arrives as "Arrives",
-  ship as "Ship"
-}
-
 fn written(name: Str) -> Text { read_file("sheets/{name}.csv") else panic("no such sheet") }
 
-fn model_hour(cell: Str) -> Int {
-  shown = zone.parse_iso8601(cell)?.moment() else panic("not a time with an offset")
-  (shown - moment("2027-03-01T00:00:00Z")) / 1h
-}
+// Returns a sheet's rows, without its titles.
+fn rows_of(name: Str) -> List<List<Text>> { csv.rows(written(name), ',')[1..] }
 
-fn model_place(code: Str) -> Place {
-  Place.from_name(code.lower_ascii()) else panic("no such port")
-}
-
-fn check_calls(sheet_name: Str, calls: [Berthing]) {
-  listed = csv.decode<CallRow>(written(sheet_name), ',').map(row => {
-    times: Text = if row.departs == "" {
-      row.arrives.lower_ascii()
-    } else {
-      "{model_hour(row.arrives)} {model_hour(row.departs)}"
-    }
-
-    "{row.service} {row.voyage} {row.call} {times}"
-  })
-
-  expected = calls.filter(call => call.is_in_period()).map(call => {
+fn check_calls(world: World, sheet_name: Str, calls: [Berthing]) {
+  listed = csv.decode<CallRow>(written(sheet_name), ',')
+    .map(row => "{row.service} {row.voyage} {row.call} {row.arrives} {row.departs}")
+  in_period = calls.filter(
+    call => call.departure >= call.place.utc(world.first_day)
+      and call.arrival < call.place.utc(world.last_day + places.day)
+  )
+  expected = in_period.map(call => {
     times: Text = if call.fate is :made {
-      "{call.arrival} {call.departure}"
+      "{call.place.shown(call.arrival)} {call.place.shown(call.departure)}"
     } else {
-      call.fate.name
+      "{call.fate.name.upper_ascii()} "
     }
 
-    "S{call.service} {call.voyage} {call.number} {times}"
+    "S{call.service} {world.loops[call.service].first_voyage + call.turn} {call.number} {times}"
   })
 
   expect listed.sorted() == expected.sorted()
 }
 
-// Checks that cargo could really travel as each sailing of a table says, and returns them as trips.
-fn checked_trips(world: World, origin: Place) -> List<Trip> {
-  hops = world.hops()
-  var trips = List<Trip>()
-  for _, rows in csv.decode<RideRow>(written("connections/{origin.code()}"), ',')
-      .group_by(row => row.number) {
-    leaves = model_hour(rows[0].departs)
-    var at = origin, arrives = leaves
-    for index, row in rows {
-      departs = model_hour(row.departs)
-      if index > 0 {
-        expect world.handling.get(at) is some(hours) and departs - arrives >= hours
-      }
+fn ride_cells(world: World, hop: Hop) -> List<Text> {
+  (from, to) = (hop.from, hop.to)
+  [
+    from.place.code(),
+    from.place.shown(from.departure),
+    to.place.code(),
+    to.place.shown(to.arrival),
+    "S{from.service}",
+    "{world.loops[from.service].first_voyage + from.turn}",
+    from.ship.lower_ascii(),
+  ]
+}
 
-      expect model_place(row.from) == at
-      ride = (row.ship, at, departs, model_place(row.to), model_hour(row.arrives))
-      expect hops.any(hop => (hop.ship, hop.from, hop.leaves, hop.to, hop.arrives) == ride)
-      at = model_place(row.to)
-      arrives = model_hour(row.arrives)
-    }
-
-    expect rows[0].destination == at.code() and rows[0].transit == "{arrives - leaves}:00"
-    berths = model_hour(rows[0].deadline) + model.cutoff
-    expect world.calls.any(
-      call => call.ship == rows[0].ship and call.departure == leaves and call.arrival == berths
-    )
-    trips.push(Trip { from: origin, leaves, to: at, arrives, transfers: rows.size - 1 })
+// Checks that cargo could really travel as a sailing's rows say, and returns it as a trip.
+fn checked_trip(
+  world: World,
+  hops: Map<List<Text>, Hop>,
+  origin: Place,
+  rows: [List<Text>],
+) -> Trip {
+  expect rows.filter(row => not hops.has(row[4..])) == []
+  taken = rows.map(row => hops[row[4..]])
+  (first, last) = (taken[0].from, taken[taken.size - 1].to)
+  expect first.place == origin
+  for i in 1..taken.size {
+    (inbound, outbound) = (taken[i - 1].to, taken[i].from)
+    expect inbound.place == outbound.place
+    expect world.ports[inbound.place].handling is some(handling)
+      and outbound.departure - inbound.arrival >= handling
   }
 
-  trips
+  transit = last.arrival - first.departure
+  deadline = origin.shown(first.arrival - world.ports[origin].cutoff)
+  for row in rows {
+    expect row[1..4] == [last.place.code(), deadline, "{transit / 60}:{(transit % 60).zero_pad(2)}"]
+  }
+
+  Trip { leaves: first.departure, to: last.place, arrives: last.arrival, transfers: rows.size - 1 }
+}
+
+fn check_tables(world: World, calls: [Berthing]) {
+  hops = trips.hops(world, calls)
+  by_cells = Map.of(hops, hop => (ride_cells(world, hop), hop))
+  for origin, _ in world.ports {
+    sailings = rows_of("connections/{origin.code()}").group_by(row => row[0]).values()
+    listed = sailings.map(rows => checked_trip(world, by_cells, origin, rows))
+    expected = trips.worth_listing(world, hops, origin)
+    expect listed == expected.sorted_by(trip => (trip.to.code(), trip.leaves, trip.arrives))
+  }
 }
 
 fn compare_with_model(seed: u32) {
-  world = model.generate(seed)
-  with_plan(world.plan, () => {
-    outcome = run_command("plan {model.options} --out sheets --format csv")
-    if not world.can_be_sailed() {
-      expect outcome.exit_code == 1
-      expect outcome.stderr.contains("two places at once") or outcome.stderr.contains("top speed")
+  world = generator.generate(seed)
+  with_plan(world.plan(), () => {
+    outcome = run_command("plan {world.options()} --out sheets --format csv")
+    if fleet.complaint(world) is some(complaint) {
+      expect outcome.exit_code == 1 and outcome.stderr.starts_with("sailings: {complaint}")
       return
     }
 
-    expect outcome.stderr == "" and outcome.exit_code == 0
+    calls = fleet.calls_until(world, fleet.horizon(world))
+    expect outcome.exit_code == 0 and outcome.stderr == expected_notes(world, calls)
     for ship, _ in world.top_speeds {
-      check_calls("ships/{ship}", world.calls.filter(call => call.ship == ship))
+      check_calls(world, "ships/{ship}", calls.filter(call => call.ship == ship))
     }
 
-    var listed = List<Trip>()
-    for place in Place.all {
-      check_calls("ports/{place.code()}", world.calls.filter(call => call.place == place))
-      listed.append(checked_trips(world, place))
+    for place, _ in world.ports {
+      check_calls(world, "ports/{place.code()}", calls.filter(call => call.place == place))
     }
 
-    expect listed.map(trip => "{trip}").sorted() == world.trips().map(trip => "{trip}").sorted()
+    check_tables(world, calls)
   })
+}
+
+fn expected_notes(world: World, calls: [Berthing]) -> Text {
+  var notes = ""
+  for service, own in world.loops {
+    for turn, _ in own.changes {
+      if calls.any(call => call.service == service and call.turn == turn) { continue }
+      voyage = "S{service} {own.first_voyage + turn}"
+      notes += "sailings: note: {voyage} is beyond these sheets, so its exceptions aren't used\n"
+    }
+  }
+
+  notes
 }
 
 test "every sheet of a random network matches the model" (seed: u32) with scenarios {
   set_time_limit(120s)
   compare_with_model(seed)
-}
-
-test "a spare that's booked twice on one loop isn't asked for that loop's own distance"
-    with scenarios {
-  compare_with_model(2227921693)
 }

@@ -98,3 +98,26 @@ test "a delay has to be made up by the next call, unless that's delayed too" {
   expect complaint("{late} 24h\ndelay JF 12 JPNGO by 14h") == "accepted"
   expect complaint("{late} 24h\nskip JF 12 JPNGO") == "accepted"
 }
+
+// A random network found this.
+test "a spare that's booked twice on one loop isn't asked for that loop's own distance" {
+  plan = """
+    port TOKYO Tokyo Asia/Tokyo cutoff 24h
+    port OAKLAND Oakland America/Los_Angeles cutoff 24h
+    port LONDON London Europe/London cutoff 24h
+    ship A Aurora max 25 kn
+    ship B Boreas max 25 kn
+    ship C Castor max 25 kn
+    ship Z Zephyr max 23 kn
+    service S Loop starts 2027-03-01 voyage 0
+      ships A B C
+      call LONDON Mon 00:00 to Mon 12:00 then 400 nm at 20 kn
+      call OAKLAND Sat 12:00 to Sat 18:00 then 800 nm at 20 kn
+      call TOKYO Mon 00:00 to Mon 06:00 then 900 nm at 20 kn
+    replace S 0 with Z
+    replace S 2 with Z
+    skip S 2 LONDON
+    replace S 3 with Z
+    """
+  expect complaint(plan).starts_with("Z would be in two places at once")
+}

@@ -1,0 +1,148 @@
+// The model's schedule: where each ship goes, and whether it can. It's written from NOTES.md to be
+// slow and obvious, and shares no code with the program.
+import ./places { Place, day, hour, week }
+import ./world { World, knots_text }
+
+pub data Berthing {
+  service: Int,
+  turn: Int,  // Weeks since the service's first voyage.
+  number: Int,
+  ship: Text,
+  place: Place,
+  arrival: Int,
+  departure: Int,
+  delay: Int,
+  fate: Fate,
+}
+
+pub type Fate = made | skipped | canceled
+
+// A call that's made, and how its ship gets there. `miles` is none if the plan doesn't say.
+pub data Arrival { call: Berthing, miles: Int?, is_laden: Bool }
+
+// Ships are checked on the voyages that begin by this time.
+pub fn horizon(world: World) -> Int {
+  ends = world.ports.keys().map(place => place.utc(world.last_day + day))
+  spans = world.loops.map(own => own.roster.size * week) + [world.max_days * day]
+  (ends.max() else panic("it has ports")) + (spans.max() else panic("it has loops"))
+}
+
+// Returns the calls of the voyages that begin by `end`.
+pub fn calls_until(world: World, end: Int) -> List<Berthing> {
+  var calls = List<Berthing>()
+  for service, own in world.loops {
+    var turn = 0
+    while own.legs[0].place.utc(own.legs[0].berths + turn * week) <= end {
+      calls.append(voyage(world, service, turn))
+      turn += 1
+    }
+  }
+
+  calls
+}
+
+fn voyage(world: World, service: Int, turn: Int) -> List<Berthing> {
+  own = world.loops[service]
+  next = turn + own.roster.size
+  is_canceled = own.change(turn).is_canceled
+  carries_on = not own.change(next).is_canceled and own.ship(next) == own.ship(turn)
+  List.filled_by(own.legs.size + if is_canceled or carries_on { 0 } else { 1 }, index => {
+    (weeks, stop) = if index < own.legs.size { (turn, index) } else { (next, 0) }
+    leg = own.legs[stop]
+    change = own.change(weeks)
+    delay = change.delays.get(stop) else 0
+    Berthing {
+      service,
+      turn,
+      number: index + 1,
+      ship: own.ship(turn),
+      place: leg.place,
+      arrival: leg.place.utc(leg.berths + weeks * week) + delay,
+      departure: leg.place.utc(leg.berths + leg.stays + weeks * week) + delay,
+      delay,
+      fate: if is_canceled {
+        :canceled
+      } else if change.skipped.has(stop) {
+        :skipped
+      } else {
+        :made
+      },
+    }
+  })
+}
+
+// A ship takes its voyages in the order in which it joins them.
+fn track(calls: [Berthing], ship: Str) -> List<Berthing> {
+  calls
+    .filter(call => call.ship == ship and call.fate is not :canceled)
+    .group_by(call => (call.service, call.turn))
+    .values()
+    .sorted_by(own => (own.filter(call => call.fate is :made) + own)[0].arrival)
+    .flat_map(own => own)
+}
+
+pub fn arrivals(world: World, calls: [Berthing], ship: Str) -> List<Arrival> {
+  var made = List<Arrival>(), legs = List<Int?>(), stretches = List<Int?>()
+  route = track(calls, ship)
+  for index, call in route {
+    if index > 0 {
+      leg = loop_leg(world, route[index - 1], call)
+      legs.push(leg)
+      stretches.push(leg else distance(world, route[index - 1].place, call.place))
+    }
+
+    if call.fate is not :made { continue }
+    var arrival = Arrival { call, miles: none, is_laden: false }
+    if made.last() is some(previous) {
+      arrival.is_laden = not legs.has(none)
+
+      // Each of these overrides the one before.
+      if not stretches.has(none) { arrival.miles = stretches.filter_map(miles => miles).sum() }
+      if distance(world, previous.call.place, call.place) is some(direct) { arrival.miles = direct }
+      if legs is [some(only)] { arrival.miles = only }
+    }
+
+    made.push(arrival)
+    legs.clear()
+    stretches.clear()
+  }
+
+  made
+}
+
+fn loop_leg(world: World, from: Berthing, to: Berthing) -> Int? {
+  legs = world.loops[from.service].legs
+  goes_on = from.turn == to.turn or from.number == legs.size
+  if from.service == to.service and goes_on { legs[from.number - 1].miles } else { none }
+}
+
+pub fn distance(world: World, from: Place, to: Place) -> Int? {
+  for ends, miles in world.distances {
+    if ends == (from, to) or ends == (to, from) { return miles }
+  }
+
+  if from == to { 0 } else { none }
+}
+
+pub fn speed_for(miles: Int, minutes: Int) -> Int { (miles * 10 * hour).ceil_div(minutes) }
+
+// Returns how the program's refusal should begin, or none if it should accept the plan.
+pub fn complaint(world: World) -> Text? {
+  calls = calls_until(world, horizon(world))
+  for ship, top_speed in world.top_speeds {
+    made = arrivals(world, calls, ship)
+    for i in 1..made.size {
+      (from, to) = (made[i - 1].call, made[i].call)
+      if to.arrival <= from.departure { return "{ship} would be in two places at once" }
+      miles = made[i].miles
+        else return "{ship} needs a line \"distance {from.place.code()} {to.place.code()} "
+
+      speed = speed_for(miles, to.arrival - from.departure)
+      if speed > top_speed {
+        return "{ship} would need {knots_text(speed)} kn for {miles} nm"
+      }
+    }
+  }
+
+  none
+}

@@ -1,0 +1,180 @@
+// Makes small random networks, most of which can only just be sailed.
+import random { Rng }
+import ./fleet
+import ./places { Place, day, hour, week }
+import ./trips
+import ./world { Change, Leg, Loop, Terminal, World }
+
+const fastest = 999
+
+// `grain` is the step between the times that are drawn. A coarse one makes ties and exact
+// connections common.
+type Dice { rng: Rng, grain: Int }
+
+fn Dice.one_in(edit self, count: Int) -> Bool { @rng.below(count) == 0 }
+fn Dice.pick<T: Copy>(edit self, items: [T]) -> T { items[@rng.below(items.size)] }
+fn Dice.time_below(edit self, limit: Int) -> Int { @grain * @rng.below(limit / @grain) }
+
+pub fn generate(seed: u32) -> World {
+  var dice = Dice { rng: random.new(seed), grain: 1 }
+  dice.grain = dice.pick([1, 15, 6 * hour, 6 * hour])
+  monday = dice.pick(places.seasons)
+  first_day = monday + day * (dice.rng.below(18) - 3)
+  var world = World {
+    first_day,
+    last_day: first_day + day * dice.rng.below(24),
+    max_days: dice.pick([1, 7, 14, 21, 21, 21, 28, 35]),
+    max_transfers: dice.pick([0, 1, 2, 2, 2, 3, 9]),
+  }
+
+  choices = if dice.grain < hour { Place.all[..] } else { Place.all[..5] }
+  while world.ports.size < 5 {
+    handling: Int? = if dice.one_in(4) { none } else { dice.time_below(54 * hour) }
+    place = dice.pick(choices)
+    world.ports[place] = Terminal { cutoff: dice.time_below(3 * day), handling }
+  }
+
+  add_distances(edit world, edit dice)
+  for service in 0..4 { add_loop(edit world, service, monday, edit dice) }
+  for spare in ["X", "Y", "Z"] { world.top_speeds[spare] = fastest }
+
+  // An exception that makes the plan impossible is usually taken back. If not, it's the last.
+  for _ in 0..dice.rng.below(30) {
+    var changed = copy world
+    add_exception(edit changed, edit dice)
+    if fleet.complaint(changed) is none {
+      world = changed
+    } else if dice.one_in(12) {
+      return changed
+    }
+  }
+
+  slow_down(edit world, edit dice)
+  world
+}
+
+fn add_distances(edit world: World, edit dice: Dice) {
+  rarity = dice.pick([1, 3, 20])
+  ports = world.ports.keys()
+  for from in ports {
+    for to in ports {
+      if fleet.distance(world, from, to) is none and dice.one_in(rarity) {
+        world.distances[(from, to)] = 1 + dice.rng.below(1500)
+      }
+    }
+  }
+}
+
+fn add_loop(edit world: World, service: Int, monday: Int, edit dice: Dice) {
+  var legs = List<Leg>()
+  for _ in 0..2 + dice.rng.below(3) { legs.push(random_leg(world, monday, edit dice)) }
+
+  legs.push(legs[0])
+  for i in 1..legs.size {
+    from = legs[i - 1]
+    left = from.place.utc(from.berths + from.stays)
+    legs[i].berths -= week  // Across the date line, it may still be last week.
+    while (legs[i].place.utc(legs[i].berths) - left) * from.speed < from.miles * 10 * hour {
+      legs[i].berths += week
+    }
+  }
+
+  home = legs.pop() else panic("it was just pushed")
+  ship_count = (home.berths - legs[0].berths) / week + dice.pick([0, 0, 0, 0, 1, 2])
+  roster = List<Text>.filled_by(ship_count, turn => "S{service}T{turn}")
+  for ship in roster { world.top_speeds[ship] = fastest }
+  world.loops.push(Loop { first_voyage: dice.pick([0, 1, 98]), roster, legs })
+}
+
+fn random_leg(world: World, monday: Int, edit dice: Dice) -> Leg {
+  longest = dice.pick([12 * hour, 12 * hour, 2 * day])
+  stays = dice.grain + dice.time_below(longest)
+
+  // The clocks change in the small hours of Sunday, so windows often open or close then.
+  small_hours = 6 * day + dice.time_below(6 * hour) % (3 * hour)
+  any_time = dice.time_below(week)
+  Leg {
+    place: dice.pick(world.ports.keys()),
+    berths: monday
+      + dice.pick([any_time, any_time, any_time, any_time, small_hours, small_hours - stays]),
+    stays,
+    miles: 200 + 100 * dice.rng.below(8),
+    speed: dice.pick([200, 200, 175, 213]),
+  }
+}
+
+type Exception = cancel | skip | skip_all | delay | use_spare | borrow_ship
+
+fn add_exception(edit world: World, edit dice: Dice) {
+  ships = world.top_speeds.keys()
+  edit own = world.loops[dice.rng.below(world.loops.size)]
+  stop_count = own.legs.size
+  stop = dice.rng.below(stop_count)
+  edit change = own.changes.get_or_insert(dice.rng.below(7), Change {})
+  match dice.pick<Exception>([:skip, :skip, :use_spare] + Exception.all) {
+    :cancel => change.is_canceled = true
+    :skip => change.skipped.add(stop)
+    :skip_all => for index in 0..stop_count { change.skipped.add(index) }
+    :delay => {
+      longest = dice.pick([day, day, 9 * day])
+      change.delays[stop] = dice.time_below(longest)
+    }
+    :use_spare => change.replacement = dice.pick(ships.last_items(3))
+    :borrow_ship => change.replacement = dice.pick(ships)
+  }
+}
+
+// Gives each ship just the speed that it needs, or now and then a tenth of a knot less.
+fn slow_down(edit world: World, edit dice: Dice) {
+  calls = fleet.calls_until(world, fleet.horizon(world))
+  for ship in world.top_speeds.keys() {
+    made = fleet.arrivals(world, calls, ship)
+    var needed = 11
+    for i in 1..made.size {
+      at_sea = made[i].call.arrival - made[i - 1].call.departure
+      if at_sea > 0 and made[i].miles is some(miles) {
+        needed = max(needed, fleet.speed_for(miles, at_sea))
+      }
+    }
+
+    world.top_speeds[ship] = min(needed, fastest) - if dice.one_in(150) { 1 } else { 0 }
+  }
+}
+
+// Names the hard cases that a network has.
+fn features(world: World) -> List<Text> {
+  if fleet.complaint(world) is some(complaint) {
+    return ["two places", "needs a line", "would need"]
+      .filter(words => complaint.contains(words))
+      .map(words => copy words)
+  }
+
+  var found: List<Text> = ["accepted"]
+  calls = fleet.calls_until(world, fleet.horizon(world))
+  for ship, _ in world.top_speeds {
+    made = fleet.arrivals(world, calls, ship)
+    for i in 1..made.size {
+      (from, to) = (made[i - 1].call, made[i].call)
+      if from.place != to.place and made[i].miles == fleet.distance(world, from.place, to.place) {
+        found.push_unique(
+          if from.service == to.service { "cuts across" } else { "changes service" }
+        )
+      }
+    }
+  }
+
+  listed = trips.worth_listing(world, trips.hops(world, calls), world.ports.keys()[0])
+  if listed.any(trip => trip.transfers >= 2) { found.push("two transfers") }
+  found
+}
+
+test "the networks are varied enough to be worth comparing" {
+  set_time_limit(120s)
+  seen = List.filled_by(100, seed => features(generate(u32(seed)))).flat_map(names => names)
+  expect seen.count(name => name == "accepted") >= 60
+  for name in [
+    "two places", "needs a line", "would need", "cuts across", "changes service", "two transfers",
+  ] {
+    expect seen.has(name)
+  }
+}
