@@ -7,6 +7,7 @@ import ./helpers { feeder, shuttle }
 import ./model/fleet { Berthing }
 import ./model/generator
 import ./model/places { Place }
+import ./model/rows as model_rows
 import ./model/trips { Hop, Trip }
 import ./model/world { World }
 
@@ -127,39 +128,20 @@ test "two runs at once act as if one came after the other" with scenarios {
   with_plan(shuttle, () => check_concurrent(first_week, second_week, busy: ["busy"]))
 }
 
-data CallRow { service: Text, voyage: Int, call: Int, arrives: Text, departs: Text }
-
-CallRow is csv.Csv {
-  service as "Service",
-  voyage as "Voyage",
-  call as "Call",
-  arrives as "Arrives",
-  departs as "Departs"
-}
-
 fn written(name: Str) -> Text { read_file("sheets/{name}.csv") else panic("no such sheet") }
 
 // Returns a sheet's rows, without its titles.
 fn rows_of(name: Str) -> List<List<Text>> { csv.rows(written(name), ',')[1..] }
 
-fn check_calls(world: World, sheet_name: Str, calls: [Berthing]) {
-  listed = csv.decode<CallRow>(written(sheet_name), ',')
-    .map(row => "{row.service} {row.voyage} {row.call} {row.arrives} {row.departs}")
-  in_period = calls.filter(
-    call => call.departure >= call.place.utc(world.first_day)
-      and call.arrival < call.place.utc(world.last_day + places.day)
-  )
-  expected = in_period.map(call => {
-    times: Text = if call.fate is :made {
-      "{call.place.shown(call.arrival)} {call.place.shown(call.departure)}"
-    } else {
-      "{call.fate.name.upper_ascii()} "
-    }
+fn check_calls(world: World, calls: [Berthing]) {
+  all = model_rows.listings(world, calls)
+  for ship, _ in world.top_speeds {
+    expect rows_of("ships/{ship}") == model_rows.of_ship(world, all, ship)
+  }
 
-    "S{call.service} {world.loops[call.service].first_voyage + call.turn} {call.number} {times}"
-  })
-
-  expect listed.sorted() == expected.sorted()
+  for place, _ in world.ports {
+    expect rows_of("ports/{place.code()}") == model_rows.of_port(world, all, place)
+  }
 }
 
 fn ride_cells(world: World, hop: Hop) -> List<Text> {
@@ -224,14 +206,7 @@ fn compare_with_model(seed: u32) {
 
     calls = fleet.calls_until(world, fleet.horizon(world))
     expect outcome.exit_code == 0 and outcome.stderr == expected_notes(world, calls)
-    for ship, _ in world.top_speeds {
-      check_calls(world, "ships/{ship}", calls.filter(call => call.ship == ship))
-    }
-
-    for place, _ in world.ports {
-      check_calls(world, "ports/{place.code()}", calls.filter(call => call.place == place))
-    }
-
+    check_calls(world, calls)
     check_tables(world, calls)
   })
 }

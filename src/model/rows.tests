@@ -1,0 +1,111 @@
+// The rows that the model expects on the ships' and the ports' sheets, cell by cell.
+import ./fleet { Berthing }
+import ./places { Place, day, hour }
+import ./world { World, knots_text }
+
+// A call, with its ship's previous one and the port that cargo can go on to.
+pub data Listing {
+  call: Berthing,
+  previous: Berthing? = none,
+  miles: Int? = none,
+  next: Place? = none,
+}
+
+// Returns the calls that are at least partly in the period, in order of arrival.
+pub fn listings(world: World, calls: [Berthing]) -> List<Listing> {
+  var all = calls.filter(call => call.fate is not :made).map(call => Listing { call })
+  for ship, _ in world.top_speeds {
+    made = fleet.arrivals(world, calls, ship)
+    for i, arrival in made {
+      next: Place? = if made.get(i + 1) is some(later) and later.is_laden {
+        later.call.place
+      } else {
+        none
+      }
+
+      all.push(Listing {
+        call: arrival.call,
+        previous: made.get(i - 1)?.call,
+        miles: arrival.miles,
+        next,
+      })
+    }
+  }
+
+  all.retain(listing => is_in_period(world, listing.call))
+  all.sorted_by(listing => (listing.call.arrival, listing.call.service, listing.call.turn))
+}
+
+fn is_in_period(world: World, call: Berthing) -> Bool {
+  call.departure >= call.place.utc(world.first_day)
+    and call.arrival < call.place.utc(world.last_day + day)
+}
+
+pub fn of_ship(world: World, all: [Listing], ship: Str) -> List<List<Text>> {
+  all
+    .filter(listing => listing.call.ship == ship)
+    .group_by(listing => (listing.call.service, listing.call.turn))
+    .values()
+    .flat_map(voyage => voyage.map(listing => ship_row(world, listing)))
+}
+
+fn ship_row(world: World, listing: Listing) -> List<Text> {
+  call = listing.call
+  var leg: List<Text> = ["", ""]
+  if listing.previous is some(from) and listing.miles is some(miles) {
+    leg = ["{miles}", knots_text(fleet.speed_for(miles, call.arrival - from.departure))]
+  }
+
+  numbers(world, call)
+    + [call.place.code(), call.place.name]
+    + times(call)
+    + leg
+    + [remarks(world, call)]
+}
+
+pub fn of_port(world: World, all: [Listing], place: Place) -> List<List<Text>> {
+  all.filter(listing => listing.call.place == place).map(listing => port_row(world, listing))
+}
+
+fn port_row(world: World, listing: Listing) -> List<Text> {
+  call = listing.call
+  from: Text = if listing.previous is some(previous) { previous.place.code() } else { "" }
+  var onward: List<Text> = ["", ""]
+  if listing.next is some(next) {
+    onward = [next.code(), call.place.shown(call.arrival - world.ports[call.place].cutoff)]
+  }
+
+  times(call)
+    + [call.ship.lower_ascii()]
+    + numbers(world, call)
+    + [from]
+    + onward
+    + [remarks(world, call)]
+}
+
+fn numbers(world: World, call: Berthing) -> List<Text> {
+  ["S{call.service}", "{world.loops[call.service].first_voyage + call.turn}", "{call.number}"]
+}
+
+fn times(call: Berthing) -> List<Text> {
+  match call.fate {
+    :made => [call.place.shown(call.arrival), call.place.shown(call.departure)]
+    :skipped => ["SKIPPED", ""]
+    :canceled => ["CANCELED", ""]
+  }
+}
+
+fn remarks(world: World, call: Berthing) -> Text {
+  if call.fate is not :made { return "was due {call.place.shown(call.arrival)}" }
+  own = world.loops[call.service]
+  var notes = List<Text>()
+  if call.ship != own.rostered(call.turn) {
+    notes.push("replaces {own.rostered(call.turn).lower_ascii()}")
+  }
+
+  if call.delay > 0 { notes.push("{hours_text(call.delay)} hours late") }
+  if call.number > own.legs.size { notes.push("discharge only") }
+  notes.join("; ")
+}
+
+pub fn hours_text(minutes: Int) -> Text { "{minutes / hour}:{(minutes % hour).zero_pad(2)}" }
