@@ -41,9 +41,11 @@ Options is cli.Cli {
 fn horizon(plan: Plan, period: Period, limits: Limits) -> Moment {
   claim every port in plan.ports { period.at(port).end + limits.max_transit <= result }
 
-  loop_weeks =
-    plan.services.map(service => service.ships.size).max() else panic("a plan has a service")
-  period.end(plan) + max(limits.max_transit, loop_weeks * 7 * 24h)
+  weeks =
+    plan.services.map(service => service.longest_gap()).max() else panic("a plan has a service")
+
+  // The extra day is for clocks that go back, which makes a week longer.
+  period.end(plan) + max(limits.max_transit, (weeks * 7 + 1) * 24h)
 }
 
 fn run(options: Options) {

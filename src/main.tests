@@ -91,6 +91,33 @@ test "an exception far in the future gets a note, in case its number is a slip" 
   })
 }
 
+test "a ship's next port and cargo deadline are shown, though it skips whole turns" with scenarios {
+  var plan: Text = shuttle
+  for voyage in 3..=each(3, 7) by 2 { plan += "skip TP {voyage} JPTYO\nskip TP {voyage} USLAX\n" }
+  with_plan(plan, () => {
+    expect run_command("{first_week} --max-days 7 --format csv").exit_code == 0
+    expect written("ports/USLAX").contains("Aurora,TP,1,2,JPTYO,JPTYO,2027-03-05T18:00-08:00,")
+  })
+}
+
+test "a ship's next port is shown, though the clocks go back before its next turn" with scenarios {
+  plan = """
+    port USLAX "Los Angeles" America/Los_Angeles cutoff 24h
+    port USOAK Oakland America/Los_Angeles cutoff 24h
+    ship A Aurora max 15 kn
+    service CA Coast starts 2027-11-01 voyage 1
+      ships A
+      call USLAX Mon 23:30 to Tue 08:00 then 370 nm at 12 kn
+      call USOAK Thu 08:00 to Thu 20:00 then 370 nm at 12 kn
+    skip CA 1 USOAK
+    """
+  with_plan(plan, () => {
+    options = "--from 2027-11-01 --to 2027-11-01 --max-days 7 --format csv"
+    expect run_command("plan {options} --out sheets").exit_code == 0
+    expect written("ports/USLAX").contains("Aurora,CA,1,1,,USLAX,2027-10-31T23:30-07:00,")
+  })
+}
+
 test "a wrong command line exits with 2" with scenarios {
   with_plan(shuttle, () => {
     for dates in [
@@ -206,8 +233,12 @@ fn compare_with_model(seed: u32) {
 
     calls = fleet.calls_until(world, fleet.horizon(world))
     expect outcome.exit_code == 0 and outcome.stderr == expected_notes(world, calls)
-    check_calls(world, calls)
-    check_tables(world, calls)
+
+    // The sheets mustn't show where the program stopped scheduling, so the model looks further.
+    further = fleet.calls_until(world, fleet.horizon(world) + 8 * places.week)
+    known = if fleet.first_conflict(world, further) is none { further } else { calls }
+    check_calls(world, known)
+    check_tables(world, known)
   })
 }
 

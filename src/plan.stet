@@ -74,6 +74,22 @@ pub fn Service.skips(self, voyage: Int, call: Int) -> Bool {
   @exceptions.get(voyage) is some(exceptions) and exceptions.skipped.has(call)
 }
 
+// Returns the most weeks from the start of a voyage until its ship next begins one that has a call.
+pub fn Service.longest_gap(self) -> Int {
+  var longest = @ships.size
+  for voyage, _ in @exceptions {
+    var resumes = voyage
+    while @skips_every_call(resumes) { resumes = @next_turn(resumes) }
+    longest = max(longest, @ships.size + resumes - voyage)
+  }
+
+  longest
+}
+
+fn Service.skips_every_call(self, voyage: Int) -> Bool {
+  every call in 1..=@rotation.size { @skips(voyage, call) }
+}
+
 pub fn Service.delay(self, voyage: Int, call: Int) -> Duration {
   exceptions = @exceptions.get(voyage) else return 0s
   exceptions.delays.get(call) else 0s

@@ -1,7 +1,7 @@
 // The model's schedule: where each ship goes, and whether it can. It's written from NOTES.md to be
 // slow and obvious, and shares no code with the program.
 import ./places { Place, day, hour, week }
-import ./world { World, knots_text }
+import ./world { Loop, World, knots_text }
 
 pub data Berthing {
   service: Int,
@@ -23,8 +23,21 @@ pub data Arrival { call: Berthing, miles: Int?, is_laden: Bool }
 // Ships are checked on the voyages that begin by this time.
 pub fn horizon(world: World) -> Int {
   ends = world.ports.keys().map(place => place.utc(world.last_day + day))
-  spans = world.loops.map(own => own.roster.size * week) + [world.max_days * day]
+  spans = world.loops.map(own => (1 + most_idle_turns(own)) * own.roster.size * week + day)
+    + [world.max_days * day]
   (ends.max() else panic("it has ports")) + (spans.max() else panic("it has loops"))
+}
+
+// Returns the most turns in a row in which one of the loop's ships skips every call.
+fn most_idle_turns(own: Loop) -> Int {
+  var in_a_row = Map<Int, Int>()
+  for turn in own.changes.keys().sorted() {
+    if own.change(turn).skipped.size == own.legs.size {
+      in_a_row[turn] = 1 + (in_a_row.get(turn - own.roster.size) else 0)
+    }
+  }
+
+  in_a_row.values().max() else 0
 }
 
 // Returns the calls of the voyages that begin by `end`.
@@ -128,7 +141,10 @@ pub fn speed_for(miles: Int, minutes: Int) -> Int { (miles * 10 * hour).ceil_div
 
 // Returns how the program's refusal should begin, or none if it should accept the plan.
 pub fn complaint(world: World) -> Text? {
-  calls = calls_until(world, horizon(world))
+  first_conflict(world, calls_until(world, horizon(world)))
+}
+
+pub fn first_conflict(world: World, calls: [Berthing]) -> Text? {
   for ship, top_speed in world.top_speeds {
     made = arrivals(world, calls, ship)
     for i in 1..made.size {
