@@ -121,3 +121,16 @@ test "a spare that's booked twice on one loop isn't asked for that loop's own di
     """
   expect complaint(plan).starts_with("Z would be in two places at once")
 }
+
+// TP 3 begins a day before JF 13, but the ship only joins it in Los Angeles.
+test "a ship takes its voyages in the order in which it joins them" {
+  plan = shuttle + feeder + """
+    ship C Comet max 90 kn
+    distance JPUKB USLAX 5100 nm
+    replace TP 3 with C
+    skip TP 3 JPTYO
+    replace JF 13 with C
+    skip JF 14 JPTYO
+    """
+  expect track_of(3, plan) == "(0) 13.1 200 13.2 250 13.3 (5100) 3.2 4600 3.3"
+}
