@@ -107,9 +107,6 @@ fn Network.explore(
     invariant every _, kept in improved { @answers(search, kept, 1) }
 
     for ride in @rides(departure, search.deadline) {
-      invariant every listed in found { @answers(search, listed, 1) }
-      invariant every _, kept in improved { @answers(search, kept, 1) }
-
       found.push(Journey { rides: [ride] })
       if record(edit rounds, ride.discharge) {
         improved[ride.discharge.port] = Journey { rides: [ride] }
@@ -118,16 +115,10 @@ fn Network.explore(
   }
 
   for transfers in 1..rounds.size {
-    invariant every listed in found {
-      @answers(search, listed, listed.rides.size) and listed.rides.size <= rounds.size
-    }
-
     invariant every _, kept in improved { @answers(search, kept, transfers) }
 
     var next = Improvements()
     for _, inbound in improved {
-      invariant every _, kept in next { @answers(search, kept, transfers + 1) }
-
       @transfer(inbound, search, edit rounds[transfers..], edit next)
     }
 

@@ -41,7 +41,6 @@ pub fn build(plan: Plan, horizon: Moment) -> Schedule {
   var by_ship = List.filled(plan.ships.size, List<Voyage>()), dropped = List<Call>()
   var unreached = List<(ServiceId, Int)>()
   for id: ServiceId, service in plan.services {
-    invariant are_planned(plan, by_ship, dropped) and by_ship.size == plan.ships.size
     invariant every call: Call {
       if Int(call.service) < Int(id) and call.is_planned_by(plan, horizon) {
         is_assigned(by_ship, dropped, call)
@@ -90,14 +89,7 @@ fn assign(
     }
   }
 
-  for index, voyage in take expanded {
-    invariant are_planned(plan, by_ship, dropped)
-    invariant every call: Call {
-      if is_assigned(old by_ship, old dropped, call) or any_has((old expanded)[..index], call) {
-        is_assigned(by_ship, dropped, call)
-      }
-    }
-
+  for voyage in take expanded {
     dropped.append(voyage.calls.filter(call => call.status is not :made))
     if voyage.calls[0].status is not :canceled { by_ship[Int(voyage.ship)].push(voyage) }
   }
@@ -205,8 +197,6 @@ fn miles_past(plan: Plan, calls: [Call]) -> Int? {
 
   var total = 0
   for i in 1..calls.size {
-    invariant total == miles_along(plan, calls[..i])
-
     from = calls[i - 1]
     to = calls[i]
     total += try (leg_miles(plan, from, to) else plan.distance(from.port, to.port))

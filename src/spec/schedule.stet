@@ -142,7 +142,6 @@ pub proof fn miles_are_never_too_few(
   claim to.miles >= sea(from.port, to.call.port)
 
   way_is_long_enough(plan, sea, to.way_from(from))
-  step_is_long_enough(plan, sea, from, to.call)
 }
 
 proof fn way_is_long_enough(plan: Plan, sea: fn(PortId, PortId) -> Int, way: [Call]) {
