@@ -54,15 +54,25 @@ Time zone rules are built in, so rebuild with a current toolchain when a country
 
 ## What's proved, and what's tested
 
-Proved for every plan:
-- No ship is in two places at once: in a schedule that's accepted, each call that it makes ends before any later one begins.
-- No ship needs more than its top speed for the miles between its calls. Working out those miles is only tested.
-- No ship makes a call that the plan skips or cancels, and a sailing loads and discharges only at calls that are marked as made.
-- Every transfer is at a hub, and allows that hub's handling time.
-- A transit time is the real time from departure to arrival. Turning a port's local times into real ones, across the date line and clock changes, is only tested.
+The proofs begin with the plan as it was read, and end with the calls and sailings that are handed to the sheets. They cover the voyages that get scheduled, which is every one that begins up to at least `--max-days` after the period. They take the built-in time zone rules as right. src/spec/ defines most of their terms.
 
-The first two hold because every leg is checked on every run, and a plan that breaks them is refused. That check is proved to refuse only legs that can't be sailed in the time.
+Proved for every plan that's accepted:
+- **No call is lost or made up.** The schedule has each of the plan's calls, with its number, ship, port, times and any skip, cancellation or delay. Those in the period, by their port's calendar, are handed to the sheets.
+- **No ship is in two places at once.** Of any two calls that the plan has it make, one ends before the other begins.
+- **No ship needs more than its top speed.** The miles are the loop's leg, a `distance` line, or the way past the skipped ports. If the plan's own figures aren't too short, neither are these.
+- **A skipped or canceled call is never a sailing's origin, destination or transfer.** Each ride is between two of one ship's scheduled calls. Its cargo stays aboard, on one service, and never past a "discharge only" call.
+- **Every transfer is at a hub, and allows that hub's handling time.** A sailing also leaves its origin in the period, and keeps to `--max-transfers` and `--max-days`.
+- **Transit time is exact across the date line and clock changes.** Apart from its delay, a call begins and ends at the first real moments at which its port's clock reaches its berth times. On the first voyage, each later call takes the first window that its leg's speed reaches. Transit is the real time from departure to arrival.
 
-Also only tested: reading the plan, dating and numbering the calls, that no sailing worth listing is missed, and what the sheets print. Besides examples, the calls and sailings of random networks are compared with a brute-force model that shares no code with the program. Replacing the folder is tested under simulated crashes, power cuts and two runs at once.
+The rules on two places and top speed hold because every leg is checked on every run, and a plan that breaks them is refused. That check is proved to refuse only legs that can't be sailed in the time.
+
+Only tested:
+- Reading the plan and the options.
+- That a plan which can be sailed is accepted, the order in which a ship takes its voyages, and what a refusal says.
+- That no sailing worth listing is missed or a beaten one listed, and that scheduling further would add nothing to the sheets.
+- What the sheets print, including local times, transit hours, cargo deadlines, and previous and next ports.
+- Replacing the folder, which is tried under simulated crashes, power cuts and two runs at once. Each run checks for other people's files once its sheets are made, so it can miss one that's added between that check and the swap.
+
+Besides examples, the command is run on random networks, and its refusal or every row of its CSV sheets is compared with a brute-force model, in src/model/, that shares no code with it. The networks have times to the minute, twelve zones, seven seasons, `distance` lines, ships that change service, and their own periods and limits.
 
 A year for 300 ports, 150 services and 1,200 ships (7 million sailings) took 45 seconds and 130 MB of memory.
