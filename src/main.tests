@@ -118,6 +118,65 @@ test "a ship's next port is shown, though the clocks go back before its next tur
   })
 }
 
+// Aurora's loop takes four weeks. A feeder runs from Kobe, and another service from Busan.
+const three_services: Str = """
+  port JPTYO Tokyo Asia/Tokyo cutoff 24h
+  port USLAX "Los Angeles" America/Los_Angeles cutoff 48h
+  port JPUKB Kobe Asia/Tokyo cutoff 12h
+  port KRPUS Busan Asia/Seoul cutoff 12h
+  ship A Aurora max 60 kn
+  ship B Boreas max 20 kn
+  ship C Castor max 20 kn
+  ship D Dorado max 20 kn
+  ship F Fuji max 20 kn
+  ship H Heron max 20 kn
+  ship Z Zephyr max 60 kn
+  service TP Ocean starts 2027-03-01 voyage 1
+    ships A B C D
+    call JPTYO Mon 08:00 to Mon 20:00 then 4800 nm at 16 kn
+    call USLAX Sun 08:00 to Sun 20:00 then 4800 nm at 16 kn
+  service JF Feeder starts 2027-03-03 voyage 1
+    ships F
+    call JPUKB Wed 18:00 to Wed 22:00 then 360 nm at 12 kn
+    call JPTYO Sat 08:00 to Sat 20:00 then 360 nm at 12 kn
+  service KF Strait starts 2027-03-01 voyage 1
+    ships H
+    call KRPUS Mon 08:00 to Mon 20:00 then 360 nm at 12 kn
+    call JPUKB Thu 08:00 to Thu 20:00 then 360 nm at 12 kn
+  distance JPUKB USLAX 5100 nm
+
+  """
+
+// TP 7 begins on 12 April, but Zephyr only joins it in Los Angeles, after JF 7 on the 14th.
+test "a ship isn't asked for a passage that it never makes" with scenarios {
+  plan = three_services + """
+    distance KRPUS JPUKB 360 nm
+    replace KF 1 with Z
+    replace JF 7 with Z
+    replace TP 7 with Z
+    skip TP 7 JPTYO
+    """
+  with_plan(plan, () => {
+    outcome = run_command("{first_week} --max-days {each(34..=38)}")
+    expect outcome.exit_code == 0
+  })
+}
+
+// Aurora leaves Tokyo empty, to sail JF 5 from 31 March. She rejoins her loop in Los Angeles.
+test "a ship that goes off to another service has no next port or cargo deadline" with scenarios {
+  plan = three_services + """
+    distance JPTYO JPUKB 360 nm
+    skip TP 1 USLAX
+    replace JF 5 with A
+    skip TP 5 JPTYO
+    """
+  with_plan(plan, () => {
+    options = "--from 2027-03-01 --to 2027-03-01 --max-days {each(7, 90)} --format csv"
+    expect run_command("plan {options} --out sheets").exit_code == 0
+    expect rows_of("ports/JPTYO").map(row => row[2..].join(",")) == ["Aurora,TP,1,1,,,,"]
+  })
+}
+
 test "a wrong command line exits with 2" with scenarios {
   with_plan(shuttle, () => {
     for dates in [
