@@ -134,3 +134,70 @@ test "a ship takes its voyages in the order in which it joins them" {
     """
   expect track_of(3, plan) == "(0) 13.1 200 13.2 250 13.3 (5100) 3.2 4600 3.3"
 }
+
+// An ocean loop and a feeder, a spare, and a distance for every passage. Each ship is fast.
+const two_loops: Str = """
+  port TYO Tokyo Asia/Tokyo cutoff 24h
+  port UKB Kobe Asia/Tokyo cutoff 24h
+  port LAX "Los Angeles" America/Los_Angeles cutoff 24h
+  ship A Aurora max 99 kn
+  ship B Boreas max 99 kn
+  ship C Castor max 99 kn
+  ship D Dorado max 99 kn
+  ship F Fuji max 99 kn
+  ship Z Zephyr max 99 kn
+  service TP Ocean starts 2027-03-01 voyage 1
+    ships A B C D
+    call TYO Mon 08:00 to Mon 20:00 then 4800 nm at 16 kn
+    call LAX Sun 08:00 to Sun 20:00 then 4800 nm at 16 kn
+  service JF Feeder starts 2027-03-03 voyage 1
+    ships F
+    call UKB Wed 08:00 to Wed 20:00 then 360 nm at 12 kn
+    call TYO Sat 08:00 to Sat 20:00 then 360 nm at 12 kn
+  distance TYO UKB 360 nm
+  distance TYO LAX 4800 nm
+  distance UKB LAX 5100 nm
+
+  """
+
+type Loop = ocean | feeder
+type Stop = first | second
+type Turn = Int where 1 <= it <= 6
+type DaysLate = Int where 1 <= it <= 20
+type Change = skip(Stop) | delay(Stop, DaysLate) | cancel | use_spare | use_aurora
+
+fn exception_line(service: Loop, turn: Turn, change: Change) -> Text {
+  (code, ports) = if service is :ocean { ("TP", ["TYO", "LAX"]) } else { ("JF", ["UKB", "TYO"]) }
+  match change {
+    :skip(stop) => "skip {code} {turn} {ports[Int(stop)]}\n"
+    :delay(stop, days) => "delay {code} {turn} {ports[Int(stop)]} by {days * 24}h\n"
+    :cancel => "cancel {code} {turn}\n"
+    :use_spare => "replace {code} {turn} with Z\n"
+    :use_aurora => "replace {code} {turn} with A\n"
+  }
+}
+
+fn legs(route: Itinerary) -> List<(Int, Int, Size, Bool)> {
+  route.visits.map(visit => (visit.call.voyage, visit.call.number, visit.miles, visit.has_cargo))
+}
+
+test "stopping sooner only cuts the end off each ship's itinerary" (
+  changes: List<(Loop, Turn, Change)>,
+) {
+  start = moment("2027-03-01T00:00:00Z")
+
+  // A line that would make the plan impossible is left out.
+  var plan = parser.parse(two_loops), text: Text = two_loops, whole = build(plan, start + 2400h)
+  for (service, turn, change) in changes {
+    longer = text + exception_line(service, turn, change)
+    changed = parser.parse(longer) catch _ { continue }
+    whole = build(changed, start + 2400h) catch _ { continue }
+    (plan, text) = (changed, longer)
+  }
+
+  for day in 0..70 {
+    for ship, route in build(plan, start + day * 24h).itineraries {
+      expect legs(route) == legs(whole.itineraries[ship]).first_items(route.visits.size)
+    }
+  }
+}
