@@ -21,11 +21,12 @@
 - A delay moves one call's arrival, departure and cargo deadline. The ship has to make it up by its next call, unless that's delayed or skipped too.
 - Cargo stays aboard from one voyage into the ship's next on the same loop, but not past a "discharge only" call. A sailing shows the voyage on which it's loaded.
 - A direct sailing runs from the ship's last call at the origin to its first at the destination.
+- A ship takes its voyages in the order in which it joins them, which is at the first call that it makes, and it finishes one before it joins another.
 - A loop may have more ships than weeks. The spare time goes to the homeward leg.
 - A service starts on the weekday of its first call. A ship is taken to be wherever its first call is.
 - A berth time that the clocks jump over means the moment of the jump. One that happens twice means the first. Cutoffs, handling times and delays are real hours.
 - Transit hours are shown as hours:minutes. The speed that a leg needs is rounded up to a tenth of a knot.
-- Ships are checked from each service's first voyage until past the period, by `--max-days` or by the longest loop and a day, whichever is more. A loop counts once more for each turn in a row that skips every call. A conflict anywhere in that time refuses the plan, and only the first is reported. An exception for a later voyage gets a note on standard error.
+- Ships are checked from each service's first voyage until past the period, by `--max-days` or by the longest loop and a day, whichever is more. A loop counts once more for each turn in a row that skips every call. The check then goes on until every voyage that has begun has been joined by its ship. A conflict anywhere in that time refuses the plan, and only the first is reported. An exception for a later voyage gets a note on standard error.
 - Berths aren't checked, so any number of ships may be in a port at once.
 - Dates are in the years 1973 to 2999. A leg is at most 99,999 nm, a speed is 1 to 99.9 kn, and a length of time is under 10,000 hours. `--max-transfers` is at most 9, and `--max-days` 999.
 - The `--out` folder's parent has to exist, and the folder can't be a link. Its `.sailings` file lists the sheets that the next run replaces, even if someone has edited them.

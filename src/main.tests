@@ -83,11 +83,12 @@ test "a mistake in the plan exits with 1, and leaves the earlier sheets" with sc
 }
 
 test "an exception far in the future gets a note, in case its number is a slip" with scenarios {
-  with_plan(shuttle + "skip TP 2 USLAX\nskip TP 222 USLAX", () => {
+  voyage = each(222, 999_999_999)
+  with_plan(shuttle + "skip TP 2 USLAX\nskip TP {voyage} USLAX", () => {
     noted = run_command(first_week)
     expect noted.exit_code == 0
     expect noted.stderr
-      == "sailings: note: TP 222 is beyond these sheets, so its exceptions aren't used\n"
+      == "sailings: note: TP {voyage} is beyond these sheets, so its exceptions aren't used\n"
   })
 }
 

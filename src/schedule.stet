@@ -1,6 +1,6 @@
 // Puts the voyages of all services together, ship by ship. Every output is drawn from the result.
 import ./itinerary { Itinerary, Visit }
-import ./plan { Mistake, Plan, PortId, ServiceId, ShipId }
+import ./plan { Mistake, Plan, PortId, Service, ServiceId, ShipId }
 import ./units
 import ./voyages { Call, Voyage, any_has }
 import ./berth
@@ -10,10 +10,11 @@ part spec/schedule
 pub data Schedule {
   itineraries: List<Itinerary>,       // One for each of the plan's ships, in the same order.
   dropped: List<Call>,                // The calls that aren't made.
-  unreached: List<(ServiceId, Int)>,  // Voyages that have exceptions, but begin past the horizon.
+  unreached: List<(ServiceId, Int)>,  // Voyages that have exceptions, but aren't scheduled.
 }
 
-// Schedules every voyage that's due to begin by `horizon`, or fails if a ship couldn't sail them.
+// Schedules every voyage that's due to begin by `horizon`, and any that a ship could sail before it
+// joins one of those. Fails if a ship couldn't sail them.
 pub fn build(plan: Plan, horizon: Moment) -> Schedule {
   // No call goes missing, so none escapes its ship's checks. Nor is any made up.
   claim if succeeds {
@@ -38,6 +39,7 @@ pub fn build(plan: Plan, horizon: Moment) -> Schedule {
     }
   }
 
+  end = clean_break(plan, horizon)
   var by_ship = List.filled(plan.ships.size, List<Voyage>()), dropped = List<Call>()
   var unreached = List<(ServiceId, Int)>()
   for id: ServiceId, service in plan.services {
@@ -47,9 +49,7 @@ pub fn build(plan: Plan, horizon: Moment) -> Schedule {
       }
     }
 
-    expanded = voyages.expand(plan, id, horizon) catch berth.PastCalendar(_) {
-      fail Mistake { message: "{service.code} runs past the year 9999" }
-    }
+    expanded = voyages.expand(plan, id, end) catch berth.PastCalendar(_) { fail too_long(service) }
 
     for voyage, _ in service.exceptions {
       if voyage >= service.first_voyage + expanded.size { unreached.push((id, voyage)) }
@@ -71,6 +71,24 @@ pub fn build(plan: Plan, horizon: Moment) -> Schedule {
   }
 
   Schedule { itineraries, dropped, unreached }
+}
+
+// Returns the first moment from `horizon` at which every voyage that has begun has been joined.
+// Stopping sooner could leave a voyage out of the middle of a ship's track.
+fn clean_break(plan: Plan, horizon: Moment) -> Moment {
+  claim if succeeds { result >= horizon }
+
+  var changed = List<Voyage>()
+  for id: ServiceId, service in plan.services {
+    changed.append(voyages.changed(plan, id) catch berth.PastCalendar(_) { fail too_long(service) })
+  }
+
+  var end = horizon
+  for voyage in changed.sorted_by(voyage => voyage.begins()) {
+    if voyage.begins() <= end { end = max(end, voyage.joined()) }
+  }
+
+  end
 }
 
 // Gives each voyage that sails to its ship, and sets aside the calls that aren't made.
@@ -99,7 +117,7 @@ fn assign(
 fn track_through(assigned: [Voyage]) -> List<Call> {
   claim every call: Call { result.has(call) == any_has(assigned, call) }
 
-  assigned.sorted_by(first_arrival).flat_map(voyage => voyage.calls)
+  assigned.sorted_by(voyage => voyage.joined()).flat_map(voyage => voyage.calls)
 }
 
 // Takes a ship along its track, stopping at each call that's made.
@@ -150,11 +168,6 @@ fn follow(plan: Plan, ship: ShipId, track: [Call]) -> Itinerary {
   }
 
   route
-}
-
-// A ship may join a voyage partway, if the calls before that are skipped.
-fn first_arrival(voyage: Voyage) -> Moment {
-  voyage.calls.first_where(call => call.status is :made)?.arrival else voyage.calls[0].arrival
 }
 
 // Works out how a ship comes from the first of these calls to the last, skipping those between.
@@ -214,6 +227,10 @@ fn leg_miles(plan: Plan, from: Call, to: Call) -> units.Miles? {
   continues = to.voyage == from.voyage and to.number == from.number + 1
   comes_around = from.number == service.rotation.size and to.number == 1
   if continues or comes_around { service.rotation[from.number - 1].miles } else { none }
+}
+
+fn too_long(service: Service) -> Mistake {
+  Mistake { message: "{service.code} runs past the year 9999" }
 }
 
 fn two_places(plan: Plan, from: Call, to: Call) -> Mistake {

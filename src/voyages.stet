@@ -29,6 +29,14 @@ pub fn Call.is_closing(self, plan: Plan) -> Bool { @number > plan.services[@serv
 
 pub data Voyage { ship: ShipId, calls: List<Call> }
 
+// When its first berth window opens.
+pub fn Voyage.begins(self) -> Moment { @calls[0].arrival - @calls[0].delay }
+
+// A ship may join a voyage late, or partway if the calls before that are skipped.
+pub fn Voyage.joined(self) -> Moment {
+  @calls.first_where(call => call.status is :made)?.arrival else @calls[0].arrival
+}
+
 // Returns the service's voyages, from its first to the last that's due to begin by `horizon`.
 pub fn expand(plan: Plan, id: ServiceId, horizon: Moment) -> List<Voyage> {
   claim if succeeds {
@@ -74,6 +82,24 @@ pub fn expand(plan: Plan, id: ServiceId, horizon: Moment) -> List<Voyage> {
     if call.service == id and call.is_planned_by(plan, horizon) { any_has(voyages, call) }
   } by {
     voyage_has_call(plan, voyages[call.voyage - service.first_voyage], call)
+  }
+
+  voyages
+}
+
+// Returns the service's voyages that have exceptions, but aren't canceled.
+pub fn changed(plan: Plan, id: ServiceId) -> List<Voyage> {
+  service = plan.services[id]
+  slots = first_voyage_slots(plan, service)
+
+  var voyages = List<Voyage>()
+  for number, exceptions in service.exceptions {
+    if number < service.first_voyage { panic("the parser refuses an earlier voyage") }
+    if exceptions.is_canceled { continue }
+
+    // A mistyped number may be thousands of years away, where no schedule reaches.
+    voyage = date_voyage(plan, id, number, slots) catch berth.PastCalendar(_) { continue }
+    voyages.push(voyage)
   }
 
   voyages

@@ -25,7 +25,21 @@ pub fn horizon(world: World) -> Int {
   ends = world.ports.keys().map(place => place.utc(world.last_day + day))
   spans = world.loops.map(own => (1 + most_idle_turns(own)) * own.roster.size * week + day)
     + [world.max_days * day]
-  (ends.max() else panic("it has ports")) + (spans.max() else panic("it has loops"))
+  var end = (ends.max() else panic("it has ports")) + (spans.max() else panic("it has loops"))
+  loop {
+    sailing = calls_until(world, end).filter(call => call.fate is not :canceled)
+    latest = by_voyage(sailing).map(own => joining_time(own)).max() else return end
+    if latest <= end { return end }
+    end = latest
+  }
+}
+
+fn by_voyage(calls: [Berthing]) -> List<List<Berthing>> {
+  calls.group_by(call => (call.service, call.turn)).values()
+}
+
+fn joining_time(own: [Berthing]) -> Int {
+  (own.filter(call => call.fate is :made) + own)[0].arrival
 }
 
 // Returns the most turns in a row in which one of the loop's ships skips every call.
@@ -86,11 +100,8 @@ fn voyage(world: World, service: Int, turn: Int) -> List<Berthing> {
 
 // A ship takes its voyages in the order in which it joins them.
 fn track(calls: [Berthing], ship: Str) -> List<Berthing> {
-  calls
-    .filter(call => call.ship == ship and call.fate is not :canceled)
-    .group_by(call => (call.service, call.turn))
-    .values()
-    .sorted_by(own => (own.filter(call => call.fate is :made) + own)[0].arrival)
+  by_voyage(calls.filter(call => call.ship == ship and call.fate is not :canceled))
+    .sorted_by(own => joining_time(own))
     .flat_map(own => own)
 }
 
