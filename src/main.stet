@@ -3,15 +3,19 @@ import cli
 import error
 import io
 import system
-import ./call_sheets
+import ./call_sheets { Entry }
 import ./connection_sheet
 import ./connections { Limits, Network }
 import ./folder
+import ./journey { Journey }
 import ./parser
-import ./period { Period }
-import ./plan { Day, Mistake, Plan, PortId, ShipId }
+import ./period { Period, Span }
+import ./plan { Day, Mistake, Plan, Port, PortId, ShipId }
 import ./schedule { Schedule }
 import ./sheet { Format }
+import ./voyages { Call }
+
+part spec/main
 
 type Days = Int where 1 <= it <= 999
 
@@ -36,6 +40,12 @@ Options is cli.Cli {
   max_days as "--max-days N"
 }
 
+fn Options.period(self) -> Period { Period { first: @from, last: @to } }
+
+fn Options.limits(self) -> Limits {
+  Limits { max_transfers: @max_transfers, max_transit: @max_days * 24h }
+}
+
 // Voyages are scheduled past the period, until its last cargo has arrived and each ship's next port
 // is known.
 fn horizon(plan: Plan, period: Period, limits: Limits) -> Moment {
@@ -50,9 +60,7 @@ fn horizon(plan: Plan, period: Period, limits: Limits) -> Moment {
 
 fn run(options: Options) {
   plan = parser.parse(io.read_text(options.plan.path()))
-  period = Period { first: options.from, last: options.to }
-  limits = Limits { max_transfers: options.max_transfers, max_transit: options.max_days * 24h }
-  dated = schedule.build(plan, horizon(plan, period, limits))
+  dated = schedule.build(plan, horizon(plan, options.period(), options.limits()))
 
   // A mistyped voyage number would otherwise leave a skipped call on sale, with no sign of it.
   for (service, voyage) in dated.unreached {
@@ -60,17 +68,28 @@ fn run(options: Options) {
     io.print_error("sailings: note: {name} is beyond these sheets, so its exceptions aren't used")
   }
 
-  publish(plan, dated, period, limits, options.format, options.out.path())
+  publish(plan, dated, options)
 }
 
 // Makes one sheet at a time, so that a large network's tables are never all in memory.
-fn publish(plan: Plan, dated: Schedule, period: Period, limits: Limits, format: Format, out: Path) {
+fn publish(plan: Plan, dated: Schedule, options: Options) {
   proved require dated.is_planned(plan)
+  proved require every call: Call {
+    if options.reaches(plan, call) { dated.has(call) }
+  }
 
+  // What the sheets are given is what the command line asked for.
+  claim before call_sheets.ship_sheet(_, all, _, _, _) { options.asks_for_just(plan, all) }
+  claim before call_sheets.port_sheet(_, all, _, _, _) { options.asks_for_just(plan, all) }
+  claim before connection_sheet.build(_, journeys, origin, _, _) {
+    every found in journeys { options.allows(plan, origin, found) }
+  }
+
+  (period, limits, format) = (options.period(), options.limits(), options.format)
   calls = call_sheets.entries(plan, dated, period)
   network = Network(plan.ports, dated.itineraries)
   var sailings = 0
-  folder.replace(out, add => {
+  folder.replace(options.out.path(), add => {
     for id: ShipId, ship in plan.ships {
       voyages = call_sheets.ship_sheet(plan, calls, id, period, format)
       add("ships/{ship.code}.{format.extension}", voyages.render(format))

@@ -1,0 +1,37 @@
+// What the command line asks for, as the claims state it.
+part of main
+
+// This and the limits below are apart from the code's, so that one slip can't change both.
+spec fn Options.days(self) -> Period { Period { first: @from, last: @to } }
+
+// Whether the plan has this call, on a voyage that begins by --max-days after the period.
+spec fn Options.reaches(self, plan: Plan, call: Call) -> Bool {
+  any port in plan.ports {
+    any span: Span {
+      @days().is_at(port, span) and call.is_planned_by(plan, span.end + @max_days * 24h)
+    }
+  }
+}
+
+// Whether these are the plan's calls from --from to --to, and no others.
+spec fn Options.asks_for_just(self, plan: Plan, all: [Entry]) -> Bool {
+  has_no_other = every entry in all {
+    entry.call.is_planned(plan) and call_sheets.is_during(plan, entry.call, @days())
+  }
+
+  has_no_other and every call: Call {
+    if @reaches(plan, call) and call_sheets.is_during(plan, call, @days()) {
+      call_sheets.lists(all, call)
+    }
+  }
+}
+
+// The journey leaves this port in the period, and keeps to --max-transfers and --max-days.
+spec fn Options.allows(self, plan: Plan, origin: Port, found: Journey) -> Bool {
+  limits = Limits { max_transfers: @max_transfers, max_transit: @max_days * 24h }
+  plan.ports.get(Int(found.rides[0].load.port)) is some(port)
+    and identical(port, origin)
+    and any span: Span {
+      @days().is_at(origin, span) and connections.is_within(found, span, limits)
+    }
+}
