@@ -64,14 +64,14 @@ Proved for every plan that's accepted:
 - **Every transfer is at a hub, and allows that hub's handling time.** A sailing also leaves its origin in the period, and keeps to `--max-transfers` and `--max-days`.
 - **Transit time is exact across the date line and clock changes.** Apart from its delay, a call begins and ends at the first real moments at which its port's clock reaches its berth times. On the first voyage, each later call takes the first window that its leg's speed reaches. Transit is the real time from departure to arrival.
 
-The rules on two places and top speed hold because every leg is checked on every run, and a plan that breaks them is refused. That check is proved to refuse only legs that can't be sailed in the time.
+The rules on two places and top speed hold because every leg is checked on every run, and a plan that breaks them is refused. That check is proved to refuse a leg only if its miles, counted as above, can't be sailed in the time.
 
 Only tested:
 - Reading the plan and the options.
 - That a plan which can be sailed is accepted, the order in which a ship takes its voyages, and what a refusal says.
-- That no sailing worth listing is missed or a beaten one listed, and that scheduling further would add nothing to the sheets.
-- What the sheets print, including local times, transit hours, cargo deadlines, and previous and next ports.
-- Replacing the folder, which is tried under simulated crashes, power cuts and two runs at once. Each run checks for other people's files once its sheets are made, so it can miss one that's added between that check and the swap.
+- That no sailing worth listing is missed or a beaten one listed, and that scheduling further would change nothing on the sheets.
+- That every ship and port gets its sheets, and what they print, including local times, transit hours, cargo deadlines, and previous and next ports.
+- Replacing the folder, which is tried under simulated crashes, power cuts and two runs at once. Each run checks for other people's files once its sheets are made, so one that's added between that check and the swap is lost. For three months of the network below, that moment lasted 0.3 seconds.
 
 Besides examples, the command is run on random networks, and its refusal or every row of its CSV sheets is compared with a brute-force model, in src/model/, that shares no code with it. The networks have times to the minute, twelve zones, seven seasons, `distance` lines, ships that change service, and their own periods and limits.
 
