@@ -1,28 +1,32 @@
 # Notes
 
 ## Open questions
-- **May the program write beside the `--out` folder?** Rule 6 has a gap without that: a file that's put in the folder after a run's last check, while the new sheets are being synced, is removed with the old ones. Keeping it means setting the old folder aside and looking again, and package.stet can't allow that name without allowing every file. Replacing the sheets one by one would keep it too, but a crash could then leave some old and some new.
-- **How far does a ship sail when it skips ports and there's no `distance` line?** Past each of them, even if a loop has a leg between the two ends. So a ship that skips a whole turn shows the miles of a whole loop, and after a delay it may be refused as too slow for them. The alternative is to use that leg.
-- **When does a hub's handling time start and end?** It's counted from the inbound ship's arrival to the outbound ship's departure. A line that counts from the end of discharge needs a longer time in its plan.
-- **What is a cargo deadline counted from?** The ship's arrival at the port of loading, less that port's cutoff.
-- **Does a skipped port bring the later calls forward?** No. They keep their berth windows, and the ship sails slower.
-- **What happens to homeward cargo when a ship's next turn is canceled or given to another ship?** Its voyage gets one more call, at the loop's first port, marked "discharge only". That call has the next turn's berth window, so a replacement may be in port at the same time. A skip or a delay of that turn's first call applies to it too, even if it was meant only for the replacement. After such a skip the homeward cargo has no sailing. The alternative is a way to name each ship's call by itself.
-- **Which sailings belong in a port-to-port table?** Every direct one, and each one with transfers unless another leaves as late, arrives as early and has as few transfers. That other one may leave after the period. Of several that tie, one is listed. Cargo deadlines aren't compared, so one that's left out may have a later deadline than the one that beats it. The alternative is to list both.
+- **May a sailing come back to its origin, and change ships there?** Yes, if the origin is a hub. Cargo that's too late for a ship with a long stay can go out on another, and be back before the first one leaves. That has the later cargo deadline, so rule 8 keeps it in the table. The alternative is never to list such a round trip.
 
 ## Rules that must always hold
 1. No ship is in two places at once.
 2. No ship needs more than its top speed.
-3. A skipped call, or a call of a canceled sailing, is never an origin, a destination or a transfer.
+3. A skipped call, "discharge only" or not, or a call of a canceled sailing, is never an origin, a destination or a transfer.
 4. Cargo changes ships only at a hub, and always has that hub's handling time.
 5. Transit hours are the hours that really pass, across the date line and clock changes too.
-6. The sheets in a folder all come from one run, and writing them never removes a file that I added.
+6. The sheets in a folder all come from one run. A file of mine that's there at the run's last check is never removed. The name `.sailings` is the program's own.
+7. A `skip` or a `delay` line skips or moves just the one call that it names.
+8. A connection is never left out in favor of one whose cargo is due sooner.
+9. The program has no access beyond the plan and the `--out` folder.
 
 ## Other rules
 - `--from` and `--to` are both included, and each port goes by its own calendar. A call is listed if any of its stay is in the period, and a sailing if it departs in it.
 - Skipped and canceled calls stay on the ship's and the port's sheets, marked, with the time that they were due. No call or voyage is renumbered. Calls are in order of time, so a skipped one may come before the delayed call that it follows.
+- A skip brings no call forward. The later calls keep their berth windows, and the ship sails slower.
+- With no `distance` line, a ship is counted as sailing past each port that it skips, even for a whole turn. If it's too slow for those miles, the refusal says that they were added up, and names the `distance` line that would give the direct miles, with the port that it leaves first.
 - A delay moves one call's arrival, departure and cargo deadline. The ship has to make it up by its next call, unless that's delayed or skipped too.
+- If a ship's next turn is canceled or given to another ship, its voyage gets one more call, at the loop's first port, marked "discharge only". That call has the next turn's berth window, so a replacement may be in port at the same time. A canceled voyage has no such call.
+- A `skip` or a `delay` for a "discharge only" call that the voyage doesn't have is a mistake, reported with its line's number. That's judged on the whole plan, whatever the period and the order of its lines.
+- A cargo deadline is the ship's arrival at the port of loading, less that port's cutoff.
+- A hub's handling time runs from the inbound ship's arrival to the outbound ship's departure.
 - Cargo stays aboard from one voyage into the ship's next on the same loop, but not past a "discharge only" call. A sailing shows the voyage on which it's loaded.
 - A direct sailing runs from the ship's last call at the origin to its first at the destination.
+- A port-to-port table has every direct sailing. One with transfers is left out only if another leaves as late, arrives as early, has as few transfers and has a cargo deadline as late. That other one keeps to the limits, and may leave after the period. Of several that tie on all four, one is listed.
 - A ship takes its voyages in the order in which it joins them, which is at the first call that it makes, and it finishes one before it joins another.
 - A loop may have more ships than weeks. The spare time goes to the homeward leg.
 - A service starts on the weekday of its first call. A ship is taken to be wherever its first call is.

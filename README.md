@@ -13,7 +13,9 @@ Expands a container line's weekly port loops into dated voyages, and writes ship
 
 `--format csv` writes them for a spreadsheet. `--max-transfers N` (2 by default) and `--max-days N` (90) limit the sailings that are listed.
 
-Each run replaces the `--out` folder whole, and refuses if it holds a file that an earlier run didn't write. The exit code is 1 if the plan has a mistake or can't be sailed, and 2 for a wrong option or trouble with a file.
+Each run replaces the `--out` folder whole, and refuses if it holds a file that an earlier run didn't write. The name `.sailings` in that folder is the program's own, for its list of the sheets. Don't add files to the folder during a run, since one that comes after the run's last check is lost.
+
+The exit code is 1 if the plan has a mistake or can't be sailed, and 2 for a wrong option or trouble with a file.
 
 ## Writing a plan
 
