@@ -68,6 +68,18 @@ test "cargo that's brought home to a closing call can transfer there" {
   expect to_kobe("hub 24h", "cancel TP 3") == ["1.2-1.3 13.1-13.3 in 249:00"]
 }
 
+test "a skipped closing call is never a destination or a transfer" {
+  lines = "cancel TP 3\nskip TP 1 JPTYO call 3"
+  expect between(shuttle + lines, "USLAX", "JPTYO").is_empty()
+  expect to_kobe("hub 24h", lines).is_empty()
+}
+
+test "homeward cargo misses its transfer only if its own call is delayed" {
+  late = "cancel TP 3\ndelay TP"
+  expect to_kobe("hub 24h", "{late} 3 JPTYO by 0h1m") == ["1.2-1.3 13.1-13.3 in 249:00"]
+  expect to_kobe("hub 24h", "{late} 1 JPTYO call 3 by 0h1m") == ["1.2-1.3 14.1-14.3 in 417:00"]
+}
+
 test "cargo stays aboard into a ship's next turn, but doesn't jump to its replacement" {
   expect between(shuttle + feeder, "JPUKB", "JPNGO")
     == ["11.3-12.2 in 108:00", "12.3-13.2 in 108:00"]

@@ -178,6 +178,87 @@ test "a ship that goes off to another service has no next port or cargo deadline
   })
 }
 
+const pacific: Str = """
+  port JPTYO Tokyo Asia/Tokyo cutoff 24h hub 12h
+  port USLAX "Los Angeles" America/Los_Angeles cutoff 48h
+  port USOAK Oakland America/Los_Angeles cutoff 48h
+  ship A Aurora max 22 kn
+  ship B Boreas max 22 kn
+  ship C Castor max 22 kn
+  ship D Dorado max 22 kn
+  ship Z Zephyr max 20.5 kn
+  service TP "Pacific Shuttle" starts 2027-03-01 voyage 101
+    ships A B C D
+    call JPTYO Mon 08:00 to Mon 20:00 then 4850 nm at 19 kn
+    call USLAX Fri 06:00 to Sun 18:00 then 370 nm at 15 kn
+    call USOAK Tue 07:00 to Wed 17:00 then 4550 nm at 19 kn
+
+  """
+
+// Writes the CSV sheets for these days of March.
+fn run_days(first: Int, last: Int) -> CommandResult {
+  days = "--from 2027-03-{first.zero_pad(2)} --to 2027-03-{last.zero_pad(2)}"
+  run_command("plan {days} --out sheets --format csv")
+}
+
+fn last_row(name: Str) -> Text { rows_of(name).last()?.join(",") else panic("it has no rows") }
+
+test "a skip of a replacement's first call leaves the homecoming ship's call" with scenarios {
+  with_plan(pacific + "replace TP 105 with Z\nskip TP 105 JPTYO", () => {
+    expect run_days(1, 31) == CommandResult {
+      stdout: "Wrote 12 calls (1 skipped or canceled) and 19 port-to-port sailings.\n",
+    }
+
+    expect last_row("ships/A").starts_with("TP,101,4,JPTYO,Tokyo,2027-03-29T08:00+09:00,")
+    expect last_row("ships/Z").starts_with("TP,105,1,JPTYO,Tokyo,SKIPPED,")
+  })
+}
+
+test "a skip of the homecoming ship's call leaves the replacement's" with scenarios {
+  with_plan(pacific + "skip TP 101 JPTYO call 4\nreplace TP 105 with Z", () => {
+    expect run_days(17, 31) == CommandResult {
+      stdout: "Wrote 8 calls (1 skipped or canceled) and 12 port-to-port sailings.\n",
+    }
+
+    expect last_row("ships/A") == "TP,101,4,JPTYO,Tokyo,SKIPPED,,,,was due 2027-03-29T08:00+09:00"
+    expect last_row("ships/Z").starts_with("TP,105,1,JPTYO,Tokyo,2027-03-29T08:00+09:00,")
+  })
+}
+
+test "a delay of the homecoming ship's call counts from its berth window" with scenarios {
+  with_plan(pacific + "cancel TP 105\ndelay TP 101 JPTYO call 4 by 72h", () => {
+    expect run_days(1, 31) == CommandResult {
+      stdout: "Wrote 11 calls (1 skipped or canceled) and 19 port-to-port sailings.\n",
+    }
+
+    april = "--from 2027-04-01 --to 2027-04-01"
+    expect run_command("plan {april} --out sheets --format csv").exit_code == 0
+    expect last_row("ports/JPTYO")
+      == "2027-04-01T08:00+09:00,2027-04-01T20:00+09:00,Aurora,TP,101,4,USOAK,,,"
+        + "72:00 hours late; discharge only"
+  })
+}
+
+test "a delay of a replacement's first call leaves the homecoming ship on time" with scenarios {
+  with_plan(pacific + "replace TP 105 with Z\ndelay TP 105 JPTYO by 24h", () => {
+    expect run_days(29, 29) == CommandResult {
+      stdout: "Wrote 1 call (0 skipped or canceled) and 0 port-to-port sailings.\n",
+    }
+
+    expect last_row("ships/A").starts_with("TP,101,4,JPTYO,Tokyo,2027-03-29T08:00+09:00,")
+  })
+}
+
+test "naming a closing call that isn't there is a mistake, whatever the period" with scenarios {
+  voyage = each(101, 999_999_999)
+  with_plan(pacific + "skip TP {voyage} JPTYO call 4\ncancel TP 102", () => {
+    expect run_days(1, 31) == CommandResult {
+      exit_code: 1,
+      stderr: "sailings: line 14: TP {voyage} has no \"discharge only\" call\n",
+    }
+  })
+}
+
 test "a wrong command line exits with 2" with scenarios {
   with_plan(shuttle, () => {
     for dates in [

@@ -9,8 +9,11 @@ type Statement = port | ship | service | distance | skip | cancel | replace | de
 
 const statement_names: Text = Statement.all.map(statement => statement.name).join(", ")
 
+// The call that a skip or a delay is for.
+type NamedCall { service: ServiceId, voyage: Int, number: Int }
+
 pub fn parse(text: Str) -> Plan {
-  var plan = Plan {}, rest = lines.split(text)
+  var plan = Plan {}, rest = lines.split(text), named = List<(NamedCall, Line)>()
   loop {
     var line = rest.pop_front() else break
     match line.value("one of {statement_names}", word => Statement.from_name(word)) {
@@ -18,17 +21,26 @@ pub fn parse(text: Str) -> Plan {
       :ship => plan.ships.push(read_ship(plan, edit line))
       :service => plan.services.push(read_service(plan, edit line, edit rest))
       :distance => read_distance(edit plan, edit line)
-      :skip => read_skip(edit plan, edit line)
+      :skip => named.push((read_skip(edit plan, edit line), line))
       :cancel => read_cancel(edit plan, edit line)
       :replace => read_replace(edit plan, edit line)
-      :delay => read_delay(edit plan, edit line)
+      :delay => named.push((read_delay(edit plan, edit line), line))
     }
 
     line.end()
   }
 
   if plan.services.is_empty() { fail Mistake { message: "the plan has no service" } }
+  for (call, line) in named { check_closing_call(plan, call, line) }
   plan
+}
+
+// This needs the whole plan, since any later line may give a voyage its closing call, or remove it.
+fn check_closing_call(plan: Plan, call: NamedCall, line: Line) {
+  service = plan.services[call.service]
+  if call.number > service.rotation.size and not service.has_closing_call(call.voyage) {
+    fail line.mistake("{service.code} {call.voyage} has no \"discharge only\" call")
+  }
 }
 
 // port SGSIN "Singapore" Asia/Singapore cutoff 24h hub 18h
@@ -126,12 +138,13 @@ fn read_distance(edit plan: Plan, edit line: Line) {
 }
 
 // skip TPX 103 KRPUS
-fn read_skip(edit plan: Plan, edit line: Line) {
+fn read_skip(edit plan: Plan, edit line: Line) -> NamedCall {
   (service, voyage) = known_voyage(plan, edit line)
   call = known_call(plan, plan.services[service], edit line)
   edit exceptions = plan.services[service].exceptions.get_or_insert(voyage, Exceptions {})
   if exceptions.skipped.has(call) { fail line.mistake("that call is already skipped") }
   exceptions.skipped.add(call)
+  NamedCall { service, voyage, number: call }
 }
 
 // cancel TPX 104
@@ -156,13 +169,14 @@ fn read_replace(edit plan: Plan, edit line: Line) {
 }
 
 // delay TPX 103 USLAX by 18h
-fn read_delay(edit plan: Plan, edit line: Line) {
+fn read_delay(edit plan: Plan, edit line: Line) -> NamedCall {
   (service, voyage) = known_voyage(plan, edit line)
   call = known_call(plan, plan.services[service], edit line)
   line.keyword("by")
   edit exceptions = plan.services[service].exceptions.get_or_insert(voyage, Exceptions {})
   if exceptions.delays.has(call) { fail line.mistake("that call is already delayed") }
   exceptions.delays[call] = line.hours()
+  NamedCall { service, voyage, number: call }
 }
 
 // Reads "TPX 103".
@@ -177,7 +191,8 @@ fn known_voyage(plan: Plan, edit line: Line) -> (ServiceId, Int) {
   (id, voyage)
 }
 
-// Reads "SGSIN", or "SGSIN call 6" for a port that the loop has twice. Returns the call's number.
+// Reads "SGSIN", or "SGSIN call 6" for a port that the loop has twice, or for a closing call.
+// Returns the call's number.
 fn known_call(plan: Plan, service: Service, edit line: Line) -> Int {
   port = known_port(plan, edit line)
   code = plan.ports[port].code
@@ -189,6 +204,7 @@ fn known_call(plan: Plan, service: Service, edit line: Line) -> Int {
   if numbers.is_empty() { fail line.mistake("{service.code} doesn't call at {code}") }
   choices = numbers.map(number => "{number}").join(" or ")
   if line.accept("call") {
+    if port == service.rotation[0].port { numbers.push(service.rotation.size + 1) }
     return line.value<Int>(choices, word => try numbers.first_where(n => word.to_int() == n))
   }
 

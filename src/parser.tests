@@ -72,6 +72,31 @@ test "a port that a loop has twice needs its call's number" {
   expect plan.services[1].skips(11, 4) and not plan.services[1].skips(11, 2)
 }
 
+test "a closing call can be named only if the whole plan gives the voyage one" {
+  named = each("skip TP 1 JPTYO call 3\n", "delay TP 1 JPTYO call 3 by 0h\n")
+  missing = `TP 1 has no "discharge only" call`
+  for (others, answer) in [
+    ("cancel TP 3\n", "accepted"),
+    ("replace TP 3 with F\n", "accepted"),
+    ("replace TP 1 with F\n", "accepted"),
+    ("", missing),
+    ("cancel TP 2\n", missing),
+    ("replace TP 3 with A\n", missing),
+    ("replace TP 1 with F\nreplace TP 3 with F\n", missing),
+    ("cancel TP 3\ncancel TP 1\n", missing),
+  ] {
+    expect complaint_about(named + others) == answer
+    expect complaint_about(others + named) == answer
+  }
+}
+
+test "a closing call is named by the loop's first port and its own number" {
+  expect complaint_about("cancel TP 3\nskip TP 1 USLAX call 3") == `expected 2, but found "3"`
+  expect complaint_about("cancel TP 3\nskip TP 1 JPTYO call 4") == `expected 1, but found "4"`
+  plan = parse(shuttle + "cancel TP 3\nskip TP 1 JPTYO")
+  expect plan.services[0].skips(1, 1) and not plan.services[0].skips(1, 3)
+}
+
 test "two ports have one distance" {
   expect complaint_about("distance JPTYO JPUKB 355 nm\ndistance JPUKB JPTYO 360 nm")
     == "that distance is already 355 nm"

@@ -70,6 +70,14 @@ pub fn Service.cancels(self, voyage: Int) -> Bool {
   @exceptions.get(voyage) is some(exceptions) and exceptions.is_canceled
 }
 
+// Whether the voyage sails, and its ship doesn't go on to the next turn.
+pub fn Service.has_closing_call(self, voyage: Int) -> Bool {
+  claim result == (@planned_calls(voyage) > @rotation.size)
+
+  next = @next_turn(voyage)
+  not @cancels(voyage) and (@cancels(next) or @ship_of(next) != @ship_of(voyage))
+}
+
 pub fn Service.skips(self, voyage: Int, call: Int) -> Bool {
   @exceptions.get(voyage) is some(exceptions) and exceptions.skipped.has(call)
 }
@@ -121,7 +129,7 @@ pub spec fn Service.has_call(self, voyage: Int, number: Int) -> Bool {
   voyage >= @first_voyage and 1 <= number <= @planned_calls(voyage)
 }
 
-// How one voyage differs from its loop. Calls are given by their numbers.
+// How one voyage differs from its loop. Calls are given by their numbers, a closing call too.
 pub data Exceptions {
   is_canceled: Bool = false,
   replacement: ShipId? = none,

@@ -59,8 +59,42 @@ test "a replacement sails one round trip" {
   expect complaint(shuttle + relief.replace("36", "30")).starts_with("C would need 30.4 kn")
 }
 
-test "a skipped first call doesn't come back as a closing call" {
+test "a ship makes its closing call, though the next turn's first call is skipped" {
   plan = shuttle + "skip TP 3 JPTYO\n" + each(relief, "cancel TP 3")
+  expect track_of(0, plan) == "(0) 1.1 4800 1.2 4600 1.3 (0) 5.1 4800 5.2"
+}
+
+// Returns the calls of March's five voyages. A skip may have later ones scheduled too.
+fn calls_of(text: Str) -> List<Call> {
+  dated = march(text)
+  made = dated.itineraries.flat_map(route => route.visits.map(visit => visit.call))
+  (made + dated.dropped)
+    .filter(call => call.voyage <= 5)
+    .sorted_by(call => (call.voyage, call.number))
+}
+
+test "a skip or a delay changes the call that it names, and no other" {
+  plan = shuttle + each("", relief, "cancel TP 3\n", "{relief}cancel TP 5\n")
+  before = calls_of(plan)
+  for index, call in before {
+    name = "TP {call.voyage} {["JPTYO", "USLAX"][Int(call.port)]} call {call.number}"
+    var expected = copy before
+    if call.status is :made { expected[index].status = :skipped }
+    expect calls_of("{plan}skip {name}") == expected
+
+    expected[index] = Call {
+      ..call,
+      arrival: call.arrival + 1h,
+      departure: call.departure + 1h,
+      delay: 1h,
+    }
+
+    expect calls_of("{plan}delay {name} by 1h") == expected
+  }
+}
+
+test "no cargo stays aboard past a skipped closing call" {
+  plan = shuttle + "skip TP 1 JPTYO call 3\n" + each(relief, "cancel TP 3")
   expect track_of(0, plan) == "(0) 1.1 4800 1.2 (4600) 5.1 4800 5.2"
 }
 
@@ -130,7 +164,7 @@ test "a ship takes its voyages in the order in which it joins them" {
     replace TP 3 with C
     skip TP 3 JPTYO
     replace JF 13 with C
-    skip JF 14 JPTYO
+    skip JF 13 JPTYO call 4
     """
   expect track_of(3, plan) == "(0) 13.1 200 13.2 250 13.3 (5100) 3.2 4600 3.3"
 }
@@ -161,16 +195,17 @@ const two_loops: Str = """
   """
 
 type Loop = ocean | feeder
-type Stop = first | second
+type Stop = first | second | closing
 type Turn = Int where 1 <= it <= 6
 type DaysLate = Int where 1 <= it <= 20
 type Change = skip(Stop) | delay(Stop, DaysLate) | cancel | use_spare | use_aurora
 
 fn exception_line(service: Loop, turn: Turn, change: Change) -> Text {
   (code, ports) = if service is :ocean { ("TP", ["TYO", "LAX"]) } else { ("JF", ["UKB", "TYO"]) }
+  calls: List<Text> = [ports[0], ports[1], "{ports[0]} call 3"]
   match change {
-    :skip(stop) => "skip {code} {turn} {ports[Int(stop)]}\n"
-    :delay(stop, days) => "delay {code} {turn} {ports[Int(stop)]} by {days * 24}h\n"
+    :skip(stop) => "skip {code} {turn} {calls[Int(stop)]}\n"
+    :delay(stop, days) => "delay {code} {turn} {calls[Int(stop)]} by {days * 24}h\n"
     :cancel => "cancel {code} {turn}\n"
     :use_spare => "replace {code} {turn} with Z\n"
     :use_aurora => "replace {code} {turn} with A\n"

@@ -122,14 +122,11 @@ fn date_voyage(plan: Plan, id: ServiceId, voyage: Int, slots: [Slot]) -> Voyage 
     calls.push(date_call(plan, id, voyage, index + 1, slot))
   }
 
-  ship = service.ship_of(voyage)
-  next = service.next_turn(voyage)
-  ends_alone = service.cancels(next) or service.ship_of(next) != ship
-  if ends_alone and not service.cancels(voyage) {
+  if service.has_closing_call(voyage) {
     calls.push(date_call(plan, id, voyage, slots.size + 1, slots[0]))
   }
 
-  Voyage { ship, calls }
+  Voyage { ship: service.ship_of(voyage), calls }
 }
 
 // Every voyage keeps the first one's local times, so a change of clocks never shifts a window.
@@ -141,7 +138,7 @@ fn date_call(plan: Plan, id: ServiceId, voyage: Int, number: Int, first_slot: Sl
 
   service = plan.services[id]
 
-  // A closing call has the berth window of the next turn's first call, and shares its exceptions.
+  // A closing call has the berth window of the next turn's first call, but its own exceptions.
   (turn, stop) = if number > service.rotation.size {
     (service.next_turn(voyage), 1)
   } else {
@@ -150,7 +147,7 @@ fn date_call(plan: Plan, id: ServiceId, voyage: Int, number: Int, first_slot: Sl
 
   port = service.rotation[stop - 1].port
   stay = first_slot.weeks_later(turn - service.first_voyage).stay(plan.ports[port].clock)
-  delay = service.delay(turn, stop)
+  delay = service.delay(voyage, number)
   Call {
     service: id,
     voyage,
@@ -160,7 +157,7 @@ fn date_call(plan: Plan, id: ServiceId, voyage: Int, number: Int, first_slot: Sl
     arrival: stay.arrival + delay,
     departure: stay.departure + delay,
     delay,
-    status: status_of(service.cancels(voyage), service.skips(turn, stop)),
+    status: status_of(service.cancels(voyage), service.skips(voyage, number)),
   }
 }
 

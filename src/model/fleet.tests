@@ -46,7 +46,7 @@ fn joining_time(own: [Berthing]) -> Int {
 fn most_idle_turns(own: Loop) -> Int {
   var in_a_row = Map<Int, Int>()
   for turn in own.changes.keys().sorted() {
-    if own.change(turn).skipped.size == own.legs.size {
+    if own.change(turn).skipped.count(index => index < own.legs.size) == own.legs.size {
       in_a_row[turn] = 1 + (in_a_row.get(turn - own.roster.size) else 0)
     }
   }
@@ -71,13 +71,11 @@ pub fn calls_until(world: World, end: Int) -> List<Berthing> {
 fn voyage(world: World, service: Int, turn: Int) -> List<Berthing> {
   own = world.loops[service]
   next = turn + own.roster.size
-  is_canceled = own.change(turn).is_canceled
-  carries_on = not own.change(next).is_canceled and own.ship(next) == own.ship(turn)
-  List.filled_by(own.legs.size + if is_canceled or carries_on { 0 } else { 1 }, index => {
+  change = own.change(turn)
+  List.filled_by(own.call_count(turn), index => {
     (weeks, stop) = if index < own.legs.size { (turn, index) } else { (next, 0) }
     leg = own.legs[stop]
-    change = own.change(weeks)
-    delay = change.delays.get(stop) else 0
+    delay = change.delays.get(index) else 0
     Berthing {
       service,
       turn,
@@ -87,9 +85,9 @@ fn voyage(world: World, service: Int, turn: Int) -> List<Berthing> {
       arrival: leg.place.utc(leg.berths + weeks * week) + delay,
       departure: leg.place.utc(leg.berths + leg.stays + weeks * week) + delay,
       delay,
-      fate: if is_canceled {
+      fate: if change.is_canceled {
         :canceled
-      } else if change.skipped.has(stop) {
+      } else if change.skipped.has(index) {
         :skipped
       } else {
         :made
@@ -152,7 +150,22 @@ pub fn speed_for(miles: Int, minutes: Int) -> Int { (miles * 10 * hour).ceil_div
 
 // Returns how the program's refusal should begin, or none if it should accept the plan.
 pub fn complaint(world: World) -> Text? {
-  first_conflict(world, calls_until(world, horizon(world)))
+  first_missing_call(world) else first_conflict(world, calls_until(world, horizon(world)))
+}
+
+fn first_missing_call(world: World) -> Text? {
+  for service, own in world.loops {
+    for turn, change in own.changes {
+      index = own.call_count(turn)
+      if not change.skipped.has(index) and not change.delays.has(index) { continue }
+      name = "S{service} {own.first_voyage + turn}"
+      call = "{name} {own.legs[0].place.code()} call {index + 1}"
+      above = world.plan().lines().find_where(line => line.contains(call)) else panic("it's there")
+      return "line {above + 1}: {name} has no \"discharge only\" call"
+    }
+  }
+
+  none
 }
 
 pub fn first_conflict(world: World, calls: [Berthing]) -> Text? {

@@ -39,9 +39,14 @@ pub fn generate(seed: u32) -> World {
   for spare in ["X", "Y", "Z"] { world.top_speeds[spare] = fastest }
 
   // An exception that makes the plan impossible is usually taken back. If not, it's the last.
-  for _ in 0..dice.rng.below(30) {
+  for _ in 0..dice.rng.below(38) {
     var changed = copy world
-    add_exception(edit changed, edit dice)
+    if dice.one_in(5) {
+      change_closing_call(edit changed, edit dice)
+    } else {
+      add_exception(edit changed, edit dice)
+    }
+
     if fleet.complaint(changed) is none {
       world = changed
     } else if dice.one_in(12) {
@@ -124,6 +129,24 @@ fn add_exception(edit world: World, edit dice: Dice) {
   }
 }
 
+// Skips or delays a "discharge only" call, and now and then one that the voyage may not have.
+fn change_closing_call(edit world: World, edit dice: Dice) {
+  edit own = world.loops[dice.rng.below(world.loops.size)]
+  is_careless = dice.one_in(8)
+  turns = List
+    .filled_by(7, turn => turn)
+    .filter(turn => is_careless or own.call_count(turn) > own.legs.size)
+  if turns.is_empty() { return }
+
+  index = own.legs.size
+  edit change = own.changes.get_or_insert(dice.pick(turns), Change {})
+  if dice.one_in(2) {
+    change.skipped.add(index)
+  } else {
+    change.delays[index] = dice.time_below(9 * day)
+  }
+}
+
 // Gives each ship just the speed that it needs, or now and then a tenth of a knot less.
 fn slow_down(edit world: World, edit dice: Dice) {
   calls = fleet.calls_until(world, fleet.horizon(world))
@@ -144,7 +167,7 @@ fn slow_down(edit world: World, edit dice: Dice) {
 // Names the hard cases that a network has.
 fn features(world: World) -> List<Text> {
   if fleet.complaint(world) is some(complaint) {
-    return ["two places", "needs a line", "would need"]
+    return ["two places", "needs a line", "would need", "discharge only"]
       .filter(words => complaint.contains(words))
       .map(words => copy words)
   }
@@ -163,6 +186,11 @@ fn features(world: World) -> List<Text> {
     }
   }
 
+  for call in calls.filter(call => call.number > world.loops[call.service].legs.size) {
+    if call.fate is :skipped { found.push_unique("skips closing call") }
+    if call.delay > 0 { found.push_unique("delays closing call") }
+  }
+
   listed = trips.worth_listing(world, trips.hops(world, calls), world.ports.keys()[0])
   if listed.any(trip => trip.transfers >= 2) { found.push("two transfers") }
   found
@@ -173,7 +201,15 @@ test "the networks are varied enough to be worth comparing" {
   seen = List.filled_by(100, seed => features(generate(u32(seed)))).flat_map(names => names)
   expect seen.count(name => name == "accepted") >= 60
   for name in [
-    "two places", "needs a line", "would need", "cuts across", "changes service", "two transfers",
+    "two places",
+    "needs a line",
+    "would need",
+    "cuts across",
+    "changes service",
+    "two transfers",
+    "discharge only",
+    "skips closing call",
+    "delays closing call",
   ] {
     expect seen.has(name)
   }

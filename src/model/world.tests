@@ -25,7 +25,7 @@ pub data Loop {
 // A port of a loop, with the local time at which the first voyage berths there.
 pub data Leg { place: Place, berths: Int, stays: Int, miles: Int, speed: Int }
 
-// The exceptions of one voyage. Calls are given by their indexes in the loop.
+// The exceptions of one voyage. Calls are given by their indexes in the voyage.
 pub data Change {
   is_canceled: Bool = false,
   replacement: Text? = none,
@@ -36,6 +36,12 @@ pub data Change {
 pub fn Loop.change(self, turn: Int) -> Change { @changes.get(turn) else Change {} }
 pub fn Loop.rostered(self, turn: Int) -> Text { @roster[turn % @roster.size] }
 pub fn Loop.ship(self, turn: Int) -> Text { @change(turn).replacement else @rostered(turn) }
+
+pub fn Loop.call_count(self, turn: Int) -> Int {
+  next = turn + @roster.size
+  carries_on = not @change(next).is_canceled and @ship(next) == @ship(turn)
+  @legs.size + if @change(turn).is_canceled or carries_on { 0 } else { 1 }
+}
 
 pub fn World.options(self) -> Text {
   "--from {date_text(@first_day)} --to {date_text(@last_day)} "
@@ -70,8 +76,8 @@ fn Loop.lines(self, code: Str) -> Text {
     voyage = "{code} {@first_voyage + turn}"
     if change.is_canceled { plan += "\ncancel {voyage}" }
     if change.replacement is some(ship) { plan += "\nreplace {voyage} with {ship}" }
-    for index, leg in @legs {
-      call = "{voyage} {leg.place.code()} call {index + 1}"
+    for index in 0..=@legs.size {
+      call = "{voyage} {@legs[index % @legs.size].place.code()} call {index + 1}"
       if change.skipped.has(index) { plan += "\nskip {call}" }
       if change.delays.get(index) is some(delay) {
         plan += "\ndelay {call} by {length_text(delay)}"

@@ -1,17 +1,11 @@
 // Which calls a plan has, and where and when they are, as the claims state it.
 part of voyages
 
-// A call is made unless the planners canceled its voyage, or skipped the call in its berth window.
+// A call is made unless the planners canceled its voyage, or skipped that very call.
 pub spec fn Call.heeds_exceptions(self, plan: Plan) -> Bool {
   service = plan.services.get(Int(@service)) else return false
   is_canceled = service.exceptions.get(@voyage) is some(own) and own.is_canceled
-  is_skipped = if @number <= service.rotation.size {
-    service.exceptions.get(@voyage) is some(own) and own.skipped.has(@number)
-  } else {
-    any voyage, next in service.exceptions {
-      voyage == @voyage + service.ships.size and next.skipped.has(1)
-    }
-  }
+  is_skipped = service.exceptions.get(@voyage) is some(own) and own.skipped.has(@number)
 
   (@status is :made) == not (is_canceled or is_skipped) and (@status is :canceled) == is_canceled
 }
@@ -32,7 +26,7 @@ spec fn Call.keeps_to(self, plan: Plan, service: Service) -> Bool {
 
   @port == stop.port
     and @ship == service.planned_ship(@voyage)
-    and @delay == service.planned_delay(turn, index + 1)
+    and @delay == service.planned_delay(@voyage, @number)
     and any first: Slot {
       is_first_slot(plan, service, index, first)
         and @is_due(port.clock, first.opens + later, first.closes + later)
