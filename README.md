@@ -50,7 +50,7 @@ Declare each port, ship and service before a line uses it. Codes are capital let
 - **call** gives a weekly berth window in local time, and the leg to the next port. The last leg leads back to the first. The first voyage takes the first window that each leg's speed reaches, and the others keep its local times.
 - **skip** and **delay** name a service, a voyage and a port. If the loop has that port twice, add the call's number, as in `skip JPF 12 KRPUS call 4`. A line touches just that one call.
 - **cancel** and **replace** cover one round trip. A ship that doesn't go on to its next turn ends its voyage with a "discharge only" call at the loop's first port. To skip or delay that call, name it as the ship's sheet does, by its own voyage and one more than the loop's last call number. Zephyr's, above, is `TP 104 JPTYO call 4`.
-- **distance** gives a passage that no loop has, in both directions. It's needed when a ship moves to a service that starts at another port. It's optional for a skip, where the legs are otherwise added up.
+- **distance** gives a passage that no loop has, in both directions. It's needed when a ship moves to a service that starts at another port. It's optional for a skip, where the legs are otherwise added up. If a ship is too slow for that sum, the refusal names the line to add.
 
 Time zone rules are built in, so rebuild with a current toolchain when a country changes its clocks. NOTES.md has the finer rules.
 

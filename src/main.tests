@@ -259,6 +259,22 @@ test "naming a closing call that isn't there is a mistake, whatever the period" 
   })
 }
 
+test "a ship that's too slow for added-up miles is told the line that would help" with scenarios {
+  plan = pacific + "skip TP 101 USOAK\ndelay TP 101 USLAX by 112h\n"
+  with_plan(plan, () => {
+    expect run_days(1, 31) == CommandResult {
+      exit_code: 1,
+      stderr: "sailings: A would need 22.2 kn for 4920 nm, but its top speed is 22.0 kn: it leaves "
+        + "USLAX on 2027-03-19 10:00 -07:00 (TP 101), and is due at JPTYO on 2027-03-29 08:00 "
+        + "+09:00 (TP 105). Those miles were added up past each port that it skips. A line "
+        + "\"distance USLAX JPTYO … nm\" would give the direct miles\n",
+    }
+
+    write_file("plan", plan + "distance USLAX JPTYO 4850 nm")
+    expect run_days(1, 31).exit_code == 0
+  })
+}
+
 test "a wrong command line exits with 2" with scenarios {
   with_plan(shuttle, () => {
     for dates in [
@@ -368,7 +384,12 @@ fn compare_with_model(seed: u32) {
   with_plan(world.plan(), () => {
     outcome = run_command("plan {world.options()} --out sheets --format csv")
     if fleet.complaint(world) is some(complaint) {
-      expect outcome.exit_code == 1 and outcome.stderr.starts_with("sailings: {complaint}")
+      expect outcome.exit_code == 1 and outcome.stderr.starts_with("sailings: {complaint.start}")
+      match complaint.added_up {
+        some(ports) => expect outcome.stderr.contains("skips. A line \"distance {ports} … nm\"")
+        none => expect not outcome.stderr.contains("added up")
+      }
+
       return
     }
 

@@ -160,7 +160,7 @@ fn follow(plan: Plan, ship: ShipId, track: [Call]) -> Itinerary {
     route.add(visit) catch conflict {
       fail match conflict {
         :overlap(previous) => two_places(plan, previous, call)
-        :too_slow(previous) => too_slow(plan, previous, visit)
+        :too_slow(previous) => too_slow(plan, previous, visit, has_skips: last_made != index - 1)
       }
     }
 
@@ -192,9 +192,8 @@ fn passage(plan: Plan, calls: [Call]) -> Visit {
 
   miles = plan.distance(from.port, to.port) else miles_past(plan, calls) else {
     if to.arrival <= from.departure { fail two_places(plan, from, to) }  // No distance would help.
-    ports = "{plan.ports[from.port].code} {plan.ports[to.port].code}"
     fail Mistake {
-      message: "{plan.ships[to.ship].code} needs a line \"distance {ports} … nm\": "
+      message: "{plan.ships[to.ship].code} needs a line {distance_line(plan, from, to)}: "
         + describe(plan, from, to),
     }
   }
@@ -238,13 +237,21 @@ fn two_places(plan: Plan, from: Call, to: Call) -> Mistake {
   Mistake { message: "{ship.code} would be in two places at once: {describe(plan, from, to)}" }
 }
 
-fn too_slow(plan: Plan, from: Call, to: Visit) -> Mistake {
+fn too_slow(plan: Plan, from: Call, to: Visit, has_skips: Bool) -> Mistake {
   ship = plan.ships[from.ship]
   speed = units.needed_speed(to.miles, to.call.arrival - from.departure)
-  Mistake {
-    message: "{ship.code} would need {speed} kn for {to.miles} nm, but its top speed is "
-      + "{ship.top_speed} kn: {describe(plan, from, to.call)}",
+  var message = "{ship.code} would need {speed} kn for {to.miles} nm, but its top speed is "
+    + "{ship.top_speed} kn: {describe(plan, from, to.call)}"
+  if has_skips and plan.distance(from.port, to.call.port) is none {
+    message += ". Those miles were added up past each port that it skips. A line "
+      + "{distance_line(plan, from, to.call)} would give the direct miles"
   }
+
+  Mistake { message }
+}
+
+fn distance_line(plan: Plan, from: Call, to: Call) -> Text {
+  "\"distance {plan.ports[from.port].code} {plan.ports[to.port].code} … nm\""
 }
 
 fn describe(plan: Plan, from: Call, to: Call) -> Text {

@@ -133,6 +133,17 @@ test "a delay has to be made up by the next call, unless that's delayed too" {
   expect complaint("{late} 24h\nskip JF 12 JPNGO") == "accepted"
 }
 
+test "a refusal says that the miles were added up only if they were" {
+  late = shuttle + feeder + "delay JF 12 JPTYO by"
+  expect complaint("{late} 11h").ends_with("(JF 12)")
+  skipping = "{late} 60h\nskip JF 12 JPNGO\n"
+  expect complaint(skipping).contains(`skips. A line "distance JPTYO JPUKB … nm"`)
+  expect complaint(skipping + "distance JPUKB JPTYO 450 nm").ends_with("(JF 12)")
+
+  idle = complaint(shuttle + "skip TP 3 JPTYO\nskip TP 3 USLAX\ndelay TP 1 USLAX by 150h")
+  expect idle.contains("for 14000 nm") and idle.contains(`A line "distance USLAX JPTYO … nm"`)
+}
+
 // A random network found this.
 test "a spare that's booked twice on one loop isn't asked for that loop's own distance" {
   plan = """

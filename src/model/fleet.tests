@@ -18,7 +18,7 @@ pub data Berthing {
 pub type Fate = made | skipped | canceled
 
 // A call that's made, and how its ship gets there. `miles` is none if the plan doesn't say.
-pub data Arrival { call: Berthing, miles: Int?, is_laden: Bool }
+pub data Arrival { call: Berthing, miles: Int?, is_laden: Bool, is_added_up: Bool = false }
 
 // Ships are checked on the voyages that begin by this time.
 pub fn horizon(world: World) -> Int {
@@ -117,6 +117,8 @@ pub fn arrivals(world: World, calls: [Berthing], ship: Str) -> List<Arrival> {
     var arrival = Arrival { call, miles: none, is_laden: false }
     if made.last() is some(previous) {
       arrival.is_laden = not legs.has(none)
+      arrival.is_added_up =
+        legs.size > 1 and distance(world, previous.call.place, call.place) is none
 
       // Each of these overrides the one before.
       if not stretches.has(none) { arrival.miles = stretches.filter_map(miles => miles).sum() }
@@ -148,12 +150,15 @@ pub fn distance(world: World, from: Place, to: Place) -> Int? {
 
 pub fn speed_for(miles: Int, minutes: Int) -> Int { (miles * 10 * hour).ceil_div(minutes) }
 
-// Returns how the program's refusal should begin, or none if it should accept the plan.
-pub fn complaint(world: World) -> Text? {
+// How the program's refusal should begin, and the ports between which it added up the miles.
+pub data Complaint { start: Text, added_up: Text? = none }
+
+// Returns none if the program should accept the plan.
+pub fn complaint(world: World) -> Complaint? {
   first_missing_call(world) else first_conflict(world, calls_until(world, horizon(world)))
 }
 
-fn first_missing_call(world: World) -> Text? {
+fn first_missing_call(world: World) -> Complaint? {
   for service, own in world.loops {
     for turn, change in own.changes {
       index = own.call_count(turn)
@@ -161,25 +166,32 @@ fn first_missing_call(world: World) -> Text? {
       name = "S{service} {own.first_voyage + turn}"
       call = "{name} {own.legs[0].place.code()} call {index + 1}"
       above = world.plan().lines().find_where(line => line.contains(call)) else panic("it's there")
-      return "line {above + 1}: {name} has no \"discharge only\" call"
+      return Complaint { start: "line {above + 1}: {name} has no \"discharge only\" call" }
     }
   }
 
   none
 }
 
-pub fn first_conflict(world: World, calls: [Berthing]) -> Text? {
+pub fn first_conflict(world: World, calls: [Berthing]) -> Complaint? {
   for ship, top_speed in world.top_speeds {
     made = arrivals(world, calls, ship)
     for i in 1..made.size {
       (from, to) = (made[i - 1].call, made[i].call)
-      if to.arrival <= from.departure { return "{ship} would be in two places at once" }
+      if to.arrival <= from.departure {
+        return Complaint { start: "{ship} would be in two places at once" }
+      }
+
+      ports = "{from.place.code()} {to.place.code()}"
       miles = made[i].miles
-        else return "{ship} needs a line \"distance {from.place.code()} {to.place.code()} "
+        else return Complaint { start: "{ship} needs a line \"distance {ports} " }
 
       speed = speed_for(miles, to.arrival - from.departure)
       if speed > top_speed {
-        return "{ship} would need {knots_text(speed)} kn for {miles} nm"
+        return Complaint {
+          start: "{ship} would need {knots_text(speed)} kn for {miles} nm",
+          added_up: if made[i].is_added_up { ports } else { none },
+        }
       }
     }
   }

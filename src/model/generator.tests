@@ -168,7 +168,7 @@ fn slow_down(edit world: World, edit dice: Dice) {
 fn features(world: World) -> List<Text> {
   if fleet.complaint(world) is some(complaint) {
     return ["two places", "needs a line", "would need", "discharge only"]
-      .filter(words => complaint.contains(words))
+      .filter(words => complaint.start.contains(words))
       .map(words => copy words)
   }
 
