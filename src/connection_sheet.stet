@@ -21,6 +21,8 @@ pub fn build(
       plan.ports[found.destination().port].code[..],
       found.origin().departure,
       found.destination().arrival,
+      found.transfers(),
+      -Int(found.origin().ship),  // Of direct sailings that tie, the plan's last ship comes first.
     )
   )
 

@@ -1,11 +1,13 @@
 // Finds the journeys that are worth listing from a port.
 //
 // Every direct sailing is listed. A journey with transfers is listed only if no other leaves as
-// late, arrives as early and has as few transfers.
+// late, arrives as early, has as few transfers and has a cargo deadline as late. A port has one
+// cutoff, so the later deadline is that of the ship which berths later.
 //
 // This is the range form of RAPTOR, the round-based search for timetables. It takes the origin's
 // departures latest first, and gives each a round for every number of transfers. What later
-// departures have achieved is kept, so an earlier one only explores what it can improve.
+// departures have achieved is kept, so an earlier one only explores what it can improve. But it
+// isn't compared with a ship that berthed before it, even though that one leaves later.
 import ./itinerary { Itinerary }
 import ./journey { Journey, Ride }
 import ./period { Span }
@@ -20,20 +22,55 @@ pub data Limits { max_transfers: Transfers, max_transit: Duration }
 pub type Network {
   pub readonly ports: [Port],
   pub readonly itineraries: [Itinerary],
-  departures: List<List<Departure>>,  // For each port, in order of time.
+  departures: List<List<Departure>>,  // For each port, in order of time, and then of berthing.
 }
   claim every port, list in @departures {
     every departure in list { departure.leaves(port, @itineraries) }
   }
 
 // A ship leaving port. `route` and `visit` are indexes into the itineraries.
-type Departure { time: Moment, route: Size, visit: Size }
+type Departure { time: Moment, berthed: Moment, route: Size, visit: Size }
 
 // What's known so far about the journeys that have at most some number of transfers.
 type Round {
   earliest: List<Moment?>,  // The earliest arrival at each port.
   // How many of each hub's departures, from its first, have yet to be boarded.
   untried: List<Size>,
+}
+
+// Adds what another search knows.
+fn Round.merge(edit self, other: Round) {
+  for port, arrival in other.earliest {
+    if arrival is some(time) { @earliest[port] = min(@earliest[port] else time, time) }
+    @untried[port] = min(@untried[port], other.untried[port])
+  }
+}
+
+// What has been achieved by departures whose ships berthed no sooner than this.
+type Rival { berthed: Moment, rounds: List<Round> }
+
+// What the origin's later departures have achieved.
+type Rivals {
+  settled: List<Round>,       // By ships that berthed after all those that are left to search.
+  in_port: List<Rival> = [],  // By the others, each apart.
+}
+
+// Returns what this departure has to beat. It mustn't leave after any that came before it.
+fn Rivals.to_beat(edit self, departure: Departure) -> List<Round> {
+  merge_since(edit @settled, @in_port, departure.time)
+  @in_port.retain(rival => rival.berthed < departure.time)
+
+  var rounds = copy @settled
+  merge_since(edit rounds, @in_port, departure.berthed)
+  rounds
+}
+
+// Adds what's known of the rivals that berthed at this time or later.
+fn merge_since(edit rounds: [Round], rivals: [Rival], time: Moment) {
+  for rival in rivals {
+    if rival.berthed < time { continue }
+    for index, round in rival.rounds { rounds[index].merge(round) }
+  }
 }
 
 // A search for the journeys that leave a port at one time, and arrive by `deadline`.
@@ -48,11 +85,15 @@ pub fn Network.new(ports: [Port], itineraries: [Itinerary]) -> Network {
   var departures = List.filled(ports.size, List<Departure>())
   for route, ship in itineraries {
     for visit, stop in ship.visits {
-      departures[Int(stop.call.port)].push(Departure { time: stop.call.departure, route, visit })
+      (berthed, time) = (stop.call.arrival, stop.call.departure)
+      departures[Int(stop.call.port)].push(Departure { time, berthed, route, visit })
     }
   }
 
-  for edit list in departures { list.sort_by(departure => departure.time) }
+  for edit list in departures {
+    list.sort_by(departure => (departure.time, departure.berthed))
+  }
+
   Network { ports, itineraries, departures }
 }
 
@@ -73,18 +114,21 @@ pub fn Network.journeys_from(self, origin: PortId, span: Span, limits: Limits) -
     .filter(departure => span.start <= departure.time < span.end + limits.max_transit)
     .reversed()
 
-  var rounds = List.filled(limits.max_transfers + 1, unexplored), found = List<Journey>()
-  for together in searched.chunks_by(departure => departure.time) {
+  var rivals = Rivals { settled: List.filled(limits.max_transfers + 1, unexplored) }
+  var found = List<Journey>()
+  for together in searched.chunks_by(departure => (departure.time, departure.berthed)) {
     leaves = together[0].time
     search = Search { origin, leaves, deadline: leaves + limits.max_transit }
+    var rounds = rivals.to_beat(together[0])
     journeys = @explore(together, search, edit rounds)
+    rivals.in_port.push(Rival { berthed: together[0].berthed, rounds })
     if leaves < span.end { found.append(journeys) }
   }
 
   found
 }
 
-// Returns the journeys that begin with one of these departures, which are all at the same time.
+// Returns the journeys that begin with one of these departures, whose times are all the same.
 fn Network.explore(
   self,
   together: [Departure],

@@ -23,14 +23,17 @@ pub fn hops(world: World, calls: [Berthing]) -> List<Hop> {
   found
 }
 
-pub data Trip { leaves: Int, to: Place, arrives: Int, transfers: Int }
+// Its cargo has to be at the terminal by `due`.
+pub data Trip { due: Int, leaves: Int, to: Place, arrives: Int, transfers: Int }
 
-fn Trip.of(hop: Hop) -> Trip {
-  Trip { leaves: hop.from.departure, to: hop.to.place, arrives: hop.to.arrival, transfers: 0 }
+fn Trip.of(world: World, hop: Hop) -> Trip {
+  due = hop.from.arrival - world.ports[hop.from.place].cutoff
+  Trip { due, leaves: hop.from.departure, to: hop.to.place, arrives: hop.to.arrival, transfers: 0 }
 }
 
 fn Trip.beats(self, other: Trip) -> Bool {
   @to == other.to
+    and @due >= other.due
     and @leaves >= other.leaves
     and @arrives <= other.arrives
     and @transfers <= other.transfers
@@ -42,7 +45,7 @@ pub fn worth_listing(world: World, all_hops: [Hop], origin: Place) -> List<Trip>
   first_hops = all_hops.filter(
     hop => hop.from.place == origin and hop.from.departure >= origin.utc(world.first_day)
   )
-  var all = Set.of(first_hops.map(hop => Trip.of(hop)))
+  var all = Set.of(first_hops.map(hop => Trip.of(world, hop)))
   for transfers in 1..=world.max_transfers {
     for trip in all.keys().filter(trip => trip.transfers == transfers - 1) {
       handling = world.ports[trip.to].handling else continue
@@ -55,7 +58,7 @@ pub fn worth_listing(world: World, all_hops: [Hop], origin: Place) -> List<Trip>
     }
   }
 
-  direct = first_hops.filter(hop => hop.is_direct).map(hop => Trip.of(hop))
+  direct = first_hops.filter(hop => hop.is_direct).map(hop => Trip.of(world, hop))
   unbeaten =
     all.keys().filter(trip => trip.transfers > 0 and not all.any(other => other.beats(trip)))
   (direct + unbeaten).filter(
