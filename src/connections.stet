@@ -103,6 +103,7 @@ pub fn Network.journeys_from(self, origin: PortId, span: Span, limits: Limits) -
   // Cargo changes ships only at a hub, and always has its handling time.
   claim every listed in result { listed.connects(@ports) }
   claim every listed in result { @offers(listed, origin) and is_within(listed, span, limits) }
+  claim every listed in result { listed.rides[listed.rides.size - 1].discharge.port != origin }
 
   unexplored = Round {
     earliest: List<Moment?>.filled(@ports.size, none),
@@ -125,6 +126,8 @@ pub fn Network.journeys_from(self, origin: PortId, span: Span, limits: Limits) -
     if leaves < span.end { found.append(journeys) }
   }
 
+  // A journey back to the origin is only a way to catch a ship whose cargo deadline had passed.
+  found.retain(listed => listed.destination().port != origin)
   found
 }
 
@@ -193,7 +196,7 @@ fn Network.transfer(
 
     rounds[0].untried[hub] -= 1
     for ride in @rides(departure, search.deadline) {
-      if ride.discharge.port != search.origin and record(edit rounds, ride.discharge) {
+      if record(edit rounds, ride.discharge) {
         improved[ride.discharge.port] = inbound.followed_by(ride, @ports)
       }
     }
@@ -204,14 +207,12 @@ fn Network.call_at(self, departure: Departure) -> Call {
   @itineraries[departure.route].visits[departure.visit].call
 }
 
-// Returns a ride to the ship's next call at each port, until the deadline, or until it comes back
-// to this port or has to be empty.
+// Returns a ride to the ship's next call at each port, this one too. They end at the deadline, or
+// once the ship is back at this port or has to be empty.
 fn Network.rides(self, departure: Departure, deadline: Moment) -> List<Ride> {
   claim every ride in result { ride.load == @call_at(departure) }
   claim every ride in result {
-    ride.is_scheduled(@itineraries)
-      and ride.discharge.port != ride.load.port
-      and ride.discharge.arrival <= deadline
+    ride.is_scheduled(@itineraries) and ride.discharge.arrival <= deadline
   }
 
   route = @itineraries[departure.route]
@@ -219,9 +220,10 @@ fn Network.rides(self, departure: Departure, deadline: Moment) -> List<Ride> {
   var rides = List<Ride>()
   for index in departure.visit + 1..route.visits.size {
     visit = route.visits[index]
-    if not visit.has_cargo or visit.call.port == from or visit.call.arrival > deadline { break }
+    if not visit.has_cargo or visit.call.arrival > deadline { break }
     if rides.any(ride => ride.discharge.port == visit.call.port) { continue }
     rides.push(Ride(route, departure.visit, index))
+    if visit.call.port == from { break }
   }
 
   rides

@@ -105,3 +105,35 @@ test "a connection is left out if a later departure arrives as early" {
 test "the later departure may be after the period" {
   expect between(shuttle + feeder + "cancel JF 13", "USLAX", "JPUKB").is_empty()
 }
+
+// Egret lies in Hakata from Monday to Saturday. Heron leaves on Tuesday, and is back on Thursday.
+test "cargo that's too late for a ship can go out on another, and come back to catch it" {
+  plan = """
+    port JPHKT Hakata Asia/Tokyo cutoff 12h hub 12h
+    port KRPUS Busan Asia/Seoul cutoff 24h hub 18h
+    port JPMOJ Moji Asia/Tokyo cutoff 12h
+    ship E Egret max 17 kn
+    ship H Heron max 17 kn
+    ship I Ibis max 17 kn
+    service F1 Coast starts 2027-03-08 voyage 1
+      ships E
+      call JPHKT Mon 08:00 to Sat 20:00 then 60 nm at 12 kn
+      call JPMOJ Sun 08:00 to Sun 18:00 then 60 nm at 12 kn
+    service F2 Strait starts 2027-03-09 voyage 11
+      ships H
+      call JPHKT Tue 08:00 to Tue 18:00 then 115 nm at 12 kn
+      call KRPUS Wed 08:00 to Wed 18:00 then 115 nm at 12 kn
+      call JPHKT Thu 08:00 to Thu 18:00 then 5 nm at 12 kn
+    service F3 Ferry starts 2027-03-11 voyage 21
+      ships I
+      call KRPUS Thu 08:00 to Thu 18:00 then 115 nm at 12 kn
+      call JPHKT Fri 08:00 to Fri 18:00 then 115 nm at 12 kn
+
+    """
+  direct = "1.1-1.2 in 12:00"
+  expect between(plan, "JPHKT", "JPMOJ") == ["11.1-11.3 1.1-1.2 in 110:00", direct]
+  expect between(plan + "skip F2 11 JPHKT call 3", "JPHKT", "JPMOJ")
+    == ["11.1-11.2 21.1-21.2 1.1-1.2 in 110:00", direct]
+  expect between(plan.replace(" hub 12h", ""), "JPHKT", "JPMOJ") == [direct]
+  expect between(plan, "JPHKT", "JPHKT").is_empty()
+}

@@ -8,15 +8,16 @@ import ./world { Change, Leg, Loop, Terminal, World }
 const fastest = 999
 
 // `grain` is the step between the times that are drawn. A coarse one makes ties and exact
-// connections common.
-type Dice { rng: Rng, grain: Int }
+// connections common. In a `long_stay` of most of a week, other ships can come, go and come back.
+type Dice { rng: Rng, grain: Int, long_stay: Int }
 
 fn Dice.one_in(edit self, count: Int) -> Bool { @rng.below(count) == 0 }
 fn Dice.pick<T: Copy>(edit self, items: [T]) -> T { items[@rng.below(items.size)] }
 fn Dice.time_below(edit self, limit: Int) -> Int { @grain * @rng.below(limit / @grain) }
 
 pub fn generate(seed: u32) -> World {
-  var dice = Dice { rng: random.new(seed), grain: 1 }
+  var dice = Dice { rng: random.new(seed), grain: 1, long_stay: 2 * day }
+  if dice.one_in(3) { dice.long_stay = 6 * day }
   dice.grain = dice.pick([1, 15, 6 * hour, 6 * hour])
   monday = dice.pick(places.seasons)
   first_day = monday + day * (dice.rng.below(18) - 3)
@@ -35,7 +36,15 @@ pub fn generate(seed: u32) -> World {
   }
 
   add_distances(edit world, edit dice)
-  for service in 0..4 { add_loop(edit world, service, monday, edit dice) }
+
+  // In a chain, each loop has just two neighboring ports, so cargo needs several transfers.
+  is_chain = dice.one_in(4)
+  ports = world.ports.keys()
+  for service in 0..4 {
+    served = if is_chain { ports[service..service + 2] } else { ports[..] }
+    add_loop(edit world, service, served, monday, edit dice)
+  }
+
   for spare in ["X", "Y", "Z"] { world.top_speeds[spare] = fastest }
 
   // An exception that makes the plan impossible is usually taken back. If not, it's the last.
@@ -70,9 +79,9 @@ fn add_distances(edit world: World, edit dice: Dice) {
   }
 }
 
-fn add_loop(edit world: World, service: Int, monday: Int, edit dice: Dice) {
+fn add_loop(edit world: World, service: Int, served: [Place], monday: Int, edit dice: Dice) {
   var legs = List<Leg>()
-  for _ in 0..2 + dice.rng.below(3) { legs.push(random_leg(world, monday, edit dice)) }
+  for _ in 0..2 + dice.rng.below(3) { legs.push(random_leg(served, monday, edit dice)) }
 
   legs.push(legs[0])
   for i in 1..legs.size {
@@ -91,15 +100,15 @@ fn add_loop(edit world: World, service: Int, monday: Int, edit dice: Dice) {
   world.loops.push(Loop { first_voyage: dice.pick([0, 1, 98]), roster, legs })
 }
 
-fn random_leg(world: World, monday: Int, edit dice: Dice) -> Leg {
-  longest = dice.pick([12 * hour, 12 * hour, 2 * day])
+fn random_leg(served: [Place], monday: Int, edit dice: Dice) -> Leg {
+  longest = dice.pick([12 * hour, 12 * hour, dice.long_stay])
   stays = dice.grain + dice.time_below(longest)
 
   // The clocks change in the small hours of Sunday, so windows often open or close then.
   small_hours = 6 * day + dice.time_below(6 * hour) % (3 * hour)
   any_time = dice.time_below(week)
   Leg {
-    place: dice.pick(world.ports.keys()),
+    place: dice.pick(served),
     berths: monday
       + dice.pick([any_time, any_time, any_time, any_time, small_hours, small_hours - stays]),
     stays,

@@ -4,10 +4,7 @@ part of connections
 // Cargo could really go this way from `origin`: it rides the schedule's own ships, and has its
 // handling time at each hub.
 pub spec fn Network.offers(self, found: Journey, origin: PortId) -> Bool {
-  found.rides[0].load.port == origin
-    and found.rides[found.rides.size - 1].discharge.port != origin
-    and found.is_scheduled(@itineraries)
-    and found.connects(@ports)
+  found.rides[0].load.port == origin and found.is_scheduled(@itineraries) and found.connects(@ports)
 }
 
 // Whether the itineraries have this departure, from this port.
