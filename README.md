@@ -11,7 +11,7 @@ Expands a container line's weekly port loops into dated voyages, and writes ship
 | `ports/CODE.txt` | A port's arrivals, with each ship's previous port, next port and cargo deadline |
 | `connections/CODE.txt` | The sailings from a port to every other, with deadlines, transit hours and transfers |
 
-`--format csv` writes them for a spreadsheet. `--max-transfers N` (2 by default) and `--max-days N` (90) limit the sailings that are listed.
+`--format csv` writes them for a spreadsheet. `--max-transfers N` (2 by default) and `--max-days N` (90) limit the sailings that are listed. Within those, a sailing with transfers is left out only if another is as good on cargo deadline, departure, arrival and transfers.
 
 Each run replaces the `--out` folder whole, and refuses if it holds a file that an earlier run didn't write. The name `.sailings` in that folder is the program's own, for its list of the sheets. Don't add files to the folder during a run, since one that comes after the run's last check is lost.
 
@@ -60,6 +60,7 @@ The proofs begin with the plan as it was read, and end with the calls and sailin
 
 Proved for every plan that's accepted:
 - **No call is lost or made up.** The schedule has each of the plan's calls, with its number, ship, port, times and any skip, cancellation or delay. Those in the period, by their port's calendar, are handed to the sheets.
+- **A skip or a delay touches just one call.** Each call, "discharge only" or not, is skipped or delayed only by what the plan holds for its own voyage and number. Which call a line names is only tested.
 - **No ship is in two places at once.** Of any two calls that the plan has it make, one ends before the other begins.
 - **No ship needs more than its top speed.** The miles are the loop's leg, a `distance` line, or the way past the skipped ports. If the plan's own figures aren't too short, neither are these.
 - **A skipped or canceled call is never a sailing's origin, destination or transfer.** Each ride is between two of one ship's scheduled calls. Its cargo stays aboard, on one service, and never past a "discharge only" call.
@@ -69,12 +70,13 @@ Proved for every plan that's accepted:
 The rules on two places and top speed hold because every leg is checked on every run, and a plan that breaks them is refused. That check is proved to refuse a leg only if its miles, counted as above, can't be sailed in the time.
 
 Only tested:
-- Reading the plan and the options.
+- Reading the plan and the options, and refusing a line for a "discharge only" call that isn't there.
 - That a plan which can be sailed is accepted, the order in which a ship takes its voyages, and what a refusal says.
-- That no sailing worth listing is missed or a beaten one listed, and that scheduling further would change nothing on the sheets.
+- That no sailing worth listing is missed or a beaten one listed, and so that no connection is left out for one whose cargo is due sooner.
+- That scheduling further would change nothing on the sheets.
 - That every ship and port gets its sheets, and what they print, including local times, transit hours, cargo deadlines, and previous and next ports.
 - Replacing the folder, which is tried under simulated crashes, power cuts and two runs at once. Each run checks for other people's files once its sheets are made, so one that's added between that check and the swap is lost. For three months of the network below, that moment lasted 0.3 seconds.
 
 Besides examples, the command is run on random networks, and its refusal or every row of its CSV sheets is compared with a brute-force model, in src/model/, that shares no code with it. The networks have times to the minute, twelve zones, seven seasons, `distance` lines, ships that change service, and their own periods and limits.
 
-A year for 300 ports, 150 services and 1,200 ships (7 million sailings) took 45 seconds and 130 MB of memory.
+A year for 300 ports, 150 services and 1,200 ships (7.3 million sailings) took 33 seconds and 130 MB of memory.
