@@ -1,16 +1,16 @@
 # Notes
 
 ## Open questions
-- **May a sailing come back to its origin, and change ships there?** Yes, if the origin is a hub. Cargo that's too late for a ship with a long stay can go out on another, and be back before the first one leaves. That has the later cargo deadline, so rule 8 keeps it in the table. The alternative is never to list such a round trip.
+- **Should a remark give its cause's call number, where the loop has that port twice?** For now it doesn't, so `late from JPF 9 KRPUS` may mean call 1 or call 4. The alternative is to name the call as a `delay` line does.
 
 ## Rules that must always hold
-1. No ship is in two places at once.
-2. No ship needs more than its top speed.
+1. No ship is in two places at once, however late she is.
+2. No ship needs more than her top speed, however late she is.
 3. A skipped call, "discharge only" or not, or a call of a canceled sailing, is never an origin, a destination or a transfer.
-4. Cargo changes ships only at a hub, and always has that hub's handling time.
+4. Cargo changes ships only at a hub, and always has that hub's handling time, by the times on the sheets.
 5. Transit hours are the hours that really pass, across the date line and clock changes too.
 6. The sheets in a folder all come from one run. A file of mine that's there at the run's last check is never removed. The name `.sailings` is the program's own.
-7. A `skip` or a `delay` line skips or moves just the one call that it names.
+7. A `delay` or a `hold` moves only its own call and that ship's later ones, never earlier, and no later than the rules on lateness require. A `skip` skips just the one call that it names.
 8. A connection is never left out in favor of one whose cargo is due sooner.
 9. The program has no access beyond the plan and the `--out` folder.
 
@@ -19,20 +19,26 @@
 - Skipped and canceled calls stay on the ship's and the port's sheets, marked, with the time that they were due. No call or voyage is renumbered. Calls are in order of time, so a skipped one may come before the delayed call that it follows.
 - A skip brings no call forward. The later calls keep their berth windows, and the ship sails slower.
 - With no `distance` line, a ship is counted as sailing past each port that it skips, even for a whole turn. If it's too slow for those miles, the refusal says that they were added up, and names the `distance` line that would give the direct miles, with the port that it leaves first.
-- A delay moves one call's arrival, departure and cargo deadline. The ship has to make it up by its next call, unless that's delayed or skipped too.
+- A call is *due* at its berth window plus its own `delay`. A ship that leaves after her window's end sails at her recovery speed to the next call that she makes, on any voyage or service. That passage is rounded up to a whole minute, and takes one at least. Other ships don't wait.
+- She arrives when she gets there, or when the call is due if that's later, and her stay keeps its length in real hours. She never arrives further past due than she left late, and sails faster if that needs it.
+- A leg is refused only if she couldn't be there when due even by leaving at her window's end. The refusal gives that time as the one at which she leaves, and the speed that she'd need from then.
+- A `hold` moves a call's departure, on top of any lateness, but not its arrival or cargo deadline. A hold of `0h`, or on a call that isn't made, changes nothing. Skipped and canceled calls neither take lateness nor pass on their own.
+- A call that's pushed past due is *carried*. Its remark counts from its berth window and names the cause, which is the latest earlier call that she made that was held, or was delayed and not carried. Remarks come in this order: replaces, late, held, discharge only.
+- A ship's sheet keeps each voyage's calls together, and places a voyage by its earliest listed call. If the sheet has a carried call, a voyage is placed by the first listed call that she makes, if any, so that they're in the order in which she sails them.
 - If a ship's next turn is canceled or given to another ship, its voyage gets one more call, at the loop's first port, marked "discharge only". That call has the next turn's berth window, so a replacement may be in port at the same time. A canceled voyage has no such call.
-- A `skip` or a `delay` for a "discharge only" call that the voyage doesn't have is a mistake, reported with its line's number. That's judged on the whole plan, whatever the period and the order of its lines.
+- A `skip`, a `delay` or a `hold` for a "discharge only" call that the voyage doesn't have is a mistake, reported with its line's number. That's judged on the whole plan, whatever the period and the order of its lines.
 - A cargo deadline is the ship's arrival at the port of loading, less that port's cutoff.
 - A hub's handling time runs from the inbound ship's arrival to the outbound ship's departure.
 - Cargo stays aboard from one voyage into the ship's next on the same loop, but not past a "discharge only" call. A sailing shows the voyage on which it's loaded.
 - A direct sailing runs from the ship's last call at the origin to its first at the destination.
 - A port-to-port table has every direct sailing. One with transfers is left out only if another leaves as late, arrives as early, has as few transfers and has a cargo deadline as late. That other one keeps to the limits, and may leave after the period. Of several that tie on all four, one is listed.
-- A ship takes its voyages in the order in which it joins them, which is at the first call that it makes, and it finishes one before it joins another.
+- A sailing may come back to its origin to change ships, if that's a hub. So cargo that's too late for a ship with a long stay can go out on another, and be back before the first one leaves.
+- A ship takes her voyages in order of the berth window of each one's first call that she makes, whatever the delays, and finishes one before she joins another. If those windows open together, the service that's first in the plan goes first, and then the lower voyage number.
 - A loop may have more ships than weeks. The spare time goes to the homeward leg.
 - A service starts on the weekday of its first call. A ship is taken to be wherever its first call is.
-- A berth time that the clocks jump over means the moment of the jump. One that happens twice means the first. Cutoffs, handling times and delays are real hours.
+- A berth time that the clocks jump over means the moment of the jump. One that happens twice means the first. Cutoffs, handling times, delays and holds are real hours.
 - Transit hours are shown as hours:minutes. The speed that a leg needs is rounded up to a tenth of a knot.
-- Ships are checked from each service's first voyage until past the period, by `--max-days` or by the longest loop and a day, whichever is more. A loop counts once more for each turn in a row that skips every call. The check then goes on until every voyage that has begun has been joined by its ship. A conflict anywhere in that time refuses the plan, and only the first is reported. An exception for a later voyage gets a note on standard error.
+- Ships are checked from each service's first voyage until past the period, by `--max-days` or by the longest loop and a day, whichever is more. A loop counts once more for each turn in a row that skips every call. The check then goes on until every voyage that has begun has been joined by its ship, going by berth windows. A conflict anywhere in that time refuses the plan, and only the first is reported. An exception for a later voyage gets a note on standard error.
 - Berths aren't checked, so any number of ships may be in a port at once.
 - Dates are in the years 1973 to 2999. A leg is at most 99,999 nm, a speed is 1 to 99.9 kn, and a length of time is under 10,000 hours. `--max-transfers` is at most 9, and `--max-days` 999.
 - The `--out` folder's parent has to exist, and the folder can't be a link. Its `.sailings` file lists the sheets that the next run replaces, even if someone has edited them. The new folder has the old one's permissions less the umask, so a group may lose its right to write there.
