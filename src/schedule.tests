@@ -180,6 +180,16 @@ test "a ship takes its voyages in the order in which it joins them" {
   expect track_of(3, plan) == "(0) 13.1 200 13.2 250 13.3 (5100) 3.2 4600 3.3"
 }
 
+// Each call of JF 11 is three weeks late, so Comet would have time to sail JF 13 first.
+test "a delay doesn't reorder a ship's voyages" {
+  var text =
+    shuttle + feeder + "ship C Comet max 15 kn\nreplace JF 11 with C\nreplace JF 13 with C\n"
+  for call in ["JPTYO", "JPNGO", "JPUKB", "JPTYO call 4"] { text += "delay JF 11 {call} by 504h\n" }
+  plan = parser.parse(text)
+  own = voyages.changed(plan, ServiceId.at(plan.services, 1))
+  expect track_through(own).map(call => call.voyage) == [11, 11, 11, 11, 13, 13, 13, 13]
+}
+
 // An ocean loop and a feeder, a spare, and a distance for every passage. Each ship is fast.
 const two_loops: Str = """
   port TYO Tokyo Asia/Tokyo cutoff 24h

@@ -15,9 +15,10 @@ pub data Call {
   number: Int,
   ship: ShipId,
   port: PortId,
+  window: Stay,  // When it has the berth by the loop's timetable.
   arrival: Moment,
   departure: Moment,
-  delay: Duration,  // The times above include it.
+  delay: Duration,  // The arrival and the departure include it.
   status: Status,
 } where arrival <= departure
 
@@ -30,11 +31,11 @@ pub fn Call.is_closing(self, plan: Plan) -> Bool { @number > plan.services[@serv
 pub data Voyage { ship: ShipId, calls: List<Call> }
 
 // When its first berth window opens.
-pub fn Voyage.begins(self) -> Moment { @calls[0].arrival - @calls[0].delay }
+pub fn Voyage.begins(self) -> Moment { @calls[0].window.arrival }
 
-// A ship may join a voyage late, or partway if the calls before that are skipped.
+// The window of the first call that's made. A ship joins partway if those before it are skipped.
 pub fn Voyage.joined(self) -> Moment {
-  @calls.first_where(call => call.status is :made)?.arrival else @calls[0].arrival
+  @calls.first_where(call => call.status is :made)?.window.arrival else @begins()
 }
 
 // Returns the service's voyages, from its first to the last that's due to begin by `horizon`.
@@ -154,6 +155,7 @@ fn date_call(plan: Plan, id: ServiceId, voyage: Int, number: Int, first_slot: Sl
     number,
     ship: service.ship_of(voyage),
     port,
+    window: stay,
     arrival: stay.arrival + delay,
     departure: stay.departure + delay,
     delay,

@@ -9,6 +9,8 @@ pub data Berthing {
   number: Int,
   ship: Text,
   place: Place,
+  opens: Int,  // Its berth window.
+  closes: Int,
   arrival: Int,
   departure: Int,
   delay: Int,
@@ -38,9 +40,7 @@ fn by_voyage(calls: [Berthing]) -> List<List<Berthing>> {
   calls.group_by(call => (call.service, call.turn)).values()
 }
 
-fn joining_time(own: [Berthing]) -> Int {
-  (own.filter(call => call.fate is :made) + own)[0].arrival
-}
+fn joining_time(own: [Berthing]) -> Int { (own.filter(call => call.fate is :made) + own)[0].opens }
 
 // Returns the most turns in a row in which one of the loop's ships skips every call.
 fn most_idle_turns(own: Loop) -> Int {
@@ -76,14 +76,18 @@ fn voyage(world: World, service: Int, turn: Int) -> List<Berthing> {
     (weeks, stop) = if index < own.legs.size { (turn, index) } else { (next, 0) }
     leg = own.legs[stop]
     delay = change.delays.get(index) else 0
+    opens = leg.place.utc(leg.berths + weeks * week)
+    closes = leg.place.utc(leg.berths + leg.stays + weeks * week)
     Berthing {
       service,
       turn,
       number: index + 1,
       ship: own.ship(turn),
       place: leg.place,
-      arrival: leg.place.utc(leg.berths + weeks * week) + delay,
-      departure: leg.place.utc(leg.berths + leg.stays + weeks * week) + delay,
+      opens,
+      closes,
+      arrival: opens + delay,
+      departure: closes + delay,
       delay,
       fate: if change.is_canceled {
         :canceled

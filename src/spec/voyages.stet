@@ -36,12 +36,10 @@ spec fn Call.keeps_to(self, plan: Plan, service: Service) -> Bool {
 // Apart from its delay, the call lasts from one of these times on the clock to the other.
 spec fn Call.is_due(self, clock: Zone, opens: Int, closes: Int) -> Bool {
   opaque
-  any due: Stay {
-    berth.means(clock, opens, due.arrival)
-      and berth.means(clock, closes, due.departure)
-      and @arrival == due.arrival + @delay
-      and @departure == due.departure + @delay
-  }
+  berth.means(clock, opens, @window.arrival)
+    and berth.means(clock, closes, @window.departure)
+    and @arrival == @window.arrival + @delay
+    and @departure == @window.departure + @delay
 }
 
 // Whether the plan has this call, exactly as it's given here. It may be one that isn't made.
@@ -136,7 +134,7 @@ proof fn times_are_unique(a: Call, b: Call, clock: Zone, opens: Int, closes: Int
 
   require a.is_due(clock, opens, closes), b.is_due(clock, opens, closes), a.delay == b.delay
 
-  claim a.arrival == b.arrival and a.departure == b.departure
+  claim a.window == b.window and a.arrival == b.arrival and a.departure == b.departure
 }
 
 proof fn first_slot_is_unique(plan: Plan, service: Service, index: Int) {
