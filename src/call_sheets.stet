@@ -159,7 +159,7 @@ fn remarks(plan: Plan, call: Call, format: Format) -> Text {
   var notes = List<Text>()
   rostered = plan.services[call.service].rostered_ship(call.voyage)
   if call.ship != rostered { notes.push("replaces {plan.ships[rostered].name}") }
-  if call.delay > 0s { notes.push("{units.hours_text(call.delay)} hours late") }
+  if call.lateness() > 0s { notes.push("{units.hours_text(call.lateness())} hours late") }
   if call.is_closing(plan) { notes.push("discharge only") }
   notes.join("; ")
 }

@@ -27,10 +27,12 @@ pub type Itinerary {
   }
 
   // It never needs more than its top speed.
-  claim every i in 1..@visits.size { in_reach(@visits[i - 1], @visits[i], @top_speed) }
+  claim every i in 1..@visits.size {
+    in_reach(@visits[i - 1].call.departure, @visits[i], @top_speed)
+  }
 
-spec fn in_reach(from: Visit, to: Visit, speed: Speed) -> Bool {
-  at_sea = to.call.arrival.micros() - from.call.departure.micros()
+spec fn in_reach(leaves: Moment, to: Visit, speed: Speed) -> Bool {
+  at_sea = to.call.arrival.micros() - leaves.micros()
   at_sea > 0 and units.covers(at_sea, speed, to.miles)
 }
 
@@ -52,19 +54,34 @@ pub type Conflict = overlap(previous: Call) | too_slow(previous: Call)
 
 pub fn Itinerary.new(ship: ShipId, top_speed: Speed) -> Itinerary { Itinerary { ship, top_speed } }
 
-pub fn Itinerary.add(edit self, visit: Visit) {
+// Adds a visit whose call has the times that it's due, and puts those off if the ship is late.
+pub fn Itinerary.add(edit self, take visit: Visit) {
   require visit.call.ship == @ship, visit.call.status is :made
 
-  // A visit is refused only if the ship can't make it.
-  claim fails == ((old @visits).last() is some(last) and not in_reach(last, visit, @top_speed))
-  claim @visits == if fails { old @visits } else { old @visits + [visit] }
+  // A visit is refused only if the ship couldn't make it even by leaving at her window's end.
+  claim fails
+    == ((old @visits).last() is some(last)
+      and not in_reach(last.call.window.departure, old visit, @top_speed))
+  claim if fails {
+    @visits == old @visits
+  } else {
+    @visits.last() is some(added)
+      and @visits == old @visits + [Visit { ..old visit, call: added.call }]
+  }
 
   if @visits.last() is some(last) {
-    if visit.call.arrival <= last.call.departure { fail Conflict.overlap(last.call) }
-    if not units.can_sail(visit.miles, @top_speed, visit.call.arrival - last.call.departure) {
-      fail Conflict.too_slow(last.call)
-    }
+    allowed = visit.call.arrival - last.call.window.departure
+    if allowed <= 0s { fail Conflict.overlap(last.call) }
+    if not units.can_sail(visit.miles, @top_speed, allowed) { fail Conflict.too_slow(last.call) }
+    visit.call = visit.call.later_by(knock_on(last.call, visit, @top_speed))
   }
 
   @visits.push(visit)
+}
+
+// Returns how far past due a ship arrives. That's never more than she left late.
+fn knock_on(from: Call, to: Visit, speed: Speed) -> Duration {
+  gets_there = from.departure + units.passage_time(to.miles, speed)
+  left_late = from.departure - from.window.departure
+  max(min(gets_there - to.call.arrival, left_late), 0s)
 }

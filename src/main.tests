@@ -260,18 +260,36 @@ test "naming a closing call that isn't there is a mistake, whatever the period" 
 }
 
 test "a ship that's too slow for added-up miles is told the line that would help" with scenarios {
-  plan = pacific + "skip TP 101 USOAK\ndelay TP 101 USLAX by 112h\n"
+  plan = pacific.replace("max 20.5", "max 14") + """
+    replace TP 102 with Z
+    skip TP 102 JPTYO
+    delay TP 102 USLAX by 48h
+    skip TP 102 USOAK
+
+    """
   with_plan(plan, () => {
     expect run_days(1, 31) == CommandResult {
       exit_code: 1,
-      stderr: "sailings: A would need 22.2 kn for 4920 nm, but its top speed is 22.0 kn: it leaves "
-        + "USLAX on 2027-03-19 10:00 -07:00 (TP 101), and is due at JPTYO on 2027-03-29 08:00 "
-        + "+09:00 (TP 105). Those miles were added up past each port that it skips. A line "
+      stderr: "sailings: Z would need 14.8 kn for 4920 nm, but its top speed is 14.0 kn: it leaves "
+        + "USLAX on 2027-03-21 18:00 -07:00 (TP 102), and is due at JPTYO on 2027-04-05 08:00 "
+        + "+09:00 (TP 102). Those miles were added up past each port that it skips. A line "
         + "\"distance USLAX JPTYO … nm\" would give the direct miles\n",
     }
 
-    write_file("plan", plan + "distance USLAX JPTYO 4850 nm")
+    write_file("plan", plan + "distance USLAX JPTYO 4500 nm")
     expect run_days(1, 31).exit_code == 0
+  })
+}
+
+test "a late ship sails the added-up miles past a port that she skips" with scenarios {
+  with_plan(pacific + "skip TP 101 USOAK\ndelay TP 101 USLAX by 112h", () => {
+    expect run_days(1, 31) == CommandResult {
+      stdout: "Wrote 11 calls (1 skipped or canceled) and 18 port-to-port sailings.\n",
+    }
+
+    expect last_row("ships/A")
+      == "TP,105,1,JPTYO,Tokyo,2027-03-29T09:39+09:00,2027-03-29T21:39+09:00,4920,22.0,"
+        + "1:39 hours late"
   })
 }
 

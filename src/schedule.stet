@@ -191,7 +191,8 @@ fn passage(plan: Plan, calls: [Call]) -> Visit {
   }
 
   miles = plan.distance(from.port, to.port) else miles_past(plan, calls) else {
-    if to.arrival <= from.departure { fail two_places(plan, from, to) }  // No distance would help.
+    // If she's due before she can leave, no distance would help.
+    if to.arrival <= from.window.departure { fail two_places(plan, from, to) }
     fail Mistake {
       message: "{plan.ships[to.ship].code} needs a line {distance_line(plan, from, to)}: "
         + describe(plan, from, to),
@@ -239,7 +240,7 @@ fn two_places(plan: Plan, from: Call, to: Call) -> Mistake {
 
 fn too_slow(plan: Plan, from: Call, to: Visit, has_skips: Bool) -> Mistake {
   ship = plan.ships[from.ship]
-  speed = units.needed_speed(to.miles, to.call.arrival - from.departure)
+  speed = units.needed_speed(to.miles, to.call.arrival - from.window.departure)
   var message = "{ship.code} would need {speed} kn for {to.miles} nm, but its top speed is "
     + "{ship.top_speed} kn: {describe(plan, from, to.call)}"
   if has_skips and plan.distance(from.port, to.call.port) is none {
@@ -254,8 +255,10 @@ fn distance_line(plan: Plan, from: Call, to: Call) -> Text {
   "\"distance {plan.ports[from.port].code} {plan.ports[to.port].code} … nm\""
 }
 
+// Lateness never gets a leg refused, so this has the ship leave at her window's end.
 fn describe(plan: Plan, from: Call, to: Call) -> Text {
-  "it leaves {place(plan, from, from.departure)}, and is due at {place(plan, to, to.arrival)}"
+  leaves = from.window.departure
+  "it leaves {place(plan, from, leaves)}, and is due at {place(plan, to, to.arrival)}"
 }
 
 fn place(plan: Plan, call: Call, moment: Moment) -> Text {

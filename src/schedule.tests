@@ -123,24 +123,59 @@ test "a ship that moves to another port's service needs the distance, and the ti
     .contains("11.3 360 11.4 (720) 1.1 250 1.2 250 1.3 (720) 14.1")
 }
 
+// Shows each call that a ship is late for as voyage.number, with the hours since its window opened.
+fn lateness_of(ship: Int, text: Str) -> List<Text> {
+  late = march(text).itineraries[ship].visits
+    .map(visit => visit.call)
+    .filter(call => call.lateness() > 0s)
+  late.map(call => "{call.voyage}.{call.number} {units.hours_text(call.lateness())}")
+}
+
 // There are 24 hours from Tokyo to Nagoya, and 200 nm take 13:20 at 15 kn.
-test "a delay has to be made up by the next call, unless that's delayed too" {
+test "lateness carries on until the ship has made it up" {
   late = shuttle + feeder + "delay JF 12 JPTYO by"
-  expect complaint("{late} 10h40m") == "accepted"
-  expect complaint("{late} 10h41m").starts_with("F would need 15.1 kn for 200 nm")
-  expect complaint("{late} 24h").starts_with("F would be in two places at once")
-  expect complaint("{late} 24h\ndelay JF 12 JPNGO by 14h") == "accepted"
-  expect complaint("{late} 24h\nskip JF 12 JPNGO") == "accepted"
+  expect lateness_of(2, "{late} 10h40m") == ["12.1 10:40"]
+  expect lateness_of(2, "{late} 10h41m") == ["12.1 10:41", "12.2 0:01"]
+  expect lateness_of(2, "{late} 24h") == ["12.1 24:00", "12.2 13:20"]
+  expect lateness_of(2, "{late} 90h") == ["12.1 90:00", "12.2 79:20", "12.3 60:00", "13.1 8:00"]
+  expect lateness_of(2, "{late} 24h\ndelay JF 12 JPNGO by 13h") == ["12.1 24:00", "12.2 13:20"]
+  expect lateness_of(2, "{late} 24h\ndelay JF 12 JPNGO by 14h") == ["12.1 24:00", "12.2 14:00"]
+  expect lateness_of(2, "{late} 24h\nskip JF 12 JPNGO") == ["12.1 24:00"]
+}
+
+test "lateness follows a ship into her closing call, and her replacement doesn't wait" {
+  plan = shuttle + relief + "delay TP 1 USLAX by 48h"
+  expect lateness_of(0, plan) == ["1.2 48:00", "1.3 22:47"]
+  expect lateness_of(2, plan).is_empty()
+}
+
+test "a call that isn't made neither takes lateness nor passes on its own" {
+  plan = shuttle + feeder + each("skip JF 12 JPNGO\n", "cancel JF 12\n")
+  expect lateness_of(2, plan + "delay JF 12 JPNGO by 200h").is_empty()
+  expect march(plan + "delay JF 11 JPUKB by 400h").dropped == march(plan).dropped
+}
+
+test "a late ship takes a minute between two calls at one port" {
+  expect lateness_of(1, shuttle + "skip TP 2 USLAX\ndelay TP 2 JPTYO by 336h")
+    == ["2.1 336:00", "4.1 12:01"]
+}
+
+test "a leg is judged from the window's end, however late the ship leaves" {
+  slow = shuttle + feeder.replace("max 15", "max 8.3")
+  expect complaint(slow).starts_with("F would need 8.4 kn for 200 nm")
+  expect complaint(slow + "delay JF 11 JPTYO by {each(1, 100)}h") == complaint(slow)
+  expect complaint(slow + "delay JF 11 JPNGO by 1h").ends_with("(JF 12)")
 }
 
 test "a refusal says that the miles were added up only if they were" {
-  late = shuttle + feeder + "delay JF 12 JPTYO by"
-  expect complaint("{late} 11h").ends_with("(JF 12)")
-  skipping = "{late} 60h\nskip JF 12 JPNGO\n"
+  slow = shuttle + feeder.replace("max 15", "max 6")
+  expect complaint(slow).ends_with("(JF 11)")
+  skipping = "{slow}skip JF 11 JPNGO\n"
   expect complaint(skipping).contains(`skips. A line "distance JPTYO JPUKB … nm"`)
-  expect complaint(skipping + "distance JPUKB JPTYO 450 nm").ends_with("(JF 12)")
+  expect complaint(skipping + "distance JPUKB JPTYO 450 nm").ends_with("(JF 11)")
 
-  idle = complaint(shuttle + "skip TP 3 JPTYO\nskip TP 3 USLAX\ndelay TP 1 USLAX by 150h")
+  skips = "skip TP 1 JPTYO\nskip TP 3 JPTYO\nskip TP 3 USLAX"
+  idle = complaint(shuttle.replace("Aurora max 36", "Aurora max 28") + skips)
   expect idle.contains("for 14000 nm") and idle.contains(`A line "distance USLAX JPTYO … nm"`)
 }
 

@@ -8,12 +8,18 @@ pub type Hours = Duration where it >= 0s
 
 // A mile takes ten hours at a tenth of a knot.
 const micros_per_mile_at_a_tenth = 36_000_000_000
+const minutes_per_mile_at_a_tenth = 600
 
 // Returns the shortest time in which a ship covers the distance without exceeding the speed.
 pub fn sailing_time(miles: Miles, speed: Speed) -> Duration {
   claim covers(result.micros(), speed, miles) and not covers(result.micros() - 1, speed, miles)
 
   (miles * micros_per_mile_at_a_tenth).ceil_div(speed.units) * 1us
+}
+
+// Returns the time that a late ship is given for a passage: whole minutes, and one at least.
+pub fn passage_time(miles: Size, speed: Speed) -> Duration {
+  max((miles * minutes_per_mile_at_a_tenth).ceil_div(speed.units), 1) * 1m
 }
 
 pub fn can_sail(miles: Size, speed: Speed, time: Duration) -> Bool {
@@ -46,6 +52,9 @@ pub fn hours_text(time: Duration) -> Text {
 expect sailing_time(480, 16) == 30h
 expect sailing_time(37, 18.5) == 2h
 expect sailing_time(0, 20) == 0s
+expect passage_time(480, 16) == 30h
+expect passage_time(370, 22) == 16h + 50m
+expect passage_time(0, 20) == 1m
 expect can_sail(480, 16, 30h) and not can_sail(480, 16, 30h - 1m)
 expect needed_speed(480, 30h) == 16
 expect needed_speed(481, 30h) == 16.1

@@ -15,12 +15,23 @@ pub data Call {
   number: Int,
   ship: ShipId,
   port: PortId,
-  window: Stay,  // When it has the berth by the loop's timetable.
-  arrival: Moment,
+  window: Stay,     // When it has the berth by the loop's timetable.
+  arrival: Moment,  // When it's due, or later once it's in the itinerary of a ship that's late.
   departure: Moment,
-  delay: Duration,  // The arrival and the departure include it.
+  delay: Duration,
   status: Status,
 } where arrival <= departure
+
+pub fn Call.due(self) -> Moment { @window.arrival + @delay }
+
+// Whether lateness from an earlier call has pushed this one past due.
+pub fn Call.is_carried(self) -> Bool { @arrival > @due() }
+
+pub fn Call.lateness(self) -> Duration { @arrival - @window.arrival }
+
+pub fn Call.later_by(self, time: Duration) -> Call {
+  Call { ..self, arrival: @arrival + time, departure: @departure + time }
+}
 
 pub fn Call.cargo_deadline(self, plan: Plan) -> Moment { @arrival - plan.ports[@port].cutoff }
 

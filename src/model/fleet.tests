@@ -17,6 +17,8 @@ pub data Berthing {
   fate: Fate,
 }
 
+pub fn Berthing.due(self) -> Int { @opens + @delay }
+
 pub type Fate = made | skipped | canceled
 
 // A call that's made, and how its ship gets there. `miles` is none if the plan doesn't say.
@@ -128,6 +130,10 @@ pub fn arrivals(world: World, calls: [Berthing], ship: Str) -> List<Arrival> {
       if not stretches.has(none) { arrival.miles = stretches.filter_map(miles => miles).sum() }
       if distance(world, previous.call.place, call.place) is some(direct) { arrival.miles = direct }
       if legs is [some(only)] { arrival.miles = only }
+
+      if arrival.miles is some(miles) and previous.call.departure > previous.call.closes {
+        arrival.call = after_late_start(previous.call, call, miles, world.top_speeds[ship])
+      }
     }
 
     made.push(arrival)
@@ -136,6 +142,18 @@ pub fn arrivals(world: World, calls: [Berthing], ship: Str) -> List<Arrival> {
   }
 
   made
+}
+
+// Returns the call as a ship makes it when she has left the one before late.
+fn after_late_start(from: Berthing, to: Berthing, miles: Int, speed: Int) -> Berthing {
+  var minutes = miles * 10 * hour / speed
+  while minutes == 0 or speed_for(miles, minutes) > speed { minutes += 1 }
+
+  var arrival = from.departure + minutes
+  if arrival < to.due() { arrival = to.due() }
+  left_late = from.departure - from.closes
+  if arrival - to.due() > left_late { arrival = to.due() + left_late }
+  Berthing { ..to, arrival, departure: arrival + to.closes - to.opens }
 }
 
 fn loop_leg(world: World, from: Berthing, to: Berthing) -> Int? {
@@ -182,7 +200,7 @@ pub fn first_conflict(world: World, calls: [Berthing]) -> Complaint? {
     made = arrivals(world, calls, ship)
     for i in 1..made.size {
       (from, to) = (made[i - 1].call, made[i].call)
-      if to.arrival <= from.departure {
+      if to.due() <= from.closes {
         return Complaint { start: "{ship} would be in two places at once" }
       }
 
@@ -190,7 +208,7 @@ pub fn first_conflict(world: World, calls: [Berthing]) -> Complaint? {
       miles = made[i].miles
         else return Complaint { start: "{ship} needs a line \"distance {ports} " }
 
-      speed = speed_for(miles, to.arrival - from.departure)
+      speed = speed_for(miles, to.due() - from.closes)
       if speed > top_speed {
         return Complaint {
           start: "{ship} would need {knots_text(speed)} kn for {miles} nm",

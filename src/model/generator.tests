@@ -1,6 +1,6 @@
 // Makes small random networks, most of which can only just be sailed.
 import random { Rng }
-import ./fleet
+import ./fleet { Berthing }
 import ./places { Place, day, hour, week }
 import ./trips
 import ./world { Change, Leg, Loop, Terminal, World }
@@ -163,7 +163,7 @@ fn slow_down(edit world: World, edit dice: Dice) {
     made = fleet.arrivals(world, calls, ship)
     var needed = 11
     for i in 1..made.size {
-      at_sea = made[i].call.arrival - made[i - 1].call.departure
+      at_sea = made[i].call.due() - made[i - 1].call.closes
       if at_sea > 0 and made[i].miles is some(miles) {
         needed = max(needed, fleet.speed_for(miles, at_sea))
       }
@@ -187,6 +187,7 @@ fn features(world: World) -> List<Text> {
     made = fleet.arrivals(world, calls, ship)
     for i in 1..made.size {
       (from, to) = (made[i - 1].call, made[i].call)
+      if to.arrival > to.due() { found.append(carry_features(world, from, to)) }
       if from.place != to.place and made[i].miles == fleet.distance(world, from.place, to.place) {
         found.push_unique(
           if from.service == to.service { "cuts across" } else { "changes service" }
@@ -205,6 +206,15 @@ fn features(world: World) -> List<Text> {
   found
 }
 
+// Names the hard cases of a leg on which a ship doesn't make up her lateness.
+fn carry_features(world: World, from: Berthing, to: Berthing) -> List<Text> {
+  var found = List<Text>()
+  if from.service != to.service { found.push("late into another service") }
+  if to.number > world.loops[to.service].legs.size { found.push("late into closing call") }
+  if to.arrival > to.opens + week { found.push("over a week late") }
+  found
+}
+
 test "the networks are varied enough to be worth comparing" {
   set_time_limit(120s)
   seen = List.filled_by(100, seed => features(generate(u32(seed)))).flat_map(names => names)
@@ -219,6 +229,9 @@ test "the networks are varied enough to be worth comparing" {
     "discharge only",
     "skips closing call",
     "delays closing call",
+    "late into another service",
+    "late into closing call",
+    "over a week late",
   ] {
     expect seen.has(name)
   }

@@ -103,7 +103,8 @@ fn remarks(world: World, call: Berthing) -> Text {
     notes.push("replaces {own.rostered(call.turn).lower_ascii()}")
   }
 
-  if call.delay > 0 { notes.push("{hours_text(call.delay)} hours late") }
+  late = call.arrival - call.opens
+  if late > 0 { notes.push("{hours_text(late)} hours late") }
   if call.number > own.legs.size { notes.push("discharge only") }
   notes.join("; ")
 }
