@@ -10,7 +10,13 @@ import ./voyages { Call }
 part spec/call_sheets
 
 // A call, with how its ship gets there and where it goes on to.
-pub type Entry { pub readonly call: Call, approach: Approach? = none, next_port: PortId? = none }
+pub type Entry {
+  pub readonly call: Call,
+  approach: Approach? = none,
+  next_port: PortId? = none,
+  cause: Call? = none,  // Where a carried call's lateness comes from.
+}
+
 type Approach { from: Call, miles: Size }
 
 // Returns the calls that lie at least partly in the period, in order of arrival.
@@ -49,6 +55,7 @@ fn entry_for(visits: [Visit], index: Int) -> Entry {
     entry.approach = Approach { from: previous.call, miles: visits[index].miles }
   }
 
+  if visits[index].cause is some(cause) { entry.cause = visits[cause].call }
   if visits.get(index + 1) is some(next) and next.has_cargo { entry.next_port = next.call.port }
   entry
 }
@@ -101,7 +108,7 @@ fn ship_row(plan: Plan, entry: Entry, format: Format) -> List<Text> {
     departs,
     miles,
     knots,
-    remarks(plan, call, format),
+    remarks(plan, entry, format),
   ]
 }
 
@@ -141,7 +148,7 @@ fn port_row(plan: Plan, entry: Entry, format: Format) -> List<Text> {
     if entry.approach is some(approach) { plan.ports[approach.from.port].code } else { "" },
     if entry.next_port is some(next) { plan.ports[next].code } else { "" },
     if entry.next_port is none { "" } else { format.local_time(port, call.cargo_deadline(plan)) },
-    remarks(plan, call, format),
+    remarks(plan, entry, format),
   ]
 }
 
@@ -151,7 +158,8 @@ fn berth_times(port: Port, call: Call, format: Format) -> (Text, Text) {
   (format.local_time(port, call.arrival), format.local_time(port, call.departure))
 }
 
-fn remarks(plan: Plan, call: Call, format: Format) -> Text {
+fn remarks(plan: Plan, entry: Entry, format: Format) -> Text {
+  call = entry.call
   if call.status is not :made {
     return "was due {format.local_time(plan.ports[call.port], call.arrival)}"
   }
@@ -159,7 +167,13 @@ fn remarks(plan: Plan, call: Call, format: Format) -> Text {
   var notes = List<Text>()
   rostered = plan.services[call.service].rostered_ship(call.voyage)
   if call.ship != rostered { notes.push("replaces {plan.ships[rostered].name}") }
-  if call.lateness() > 0s { notes.push("{units.hours_text(call.lateness())} hours late") }
+  if call.lateness() > 0s { notes.push(lateness_remark(plan, entry)) }
   if call.is_closing(plan) { notes.push("discharge only") }
   notes.join("; ")
+}
+
+fn lateness_remark(plan: Plan, entry: Entry) -> Text {
+  late = "{units.hours_text(entry.call.lateness())} hours late"
+  cause = entry.cause else return late
+  "{late} from {plan.services[cause.service].code} {cause.voyage} {plan.ports[cause.port].code}"
 }

@@ -5,9 +5,10 @@ import ./voyages { Call }
 
 pub data Visit {
   call: Call,
-  miles: Size,                    // From the ship's previous visit.
-  has_cargo: Bool,                // Whether cargo stays aboard from the previous visit.
+  miles: Size,  // From the ship's previous visit.
+  has_cargo: Bool,  // Whether cargo stays aboard from the previous visit.
   passed: ProofOnly<List<Call>>,  // The calls that the ship has skipped on its way here.
+  cause: Size? = none,  // If the call is carried, the index of the visit that made the ship late.
 }
 
 pub spec fn Visit.way_from(self, previous: Call) -> [Call] { [previous] + @passed + [@call] }
@@ -74,6 +75,7 @@ pub fn Itinerary.add(edit self, take visit: Visit) {
     if allowed <= 0s { fail Conflict.overlap(last.call) }
     if not units.can_sail(visit.miles, @top_speed, allowed) { fail Conflict.too_slow(last.call) }
     visit.call = visit.call.later_by(knock_on(last.call, visit, @top_speed))
+    if visit.call.is_carried() { visit.cause = last.cause else (@visits.size - 1) }
   }
 
   @visits.push(visit)

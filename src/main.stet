@@ -13,6 +13,7 @@ import ./period { Period, Span }
 import ./plan { Day, Mistake, Plan, Port, PortId, ShipId }
 import ./schedule { Schedule }
 import ./sheet { Format }
+import ./units
 import ./voyages { Call }
 
 part spec/main
@@ -106,11 +107,23 @@ fn publish(plan: Plan, dated: Schedule, options: Options) {
     }
   })
 
+  print_summary(calls, sailings)
+}
+
+fn print_summary(calls: [Entry], sailings: Int) {
   dropped = calls.count(entry => entry.call.status is not :made)
   Console.print(
     "Wrote {calls.size.with_noun("call", "calls")} ({dropped} skipped or canceled) and "
       + "{sailings.with_noun("port-to-port sailing", "port-to-port sailings")}."
   )
+
+  carried = calls.filter(entry => entry.call.is_carried())
+  if carried.map(entry => entry.call.lateness()).max() is some(greatest) {
+    Console.print(
+      "Lateness carries on to {carried.size.with_noun("call", "calls")}, "
+        + "by up to {units.hours_text(greatest)} hours."
+    )
+  }
 }
 
 fn report(exit_code: u8, message: Str) -> u8 {

@@ -284,12 +284,49 @@ test "a ship that's too slow for added-up miles is told the line that would help
 test "a late ship sails the added-up miles past a port that she skips" with scenarios {
   with_plan(pacific + "skip TP 101 USOAK\ndelay TP 101 USLAX by 112h", () => {
     expect run_days(1, 31) == CommandResult {
-      stdout: "Wrote 11 calls (1 skipped or canceled) and 18 port-to-port sailings.\n",
+      stdout: "Wrote 11 calls (1 skipped or canceled) and 18 port-to-port sailings.\n"
+        + "Lateness carries on to 1 call, by up to 1:39 hours.\n",
     }
 
     expect last_row("ships/A")
       == "TP,105,1,JPTYO,Tokyo,2027-03-29T09:39+09:00,2027-03-29T21:39+09:00,4920,22.0,"
-        + "1:39 hours late"
+        + "1:39 hours late from TP 101 USLAX"
+  })
+}
+
+const march_and_april = "plan --from 2027-03-01 --to 2027-04-30 --out sheets --format csv"
+
+// Returns the remarks on a ship's sheet, each after its call's voyage.number.
+fn remarks_of(ship: Str) -> List<Text> {
+  rows_of("ships/{ship}").filter(row => row[9] != "").map(row => "{row[1]}.{row[2]} {row[9]}")
+}
+
+test "a carried call names its cause, and is counted if it's in the period" with scenarios {
+  with_plan(pacific + "delay TP 101 USLAX by 96h", () => {
+    expect run_command(march_and_april) == CommandResult {
+      stdout: "Wrote 24 calls (0 skipped or canceled) and 46 port-to-port sailings.\n"
+        + "Lateness carries on to 2 calls, by up to 75:50 hours.\n",
+    }
+
+    expect remarks_of("A") == [
+      "101.2 96:00 hours late",
+      "101.3 75:50 hours late from TP 101 USLAX",
+      "105.1 19:40 hours late from TP 101 USLAX",
+    ]
+
+    // Oakland was due on the 16th, and is now on the 19th.
+    expect run_days(16, 18).stdout.lines().size == 1
+    expect run_days(29, 31).stdout.ends_with("to 1 call, by up to 19:40 hours.\n")
+    expect remarks_of("A") == ["105.1 19:40 hours late from TP 101 USLAX"]
+  })
+}
+
+test "a feeder that's nine days late sails her voyages in turn" with scenarios {
+  with_plan(example + "delay JPF 9 KRPUS call 1 by 216h", () => {
+    expect run_days(1, 31) == CommandResult {
+      stdout: "Wrote 57 calls (5 skipped or canceled) and 226 port-to-port sailings.\n"
+        + "Lateness carries on to 11 calls, by up to 210:46 hours.\n",
+    }
   })
 }
 
@@ -398,8 +435,9 @@ fn written(name: Str) -> Text { read_file("sheets/{name}.csv") else panic("no su
 // Returns a sheet's rows, without its titles.
 fn rows_of(name: Str) -> List<List<Text>> { csv.rows(written(name), ',')[1..] }
 
-fn check_calls(world: World, calls: [Berthing]) {
+fn check_calls(world: World, calls: [Berthing], printed: Str) {
   all = model_rows.listings(world, calls)
+  expect printed.lines()[1..].join("\n") == model_rows.lateness_summary(all)
   for ship, _ in world.top_speeds {
     expect rows_of("ships/{ship}") == model_rows.of_ship(world, all, ship)
   }
@@ -493,7 +531,7 @@ fn compare_with_model(seed: u32) {
     // The sheets mustn't show where the program stopped scheduling, so the model looks further.
     further = fleet.calls_until(world, fleet.horizon(world) + 8 * places.week)
     known = if fleet.first_conflict(world, further) is none { further } else { calls }
-    check_calls(world, known)
+    check_calls(world, known, outcome.stdout)
     check_tables(world, known)
   })
 }

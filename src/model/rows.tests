@@ -1,5 +1,5 @@
 // The rows that the model expects on the ships' and the ports' sheets, cell by cell.
-import ./fleet { Berthing }
+import ./fleet { Arrival, Berthing }
 import ./places { Place, day, hour }
 import ./world { World, knots_text }
 
@@ -9,6 +9,7 @@ pub data Listing {
   previous: Berthing? = none,
   miles: Int? = none,
   next: Place? = none,
+  cause: Berthing? = none,  // Only a carried call has one.
 }
 
 // Returns the calls that are at least partly in the period, in order of arrival.
@@ -28,12 +29,26 @@ pub fn listings(world: World, calls: [Berthing]) -> List<Listing> {
         previous: made.get(i - 1)?.call,
         miles: arrival.miles,
         next,
+        cause: cause_of(arrival.call, made[..i]),
       })
     }
   }
 
   all.retain(listing => is_in_period(world, listing.call))
   all.sorted_by(listing => (listing.call.arrival, listing.call.service, listing.call.turn))
+}
+
+fn cause_of(call: Berthing, before: [Arrival]) -> Berthing? {
+  if call.arrival == call.due() { return none }
+  before.last_where(made => made.call.delay > 0 and made.call.arrival == made.call.due())?.call
+}
+
+// Returns what the command should print after its first line.
+pub fn lateness_summary(all: [Listing]) -> Text {
+  carried = all.map(listing => listing.call).filter(call => call.arrival > call.due())
+  most = carried.map(call => call.arrival - call.opens).max() else return ""
+  count = if carried.size == 1 { "1 call" } else { "{carried.size} calls" }
+  "Lateness carries on to {count}, by up to {hours_text(most)} hours."
 }
 
 fn is_in_period(world: World, call: Berthing) -> Bool {
@@ -60,7 +75,7 @@ fn ship_row(world: World, listing: Listing) -> List<Text> {
     + [call.place.code(), call.place.name]
     + times(call)
     + leg
-    + [remarks(world, call)]
+    + [remarks(world, listing)]
 }
 
 pub fn of_port(world: World, all: [Listing], place: Place) -> List<List<Text>> {
@@ -80,7 +95,7 @@ fn port_row(world: World, listing: Listing) -> List<Text> {
     + numbers(world, call)
     + [from]
     + onward
-    + [remarks(world, call)]
+    + [remarks(world, listing)]
 }
 
 fn numbers(world: World, call: Berthing) -> List<Text> {
@@ -95,7 +110,8 @@ fn times(call: Berthing) -> List<Text> {
   }
 }
 
-fn remarks(world: World, call: Berthing) -> Text {
+fn remarks(world: World, listing: Listing) -> Text {
+  call = listing.call
   if call.fate is not :made { return "was due {call.place.shown(call.arrival)}" }
   own = world.loops[call.service]
   var notes = List<Text>()
@@ -104,7 +120,13 @@ fn remarks(world: World, call: Berthing) -> Text {
   }
 
   late = call.arrival - call.opens
-  if late > 0 { notes.push("{hours_text(late)} hours late") }
+  if listing.cause is some(cause) {
+    voyage = numbers(world, cause)[..2].join(" ")
+    notes.push("{hours_text(late)} hours late from {voyage} {cause.place.code()}")
+  } else if late > 0 {
+    notes.push("{hours_text(late)} hours late")
+  }
+
   if call.number > own.legs.size { notes.push("discharge only") }
   notes.join("; ")
 }
