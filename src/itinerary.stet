@@ -1,5 +1,5 @@
 // The calls that one ship really makes. It's impossible to build one that the ship couldn't sail.
-import ./plan { Plan, ShipId }
+import ./plan { Plan, Ship, ShipId }
 import ./units { Speed }
 import ./voyages { Call }
 
@@ -16,8 +16,10 @@ pub spec fn Visit.way_from(self, previous: Call) -> [Call] { [previous] + @passe
 pub type Itinerary {
   pub readonly ship: ShipId,
   pub readonly top_speed: Speed,
+  pub readonly recovery_speed: Speed,
   pub readonly visits: List<Visit> = [],
 }
+  claim @recovery_speed <= @top_speed
   claim every visit in @visits { visit.call.ship == @ship and visit.call.status is :made }
 
   // The ship is never in two places at once.
@@ -53,7 +55,9 @@ pub spec fn Itinerary.carries(self, from: Int, to: Int) -> Bool {
 // Why a ship can't get from `previous` to its next call.
 pub type Conflict = overlap(previous: Call) | too_slow(previous: Call)
 
-pub fn Itinerary.new(ship: ShipId, top_speed: Speed) -> Itinerary { Itinerary { ship, top_speed } }
+pub fn Itinerary.new(id: ShipId, ship: Ship) -> Itinerary {
+  Itinerary { ship: id, top_speed: ship.top_speed, recovery_speed: ship.recovery_speed }
+}
 
 // Adds a visit whose call has the times that it's due, and puts those off if the ship is late.
 pub fn Itinerary.add(edit self, take visit: Visit) {
@@ -74,7 +78,7 @@ pub fn Itinerary.add(edit self, take visit: Visit) {
     allowed = visit.call.arrival - last.call.window.departure
     if allowed <= 0s { fail Conflict.overlap(last.call) }
     if not units.can_sail(visit.miles, @top_speed, allowed) { fail Conflict.too_slow(last.call) }
-    visit.call = visit.call.later_by(knock_on(last.call, visit, @top_speed))
+    visit.call = visit.call.later_by(knock_on(last.call, visit, @recovery_speed))
     if visit.call.is_carried() { visit.cause = last.cause else (@visits.size - 1) }
   }
 

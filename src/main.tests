@@ -330,6 +330,13 @@ test "a feeder that's nine days late sails her voyages in turn" with scenarios {
   })
 }
 
+test "a recovery speed above the top speed is a mistake" with scenarios {
+  with_plan(pacific.replace("Aurora max 22 kn", "Aurora max 22 kn recover 22.1 kn"), () => {
+    refused = run_days(1, 31)
+    expect refused.exit_code == 1 and refused.stderr.starts_with("sailings: line 4: ")
+  })
+}
+
 // Egret is in Hakata from Monday, and Heron only on Wednesday. Both meet Ibis in Busan.
 const two_feeders: Str = """
   port JPHKT Hakata Asia/Tokyo cutoff 12h

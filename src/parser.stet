@@ -54,13 +54,21 @@ fn read_port(plan: Plan, edit line: Line) -> Port {
   Port { code, name, clock, cutoff, handling: if line.accept("hub") { line.hours() } else { none } }
 }
 
-// ship AURORA "Pacific Aurora" max 22 kn
+// ship AURORA "Pacific Aurora" max 22 kn recover 20 kn
 fn read_ship(plan: Plan, edit line: Line) -> Ship {
   code = line.code()
   if find_ship(plan, code) is not none { fail line.mistake("there's already a ship {code}") }
   name = line.name()
   line.keyword("max")
-  Ship { code, name, top_speed: line.speed() }
+  top_speed = line.speed()
+  recovery_speed = if line.accept("recover") { line.speed() } else { top_speed }
+  if recovery_speed > top_speed {
+    fail line.mistake(
+      "{code} can't recover at {recovery_speed} kn, since its top speed is {top_speed} kn"
+    )
+  }
+
+  Ship { code, name, top_speed, recovery_speed }
 }
 
 // service TPX "Transpacific Express" starts 2027-01-04 voyage 101

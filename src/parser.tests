@@ -10,7 +10,7 @@ test "reads ports, ships and a service" {
   plan = parse(shuttle)
   expect plan.ports.map(port => (port.name, port.cutoff, port.handling))
     == [("Tokyo", 24h, some(12h)), ("Los Angeles", 48h, none)]
-  expect plan.ships[1] == Ship { code: "B", name: "Boreas", top_speed: 36 }
+  expect plan.ships[1] == Ship { code: "B", name: "Boreas", top_speed: 36, recovery_speed: 36 }
 
   service = plan.services[0]
   expect service.starts == day("2027-03-01") and service.first_voyage == 1
@@ -34,6 +34,14 @@ test "a word that doesn't belong is named, with its line" {
     == `8: expected a port that's declared above, but found "USOAK"`
   expect complaint("ship B", "boat B").starts_with("4: expected one of port, ship, service")
   expect complaint("call USLAX", "cal USLAX").starts_with("8: expected one of ships, call, port")
+}
+
+test "a recovery speed is at most the ship's top speed" {
+  expect complaint("Boreas max 36 kn", "Boreas max 36 kn recover 36 kn") == "accepted"
+  expect complaint("Boreas max 36 kn", "Boreas max 36 kn recover 36.1 kn")
+    == "4: B can't recover at 36.1 kn, since its top speed is 36.0 kn"
+  expect complaint("Boreas max 36 kn", "Boreas max 36 kn recover 0 kn")
+    .starts_with("4: expected a speed")
 }
 
 test "nothing is declared twice" {

@@ -38,7 +38,12 @@ pub data Port {
   handling: Hours?,  // The least time in which cargo can change ships. Only a hub has one.
 }
 
-pub data Ship { code: Text, name: Text, top_speed: Speed }
+pub data Ship {
+  code: Text,
+  name: Text,
+  top_speed: Speed,
+  recovery_speed: Speed,  // How fast she sails when she's late.
+} where recovery_speed <= top_speed
 
 // Until 1972 some clocks were a fraction of a minute off UTC, which the sheets couldn't show.
 pub type Day = time.Date where 1973 <= it.year <= 2999, "must be in the years 1973 to 2999"

@@ -136,7 +136,7 @@ fn follow(plan: Plan, ship: ShipId, track: [Call]) -> Itinerary {
     result.ship == ship and result.top_speed == plan.ships[ship].top_speed
   }
 
-  var route = Itinerary(ship, plan.ships[ship].top_speed), last_made: Int? = none
+  var route = Itinerary(ship, plan.ships[ship]), last_made: Int? = none
   for index, call in track {
     invariant route.is_planned(plan) and has_planned_legs(plan, route)
     invariant match last_made {

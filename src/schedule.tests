@@ -143,6 +143,19 @@ test "lateness carries on until the ship has made it up" {
   expect lateness_of(2, "{late} 24h\nskip JF 12 JPNGO") == ["12.1 24:00"]
 }
 
+// Her three legs need 8.4, 7.0 and 4.8 kn to keep to their windows.
+test "a late ship sails at her recovery speed, or faster so as to lose no ground" {
+  plan = shuttle + feeder + "delay JF 12 JPTYO by 24h\n"
+  expect lateness_of(2, plan.replace("15 kn", "15 kn recover 10 kn"))
+    == ["12.1 24:00", "12.2 20:00", "12.3 9:00"]
+
+  thrifty = plan.replace("15 kn", "15 kn recover 6 kn")
+  expect lateness_of(2, thrifty)[..4] == ["12.1 24:00", "12.2 24:00", "12.3 24:00", "13.1 8:00"]
+
+  // The limit counts from when the next call is due.
+  expect lateness_of(2, thrifty + "delay JF 12 JPNGO by 5h")[1] == "12.2 29:00"
+}
+
 test "lateness follows a ship into her closing call, and her replacement doesn't wait" {
   plan = shuttle + relief + "delay TP 1 USLAX by 48h"
   expect lateness_of(0, plan) == ["1.2 48:00", "1.3 22:47"]

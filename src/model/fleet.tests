@@ -132,7 +132,8 @@ pub fn arrivals(world: World, calls: [Berthing], ship: Str) -> List<Arrival> {
       if legs is [some(only)] { arrival.miles = only }
 
       if arrival.miles is some(miles) and previous.call.departure > previous.call.closes {
-        arrival.call = after_late_start(previous.call, call, miles, world.top_speeds[ship])
+        speed = world.recovery_speeds.get(ship) else world.top_speeds[ship]
+        arrival.call = after_late_start(previous.call, call, miles, speed)
       }
     }
 

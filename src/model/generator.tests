@@ -5,6 +5,7 @@ import ./places { Place, day, hour, week }
 import ./trips
 import ./world { Change, Leg, Loop, Terminal, World }
 
+const slowest = 10
 const fastest = 999
 
 // `grain` is the step between the times that are drawn. A coarse one makes ties and exact
@@ -64,6 +65,12 @@ pub fn generate(seed: u32) -> World {
   }
 
   slow_down(edit world, edit dice)
+  for ship, top_speed in world.top_speeds {
+    if dice.one_in(2) {
+      world.recovery_speeds[ship] = slowest + dice.rng.below(top_speed - slowest + 1)
+    }
+  }
+
   world
 }
 
@@ -211,6 +218,11 @@ fn carry_features(world: World, from: Berthing, to: Berthing) -> List<Text> {
   var found = List<Text>()
   if from.service != to.service { found.push("late into another service") }
   if to.number > world.loops[to.service].legs.size { found.push("late into closing call") }
+  if world.recovery_speeds.has(to.ship) {
+    gains = to.arrival - to.due() < from.departure - from.closes
+    found.push(if gains { "gains at recovery speed" } else { "only holds her ground" })
+  }
+
   if to.arrival > to.opens + week { found.push("over a week late") }
   found
 }
@@ -232,6 +244,8 @@ test "the networks are varied enough to be worth comparing" {
     "late into another service",
     "late into closing call",
     "over a week late",
+    "gains at recovery speed",
+    "only holds her ground",
   ] {
     expect seen.has(name)
   }

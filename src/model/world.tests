@@ -4,6 +4,7 @@ import ./places { Place, clock_text, date_text, day, hour, week }
 pub data World {
   ports: Map<Place, Terminal> = Map(),
   top_speeds: Map<Text, Int> = Map(),  // In tenths of a knot, as are all speeds.
+  recovery_speeds: Map<Text, Int> = Map(),
   loops: List<Loop> = [],
   distances: Map<(Place, Place), Int> = Map(),
   first_day: Int,  // Local midnight, as is `last_day`.
@@ -57,6 +58,7 @@ pub fn World.plan(self) -> Text {
 
   for ship, speed in @top_speeds {
     plan += "\nship {ship} {ship.lower_ascii()} max {knots_text(speed)} kn"
+    if @recovery_speeds.get(ship) is some(own) { plan += " recover {knots_text(own)} kn" }
   }
 
   for (from, to), miles in @distances { plan += "\ndistance {from.code()} {to.code()} {miles} nm" }
