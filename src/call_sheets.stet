@@ -168,6 +168,7 @@ fn remarks(plan: Plan, entry: Entry, format: Format) -> Text {
   rostered = plan.services[call.service].rostered_ship(call.voyage)
   if call.ship != rostered { notes.push("replaces {plan.ships[rostered].name}") }
   if call.lateness() > 0s { notes.push(lateness_remark(plan, entry)) }
+  if call.hold > 0s { notes.push("held {units.hours_text(call.hold)} hours") }
   if call.is_closing(plan) { notes.push("discharge only") }
   notes.join("; ")
 }

@@ -62,3 +62,28 @@ test "a delay moves a call and its cargo deadline" {
     "2027-03-01T10:30+09:00,2027-03-01T22:30+09:00,Aurora,TP,1,1,,USLAX,2027-02-28T10:30+09:00,2:30 hours late",
   ]
 }
+
+test "a hold moves a call's departure, but not its arrival or cargo deadline" {
+  expect rows(shuttle + "hold TP 1 JPTYO by 5h30m", :port(0), "02", "02") == [
+    "2027-03-01T08:00+09:00,2027-03-02T01:30+09:00,Aurora,TP,1,1,,USLAX,2027-02-28T08:00+09:00,held 5:30 hours",
+  ]
+}
+
+test "a hold's remark comes after any lateness, and before \"discharge only\"" {
+  plan = shuttle + """
+    ship C Castor max 36 kn
+    replace TP 1 with C
+    delay TP 1 USLAX by 48h
+    hold TP 1 JPTYO call 3 by 2h
+    """
+  expect rows(plan, :ship(2), "16", "16")[0].ends_with(
+    ",replaces Aurora; 22:47 hours late from TP 1 USLAX; held 2:00 hours; discharge only"
+  )
+}
+
+test "a hold of no time, or on a call that isn't made, changes nothing" {
+  plan = shuttle + feeder + "delay JF 11 JPTYO by 400h\nskip JF 11 JPNGO\ncancel JF 12\n"
+  hold = each("JF 11 JPUKB by 0h", "JF 11 JPNGO by 500h", "JF 12 JPTYO by 500h")
+  first = each("01", "15")
+  expect rows("{plan}hold {hold}", :ship(2), first, "31") == rows(plan, :ship(2), first, "31")
+}

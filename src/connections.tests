@@ -57,6 +57,14 @@ test "a transfer needs a hub, and its handling time to the minute" {
   expect to_kobe("").is_empty()
 }
 
+// The shuttle can make up 25:13 hours on her way to Tokyo.
+test "a transfer goes by the times that lateness and holds give" {
+  expect to_kobe("hub 24h", "hold TP 1 USLAX by 25h13m") == ["1.2-3.1 13.1-13.3 in 223:47"]
+  late = "hold TP 1 USLAX by 25h14m\n"
+  expect to_kobe("hub 24h", late) == ["1.2-3.1 14.1-14.3 in 391:46"]
+  expect to_kobe("hub 24h", "{late}hold JF 13 JPTYO by 0h1m") == ["1.2-3.1 13.1-13.3 in 223:46"]
+}
+
 test "a call that isn't made is never an origin, a transfer or a destination" {
   expect to_kobe("hub 24h", "skip TP 1 USLAX").is_empty()
   expect to_kobe("hub 24h", "skip TP 3 JPTYO").is_empty()

@@ -79,7 +79,10 @@ pub fn Itinerary.add(edit self, take visit: Visit) {
     if allowed <= 0s { fail Conflict.overlap(last.call) }
     if not units.can_sail(visit.miles, @top_speed, allowed) { fail Conflict.too_slow(last.call) }
     visit.call = visit.call.later_by(knock_on(last.call, visit, @recovery_speed))
-    if visit.call.is_carried() { visit.cause = last.cause else (@visits.size - 1) }
+    if visit.call.is_carried() {
+      only_passed_on = last.call.is_carried() and last.call.hold == 0s
+      visit.cause = if only_passed_on { last.cause } else { @visits.size - 1 }
+    }
   }
 
   @visits.push(visit)

@@ -64,7 +64,7 @@ test "a port-to-port table has deadlines, transit hours and a line for each ship
 
 const example: Str = embed "../examples/pacific.plan"
 
-test "the example, which has every kind of line, can be sailed" with scenarios {
+test "the example can be sailed" with scenarios {
   with_plan(example, () => {
     march = run_command("plan --from 2027-03-01 --to 2027-03-31 --out sheets --format csv")
     expect march.stdout.starts_with("Wrote 57 calls (5 skipped or canceled)") and march.stderr == ""
@@ -326,6 +326,68 @@ test "a feeder that's nine days late sails her voyages in turn" with scenarios {
     expect run_days(1, 31) == CommandResult {
       stdout: "Wrote 57 calls (5 skipped or canceled) and 226 port-to-port sailings.\n"
         + "Lateness carries on to 11 calls, by up to 210:46 hours.\n",
+    }
+  })
+}
+
+test "a hold adds to a delay, and a delay that isn't overtaken is a new cause" with scenarios {
+  plan = pacific.replace("Aurora max 22 kn", "Aurora max 22 kn recover 20 kn") + """
+    delay TP 101 USLAX by 60h
+    hold TP 101 USLAX by 36h
+    delay TP 101 USOAK by 6h
+    delay TP 105 JPTYO by 70h
+    """
+  with_plan(plan, () => {
+    expect run_command(march_and_april) == CommandResult {
+      stdout: "Wrote 24 calls (0 skipped or canceled) and 46 port-to-port sailings.\n"
+        + "Lateness carries on to 3 calls, by up to 77:30 hours.\n",
+    }
+
+    expect remarks_of("A") == [
+      "101.2 60:00 hours late; held 36:00 hours",
+      "101.3 77:30 hours late from TP 101 USLAX",
+      "105.1 70:00 hours late",
+      "105.2 46:30 hours late from TP 105 JPTYO",
+      "105.3 28:00 hours late from TP 105 JPTYO",
+    ]
+  })
+}
+
+test "a held ship sails faster than her recovery speed, to lose no more ground" with scenarios {
+  plan = pacific.replace("Aurora max 22 kn", "Aurora max 22 kn recover 14 kn")
+  with_plan(plan + "hold TP 101 JPTYO by 30h", () => {
+    expect run_days(2, 14) == CommandResult {
+      stdout: "Wrote 3 calls (0 skipped or canceled) and 4 port-to-port sailings.\n"
+        + "Lateness carries on to 1 call, by up to 30:00 hours.\n",
+    }
+
+    expect last_row("ships/A").ends_with(",4850,18.2,30:00 hours late from TP 101 JPTYO")
+  })
+}
+
+test "a hold carries past a skipped call, into the homecoming one" with scenarios {
+  plan = pacific + """
+    hold TP 101 USLAX by 150h
+    skip TP 101 USOAK
+    hold TP 101 USOAK by 500h
+    distance USLAX JPTYO 4850 nm
+    replace TP 105 with Z
+    """
+  with_plan(plan, () => {
+    expect run_command(march_and_april) == CommandResult {
+      stdout: "Wrote 26 calls (1 skipped or canceled) and 42 port-to-port sailings.\n"
+        + "Lateness carries on to 1 call, by up to 36:28 hours.\n",
+    }
+
+    expect remarks_of("A").has("101.4 36:28 hours late from TP 101 USLAX; discharge only")
+  })
+}
+
+test "a feeder that's held four days makes it up on her next voyage" with scenarios {
+  with_plan(example + "hold JPF 10 JPHKT by 96h", () => {
+    expect run_days(1, 31) == CommandResult {
+      stdout: "Wrote 57 calls (5 skipped or canceled) and 226 port-to-port sailings.\n"
+        + "Lateness carries on to 4 calls, by up to 74:39 hours.\n",
     }
   })
 }

@@ -5,11 +5,11 @@ import ./line as lines { Line }
 import ./plan { Exceptions, Mistake, Plan, Port, PortId, Service, ServiceId, Ship, ShipId, Stop }
 
 // The words that begin a line, outside a service.
-type Statement = port | ship | service | distance | skip | cancel | replace | delay
+type Statement = port | ship | service | distance | skip | cancel | replace | delay | hold
 
 const statement_names: Text = Statement.all.map(statement => statement.name).join(", ")
 
-// The call that a skip or a delay is for.
+// The call that a skip, a delay or a hold is for.
 type NamedCall { service: ServiceId, voyage: Int, number: Int }
 
 pub fn parse(text: Str) -> Plan {
@@ -25,6 +25,7 @@ pub fn parse(text: Str) -> Plan {
       :cancel => read_cancel(edit plan, edit line)
       :replace => read_replace(edit plan, edit line)
       :delay => named.push((read_delay(edit plan, edit line), line))
+      :hold => named.push((read_hold(edit plan, edit line), line))
     }
 
     line.end()
@@ -184,6 +185,17 @@ fn read_delay(edit plan: Plan, edit line: Line) -> NamedCall {
   edit exceptions = plan.services[service].exceptions.get_or_insert(voyage, Exceptions {})
   if exceptions.delays.has(call) { fail line.mistake("that call is already delayed") }
   exceptions.delays[call] = line.hours()
+  NamedCall { service, voyage, number: call }
+}
+
+// hold TPX 103 USLAX by 36h
+fn read_hold(edit plan: Plan, edit line: Line) -> NamedCall {
+  (service, voyage) = known_voyage(plan, edit line)
+  call = known_call(plan, plan.services[service], edit line)
+  line.keyword("by")
+  edit exceptions = plan.services[service].exceptions.get_or_insert(voyage, Exceptions {})
+  if exceptions.holds.has(call) { fail line.mistake("that call is already held") }
+  exceptions.holds[call] = line.hours()
   NamedCall { service, voyage, number: call }
 }
 

@@ -81,7 +81,11 @@ test "a port that a loop has twice needs its call's number" {
 }
 
 test "a closing call can be named only if the whole plan gives the voyage one" {
-  named = each("skip TP 1 JPTYO call 3\n", "delay TP 1 JPTYO call 3 by 0h\n")
+  named = each(
+    "skip TP 1 JPTYO call 3\n",
+    "delay TP 1 JPTYO call 3 by 0h\n",
+    "hold TP 1 JPTYO call 3 by 1h\n",
+  )
   missing = `TP 1 has no "discharge only" call`
   for (others, answer) in [
     ("cancel TP 3\n", "accepted"),
@@ -115,4 +119,24 @@ test "a voyage is canceled, replaced or delayed only once" {
   expect complaint_about("cancel TP 2\ncancel TP 2") == "that voyage is already canceled"
   expect complaint_about("replace TP 2 with F\nreplace TP 2 with A")
     == "that voyage already has a replacement"
+}
+
+test "a hold has the same mistakes as a delay" {
+  again = "call JPNGO Sun 08:00 to Sun 20:00 then 200 nm at 12 kn\n"
+  rest = each(
+    "XX 11 JPUKB by 1h",
+    "JF 10 JPUKB by 1h",
+    "JF 11 USLAX by 1h",
+    "JF 11 JPNGO by 1h",
+    "JF 11 JPNGO call 3 by 1h",
+    "JF 11 JPUKB 1h",
+    "JF 11 JPUKB by 10000h",
+  )
+  expect complaint_about("{again}hold {rest}") != "accepted"
+  expect complaint_about("{again}hold {rest}") == complaint_about("{again}delay {rest}")
+}
+
+test "a call is held only once, but may be delayed too" {
+  expect complaint_about("hold TP 2 USLAX by 0h\n".repeat(2)) == "that call is already held"
+  expect complaint_about("hold TP 2 USLAX by 1h\ndelay TP 2 USLAX by 2h") == "accepted"
 }

@@ -103,9 +103,14 @@ fn Service.skips_every_call(self, voyage: Int) -> Bool {
   every call in 1..=@rotation.size { @skips(voyage, call) }
 }
 
-pub fn Service.delay(self, voyage: Int, call: Int) -> Duration {
+pub fn Service.delay(self, voyage: Int, call: Int) -> Hours {
   exceptions = @exceptions.get(voyage) else return 0s
   exceptions.delays.get(call) else 0s
+}
+
+pub fn Service.hold(self, voyage: Int, call: Int) -> Hours {
+  exceptions = @exceptions.get(voyage) else return 0s
+  exceptions.holds.get(call) else 0s
 }
 
 // The rules above, as claims state them. They share no code, so that one slip can't change both.
@@ -121,6 +126,10 @@ pub spec fn Service.planned_ship(self, voyage: Int) -> ShipId {
 
 pub spec fn Service.planned_delay(self, voyage: Int, call: Int) -> Duration {
   @changes(voyage).delays.get(call) else 0s
+}
+
+pub spec fn Service.planned_hold(self, voyage: Int, call: Int) -> Duration {
+  @changes(voyage).holds.get(call) else 0s
 }
 
 // A voyage that sails has one more call than its loop, unless its ship goes on to the next turn.
@@ -139,7 +148,8 @@ pub data Exceptions {
   is_canceled: Bool = false,
   replacement: ShipId? = none,
   skipped: Set<Int> = Set(),
-  delays: Map<Int, Duration> = Map(),
+  delays: Map<Int, Hours> = Map(),
+  holds: Map<Int, Hours> = Map(),
 }
 
 // A port of a loop, with the leg from there to the next one.

@@ -267,7 +267,14 @@ type Loop = ocean | feeder
 type Stop = first | second | closing
 type Turn = Int where 1 <= it <= 6
 type DaysLate = Int where 1 <= it <= 20
-type Change = skip(Stop) | delay(Stop, DaysLate) | cancel | use_spare | use_aurora
+
+type Change =
+  | skip(Stop)
+  | delay(Stop, DaysLate)
+  | hold(Stop, DaysLate)
+  | cancel
+  | use_spare
+  | use_aurora
 
 fn exception_line(service: Loop, turn: Turn, change: Change) -> Text {
   (code, ports) = if service is :ocean { ("TP", ["TYO", "LAX"]) } else { ("JF", ["UKB", "TYO"]) }
@@ -275,6 +282,7 @@ fn exception_line(service: Loop, turn: Turn, change: Change) -> Text {
   match change {
     :skip(stop) => "skip {code} {turn} {calls[Int(stop)]}\n"
     :delay(stop, days) => "delay {code} {turn} {calls[Int(stop)]} by {days * 24}h\n"
+    :hold(stop, days) => "hold {code} {turn} {calls[Int(stop)]} by {days * 24}h\n"
     :cancel => "cancel {code} {turn}\n"
     :use_spare => "replace {code} {turn} with Z\n"
     :use_aurora => "replace {code} {turn} with A\n"

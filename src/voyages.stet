@@ -2,7 +2,7 @@
 import zone { Zone }
 import ./berth { Slot, Stay }
 import ./plan { Mistake, Plan, PortId, Service, ServiceId, ShipId, Stop }
-import ./units
+import ./units { Hours }
 
 part spec/voyages
 
@@ -18,7 +18,8 @@ pub data Call {
   window: Stay,     // When it has the berth by the loop's timetable.
   arrival: Moment,  // When it's due, or later once it's in the itinerary of a ship that's late.
   departure: Moment,
-  delay: Duration,
+  delay: Hours,
+  hold: Hours,  // How much longer than her window the ship stays.
   status: Status,
 } where arrival <= departure
 
@@ -159,7 +160,9 @@ fn date_call(plan: Plan, id: ServiceId, voyage: Int, number: Int, first_slot: Sl
 
   port = service.rotation[stop - 1].port
   stay = first_slot.weeks_later(turn - service.first_voyage).stay(plan.ports[port].clock)
+  status = status_of(service.cancels(voyage), service.skips(voyage, number))
   delay = service.delay(voyage, number)
+  hold = if status is :made { service.hold(voyage, number) } else { 0s }
   Call {
     service: id,
     voyage,
@@ -168,9 +171,10 @@ fn date_call(plan: Plan, id: ServiceId, voyage: Int, number: Int, first_slot: Sl
     port,
     window: stay,
     arrival: stay.arrival + delay,
-    departure: stay.departure + delay,
+    departure: stay.departure + delay + hold,
     delay,
-    status: status_of(service.cancels(voyage), service.skips(voyage, number)),
+    hold,
+    status,
   }
 }
 

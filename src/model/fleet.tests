@@ -14,6 +14,7 @@ pub data Berthing {
   arrival: Int,
   departure: Int,
   delay: Int,
+  hold: Int,
   fate: Fate,
 }
 
@@ -78,6 +79,8 @@ fn voyage(world: World, service: Int, turn: Int) -> List<Berthing> {
     (weeks, stop) = if index < own.legs.size { (turn, index) } else { (next, 0) }
     leg = own.legs[stop]
     delay = change.delays.get(index) else 0
+    is_made = not change.is_canceled and not change.skipped.has(index)
+    hold = if is_made { change.holds.get(index) else 0 } else { 0 }
     opens = leg.place.utc(leg.berths + weeks * week)
     closes = leg.place.utc(leg.berths + leg.stays + weeks * week)
     Berthing {
@@ -89,8 +92,9 @@ fn voyage(world: World, service: Int, turn: Int) -> List<Berthing> {
       opens,
       closes,
       arrival: opens + delay,
-      departure: closes + delay,
+      departure: closes + delay + hold,
       delay,
+      hold,
       fate: if change.is_canceled {
         :canceled
       } else if change.skipped.has(index) {
@@ -154,7 +158,7 @@ fn after_late_start(from: Berthing, to: Berthing, miles: Int, speed: Int) -> Ber
   if arrival < to.due() { arrival = to.due() }
   left_late = from.departure - from.closes
   if arrival - to.due() > left_late { arrival = to.due() + left_late }
-  Berthing { ..to, arrival, departure: arrival + to.closes - to.opens }
+  Berthing { ..to, arrival, departure: arrival + to.closes - to.opens + to.hold }
 }
 
 fn loop_leg(world: World, from: Berthing, to: Berthing) -> Int? {
@@ -185,7 +189,8 @@ fn first_missing_call(world: World) -> Complaint? {
   for service, own in world.loops {
     for turn, change in own.changes {
       index = own.call_count(turn)
-      if not change.skipped.has(index) and not change.delays.has(index) { continue }
+      is_named = change.skipped.has(index) or change.delays.has(index) or change.holds.has(index)
+      if not is_named { continue }
       name = "S{service} {own.first_voyage + turn}"
       call = "{name} {own.legs[0].place.code()} call {index + 1}"
       above = world.plan().lines().find_where(line => line.contains(call)) else panic("it's there")

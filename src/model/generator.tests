@@ -29,17 +29,17 @@ pub fn generate(seed: u32) -> World {
     max_transfers: dice.pick([0, 1, 2, 2, 2, 3, 9]),
   }
 
+  // In a chain, each loop has just two neighboring hubs, so cargo needs several transfers.
+  is_chain = dice.one_in(4)
   choices = if dice.grain < hour { Place.all[..] } else { Place.all[..5] }
   while world.ports.size < 5 {
-    handling: Int? = if dice.one_in(4) { none } else { dice.time_below(54 * hour) }
+    handling: Int? = if not is_chain and dice.one_in(4) { none } else { dice.time_below(54 * hour) }
     place = dice.pick(choices)
     world.ports[place] = Terminal { cutoff: dice.time_below(3 * day), handling }
   }
 
   add_distances(edit world, edit dice)
 
-  // In a chain, each loop has just two neighboring ports, so cargo needs several transfers.
-  is_chain = dice.one_in(4)
   ports = world.ports.keys()
   for service in 0..4 {
     served = if is_chain { ports[service..service + 2] } else { ports[..] }
@@ -49,7 +49,7 @@ pub fn generate(seed: u32) -> World {
   for spare in ["X", "Y", "Z"] { world.top_speeds[spare] = fastest }
 
   // An exception that makes the plan impossible is usually taken back. If not, it's the last.
-  for _ in 0..dice.rng.below(38) {
+  for _ in 0..dice.rng.below(46) {
     var changed = copy world
     if dice.one_in(5) {
       change_closing_call(edit changed, edit dice)
@@ -90,6 +90,11 @@ fn add_loop(edit world: World, service: Int, served: [Place], monday: Int, edit 
   var legs = List<Leg>()
   for _ in 0..2 + dice.rng.below(3) { legs.push(random_leg(served, monday, edit dice)) }
 
+  // A link of a chain calls at both of its ports, or the chain would usually be broken.
+  if served.size == 2 {
+    for i, place in served { legs[i].place = place }
+  }
+
   legs.push(legs[0])
   for i in 1..legs.size {
     from = legs[i - 1]
@@ -124,7 +129,7 @@ fn random_leg(served: [Place], monday: Int, edit dice: Dice) -> Leg {
   }
 }
 
-type Exception = cancel | skip | skip_all | delay | use_spare | borrow_ship
+type Exception = cancel | skip | skip_all | delay | hold | delay_and_hold | use_spare | borrow_ship
 
 fn add_exception(edit world: World, edit dice: Dice) {
   ships = world.top_speeds.keys()
@@ -140,12 +145,21 @@ fn add_exception(edit world: World, edit dice: Dice) {
       longest = dice.pick([day, day, 9 * day])
       change.delays[stop] = dice.time_below(longest)
     }
+    :hold => {
+      longest = dice.pick([day, 3 * day, 9 * day])
+      change.holds[stop] = dice.time_below(longest)
+    }
+    :delay_and_hold => {
+      change.delays[stop] = dice.time_below(3 * day)
+      change.holds[stop] = dice.time_below(3 * day)
+    }
     :use_spare => change.replacement = dice.pick(ships.last_items(3))
     :borrow_ship => change.replacement = dice.pick(ships)
   }
 }
 
-// Skips or delays a "discharge only" call, and now and then one that the voyage may not have.
+// Skips, delays or holds a "discharge only" call, and now and then one that the voyage may not
+// have.
 fn change_closing_call(edit world: World, edit dice: Dice) {
   edit own = world.loops[dice.rng.below(world.loops.size)]
   is_careless = dice.one_in(8)
@@ -158,6 +172,8 @@ fn change_closing_call(edit world: World, edit dice: Dice) {
   edit change = own.changes.get_or_insert(dice.pick(turns), Change {})
   if dice.one_in(2) {
     change.skipped.add(index)
+  } else if dice.one_in(3) {
+    change.holds[index] = dice.time_below(9 * day)
   } else {
     change.delays[index] = dice.time_below(9 * day)
   }
@@ -205,6 +221,7 @@ fn features(world: World) -> List<Text> {
 
   for call in calls.filter(call => call.number > world.loops[call.service].legs.size) {
     if call.fate is :skipped { found.push_unique("skips closing call") }
+    if call.hold > 0 { found.push_unique("holds closing call") }
     if call.delay > 0 { found.push_unique("delays closing call") }
   }
 
@@ -223,6 +240,8 @@ fn carry_features(world: World, from: Berthing, to: Berthing) -> List<Text> {
     found.push(if gains { "gains at recovery speed" } else { "only holds her ground" })
   }
 
+  if to.hold > 0 { found.push("carried and held") }
+  if to.delay > 0 { found.push("carried and delayed") }
   if to.arrival > to.opens + week { found.push("over a week late") }
   found
 }
@@ -241,6 +260,9 @@ test "the networks are varied enough to be worth comparing" {
     "discharge only",
     "skips closing call",
     "delays closing call",
+    "holds closing call",
+    "carried and held",
+    "carried and delayed",
     "late into another service",
     "late into closing call",
     "over a week late",

@@ -40,7 +40,9 @@ pub fn listings(world: World, calls: [Berthing]) -> List<Listing> {
 
 fn cause_of(call: Berthing, before: [Arrival]) -> Berthing? {
   if call.arrival == call.due() { return none }
-  before.last_where(made => made.call.delay > 0 and made.call.arrival == made.call.due())?.call
+  before.last_where(made => {
+    made.call.hold > 0 or (made.call.delay > 0 and made.call.arrival == made.call.due())
+  })?.call
 }
 
 // Returns what the command should print after its first line.
@@ -127,6 +129,7 @@ fn remarks(world: World, listing: Listing) -> Text {
     notes.push("{hours_text(late)} hours late")
   }
 
+  if call.hold > 0 { notes.push("held {hours_text(call.hold)} hours") }
   if call.number > own.legs.size { notes.push("discharge only") }
   notes.join("; ")
 }

@@ -32,6 +32,7 @@ pub data Change {
   replacement: Text? = none,
   skipped: Set<Int> = Set(),
   delays: Map<Int, Int> = Map(),
+  holds: Map<Int, Int> = Map(),
 }
 
 pub fn Loop.change(self, turn: Int) -> Change { @changes.get(turn) else Change {} }
@@ -81,6 +82,7 @@ fn Loop.lines(self, code: Str) -> Text {
     for index in 0..=@legs.size {
       call = "{voyage} {@legs[index % @legs.size].place.code()} call {index + 1}"
       if change.skipped.has(index) { plan += "\nskip {call}" }
+      if change.holds.get(index) is some(hold) { plan += "\nhold {call} by {length_text(hold)}" }
       if change.delays.get(index) is some(delay) {
         plan += "\ndelay {call} by {length_text(delay)}"
       }

@@ -15,8 +15,8 @@ spec fn stop_index(service: Service, number: Int) -> Int {
   if number > service.rotation.size { 0 } else { number - 1 }
 }
 
-// The call is at the port and on the ship that the plan gives it. Apart from its delay, it begins
-// and ends as that port's clock reaches its berth window, a week later with each voyage.
+// The call is at the port and on the ship that the plan gives it. Apart from its delay and hold,
+// it begins and ends as that port's clock reaches its berth window, a week later with each voyage.
 spec fn Call.keeps_to(self, plan: Plan, service: Service) -> Bool {
   turn = if @number > service.rotation.size { @voyage + service.ships.size } else { @voyage }
   index = stop_index(service, @number)
@@ -27,19 +27,20 @@ spec fn Call.keeps_to(self, plan: Plan, service: Service) -> Bool {
   @port == stop.port
     and @ship == service.planned_ship(@voyage)
     and @delay == service.planned_delay(@voyage, @number)
+    and @hold == (if @status is :made { service.planned_hold(@voyage, @number) } else { 0s })
     and any first: Slot {
       is_first_slot(plan, service, index, first)
         and @is_due(port.clock, first.opens + later, first.closes + later)
     }
 }
 
-// Apart from its delay, the call lasts from one of these times on the clock to the other.
+// Apart from its delay and hold, the call lasts from one of these times on the clock to the other.
 spec fn Call.is_due(self, clock: Zone, opens: Int, closes: Int) -> Bool {
   opaque
   berth.means(clock, opens, @window.arrival)
     and berth.means(clock, closes, @window.departure)
     and @arrival == @window.arrival + @delay
-    and @departure == @window.departure + @delay
+    and @departure == @window.departure + @delay + @hold
 }
 
 // Whether the plan has this call, exactly as it's given here. It may be one that isn't made.
@@ -132,7 +133,8 @@ pub proof fn numbers_settle_call(plan: Plan, a: Call, b: Call) {
 proof fn times_are_unique(a: Call, b: Call, clock: Zone, opens: Int, closes: Int) {
   about a.is_due(clock, opens, closes), b.is_due(clock, opens, closes)
 
-  require a.is_due(clock, opens, closes), b.is_due(clock, opens, closes), a.delay == b.delay
+  require a.is_due(clock, opens, closes), b.is_due(clock, opens, closes)
+  require a.delay == b.delay, a.hold == b.hold
 
   claim a.window == b.window and a.arrival == b.arrival and a.departure == b.departure
 }
