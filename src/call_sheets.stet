@@ -64,9 +64,9 @@ pub fn ship_sheet(plan: Plan, all: [Entry], id: ShipId, period: Period, format: 
   ship = plan.ships[id]
   own = all.filter(entry => entry.call.ship == id)
   var groups = List<Group>()
-  for (service, voyage), calls in own.group_by(entry => (entry.call.service, entry.call.voyage)) {
+  for calls in by_voyage(own) {
     groups.push(Group {
-      leading: [plan.services[service].code, "{voyage}"],
+      leading: [plan.services[calls[0].call.service].code, "{calls[0].call.voyage}"],
       rows: calls.map(entry => ship_row(plan, entry, format)),
     })
   }
@@ -88,6 +88,19 @@ pub fn ship_sheet(plan: Plan, all: [Entry], id: ShipId, period: Period, format: 
     ],
     groups,
   }
+}
+
+// A skipped call keeps its time when its ship is late, but mustn't pull its voyage ahead of one
+// that she's still sailing.
+fn by_voyage(own: [Entry]) -> List<List<Entry>> {
+  var voyages = own.group_by(entry => (entry.call.service, entry.call.voyage)).values()
+  if own.any(entry => entry.call.is_carried()) {
+    voyages.sort_by(calls => {
+      (calls.first_where(entry => entry.call.status is :made) else calls[0]).call.arrival
+    })
+  }
+
+  voyages
 }
 
 fn ship_row(plan: Plan, entry: Entry, format: Format) -> List<Text> {

@@ -87,3 +87,10 @@ test "a hold of no time, or on a call that isn't made, changes nothing" {
   first = each("01", "15")
   expect rows("{plan}hold {hold}", :ship(2), first, "31") == rows(plan, :ship(2), first, "31")
 }
+
+// JF 12 was due in Nagoya on the 10th, a day before Fuji now begins JF 11.
+test "a late ship's sheet has her voyages in turn, though a later one skips a call" {
+  plan = shuttle + feeder + "delay JF 11 JPTYO by 216h\nskip JF 12 JPNGO"
+  expect rows(plan, :ship(2), "01", "18").map(row => copy row[3..7])
+    == ["11,1", "11,2", "11,3", "12,2", "12,1", "12,3", "13,1", "13,2"]
+}
