@@ -313,3 +313,42 @@ test "stopping sooner only cuts the end off each ship's itinerary" (
     }
   }
 }
+
+// Checks that only this call and its ship's later ones have moved, and none of them earlier.
+fn check_knock_on(before: Schedule, after: Schedule, named: (Int, Int, Int)) {
+  expect after.dropped.size == before.dropped.size
+  for i, call in after.dropped {
+    expect call == before.dropped[i] or numbers_of(call) == named
+  }
+
+  for ship, route in after.itineraries {
+    expect legs(route) == legs(before.itineraries[ship])
+    var may_move = false
+    for i, visit in route.visits {
+      was = before.itineraries[ship].visits[i].call
+      if numbers_of(was) == named { may_move = true }
+      expect may_move or visit.call == was
+      expect visit.call.arrival >= was.arrival and visit.call.departure >= was.departure
+    }
+  }
+}
+
+fn numbers_of(call: Call) -> (Int, Int, Int) { (Int(call.service), call.voyage, call.number) }
+
+test "a delay or a hold never refuses a plan, and only puts off its own ship" (
+  changes: List<(Loop, Turn, Change)>,
+  recovery: units.Speed,
+) {
+  var text = two_loops.replace("max 99 kn", "max 99.9 kn recover {recovery} kn")
+  var before = march(text)
+  for (service, turn, change) in changes {
+    longer = text + exception_line(service, turn, change)
+    _ = parser.parse(longer) catch _ { continue }
+    if change is :delay(stop, _) | :hold(stop, _) {
+      check_knock_on(before, march(longer), (Int(service), turn, Int(stop) + 1))
+    }
+
+    before = march(longer) catch _ { continue }
+    text = longer
+  }
+}
