@@ -40,5 +40,5 @@
 - Transit hours are shown as hours:minutes. The speed that a leg needs is rounded up to a tenth of a knot.
 - Ships are checked from each service's first voyage until past the period, by `--max-days` or by the longest loop and a day, whichever is more. A loop counts once more for each turn in a row that skips every call. The check then goes on until every voyage that has begun has been joined by its ship, going by berth windows. A conflict anywhere in that time refuses the plan, and only the first is reported. An exception for a later voyage gets a note on standard error.
 - Berths aren't checked, so any number of ships may be in a port at once.
-- Dates are in the years 1973 to 2999. A leg is at most 99,999 nm, a speed is 1 to 99.9 kn, and a length of time is under 10,000 hours. `--max-transfers` is at most 9, and `--max-days` 999.
+- Dates are in the years 1973 to 2999, and a plan is refused if lateness takes a ship past the year 9999. A leg is at most 99,999 nm, a speed is 1 to 99.9 kn, and a length of time is under 10,000 hours. `--max-transfers` is at most 9, and `--max-days` 999.
 - The `--out` folder's parent has to exist, and the folder can't be a link. Its `.sailings` file lists the sheets that the next run replaces, even if someone has edited them. The new folder has the old one's permissions less the umask, so a group may lose its right to write there.

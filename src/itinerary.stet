@@ -1,4 +1,6 @@
 // The calls that one ship really makes. It's impossible to build one that the ship couldn't sail.
+import time
+import ./berth
 import ./plan { Plan, Ship, ShipId }
 import ./units { Speed }
 import ./voyages { Call }
@@ -64,7 +66,7 @@ pub fn Itinerary.add(edit self, take visit: Visit) {
   require visit.call.ship == @ship, visit.call.status is :made
 
   // A visit is refused only if the ship couldn't make it even by leaving at her window's end.
-  claim fails
+  claim (fails Conflict)
     == ((old @visits).last() is some(last)
       and not in_reach(last.call.window.departure, old visit, @top_speed))
   claim if fails {
@@ -85,6 +87,8 @@ pub fn Itinerary.add(edit self, take visit: Visit) {
     }
   }
 
+  // Enough holds could take a ship to where times can't be added exactly.
+  if visit.call.departure.ms() > time.max_millis { fail berth.PastCalendar {} }
   @visits.push(visit)
 }
 

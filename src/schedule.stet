@@ -1,5 +1,5 @@
 // Puts the voyages of all services together, ship by ship. Every output is drawn from the result.
-import ./itinerary { Itinerary, Visit }
+import ./itinerary { Conflict, Itinerary, Visit }
 import ./plan { Mistake, Plan, PortId, Service, ServiceId, ShipId }
 import ./units
 import ./voyages { Call, Voyage, any_has }
@@ -157,10 +157,12 @@ fn follow(plan: Plan, ship: ShipId, track: [Call]) -> Itinerary {
       Visit { call, miles: 0, has_cargo: false, passed: proof_only(track[..index]) }
     }
 
-    route.add(visit) catch conflict {
-      fail match conflict {
-        :overlap(previous) => two_places(plan, previous, call)
-        :too_slow(previous) => too_slow(plan, previous, visit, has_skips: last_made != index - 1)
+    route.add(visit) catch failure {
+      fail match failure {
+        Conflict(:overlap(previous)) => two_places(plan, previous, call)
+        Conflict(:too_slow(previous)) =>
+          too_slow(plan, previous, visit, has_skips: last_made != index - 1)
+        berth.PastCalendar(_) => too_long(plan.services[call.service])
       }
     }
 

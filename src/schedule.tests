@@ -173,6 +173,18 @@ test "a late ship takes a minute between two calls at one port" {
     == ["2.1 336:00", "4.1 12:01"]
 }
 
+test "holds can't take a ship past the end of the calendar" {
+  var text = shuttle + feeder
+  for voyage in 11..2500 {
+    for port in ["JPTYO", "JPNGO", "JPUKB"] { text += "hold JF {voyage} {port} by 9999h\n" }
+  }
+
+  expect build(parser.parse(text), moment("2080-01-01T00:00:00Z")) fails Mistake {
+    message: "JF runs past the year 9999",
+    ..,
+  }
+}
+
 test "a leg is judged from the window's end, however late the ship leaves" {
   slow = shuttle + feeder.replace("max 15", "max 8.3")
   expect complaint(slow).starts_with("F would need 8.4 kn for 200 nm")
