@@ -23,7 +23,7 @@ type Approach { from: Call, miles: Size }
 pub fn entries(plan: Plan, schedule: Schedule, period: Period) -> List<Entry> {
   proved require schedule.is_planned(plan)
   claim every entry in result {
-    entry.call.is_planned(plan) and is_during(plan, entry.call, period)
+    schedule.has(entry.call) and entry.call.follows(plan) and is_during(plan, entry.call, period)
   }
 
   claim every call: Call {
@@ -32,7 +32,7 @@ pub fn entries(plan: Plan, schedule: Schedule, period: Period) -> List<Entry> {
 
   var all = schedule.dropped.map(call => Entry { call })
   for ship, route in schedule.itineraries {
-    invariant every entry in all { entry.call.is_planned(plan) }
+    invariant every entry in all { schedule.has(entry.call) and entry.call.follows(plan) }
     invariant every call in schedule.dropped { lists(all, call) }
     invariant every done in schedule.itineraries[..ship] {
       every visit in done.visits { lists(all, visit.call) }

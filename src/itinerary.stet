@@ -5,6 +5,8 @@ import ./plan { Plan, Ship, ShipId }
 import ./units { Speed }
 import ./voyages { Call }
 
+part spec/itinerary
+
 pub data Visit {
   call: Call,
   miles: Size,  // From the ship's previous visit.
@@ -13,7 +15,9 @@ pub data Visit {
   cause: Size? = none,  // If the call is carried, the index of the visit that made the ship late.
 }
 
-pub spec fn Visit.way_from(self, previous: Call) -> [Call] { [previous] + @passed + [@call] }
+pub spec fn Visit.way_from(self, previous: Call) -> [Call] {
+  [previous.as_due()] + @passed + [@call.as_due()]
+}
 
 pub type Itinerary {
   pub readonly ship: ShipId,
@@ -36,17 +40,30 @@ pub type Itinerary {
     in_reach(@visits[i - 1].call.departure, @visits[i], @top_speed)
   }
 
-spec fn in_reach(leaves: Moment, to: Visit, speed: Speed) -> Bool {
-  at_sea = to.call.arrival.micros() - leaves.micros()
-  at_sea > 0 and units.covers(at_sea, speed, to.miles)
+  // No call is earlier than it's due, or later than the rules on lateness require.
+  claim every visit in @visits { visit.call.is_only_put_off() }
+  claim if @visits.first() is some(first) { not first.call.is_past_due() }
+  claim every i in 1..@visits.size {
+    arrives_by_rules(@visits[i - 1].call, @visits[i], @recovery_speed)
+  }
+
+  claim every i in 0..@visits.size { has_right_cause(@visits, i) }
+
+pub spec fn Itinerary.has_speeds_of(self, ship: Ship) -> Bool {
+  @top_speed == ship.top_speed and @recovery_speed == ship.recovery_speed
 }
 
 pub spec fn Itinerary.has(self, call: Call) -> Bool {
   any visit in @visits { visit.call == call }
 }
 
+// Whether the ship makes this call, when it's due or later.
+pub spec fn Itinerary.makes(self, due: Call) -> Bool {
+  any visit in @visits { visit.call.as_due() == due }
+}
+
 pub spec fn Itinerary.is_planned(self, plan: Plan) -> Bool {
-  every visit in @visits { visit.call.is_planned(plan) }
+  every visit in @visits { visit.call.follows(plan) }
 }
 
 // Whether cargo stays aboard from one of the visits to a later one.
@@ -64,6 +81,7 @@ pub fn Itinerary.new(id: ShipId, ship: Ship) -> Itinerary {
 // Adds a visit whose call has the times that it's due, and puts those off if the ship is late.
 pub fn Itinerary.add(edit self, take visit: Visit) {
   require visit.call.ship == @ship, visit.call.status is :made
+  proved require visit.call == visit.call.as_due(), visit.cause is none
 
   // A visit is refused only if the ship couldn't make it even by leaving at her window's end.
   claim (fails Conflict)
@@ -73,7 +91,8 @@ pub fn Itinerary.add(edit self, take visit: Visit) {
     @visits == old @visits
   } else {
     @visits.last() is some(added)
-      and @visits == old @visits + [Visit { ..old visit, call: added.call }]
+      and added.call.as_due() == (old visit).call
+      and @visits == old @visits + [Visit { ..old visit, call: added.call, cause: added.cause }]
   }
 
   if @visits.last() is some(last) {
@@ -89,6 +108,10 @@ pub fn Itinerary.add(edit self, take visit: Visit) {
 
   // Enough holds could take a ship to where times can't be added exactly.
   if visit.call.departure.ms() > time.max_millis { fail berth.PastCalendar {} }
+  if @visits.last() is some(last) {
+    proof stays_in_reach(last.call, visit, @recovery_speed, @top_speed)
+  }
+
   @visits.push(visit)
 }
 

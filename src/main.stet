@@ -76,12 +76,12 @@ fn run(options: Options) {
 fn publish(plan: Plan, dated: Schedule, options: Options) {
   proved require dated.is_planned(plan)
   proved require every call: Call {
-    if options.reaches(plan, call) { dated.has(call) }
+    if options.reaches(plan, call) { dated.keeps(call) }
   }
 
   // What the sheets are given is what the command line asked for.
-  claim before call_sheets.ship_sheet(_, all, _, _, _) { options.asks_for_just(plan, all) }
-  claim before call_sheets.port_sheet(_, all, _, _, _) { options.asks_for_just(plan, all) }
+  claim before call_sheets.ship_sheet(_, all, _, _, _) { options.asks_for_just(plan, dated, all) }
+  claim before call_sheets.port_sheet(_, all, _, _, _) { options.asks_for_just(plan, dated, all) }
   claim before connection_sheet.build(_, journeys, origin, _, _) {
     every found in journeys { options.allows(plan, origin, found) }
   }

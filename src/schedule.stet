@@ -19,7 +19,7 @@ pub fn build(plan: Plan, horizon: Moment) -> Schedule {
   // No call goes missing, so none escapes its ship's checks. Nor is any made up.
   claim if succeeds {
     every call: Call {
-      if call.is_planned_by(plan, horizon) { result.has(call) }
+      if call.is_planned_by(plan, horizon) { result.keeps(call) }
     }
   }
 
@@ -32,10 +32,10 @@ pub fn build(plan: Plan, horizon: Moment) -> Schedule {
     }
   }
 
-  // Each ship has one itinerary, which is held to its own top speed.
+  // Each ship has one itinerary, which is held to its own speeds.
   claim if succeeds {
     result.itineraries.size == plan.ships.size and every i, route in result.itineraries {
-      Int(route.ship) == i and route.top_speed == plan.ships[i].top_speed
+      Int(route.ship) == i and route.has_speeds_of(plan.ships[i])
     }
   }
 
@@ -63,7 +63,7 @@ pub fn build(plan: Plan, horizon: Moment) -> Schedule {
     invariant itineraries.size == Int(ship)
     invariant every i, route in itineraries {
       every call: Call {
-        if call.status is :made and any_has(by_ship[i], call) { route.has(call) }
+        if call.status is :made and any_has(by_ship[i], call) { route.makes(call) }
       }
     }
 
@@ -133,21 +133,22 @@ fn follow(plan: Plan, ship: ShipId, track: [Call]) -> Itinerary {
   claim if succeeds { course(result.visits).is_prefix_of(track) }
 
   claim if succeeds {
-    result.ship == ship and result.top_speed == plan.ships[ship].top_speed
+    result.ship == ship and result.has_speeds_of(plan.ships[ship])
   }
 
   var route = Itinerary(ship, plan.ships[ship]), last_made: Int? = none
   for index, call in track {
     invariant route.is_planned(plan) and has_planned_legs(plan, route)
     invariant match last_made {
-      some(at) => 0 <= at < index and route.visits.last() is some(last) and last.call == track[at]
+      some(at) =>
+        0 <= at < index and route.visits.last() is some(last) and last.call.as_due() == track[at]
       none => route.visits.is_empty()
     }
 
     invariant every i in (last_made else -1) + 1..index { track[i].status is not :made }
     invariant course(route.visits) == track[..(last_made else -1) + 1]
     invariant every i in 0..index {
-      if track[i].status is :made { route.has(track[i]) }
+      if track[i].status is :made { route.makes(track[i]) }
     }
 
     if call.status is not :made { continue }
@@ -174,7 +175,7 @@ fn follow(plan: Plan, ship: ShipId, track: [Call]) -> Itinerary {
 
 // Works out how a ship comes from the first of these calls to the last, skipping those between.
 fn passage(plan: Plan, calls: [Call]) -> Visit {
-  proved require calls.size >= 2
+  proved require calls.size >= 2, every call in calls { call.as_due() == call }
   claim if succeeds {
     result.way_from(calls[0]) == calls and result.call == calls[calls.size - 1]
   }

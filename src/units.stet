@@ -19,7 +19,19 @@ pub fn sailing_time(miles: Miles, speed: Speed) -> Duration {
 
 // Returns the time that a late ship is given for a passage: whole minutes, and one at least.
 pub fn passage_time(miles: Size, speed: Speed) -> Duration {
+  claim result.micros() == min(passage_micros(miles, speed), 1 << 60)  // A Duration ends there.
+
   max((miles * minutes_per_mile_at_a_tenth).ceil_div(speed.units), 1) * 1m
+}
+
+// The fewest whole minutes, and one at least, in which a ship covers the distance.
+pub spec fn passage_micros(miles: Size, speed: Speed) -> Int {
+  opaque
+
+  claim result > 0 and result % 60_000_000 == 0 and covers(result, speed, miles)
+  claim result == 60_000_000 or not covers(result - 60_000_000, speed, miles)
+
+  max((miles * 10 * 60).ceil_div(speed.units), 1) * 60_000_000
 }
 
 pub fn can_sail(miles: Size, speed: Speed, time: Duration) -> Bool {

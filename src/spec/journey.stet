@@ -39,7 +39,7 @@ pub spec fn Journey.is_scheduled(self, itineraries: [Itinerary]) -> Bool {
 // nothing is loaded at a call that's only for discharging.
 spec fn Ride.is_planned(self, plan: Plan) -> Bool {
   service = plan.services.get(Int(@load.service)) else return false
-  are_made = every call in [@load, @discharge] { call.is_planned(plan) and call.status is :made }
+  are_made = every call in [@load, @discharge] { call.follows(plan) and call.status is :made }
   are_made and @discharge.service == @load.service and @load.number <= service.rotation.size
 }
 

@@ -13,14 +13,20 @@ spec fn Options.reaches(self, plan: Plan, call: Call) -> Bool {
   }
 }
 
-// Whether these are the plan's calls from --from to --to, and no others.
-spec fn Options.asks_for_just(self, plan: Plan, all: [Entry]) -> Bool {
+// Whether these are the plan's calls from --from to --to, and no others, by the schedule's times.
+spec fn Options.asks_for_just(self, plan: Plan, dated: Schedule, all: [Entry]) -> Bool {
   has_no_other = every entry in all {
-    entry.call.is_planned(plan) and call_sheets.is_during(plan, entry.call, @days())
+    dated.has(entry.call)
+      and entry.call.follows(plan)
+      and call_sheets.is_during(plan, entry.call, @days())
   }
 
-  has_no_other and every call: Call {
-    if @reaches(plan, call) and call_sheets.is_during(plan, call, @days()) {
+  loses_none = every due: Call {
+    if @reaches(plan, due) { dated.keeps(due) }
+  }
+
+  has_no_other and loses_none and every call: Call {
+    if dated.has(call) and call_sheets.is_during(plan, call, @days()) {
       call_sheets.lists(all, call)
     }
   }

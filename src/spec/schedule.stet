@@ -7,19 +7,37 @@ pub spec fn Schedule.has(self, call: Call) -> Bool {
   @itineraries.get(Int(call.ship)) is some(route) and route.has(call)
 }
 
-// Every call here is one that the plan has, with the plan's ship, port, times and status. The
-// miles that a ship's speed is checked against are the plan's too.
-pub spec fn Schedule.is_planned(self, plan: Plan) -> Bool {
-  (every route in @itineraries { route.is_planned(plan) and has_planned_legs(plan, route) })
-    and every call in @dropped { call.is_planned(plan) and call.status is not :made }
+// Whether it has this call, which may be later than it's due if it's made.
+pub spec fn Schedule.keeps(self, due: Call) -> Bool {
+  if due.status is not :made { return @dropped.has(due) }
+  @itineraries.get(Int(due.ship)) is some(route) and route.makes(due)
 }
 
-// No plan is accepted that has a ship in two places. This speaks of the plan's calls alone, so it
-// holds however the itineraries are put together.
+// Every call here is one that the plan has, with the plan's ship, port, due times and status. Only
+// one that's made takes lateness. The miles that a ship's speed is checked against are the plan's
+// too.
+pub spec fn Schedule.is_planned(self, plan: Plan) -> Bool {
+  (every i, route in @itineraries {
+    Int(route.ship) == i and route.is_planned(plan) and has_planned_legs(plan, route)
+  }) and every call in @dropped { call.is_planned(plan) and call.status is not :made }
+}
+
+// No accepted plan has a ship in two places. Any two calls that the plan has her make are both
+// scheduled, and however late they are, one ends before the other begins.
 pub proof fn never_in_two_places(plan: Plan, horizon: Moment, a: Call, b: Call) {
   require a.is_planned_by(plan, horizon), b.is_planned_by(plan, horizon)
   require a != b, a.ship == b.ship, a.status is :made, b.status is :made
-  claim if build(plan, horizon) returns _ { a.departure < b.arrival or b.departure < a.arrival }
+  claim if build(plan, horizon) returns dated {
+    any x: Call {
+      any y: Call {
+        dated.has(x)
+          and x.as_due() == a
+          and dated.has(y)
+          and y.as_due() == b
+          and (x.departure < y.arrival or y.departure < x.arrival)
+      }
+    }
+  }
 }
 
 // Each visit has the plan's miles from the one before, by way of its ship's skipped calls. Cargo
@@ -78,7 +96,9 @@ spec fn loop_leg(plan: Plan, from: Call, to: Call) -> units.Miles? {
 }
 
 // The calls that a ship comes by, whether or not it stops.
-spec fn course(visits: [Visit]) -> [Call] { visits.flat_map(visit => visit.passed + [visit.call]) }
+spec fn course(visits: [Visit]) -> [Call] {
+  visits.flat_map(visit => visit.passed + [visit.call.as_due()])
+}
 
 spec fn are_planned(plan: Plan, by_ship: [List<Voyage>], dropped: [Call]) -> Bool {
   are_own = every ship, own in by_ship {
@@ -101,7 +121,7 @@ spec fn is_assigned(by_ship: [List<Voyage>], dropped: [Call], call: Call) -> Boo
 
 spec fn makes_all(route: Itinerary, track: [Call]) -> Bool {
   every call in track {
-    if call.status is :made { route.has(call) }
+    if call.status is :made { route.makes(call) }
   }
 }
 
@@ -138,7 +158,7 @@ pub proof fn miles_are_never_too_few(
   to: Visit,
 ) {
   require could_be_true(plan, sea)
-  require from.is_planned(plan), to.call.is_planned(plan), is_planned_leg(plan, from, to)
+  require from.follows(plan), to.call.follows(plan), is_planned_leg(plan, from, to)
   claim to.miles >= sea(from.port, to.call.port)
 
   way_is_long_enough(plan, sea, to.way_from(from))

@@ -43,11 +43,29 @@ spec fn Call.is_due(self, clock: Zone, opens: Int, closes: Int) -> Bool {
     and @departure == @window.departure + @delay + @hold
 }
 
-// Whether the plan has this call, exactly as it's given here. It may be one that isn't made.
+// The call as it would be if no lateness were carried into it.
+pub spec fn Call.as_due(self) -> Call {
+  Call { ..self, arrival: @window.arrival + @delay, departure: @window.departure + @delay + @hold }
+}
+
+pub spec fn Call.is_past_due(self) -> Bool { @arrival > @as_due().arrival }
+
+// The call begins no sooner than it's due, and lasts as long as it would have.
+pub spec fn Call.is_only_put_off(self) -> Bool {
+  due = @as_due()
+  @arrival >= due.arrival and @departure - @arrival == due.departure - due.arrival
+}
+
+// Whether the plan has this call, apart from any lateness that's carried into it.
+pub spec fn Call.follows(self, plan: Plan) -> Bool {
+  @as_due().is_planned(plan) and @is_only_put_off()
+}
+
+// Whether the plan has this call, with just the times that it's due. It may be one that isn't made.
 pub spec fn Call.is_planned(self, plan: Plan) -> Bool {
   opaque
 
-  claim if result { @heeds_exceptions(plan) }
+  claim if result { @heeds_exceptions(plan) and @as_due() == self }
 
   service = plan.services.get(Int(@service)) else return false
   service.has_call(@voyage, @number) and @heeds_exceptions(plan) and @keeps_to(plan, service)

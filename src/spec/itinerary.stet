@@ -1,0 +1,44 @@
+// The rules on lateness, as the claims state them. Times here are exact counts of microseconds.
+part of itinerary
+
+spec fn in_reach(leaves: Moment, to: Visit, speed: Speed) -> Bool {
+  at_sea = to.call.arrival.micros() - leaves.micros()
+  at_sea > 0 and units.covers(at_sea, speed, to.miles)
+}
+
+// A ship that leaves after her window's end arrives when she gets there, or when the call is due if
+// that's later, but no further past due than she left late.
+spec fn arrives_by_rules(from: Call, to: Visit, speed: Speed) -> Bool {
+  due = to.call.window.arrival.micros() + to.call.delay.micros()
+  left_late = from.departure.micros() - from.window.departure.micros()
+  gets_there = from.departure.micros() + units.passage_micros(to.miles, speed)
+  to.call.arrival.micros()
+    == if left_late > 0 { min(max(gets_there, due), due + left_late) } else { due }
+}
+
+// Only a carried call has a cause, which is the latest earlier one that could be.
+spec fn has_right_cause(visits: [Visit], index: Int) -> Bool {
+  visit = visits.get(index) else return false
+  at = visit.cause else return not visit.call.is_past_due()
+  visit.call.is_past_due()
+    and at < index
+    and could_be_cause(visits[at].call)
+    and every i in at + 1..index { not could_be_cause(visits[i].call) }
+}
+
+spec fn could_be_cause(call: Call) -> Bool {
+  call.hold > 0s or (call.delay > 0s and not call.is_past_due())
+}
+
+// If a leg can be sailed from its window's end, no lateness makes it need more than the top speed.
+proof fn stays_in_reach(from: Call, to: Visit, recovery: Speed, top: Speed) {
+  require recovery <= top, arrives_by_rules(from, to, recovery)
+  require units.covers(allowed_micros(from, to.call), top, to.miles)
+  claim units.covers(to.call.arrival.micros() - from.departure.micros(), top, to.miles)
+
+  prove units.covers(units.passage_micros(to.miles, recovery), top, to.miles)
+}
+
+spec fn allowed_micros(from: Call, to: Call) -> Int {
+  to.window.arrival.micros() + to.delay.micros() - from.window.departure.micros()
+}
