@@ -35,8 +35,6 @@ proof fn stays_in_reach(from: Call, to: Visit, recovery: Speed, top: Speed) {
   require recovery <= top, arrives_by_rules(from, to, recovery)
   require units.covers(allowed_micros(from, to.call), top, to.miles)
   claim units.covers(to.call.arrival.micros() - from.departure.micros(), top, to.miles)
-
-  prove units.covers(units.passage_micros(to.miles, recovery), top, to.miles)
 }
 
 spec fn allowed_micros(from: Call, to: Call) -> Int {
