@@ -62,6 +62,10 @@ pub spec fn Itinerary.makes(self, due: Call) -> Bool {
   any visit in @visits { visit.call.as_due() == due }
 }
 
+pub spec fn Itinerary.times_made(self, due: Call) -> Int {
+  @visits.count(visit => visit.call.as_due() == due)
+}
+
 pub spec fn Itinerary.is_planned(self, plan: Plan) -> Bool {
   every visit in @visits { visit.call.follows(plan) }
 }

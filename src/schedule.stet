@@ -2,7 +2,7 @@
 import ./itinerary { Conflict, Itinerary, Visit }
 import ./plan { Mistake, Plan, PortId, Service, ServiceId, ShipId }
 import ./units
-import ./voyages { Call, Voyage, any_has }
+import ./voyages { Call, Voyage, any_has, copies, copies_among }
 import ./berth
 
 part spec/schedule
@@ -25,6 +25,13 @@ pub fn build(plan: Plan, horizon: Moment) -> Schedule {
 
   claim if succeeds { result.is_planned(plan) }
 
+  // Nor is a call made a second time, as if it were late.
+  claim if succeeds {
+    every route in result.itineraries {
+      every call: Call { route.times_made(call) <= 1 }
+    }
+  }
+
   // No ship makes a call that the planners skipped or canceled.
   claim if succeeds {
     every route in result.itineraries {
@@ -46,6 +53,12 @@ pub fn build(plan: Plan, horizon: Moment) -> Schedule {
     invariant every call: Call {
       if Int(call.service) < Int(id) and call.is_planned_by(plan, horizon) {
         is_assigned(by_ship, dropped, call)
+      }
+    }
+
+    invariant every own in by_ship {
+      every call: Call {
+        copies_among(own, call) <= if Int(call.service) < Int(id) { 1 } else { 0 }
       }
     }
 
@@ -107,7 +120,21 @@ fn assign(
     }
   }
 
-  for voyage in take expanded {
+  claim every ship, own in by_ship {
+    every call: Call {
+      copies_among(own, call)
+        <= copies_among((old by_ship)[ship], call) + copies_among(old expanded, call)
+    }
+  }
+
+  for done, voyage in take expanded {
+    invariant every ship, own in by_ship {
+      every call: Call {
+        copies_among(own, call)
+          <= copies_among((old by_ship)[ship], call) + copies_among((old expanded)[..done], call)
+      }
+    }
+
     dropped.append(voyage.calls.filter(call => call.status is not :made))
     if voyage.calls[0].status is not :canceled { by_ship[Int(voyage.ship)].push(voyage) }
   }
@@ -116,8 +143,11 @@ fn assign(
 // A ship finishes one voyage before it begins another.
 fn track_through(assigned: [Voyage]) -> List<Call> {
   claim every call: Call { result.has(call) == any_has(assigned, call) }
+  claim every call: Call { copies(result, call) == copies_among(assigned, call) }
 
-  assigned.sorted_by(voyage => voyage.joined()).flat_map(voyage => voyage.calls)
+  in_turn = assigned.sorted_by(voyage => voyage.joined())
+  proof copies_add_up(in_turn)
+  in_turn.flat_map(voyage => voyage.calls)
 }
 
 // Takes a ship along its track, stopping at each call that's made.
@@ -128,6 +158,9 @@ fn follow(plan: Plan, ship: ShipId, track: [Call]) -> Itinerary {
 
   claim if succeeds { result.is_planned(plan) and makes_all(result, track) }
   claim if succeeds { has_planned_legs(plan, result) }
+  claim if succeeds {
+    every call: Call { result.times_made(call) <= copies(track, call) }
+  }
 
   // No skipped call is left out of the way between two visits.
   claim if succeeds { course(result.visits).is_prefix_of(track) }
@@ -146,6 +179,7 @@ fn follow(plan: Plan, ship: ShipId, track: [Call]) -> Itinerary {
     }
 
     invariant every i in (last_made else -1) + 1..index { track[i].status is not :made }
+    invariant every due: Call { route.times_made(due) <= copies(track[..index], due) }
     invariant course(route.visits) == track[..(last_made else -1) + 1]
     invariant every i in 0..index {
       if track[i].status is :made { route.makes(track[i]) }

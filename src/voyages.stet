@@ -75,6 +75,12 @@ pub fn expand(plan: Plan, id: ServiceId, horizon: Moment) -> List<Voyage> {
     }
   }
 
+  claim if succeeds {
+    every call: Call {
+      copies_among(result, call) <= if call.service == id { 1 } else { 0 }
+    }
+  }
+
   service = plan.services[id]
   home = plan.ports[service.rotation[0].port]
   slots = first_voyage_slots(plan, service)
@@ -83,6 +89,15 @@ pub fn expand(plan: Plan, id: ServiceId, horizon: Moment) -> List<Voyage> {
   while slots[0].weeks_later(voyages.size).stay(home.clock).arrival <= horizon {
     invariant every week, voyage in voyages {
       voyage.is_numbered(plan, id, service.first_voyage + week)
+    }
+
+    invariant every call: Call {
+      copies_among(voyages, call)
+        <= if call.service == id and call.voyage < service.first_voyage + voyages.size {
+          1
+        } else {
+          0
+        }
     }
 
     invariant voyages.is_empty()
@@ -126,10 +141,17 @@ fn date_voyage(plan: Plan, id: ServiceId, voyage: Int, slots: [Slot]) -> Voyage 
     result.is_numbered(plan, id, voyage) and result.is_planned(plan)
   }
 
+  claim if succeeds {
+    every call: Call {
+      copies(result.calls, call) <= if call.service == id and call.voyage == voyage { 1 } else { 0 }
+    }
+  }
+
   service = plan.services[id]
   var calls = List<Call>()
   for index, slot in slots {
     invariant calls.size == index
+    invariant every call: Call { copies(calls, call) <= 1 }
     invariant every i, call in calls { call.is_at(plan, id, voyage, i + 1) }
 
     calls.push(date_call(plan, id, voyage, index + 1, slot))

@@ -125,6 +125,14 @@ spec fn makes_all(route: Itinerary, track: [Call]) -> Bool {
   }
 }
 
+proof fn copies_add_up(own: [Voyage]) {
+  claim every call: Call {
+    copies(own.flat_map(voyage => voyage.calls), call) == copies_among(own, call)
+  }
+
+  if own.size > 0 { copies_add_up(own[..own.size - 1]) }
+}
+
 // Whether `sea` could be the true distances between ports: no detour is shorter than going direct,
 // and none of the plan's legs or distance lines is too short.
 pub spec fn could_be_true(plan: Plan, sea: fn(PortId, PortId) -> Int) -> Bool {

@@ -89,6 +89,12 @@ pub spec fn any_has(voyages: [Voyage], call: Call) -> Bool {
   any voyage in voyages { voyage.calls.has(call) }
 }
 
+pub spec fn copies(calls: [Call], call: Call) -> Int { calls.count(other => other == call) }
+
+pub spec fn copies_among(voyages: [Voyage], call: Call) -> Int {
+  voyages.sum(voyage => copies(voyage.calls, call))
+}
+
 pub spec fn Call.is_at(self, plan: Plan, id: ServiceId, voyage: Int, number: Int) -> Bool {
   @service == id and @voyage == voyage and @number == number and @is_planned(plan)
 }
