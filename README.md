@@ -1,6 +1,6 @@
 # sailings
 
-Expands a container line's weekly port loops into dated voyages, and writes ship schedules, arrival sheets in local time and port-to-port tables with cargo deadlines. Skipped calls, canceled sailings, replacement ships and delays carry through to all three.
+Expands a container line's weekly port loops into dated voyages, and writes ship schedules, arrival sheets in local time and port-to-port tables with cargo deadlines. Skipped calls, canceled sailings, replacement ships, delays and holds carry through to all three.
 
     stet build
     tmp/main examples/pacific.plan --from 2027-03-01 --to 2027-03-31 --out tmp/sheets
@@ -24,7 +24,7 @@ port JPTYO Tokyo         Asia/Tokyo          cutoff 24h hub 12h
 port USLAX "Los Angeles" America/Los_Angeles cutoff 48h
 port USOAK Oakland       America/Los_Angeles cutoff 48h
 
-ship A Aurora max 22 kn
+ship A Aurora max 22 kn recover 20 kn
 ship B Boreas max 22 kn
 ship C Castor max 22 kn
 ship D Dorado max 22 kn
@@ -40,43 +40,60 @@ skip     TP 102 USOAK
 cancel   TP 103
 replace  TP 104 with Z
 delay    TP 101 USLAX by 6h30m
+hold     TP 101 USLAX by 36h
 distance USLAX JPTYO 4850 nm
 ```
 
 Declare each port, ship and service before a line uses it. Codes are capital letters, digits and `_`.
 
 - **port** gives a code, a name and an IANA time zone. Cargo is due `cutoff` before its ship arrives. Only a `hub` transfers cargo, and it needs that long from one ship's arrival to the next one's departure.
+- **ship** gives a code, a name and a top speed. `recover` is how fast she sails when she's late. It's her top speed if it's left out, and can't be more.
 - **service** gives the date and number of a loop's first voyage. Another begins each week, and the `ships` take turns, so a loop needs a ship for each week that it takes.
 - **call** gives a weekly berth window in local time, and the leg to the next port. The last leg leads back to the first. The first voyage takes the first window that each leg's speed reaches, and the others keep its local times.
-- **skip** and **delay** name a service, a voyage and a port. If the loop has that port twice, add the call's number, as in `skip JPF 12 KRPUS call 4`. A line touches just that one call.
-- **cancel** and **replace** cover one round trip. A ship that doesn't go on to its next turn ends its voyage with a "discharge only" call at the loop's first port. To skip or delay that call, name it as the ship's sheet does, by its own voyage and one more than the loop's last call number. Zephyr's, above, is `TP 104 JPTYO call 4`.
+- **skip**, **delay** and **hold** name a service, a voyage and a port. If the loop has that port twice, add the call's number, as in `skip JPF 12 KRPUS call 4`. A skip drops just that call. A delay makes it due that much later. A hold, as for a strike, makes the ship leave that much later, but doesn't move her arrival or the cargo deadline. A call may have both.
+- **cancel** and **replace** cover one round trip. A ship that doesn't go on to its next turn ends its voyage with a "discharge only" call at the loop's first port. To skip, delay or hold that call, name it as the ship's sheet does, by its own voyage and one more than the loop's last call number. Zephyr's, above, is `TP 104 JPTYO call 4`.
 - **distance** gives a passage that no loop has, in both directions. It's needed when a ship moves to a service that starts at another port. It's optional for a skip, where the legs are otherwise added up. If a ship is too slow for that sum, the refusal names the line to add.
 
 Time zone rules are built in, so rebuild with a current toolchain when a country changes its clocks. NOTES.md has the finer rules.
+
+## When a ship is late
+
+A ship that leaves after her window's end sails at her recovery speed until she has made the time up, through her later voyages on any service. She sails faster only so as to lose no more ground. Other ships don't wait, and every sheet uses the new times. A leg is refused only if she couldn't be there when due even by leaving at her window's end.
+
+A call that's pushed past due is *carried*, and its remark names the cause. With the plan above, Aurora's remarks in Los Angeles and Oakland are:
+
+    6:30 hours late; held 36:00 hours
+    24:00 hours late from TP 101 USLAX
+
+If the sheets list any carried calls, the command prints a second line:
+
+    Lateness carries on to 1 call, by up to 24:00 hours.
 
 ## What's proved, and what's tested
 
 The proofs begin with the plan as it was read, and end with the calls and sailings that are handed to the sheets. They cover the voyages that get scheduled, which is every one that begins up to at least `--max-days` after the period. They take the built-in time zone rules as right. src/spec/ defines most of their terms.
 
 Proved for every plan that's accepted:
-- **No call is lost or made up.** The schedule has each of the plan's calls, with its number, ship, port, times and any skip, cancellation or delay. Those in the period, by their port's calendar, are handed to the sheets.
-- **A skip or a delay touches just one call.** Each call, "discharge only" or not, is skipped or delayed only by what the plan holds for its own voyage and number. Which call a line names is only tested.
-- **No ship is in two places at once.** Of any two calls that the plan has it make, one ends before the other begins.
-- **No ship needs more than its top speed.** The miles are the loop's leg, a `distance` line, or the way past the skipped ports. If the plan's own figures aren't too short, neither are these.
+- **No call is lost or made up.** The schedule has each of the plan's calls, with its number, ship, port, berth window and any skip, cancellation, delay or hold. None is made twice. Those in the period, by their new times and their port's calendar, are handed to the sheets.
+- **Each call takes only its own skip, delay and hold.** That's what the plan has for its voyage and number, "discharge only" or not. Which call a line names is only tested.
+- **A call is just as late as the rules require.** A ship's first call, and any that isn't made, is when it's due. Each other arrival is exactly what the rules on lateness give from the call that she made before it, and never before it's due. Her stay keeps its length, plus any hold. A carried call's cause is her latest earlier call that was held, or was delayed and not carried.
+- **No ship is in two places at once, however late she is.** Of any two calls that the plan has her make, one ends before the other begins.
+- **No ship needs more than her top speed, however late she is.** The miles are the loop's leg, a `distance` line, or the way past the skipped ports. If the plan's own figures aren't too short, neither are these.
 - **A skipped or canceled call is never a sailing's origin, destination or transfer.** Each ride is between two of one ship's scheduled calls. Its cargo stays aboard, on one service, and never past a "discharge only" call.
 - **Every transfer is at a hub, and allows that hub's handling time.** A sailing also leaves its origin in the period, and keeps to `--max-transfers` and `--max-days`.
-- **Transit time is exact across the date line and clock changes.** Apart from its delay, a call begins and ends at the first real moments at which its port's clock reaches its berth times. On the first voyage, each later call takes the first window that its leg's speed reaches. Transit is the real time from departure to arrival.
+- **Transit time is exact across the date line and clock changes.** A call's window begins and ends at the first real moments at which its port's clock reaches its berth times. On the first voyage, each later call takes the first window that its leg's speed reaches. Transit is the real time from departure to arrival.
 
-The rules on two places and top speed hold because every leg is checked on every run, and a plan that breaks them is refused. That check is proved to refuse a leg only if its miles, counted as above, can't be sailed in the time.
+The rules on two places and top speed hold because every leg is checked on every run, from one window's end to when the next call is due, and a plan that fails is refused. It's proved that no lateness then breaks them, and that the check refuses a leg only if its miles, counted as above, can't be sailed in that time.
 
 Only tested:
 - Reading the plan and the options, and refusing a line for a "discharge only" call that isn't there.
-- That a plan which can be sailed is accepted, the order in which a ship takes its voyages, and what a refusal says.
+- That a plan which can be sailed is accepted, the order in which a ship takes her voyages, and what a refusal says.
+- That adding a delay or a hold never gets a plan refused, reorders voyages or brings a call forward.
 - That no sailing worth listing is missed or a beaten one listed, and so that no connection is left out for one whose cargo is due sooner.
 - That scheduling further would change nothing on the sheets.
-- That every ship and port gets its sheets, and what they print, including local times, transit hours, cargo deadlines, and previous and next ports.
+- That every ship and port gets its sheets, and what they print, including local times, transit hours, cargo deadlines, previous and next ports, remarks, and the line on lateness.
 - Replacing the folder, which is tried under simulated crashes, power cuts and two runs at once. Each run checks for other people's files once its sheets are made, so one that's added between that check and the swap is lost. For three months of the network below, that moment lasted 0.3 seconds.
 
-Besides examples, the command is run on random networks, and its refusal or every row of its CSV sheets is compared with a brute-force model, in src/model/, that shares no code with it. The networks have times to the minute, twelve zones, seven seasons, `distance` lines, ships that change service, and their own periods and limits.
+Besides examples, the command is run on random networks, and its refusal or every row of its CSV sheets is compared with a brute-force model, in src/model/, that shares no code with it. The networks have times to the minute, twelve zones, seven seasons, `distance` lines, ships that change service, delays, holds, recovery speeds, and their own periods and limits.
 
-A year for 300 ports, 150 services and 1,200 ships (7.3 million sailings) took 33 seconds and 130 MB of memory.
+A year for 300 ports, 150 services and 1,200 ships (7.3 million sailings) took about a minute and 155 MB of memory, with or without a three-day delay on every service.
