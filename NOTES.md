@@ -1,7 +1,8 @@
 # Notes
 
 ## Open questions
-- **Should a remark give its cause's call number, where the loop has that port twice?** For now it doesn't, so `late from JPF 9 KRPUS` may mean call 1 or call 4. The alternative is to name the call as a `delay` line does.
+- **Is the next hour right, where a ship can't make the nearest?** Moving an arrival back, to the hour or to when it's due, can need more than her top speed, or bring her in before she has left. Rules 1 and 2 come first, so she then takes the next whole hour: 10:27 becomes 11:00. A ship with no `recover` is already at her top speed, so she always goes up.
+- **May a call's own `delay` spare it the wait for the hour?** A ship that gets to an `hourly` port at 07:40, for a 07:00 window, comes in at 08:00. Add a `delay` of `0h45m`, and the call isn't carried, so she comes in at 07:45, and her later calls may gain too. For now it may, since such a call keeps its time to the minute, and I take "never earlier" in rule 7 to mean than it's due. The alternative is to keep her out until 08:00.
 
 ## Rules that must always hold
 1. No ship is in two places at once, however late she is.
@@ -13,6 +14,8 @@
 7. A `delay` or a `hold` moves only its own call and that ship's later ones, never earlier, and no later than the rules on lateness require. A `skip` skips just the one call that it names.
 8. A connection is never left out in favor of one whose cargo is due sooner.
 9. The program has no access beyond the plan and the `--out` folder.
+10. At an `hourly` port, every carried call arrives on a whole hour of that port's clock.
+11. No call is earlier than it's due.
 
 ## Other rules
 - `--from` and `--to` are both included, and each port goes by its own calendar. A call is listed if any of its stay is in the period, and a sailing if it departs in it.
@@ -20,10 +23,12 @@
 - A skip brings no call forward. The later calls keep their berth windows, and the ship sails slower.
 - With no `distance` line, a ship is counted as sailing past each port that it skips, even for a whole turn. If it's too slow for those miles, the refusal says that they were added up, and names the `distance` line that would give the direct miles, with the port that it leaves first.
 - A call is *due* at its berth window plus its own `delay`. A ship that leaves after her window's end sails at her recovery speed to the next call that she makes, on any voyage or service. That passage is rounded up to a whole minute, and takes one at least. Other ships don't wait.
-- She arrives when she gets there, or when the call is due if that's later, and her stay keeps its length in real hours. She never arrives further past due than she left late, and sails faster if that needs it.
+- She arrives when she gets there, or when the call is due if that's later, and her stay keeps its length in real hours. Before any rounding, she never arrives further past due than she left late, and sails faster if that needs it.
+- At an `hourly` port, an arrival that this puts past due moves to the nearest whole hour, and half past goes up. If that hour isn't after the call is due, she arrives when it's due, and the call isn't carried. If she can't be there by that time at her top speed, she takes the next whole hour instead. Her next call is worked out from the new departure.
+- A whole hour is a moment at which the port's clock shows :00, so one that happens twice counts both times. The nearest goes by real time, which only matters as the clocks change at an odd time or by part of an hour.
 - A leg is refused only if she couldn't be there when due even by leaving at her window's end. The refusal gives that time as the one at which she leaves, and the speed that she'd need from then.
 - A `hold` moves a call's departure, on top of any lateness, but not its arrival or cargo deadline. A hold of `0h`, or on a call that isn't made, changes nothing. Skipped and canceled calls neither take lateness nor pass on their own.
-- A call that's pushed past due is *carried*. Its remark counts from its berth window and names the cause, which is the latest earlier call that she made that was held, or was delayed and not carried. Remarks come in this order: replaces, late, held, discharge only.
+- A call that's pushed past due is *carried*. Its remark counts from its berth window and names the cause, which is the latest earlier call that she made that was held, or was delayed and not carried. The cause has its call's number if the loop has that port more than once, or if it's a "discharge only" call. Remarks come in this order: replaces, late, held, discharge only.
 - A ship's sheet keeps each voyage's calls together, and places a voyage by its earliest listed call. If the sheet has a carried call, a voyage is placed by the first listed call that she makes, if any, so that they're in the order in which she sails them.
 - If a ship's next turn is canceled or given to another ship, its voyage gets one more call, at the loop's first port, marked "discharge only". That call has the next turn's berth window, so a replacement may be in port at the same time. A canceled voyage has no such call.
 - A `skip`, a `delay` or a `hold` for a "discharge only" call that the voyage doesn't have is a mistake, reported with its line's number. That's judged on the whole plan, whatever the period and the order of its lines.
