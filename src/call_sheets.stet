@@ -189,5 +189,13 @@ fn remarks(plan: Plan, entry: Entry, format: Format) -> Text {
 fn lateness_remark(plan: Plan, entry: Entry) -> Text {
   late = "{units.hours_text(entry.call.lateness())} hours late"
   cause = entry.cause else return late
-  "{late} from {plan.services[cause.service].code} {cause.voyage} {plan.ports[cause.port].code}"
+  "{late} from {call_name(plan, cause)}"
+}
+
+// Names a call as a `delay` line has to, with its number only if its port isn't enough.
+fn call_name(plan: Plan, call: Call) -> Text {
+  service = plan.services[call.service]
+  name = "{service.code} {call.voyage} {plan.ports[call.port].code}"
+  is_repeated = service.rotation.count(stop => stop.port == call.port) > 1
+  if is_repeated or call.is_closing(plan) { "{name} call {call.number}" } else { name }
 }

@@ -81,6 +81,19 @@ test "a hold's remark comes after any lateness, and before \"discharge only\"" {
   )
 }
 
+test "a cause has its call's number if the loop has that port twice" {
+  again = "call JPNGO Sun 08:00 to Sun 20:00 then 200 nm at 12 kn\n"
+  name = each("JF 11 JPTYO", "JF 11 JPNGO call 2", "JF 11 JPUKB", "JF 11 JPNGO call 4")
+  expect rows("{shuttle}{feeder}{again}hold {name} by 24h", :ship(2), "01", "14")
+    .any(row => row.ends_with(" hours late from {name}"))
+}
+
+test "a cause has its call's number if it's a closing call" {
+  name = each("TP 1 JPTYO", "TP 1 JPTYO call 3")
+  expect rows("{shuttle}cancel TP 3\ndelay {name} by 336h", :ship(0), "01", "31")
+    .any(row => row.ends_with(" hours late from {name}"))
+}
+
 test "a hold of no time, or on a call that isn't made, changes nothing" {
   plan = shuttle + feeder + "delay JF 11 JPTYO by 400h\nskip JF 11 JPNGO\ncancel JF 12\n"
   hold = each("JF 11 JPUKB by 0h", "JF 11 JPNGO by 500h", "JF 12 JPTYO by 500h")

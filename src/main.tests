@@ -330,6 +330,13 @@ test "a feeder that's nine days late sails her voyages in turn" with scenarios {
   })
 }
 
+test "a remark says which of the feeder's two Busan calls made her late" with scenarios {
+  with_plan(example + "delay JPF 9 KRPUS call 1 by 96h", () => {
+    expect run_days(1, 31).exit_code == 0
+    expect remarks_of("HERON").has("9.2 90:46 hours late from JPF 9 KRPUS call 1")
+  })
+}
+
 test "a hold adds to a delay, and a delay that isn't overtaken is a new cause" with scenarios {
   plan = pacific.replace("Aurora max 22 kn", "Aurora max 22 kn recover 20 kn") + """
     delay TP 101 USLAX by 60h

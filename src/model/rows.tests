@@ -127,8 +127,7 @@ fn remarks(world: World, listing: Listing) -> Text {
 
   late = call.arrival - call.opens
   if listing.cause is some(cause) {
-    voyage = numbers(world, cause)[..2].join(" ")
-    notes.push("{hours_text(late)} hours late from {voyage} {cause.place.code()}")
+    notes.push("{hours_text(late)} hours late from {cause_name(world, cause)}")
   } else if late > 0 {
     notes.push("{hours_text(late)} hours late")
   }
@@ -136,6 +135,18 @@ fn remarks(world: World, listing: Listing) -> Text {
   if call.hold > 0 { notes.push("held {hours_text(call.hold)} hours") }
   if call.number > own.legs.size { notes.push("discharge only") }
   notes.join("; ")
+}
+
+// The number is needed if another of the loop's calls is at the same port.
+fn cause_name(world: World, cause: Berthing) -> Text {
+  name = "{numbers(world, cause)[..2].join(" ")} {cause.place.code()}"
+  for index, leg in world.loops[cause.service].legs {
+    if leg.place == cause.place and index + 1 != cause.number {
+      return "{name} call {cause.number}"
+    }
+  }
+
+  name
 }
 
 pub fn hours_text(minutes: Int) -> Text { "{minutes / hour}:{(minutes % hour).zero_pad(2)}" }
