@@ -138,3 +138,57 @@ fn first_reaches(clock: Zone, minutes: Int) -> Moment {
     since = change
   }
 }
+
+pub spec fn is_on_hour(clock: Zone, at: Moment) -> Bool {
+  (at.micros() + clock.offset_at(at).seconds * 1_000_000) % 3_600_000_000 == 0
+}
+
+// Whether `hour` is the first whole hour that the clock shows from `at` on.
+pub spec fn is_next_hour(clock: Zone, at: Moment, hour: Moment) -> Bool {
+  at <= hour and is_on_hour(clock, hour) and every other: Moment {
+    if at <= other < hour { not is_on_hour(clock, other) }
+  }
+}
+
+// Whether `hour` is the whole hour that's nearest to `at`, or the later of two that are as near.
+pub spec fn is_nearest_hour(clock: Zone, at: Moment, hour: Moment) -> Bool {
+  gap = (hour.micros() - at.micros()).abs()
+  is_on_hour(clock, hour) and every other: Moment {
+    other_gap = (other.micros() - at.micros()).abs()
+    if is_on_hour(clock, other) { gap < other_gap or (gap == other_gap and other <= hour) }
+  }
+}
+
+// Returns the first moment from `at` on at which the clock shows a whole hour.
+pub fn next_hour(clock: Zone, at: Moment) -> Moment {
+  claim if succeeds { is_next_hour(clock, at, result) }
+
+  // Each pass tries one stretch of time in which the clocks don't change.
+  var since = at
+  loop {
+    invariant at <= since and every other: Moment {
+      if at <= other < since { not is_on_hour(clock, other) }
+    }
+
+    if since.ms() > time.max_millis { fail PastCalendar {} }
+    shown = since.micros() + clock.offset_at(since).seconds * 1_000_000
+    hour = since + (-shown).floor_mod(1h.micros()) * 1us
+    change = clock.next_change(since) else return hour
+    if hour < change { return hour }
+    since = change
+  }
+}
+
+// Half past goes up. Some clocks change by half an hour, or at a quarter to, so their whole hours
+// aren't always an hour apart.
+pub fn nearest_hour(clock: Zone, at: Moment) -> Moment {
+  claim if succeeds { is_nearest_hour(clock, at, result) }
+
+  // Each pass looks for an hour before `at` that's nearer still.
+  var nearest = next_hour(clock, at)
+  loop {
+    nearer = next_hour(clock, at - ((nearest - at).abs() - 1us))
+    if nearer >= at { return nearest }
+    nearest = nearer
+  }
+}
