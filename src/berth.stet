@@ -143,25 +143,26 @@ pub spec fn is_on_hour(clock: Zone, at: Moment) -> Bool {
   (at.micros() + clock.offset_at(at).seconds * 1_000_000) % 3_600_000_000 == 0
 }
 
-// Whether `hour` is the first whole hour that the clock shows from `at` on.
-pub spec fn is_next_hour(clock: Zone, at: Moment, hour: Moment) -> Bool {
-  at <= hour and is_on_hour(clock, hour) and every other: Moment {
-    if at <= other < hour { not is_on_hour(clock, other) }
+// Whether `hour` is the first whole hour that the clock shows from this time on.
+pub spec fn is_next_hour(clock: Zone, micros: Int, hour: Moment) -> Bool {
+  micros <= hour.micros() and is_on_hour(clock, hour) and every other: Moment {
+    if micros <= other.micros() < hour.micros() { not is_on_hour(clock, other) }
   }
 }
 
-// Whether `hour` is the whole hour that's nearest to `at`, or the later of two that are as near.
-pub spec fn is_nearest_hour(clock: Zone, at: Moment, hour: Moment) -> Bool {
-  gap = (hour.micros() - at.micros()).abs()
+// Whether `hour` is the whole hour that's nearest to this time, or the later of two that are as
+// near.
+pub spec fn is_nearest_hour(clock: Zone, micros: Int, hour: Moment) -> Bool {
+  gap = (hour.micros() - micros).abs()
   is_on_hour(clock, hour) and every other: Moment {
-    other_gap = (other.micros() - at.micros()).abs()
+    other_gap = (other.micros() - micros).abs()
     if is_on_hour(clock, other) { gap < other_gap or (gap == other_gap and other <= hour) }
   }
 }
 
 // Returns the first moment from `at` on at which the clock shows a whole hour.
 pub fn next_hour(clock: Zone, at: Moment) -> Moment {
-  claim if succeeds { is_next_hour(clock, at, result) }
+  claim if succeeds { is_next_hour(clock, at.micros(), result) }
 
   // Each pass tries one stretch of time in which the clocks don't change.
   var since = at
@@ -182,7 +183,7 @@ pub fn next_hour(clock: Zone, at: Moment) -> Moment {
 // Half past goes up. Some clocks change by half an hour, or at a quarter to, so their whole hours
 // aren't always an hour apart.
 pub fn nearest_hour(clock: Zone, at: Moment) -> Moment {
-  claim if succeeds { is_nearest_hour(clock, at, result) }
+  claim if succeeds { is_nearest_hour(clock, at.micros(), result) }
 
   // Each pass looks for an hour before `at` that's nearer still.
   var nearest = next_hour(clock, at)

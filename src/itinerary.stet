@@ -1,7 +1,8 @@
 // The calls that one ship really makes. It's impossible to build one that the ship couldn't sail.
 import time
+import zone { Zone }
 import ./berth
-import ./plan { Plan, Ship, ShipId }
+import ./plan { Plan, Port, Ship, ShipId }
 import ./units { Speed }
 import ./voyages { Call }
 
@@ -23,6 +24,7 @@ pub type Itinerary {
   pub readonly ship: ShipId,
   pub readonly top_speed: Speed,
   pub readonly recovery_speed: Speed,
+  pub readonly ports: ProofOnly<List<Port>>,  // Those that its calls' ids refer to.
   pub readonly visits: List<Visit> = [],
 }
   claim @recovery_speed <= @top_speed
@@ -44,7 +46,13 @@ pub type Itinerary {
   claim every visit in @visits { visit.call.is_only_put_off() }
   claim if @visits.first() is some(first) { not first.call.is_past_due() }
   claim every i in 1..@visits.size {
-    arrives_by_rules(@visits[i - 1].call, @visits[i], @recovery_speed)
+    @ports.get(Int(@visits[i].call.port)) is some(port)
+      and arrives_by_rules(@visits[i - 1].call, @visits[i], port, @recovery_speed, @top_speed)
+  }
+
+  // At an hourly port, every carried call arrives on a whole hour of that port's clock.
+  claim every visit in @visits {
+    @ports.get(Int(visit.call.port)) is some(port) and can_be_booked(visit.call, port)
   }
 
   claim every i in 0..@visits.size { has_right_cause(@visits, i) }
@@ -78,14 +86,20 @@ pub spec fn Itinerary.carries(self, from: Int, to: Int) -> Bool {
 // Why a ship can't get from `previous` to its next call.
 pub type Conflict = overlap(previous: Call) | too_slow(previous: Call)
 
-pub fn Itinerary.new(id: ShipId, ship: Ship) -> Itinerary {
-  Itinerary { ship: id, top_speed: ship.top_speed, recovery_speed: ship.recovery_speed }
+pub fn Itinerary.new(id: ShipId, ship: Ship, ports: [Port]) -> Itinerary {
+  Itinerary {
+    ship: id,
+    top_speed: ship.top_speed,
+    recovery_speed: ship.recovery_speed,
+    ports: proof_only(ports),
+  }
 }
 
 // Adds a visit whose call has the times that it's due, and puts those off if the ship is late.
-pub fn Itinerary.add(edit self, take visit: Visit) {
+pub fn Itinerary.add(edit self, take visit: Visit, port: Port) {
   require visit.call.ship == @ship, visit.call.status is :made
   proved require visit.call == visit.call.as_due(), visit.cause is none
+  proved require @ports.get(Int(visit.call.port)) is some(own) and identical(own, port)
 
   // A visit is refused only if the ship couldn't make it even by leaving at her window's end.
   claim (fails Conflict)
@@ -103,7 +117,14 @@ pub fn Itinerary.add(edit self, take visit: Visit) {
     allowed = visit.call.arrival - last.call.window.departure
     if allowed <= 0s { fail Conflict.overlap(last.call) }
     if not units.can_sail(visit.miles, @top_speed, allowed) { fail Conflict.too_slow(last.call) }
-    visit.call = visit.call.later_by(knock_on(last.call, visit, @recovery_speed))
+
+    due = visit.call.arrival
+    var arrival = due + knock_on(last.call, visit, @recovery_speed)
+    if port.is_hourly and arrival > due {
+      arrival = round_arrival(last.call, visit, arrival, port.clock, @top_speed)
+    }
+
+    visit.call = visit.call.later_by(arrival - due)
     if visit.call.is_carried() {
       only_passed_on = last.call.is_carried() and last.call.hold == 0s
       visit.cause = if only_passed_on { last.cause } else { @visits.size - 1 }
@@ -113,15 +134,26 @@ pub fn Itinerary.add(edit self, take visit: Visit) {
   // Enough holds could take a ship to where times can't be added exactly.
   if visit.call.departure.ms() > time.max_millis { fail berth.PastCalendar {} }
   if @visits.last() is some(last) {
-    proof stays_in_reach(last.call, visit, @recovery_speed, @top_speed)
+    proof stays_in_reach(last.call, visit, port, @recovery_speed, @top_speed)
   }
 
   @visits.push(visit)
 }
 
-// Returns how far past due a ship arrives. That's never more than she left late.
+// Returns how far past due a ship arrives, before any rounding. That's never more than she left
+// late.
 fn knock_on(from: Call, to: Visit, speed: Speed) -> Duration {
   gets_there = from.departure + units.passage_time(to.miles, speed)
   left_late = from.departure - from.window.departure
   max(min(gets_there - to.call.arrival, left_late), 0s)
+}
+
+// Moves a carried call's arrival to the nearest hour, or to when it's due if that's later. Going
+// back may take more speed than the ship has, or put her in two places. Then she takes the next
+// hour.
+fn round_arrival(from: Call, to: Visit, arrival: Moment, clock: Zone, top_speed: Speed) -> Moment {
+  rounded = max(berth.nearest_hour(clock, arrival), to.call.due())
+  at_sea = rounded - from.departure
+  if at_sea > 0s and units.can_sail(to.miles, top_speed, at_sea) { return rounded }
+  berth.next_hour(clock, arrival)
 }

@@ -3,6 +3,7 @@ import tzdata
 import ./berth { Window }
 import ./line as lines { Line }
 import ./plan { Exceptions, Mistake, Plan, Port, PortId, Service, ServiceId, Ship, ShipId, Stop }
+import ./units { Hours }
 
 // The words that begin a line, outside a service.
 type Statement = port | ship | service | distance | skip | cancel | replace | delay | hold
@@ -44,7 +45,7 @@ fn check_closing_call(plan: Plan, call: NamedCall, line: Line) {
   }
 }
 
-// port SGSIN "Singapore" Asia/Singapore cutoff 24h hub 18h
+// port SGSIN "Singapore" Asia/Singapore cutoff 24h hub 18h hourly
 fn read_port(plan: Plan, edit line: Line) -> Port {
   code = line.code()
   if find_port(plan, code) is not none { fail line.mistake("there's already a port {code}") }
@@ -52,7 +53,8 @@ fn read_port(plan: Plan, edit line: Line) -> Port {
   clock = line.value("a time zone, such as Asia/Shanghai", word => tzdata.load(word))
   line.keyword("cutoff")
   cutoff = line.hours()
-  Port { code, name, clock, cutoff, handling: if line.accept("hub") { line.hours() } else { none } }
+  handling: Hours? = if line.accept("hub") { line.hours() } else { none }
+  Port { code, name, clock, cutoff, handling, is_hourly: line.accept("hourly") }
 }
 
 // ship AURORA "Pacific Aurora" max 22 kn recover 20 kn

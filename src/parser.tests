@@ -36,6 +36,18 @@ test "a word that doesn't belong is named, with its line" {
   expect complaint("call USLAX", "cal USLAX").starts_with("8: expected one of ships, call, port")
 }
 
+test "a port's line may end with \"hourly\"" {
+  expect parse(shuttle.replace("hub 12h", "hub 12h hourly")).ports.map(port => port.is_hourly)
+    == [true, false]
+  expect parse(shuttle.replace("48h", "48h hourly # Pier 400")).ports.map(port => port.is_hourly)
+    == [false, true]
+  expect complaint("hub 12h", "hourly hub 12h")
+    == `1: expected the end of the line, but found "hub"`
+  expect complaint("hub 12h", "hub hourly").starts_with("1: expected up to 9999 hours")
+  expect complaint("48h", "48h hourly hourly")
+    == `2: expected the end of the line, but found "hourly"`
+}
+
 test "a recovery speed is at most the ship's top speed" {
   expect complaint("Boreas max 36 kn", "Boreas max 36 kn recover 36 kn") == "accepted"
   expect complaint("Boreas max 36 kn", "Boreas max 36 kn recover 36.1 kn")

@@ -36,6 +36,7 @@ pub data Port {
   clock: Zone,
   cutoff: Hours,     // How long before its ship arrives cargo has to be at the terminal.
   handling: Hours?,  // The least time in which cargo can change ships. Only a hub has one.
+  is_hourly: Bool,   // Whether a carried call has to arrive on a whole hour.
 }
 
 pub data Ship {

@@ -46,6 +46,11 @@ pub fn build(plan: Plan, horizon: Moment) -> Schedule {
     }
   }
 
+  // The plan says which ports are hourly, and what their clocks are.
+  claim if succeeds {
+    every route in result.itineraries { identical(route.ports, plan.ports) }
+  }
+
   end = clean_break(plan, horizon)
   var by_ship = List.filled(plan.ships.size, List<Voyage>()), dropped = List<Call>()
   var unreached = List<(ServiceId, Int)>()
@@ -169,7 +174,9 @@ fn follow(plan: Plan, ship: ShipId, track: [Call]) -> Itinerary {
     result.ship == ship and result.has_speeds_of(plan.ships[ship])
   }
 
-  var route = Itinerary(ship, plan.ships[ship]), last_made: Int? = none
+  claim if succeeds { identical(result.ports, plan.ports) }
+
+  var route = Itinerary(ship, plan.ships[ship], plan.ports), last_made: Int? = none
   for index, call in track {
     invariant route.is_planned(plan) and has_planned_legs(plan, route)
     invariant match last_made {
@@ -192,7 +199,7 @@ fn follow(plan: Plan, ship: ShipId, track: [Call]) -> Itinerary {
       Visit { call, miles: 0, has_cargo: false, passed: proof_only(track[..index]) }
     }
 
-    route.add(visit) catch failure {
+    route.add(visit, plan.ports[call.port]) catch failure {
       fail match failure {
         Conflict(:overlap(previous)) => two_places(plan, previous, call)
         Conflict(:too_slow(previous)) =>

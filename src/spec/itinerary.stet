@@ -8,12 +8,36 @@ spec fn in_reach(leaves: Moment, to: Visit, speed: Speed) -> Bool {
 
 // A ship that leaves after her window's end arrives when she gets there, or when the call is due if
 // that's later, but no further past due than she left late.
-spec fn arrives_by_rules(from: Call, to: Visit, speed: Speed) -> Bool {
-  due = to.call.window.arrival.micros() + to.call.delay.micros()
+spec fn unrounded_arrival(from: Call, to: Visit, speed: Speed) -> Int {
+  due = due_micros(to.call)
   left_late = from.departure.micros() - from.window.departure.micros()
   gets_there = from.departure.micros() + units.passage_micros(to.miles, speed)
-  to.call.arrival.micros()
-    == if left_late > 0 { min(max(gets_there, due), due + left_late) } else { due }
+  if left_late > 0 { min(max(gets_there, due), due + left_late) } else { due }
+}
+
+// At an hourly port, an arrival that's past due moves to the nearest hour, or to when it's due if
+// that hour isn't later. If she couldn't be there by then at her top speed, it moves to the next
+// hour.
+spec fn arrives_by_rules(from: Call, to: Visit, port: Port, recovery: Speed, top: Speed) -> Bool {
+  due = due_micros(to.call)
+  unrounded = unrounded_arrival(from, to, recovery)
+  if not port.is_hourly or unrounded == due { return to.call.arrival.micros() == unrounded }
+  any hour: Moment {
+    rounded = if hour.micros() > due { hour.micros() } else { due }
+    at_sea = rounded - from.departure.micros()
+    berth.is_nearest_hour(port.clock, unrounded, hour)
+      and if at_sea > 0 and units.covers(at_sea, top, to.miles) {
+        to.call.arrival.micros() == rounded
+      } else {
+        berth.is_next_hour(port.clock, unrounded, to.call.arrival)
+      }
+  }
+}
+
+spec fn due_micros(call: Call) -> Int { call.window.arrival.micros() + call.delay.micros() }
+
+spec fn can_be_booked(call: Call, port: Port) -> Bool {
+  not (port.is_hourly and call.is_past_due()) or berth.is_on_hour(port.clock, call.arrival)
 }
 
 // Only a carried call has a cause, which is the latest earlier one that could be.
@@ -31,12 +55,12 @@ spec fn could_be_cause(call: Call) -> Bool {
 }
 
 // If a leg can be sailed from its window's end, no lateness makes it need more than the top speed.
-proof fn stays_in_reach(from: Call, to: Visit, recovery: Speed, top: Speed) {
-  require recovery <= top, arrives_by_rules(from, to, recovery)
+proof fn stays_in_reach(from: Call, to: Visit, port: Port, recovery: Speed, top: Speed) {
+  require recovery <= top, arrives_by_rules(from, to, port, recovery, top)
   require units.covers(allowed_micros(from, to.call), top, to.miles)
   claim units.covers(to.call.arrival.micros() - from.departure.micros(), top, to.miles)
 }
 
 spec fn allowed_micros(from: Call, to: Call) -> Int {
-  to.window.arrival.micros() + to.delay.micros() - from.window.departure.micros()
+  due_micros(to) - from.window.departure.micros()
 }
