@@ -403,8 +403,10 @@ fn numbers_of(call: Call) -> (Int, Int, Int) { (Int(call.service), call.voyage, 
 test "a delay or a hold never refuses a plan, and only puts off its own ship" (
   changes: List<(Loop, Turn, Change)>,
   recovery: units.Speed,
+  is_hourly: Bool,
 ) {
   var text = two_loops.replace("max 99 kn", "max 99.9 kn recover {recovery} kn")
+  if is_hourly { text = text.replace("cutoff 24h", "cutoff 24h hourly") }
   var before = march(text)
   for (service, turn, change) in changes {
     longer = text + exception_line(service, turn, change)
@@ -415,5 +417,16 @@ test "a delay or a hold never refuses a plan, and only puts off its own ship" (
 
     before = march(longer) catch _ { continue }
     text = longer
+  }
+}
+
+test "a hold that's a minute longer brings no call forward at an hourly port" {
+  plan = hourly_nagoya.replace("max 15 kn", "max {each("15", "15.2", "20")} kn recover 15 kn")
+    + each("", "delay JF 12 JPNGO by 0h10m\n", "delay JF 12 JPNGO by 0h45m\n")
+  var before = march(plan)
+  for minutes in 10 * 60..13 * 60 {
+    after = march("{plan}hold JF 12 JPTYO by {minutes / 60}h{minutes % 60}m")
+    check_knock_on(before, after, (1, 12, 1))
+    before = after
   }
 }

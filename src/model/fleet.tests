@@ -23,7 +23,13 @@ pub fn Berthing.due(self) -> Int { @opens + @delay }
 pub type Fate = made | skipped | canceled
 
 // A call that's made, and how its ship gets there. `miles` is none if the plan doesn't say.
-pub data Arrival { call: Berthing, miles: Int?, is_laden: Bool, is_added_up: Bool = false }
+pub data Arrival {
+  call: Berthing,
+  miles: Int?,
+  is_laden: Bool,
+  is_added_up: Bool = false,
+  rounded_by: Int = 0,
+}
 
 // Ships are checked on the voyages that begin by this time.
 pub fn horizon(world: World) -> Int {
@@ -138,6 +144,12 @@ pub fn arrivals(world: World, calls: [Berthing], ship: Str) -> List<Arrival> {
       if arrival.miles is some(miles) and previous.call.departure > previous.call.closes {
         speed = world.recovery_speeds.get(ship) else world.top_speeds[ship]
         arrival.call = after_late_start(previous.call, call, miles, speed)
+        if world.ports[call.place].is_hourly and arrival.call.arrival > call.due() {
+          booked = booked_time(previous.call, arrival.call, miles, world.top_speeds[ship])
+          arrival.rounded_by = booked - arrival.call.arrival
+          arrival.call.arrival += arrival.rounded_by
+          arrival.call.departure += arrival.rounded_by
+        }
       }
     }
 
@@ -159,6 +171,18 @@ fn after_late_start(from: Berthing, to: Berthing, miles: Int, speed: Int) -> Ber
   left_late = from.departure - from.closes
   if arrival - to.due() > left_late { arrival = to.due() + left_late }
   Berthing { ..to, arrival, departure: arrival + to.closes - to.opens + to.hold }
+}
+
+// Returns when a carried call arrives at an hourly port, by trying each minute.
+fn booked_time(from: Berthing, to: Berthing, miles: Int, top_speed: Int) -> Int {
+  var up = to.arrival, down = to.arrival
+  while not to.place.is_on_hour(up) { up += 1 }
+  while not to.place.is_on_hour(down) { down -= 1 }
+
+  var booked = if to.arrival - down < up - to.arrival { down } else { up }
+  if booked <= to.due() { booked = to.due() }
+  if booked <= from.departure or speed_for(miles, booked - from.departure) > top_speed { return up }
+  booked
 }
 
 fn loop_leg(world: World, from: Berthing, to: Berthing) -> Int? {

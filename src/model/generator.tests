@@ -1,6 +1,6 @@
 // Makes small random networks, most of which can only just be sailed.
 import random { Rng }
-import ./fleet { Berthing }
+import ./fleet { Arrival, Berthing }
 import ./places { Place, day, hour, week }
 import ./trips
 import ./world { Change, Leg, Loop, Terminal, World }
@@ -71,7 +71,20 @@ pub fn generate(seed: u32) -> World {
     }
   }
 
+  if dice.one_in(2) { add_hourly_ports(edit world, edit dice) }
   world
+}
+
+// Each loop also gets holds of under an hour, which rounding may undo.
+fn add_hourly_ports(edit world: World, edit dice: Dice) {
+  for place in world.ports.keys() { world.ports[place].is_hourly = not dice.one_in(3) }
+  for edit own in world.loops {
+    for turn in 0..dice.rng.below(3) {
+      edit change = own.changes.get_or_insert(turn, Change {})
+      stop = dice.rng.below(own.legs.size)
+      if not change.holds.has(stop) { change.holds[stop] = dice.rng.below(hour) }
+    }
+  }
 }
 
 fn add_distances(edit world: World, edit dice: Dice) {
@@ -211,6 +224,7 @@ fn features(world: World) -> List<Text> {
     for i in 1..made.size {
       (from, to) = (made[i - 1].call, made[i].call)
       if to.arrival > to.due() { found.append(carry_features(world, from, to)) }
+      if rounding_feature(made[i]) is some(name) { found.push(name) }
       if from.place != to.place and made[i].miles == fleet.distance(world, from.place, to.place) {
         found.push_unique(
           if from.service == to.service { "cuts across" } else { "changes service" }
@@ -246,6 +260,13 @@ fn carry_features(world: World, from: Berthing, to: Berthing) -> List<Text> {
   found
 }
 
+fn rounding_feature(made: Arrival) -> Str? {
+  if made.rounded_by == 0 { return none }
+  if made.rounded_by > hour / 2 { return "too slow for the nearest hour" }
+  if made.rounded_by > 0 { return "rounded up" }
+  if made.call.arrival == made.call.due() { "rounded back to due" } else { "rounded down" }
+}
+
 test "the networks are varied enough to be worth comparing" {
   set_time_limit(120s)
   seen = List.filled_by(100, seed => features(generate(u32(seed)))).flat_map(names => names)
@@ -268,6 +289,10 @@ test "the networks are varied enough to be worth comparing" {
     "over a week late",
     "gains at recovery speed",
     "only holds her ground",
+    "rounded up",
+    "rounded down",
+    "rounded back to due",
+    "too slow for the nearest hour",
   ] {
     expect seen.has(name)
   }

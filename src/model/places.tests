@@ -89,6 +89,8 @@ pub fn Place.utc(self, local: Int) -> Int {
   first
 }
 
+pub fn Place.is_on_hour(self, utc: Int) -> Bool { (utc + @offset(utc)) % hour == 0 }
+
 pub fn date_text(local: Int) -> Text { "{time.date(Moment.from_seconds(local * 60))}" }
 
 pub fn clock_text(local: Int) -> Text {

@@ -13,7 +13,7 @@ pub data World {
   max_transfers: Int,
 }
 
-pub data Terminal { cutoff: Int, handling: Int? }
+pub data Terminal { cutoff: Int, handling: Int?, is_hourly: Bool = false }
 
 // `changes` goes by weeks since the first voyage.
 pub data Loop {
@@ -55,6 +55,7 @@ pub fn World.plan(self) -> Text {
   for place, terminal in @ports {
     plan += "\nport {place.code()} {place.name} {place.zone} cutoff {length_text(terminal.cutoff)}"
     if terminal.handling is some(handling) { plan += " hub {length_text(handling)}" }
+    if terminal.is_hourly { plan += " hourly" }
   }
 
   for ship, speed in @top_speeds {
