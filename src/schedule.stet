@@ -218,7 +218,9 @@ fn follow(plan: Plan, ship: ShipId, track: [Call]) -> Itinerary {
 fn passage(plan: Plan, calls: [Call]) -> Visit {
   proved require calls.size >= 2, every call in calls { call.as_due() == call }
   claim if succeeds {
-    result.way_from(calls[0]) == calls and result.call == calls[calls.size - 1]
+    result.way_from(calls[0]) == calls
+      and result.call == calls[calls.size - 1]
+      and result.cause is none
   }
 
   claim if succeeds {
