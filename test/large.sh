@@ -1,7 +1,7 @@
 #!/bin/sh
 # Runs a network the size of the largest lines': 300 ports, 30 of them hubs, and 1,200 ships on
 # 150 loops of ten calls. It covers a month, or runs to the day that's given as an argument.
-# Then it's run again, with a three-day delay on every service.
+# Then it's run again, with a three-day delay on every service, and once more with hourly ports.
 set -eu
 
 awk 'function pick(n) { seed = seed * 16807 % 2147483647; return seed % n }
@@ -37,4 +37,9 @@ grep -q ' P29 ' sheets/connections/P0.txt
 cat delays >> plan
 "$PROGRAM" plan --from 2027-01-01 --to "${1:-2027-01-31}" --out sheets > out
 grep '^Lateness carries on to ' out
+
+sed '/^port /s/$/ hourly/' plan > hourly
+"$PROGRAM" hourly --from 2027-01-01 --to "${1:-2027-01-31}" --out sheets > out
+grep '^Lateness carries on to .*:00 hours' out
+test "$(grep -h ' late from ' sheets/ports/* | awk '{ print substr($3, 4) }' | sort -u)" = 00
 rm -r sheets
