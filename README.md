@@ -22,7 +22,7 @@ The exit code is 1 if the plan has a mistake or can't be sailed, and 2 for a wro
 ```
 port JPTYO Tokyo         Asia/Tokyo          cutoff 24h hub 12h
 port USLAX "Los Angeles" America/Los_Angeles cutoff 48h
-port USOAK Oakland       America/Los_Angeles cutoff 48h
+port USOAK Oakland       America/Los_Angeles cutoff 48h hourly
 
 ship A Aurora max 22 kn recover 20 kn
 ship B Boreas max 22 kn
@@ -46,7 +46,7 @@ distance USLAX JPTYO 4850 nm
 
 Declare each port, ship and service before a line uses it. Codes are capital letters, digits and `_`.
 
-- **port** gives a code, a name and an IANA time zone. Cargo is due `cutoff` before its ship arrives. Only a `hub` transfers cargo, and it needs that long from one ship's arrival to the next one's departure.
+- **port** gives a code, a name and an IANA time zone. Cargo is due `cutoff` before its ship arrives. Only a `hub` transfers cargo, and it needs that long from one ship's arrival to the next one's departure. End the line with `hourly`, after any `hub` and its time, if the port books a late ship in only on the hour.
 - **ship** gives a code, a name and a top speed. `recover` is how fast she sails when she's late. It's her top speed if it's left out, and can't be more.
 - **service** gives the date and number of a loop's first voyage. Another begins each week, and the `ships` take turns, so a loop needs a ship for each week that it takes.
 - **call** gives a weekly berth window in local time, and the leg to the next port. The last leg leads back to the first. The first voyage takes the first window that each leg's speed reaches, and the others keep its local times.
@@ -58,16 +58,22 @@ Time zone rules are built in, so rebuild with a current toolchain when a country
 
 ## When a ship is late
 
-A ship that leaves after her window's end sails at her recovery speed until she has made the time up, through her later voyages on any service. She sails faster only so as to lose no more ground. Other ships don't wait, and every sheet uses the new times. A leg is refused only if she couldn't be there when due even by leaving at her window's end.
+A ship that leaves after her window's end sails at her recovery speed until she has made the time up, through her later voyages on any service. She sails faster only so as to lose no more ground, or when an `hourly` port moves her arrival back. Other ships don't wait, and every sheet uses the new times. A leg is refused only if she couldn't be there when due even by leaving at her window's end.
 
 A call that's pushed past due is *carried*, and its remark names the cause. With the plan above, Aurora's remarks in Los Angeles and Oakland are:
 
     6:30 hours late; held 36:00 hours
     24:00 hours late from TP 101 USLAX
 
+The cause is named as a `delay` line must name it, so some have a call's number, as in `late from JPF 9 KRPUS call 1`.
+
 If the sheets list any carried calls, the command prints a second line:
 
     Lateness carries on to 1 call, by up to 24:00 hours.
+
+At an `hourly` port, a carried call's arrival moves to the nearest whole hour on that port's clock, and half past goes up. If that hour isn't after the call is due, she arrives when it's due, and the call isn't carried. But she never needs more than her top speed, so if she can't be there that soon, she takes the next hour. Her stay keeps its length. A call that isn't carried keeps its time to the minute.
+
+With a hold of `36h20m` above, Aurora would get to Oakland at 07:20, so she comes in at 07:00. If 20 kn were her top speed, she'd come in at 08:00.
 
 ## What's proved, and what's tested
 
@@ -77,23 +83,24 @@ Proved for every plan that's accepted:
 - **No call is lost or made up.** The schedule has each of the plan's calls, with its number, ship, port, berth window and any skip, cancellation, delay or hold. None is made twice. Those in the period, by their new times and their port's calendar, are handed to the sheets.
 - **Each call takes only its own skip, delay and hold.** That's what the plan has for its voyage and number, "discharge only" or not. Which call a line names is only tested.
 - **A call is just as late as the rules require.** A ship's first call, and any that isn't made, is when it's due. Each other arrival is exactly what the rules on lateness give from the call that she made before it, and never before it's due. Her stay keeps its length, plus any hold. A carried call's cause is her latest earlier call that was held, or was delayed and not carried.
+- **At an `hourly` port, every carried call arrives on a whole hour of that port's clock.** A late arrival there moves to the nearest hour, or to when it's due if that's later. It moves to the next hour instead only if she couldn't be there by then at her top speed.
 - **No ship is in two places at once, however late she is.** Of any two calls that the plan has her make, one ends before the other begins.
 - **No ship needs more than her top speed, however late she is.** The miles are the loop's leg, a `distance` line, or the way past the skipped ports. If the plan's own figures aren't too short, neither are these.
 - **A skipped or canceled call is never a sailing's origin, destination or transfer.** Each ride is between two of one ship's scheduled calls. Its cargo stays aboard, on one service, and never past a "discharge only" call.
 - **Every transfer is at a hub, and allows that hub's handling time.** A sailing also leaves its origin in the period, and keeps to `--max-transfers` and `--max-days`.
 - **Transit time is exact across the date line and clock changes.** A call's window begins and ends at the first real moments at which its port's clock reaches its berth times. On the first voyage, each later call takes the first window that its leg's speed reaches. Transit is the real time from departure to arrival.
 
-The rules on two places and top speed hold because every leg is checked on every run, from one window's end to when the next call is due, and a plan that fails is refused. It's proved that no lateness then breaks them, and that the check refuses a leg only if its miles, counted as above, can't be sailed in that time.
+The rules on two places and top speed hold because every leg is checked on every run, from one window's end to when the next call is due, and a plan that fails is refused. It's proved that no lateness or rounding then breaks them, and that the check refuses a leg only if its miles, counted as above, can't be sailed in that time.
 
 Only tested:
 - Reading the plan and the options, and refusing a line for a "discharge only" call that isn't there.
 - That a plan which can be sailed is accepted, the order in which a ship takes her voyages, and what a refusal says.
-- That adding a delay or a hold never gets a plan refused, reorders voyages or brings a call forward.
+- That adding a delay or a hold never gets a plan refused, reorders voyages or brings a call forward. The exception is at an `hourly` port, where a call's own delay can spare it the wait for the hour (NOTES.md).
 - That no sailing worth listing is missed or a beaten one listed, and so that no connection is left out for one whose cargo is due sooner.
 - That scheduling further would change nothing on the sheets.
 - That every ship and port gets its sheets, and what they print, including local times, transit hours, cargo deadlines, previous and next ports, remarks, and the line on lateness.
 - Replacing the folder, which is tried under simulated crashes, power cuts and two runs at once. Each run checks for other people's files once its sheets are made, so one that's added between that check and the swap is lost. For three months of the network below, that moment lasted 0.3 seconds.
 
-Besides examples, the command is run on random networks, and its refusal or every row of its CSV sheets is compared with a brute-force model, in src/model/, that shares no code with it. The networks have times to the minute, twelve zones, seven seasons, `distance` lines, ships that change service, delays, holds, recovery speeds, and their own periods and limits.
+Besides examples, the command is run on random networks, and its refusal or every row of its CSV sheets is compared with a brute-force model, in src/model/, that shares no code with it. The networks have times to the minute, twelve zones, seven seasons, `distance` lines, ships that change service, delays, holds, recovery speeds, hourly ports, and their own periods and limits.
 
 A year for 300 ports, 150 services and 1,200 ships (7.3 million sailings) took about a minute and 155 MB of memory, with or without a three-day delay on every service.
