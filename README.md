@@ -77,26 +77,30 @@ With a hold of `36h20m` above, Aurora would get to Oakland at 07:20, so she come
 
 ## What's proved, and what's tested
 
-The proofs begin with the plan as it was read, and end with the calls and sailings that are handed to the sheets. They cover the voyages that get scheduled, which is every one that begins up to at least `--max-days` after the period. They take the built-in time zone rules as right. src/spec/ defines most of their terms.
+The proofs begin with the plan as it was read, and end with the calls and sailings that are handed to the sheets. Reading the plan and printing the sheets are only tested. The proofs cover every voyage that begins by `--max-days` after the period, and take the built-in time zone rules as right. src/spec/ defines most of their terms.
+
+A call is *due* at its berth window plus its own delay, and is *carried* if earlier lateness pushes it past that.
 
 Proved for every plan that's accepted:
-- **No call is lost or made up.** The schedule has each of the plan's calls, with its number, ship, port, berth window and any skip, cancellation, delay or hold. None is made twice. Those in the period, by their new times and their port's calendar, are handed to the sheets.
-- **Each call takes only its own skip, delay and hold.** That's what the plan has for its voyage and number, "discharge only" or not. Which call a line names is only tested.
-- **A call is just as late as the rules require.** A ship's first call, and any that isn't made, is when it's due. Each other arrival is exactly what the rules on lateness give from the call that she made before it, and never before it's due. Her stay keeps its length, plus any hold. A carried call's cause is her latest earlier call that was held, or was delayed and not carried.
-- **At an `hourly` port, every carried call arrives on a whole hour of that port's clock.** A late arrival there moves to the nearest hour, or to when it's due if that's later. It moves to the next hour instead only if she couldn't be there by then at her top speed.
+- **No call is lost or made up.** The schedule has each of the plan's calls, with its number, ship, port and berth window, and none is made twice. The sheets are given those in the period, going by their new times and their port's calendar.
+- **Each call takes only its own skip, delay and hold,** and is canceled only with its voyage. That goes for a "discharge only" call too.
+- **A call is just as late as the rules require, and never earlier than it's due.** A ship's first call keeps its due time, as does a skipped or canceled one. Every other arrival follows from the call that she made before it, as "When a ship is late" describes. Her stay keeps its length, plus any hold. A carried call's cause is her latest earlier call that was held, or was delayed and not carried.
+- **At an `hourly` port, every carried call arrives on a whole hour of that port's clock.** An arrival that would be past due moves to the nearest hour, or to when it's due if that's later. If she can't be there that soon at her top speed, it moves to the next hour. A call that's late only by its own delay isn't rounded.
 - **No ship is in two places at once, however late she is.** Of any two calls that the plan has her make, one ends before the other begins.
-- **No ship needs more than her top speed, however late she is.** The miles are the loop's leg, a `distance` line, or the way past the skipped ports. If the plan's own figures aren't too short, neither are these.
-- **A skipped or canceled call is never a sailing's origin, destination or transfer.** Each ride is between two of one ship's scheduled calls. Its cargo stays aboard, on one service, and never past a "discharge only" call.
+- **No ship needs more than her top speed, however late she is.** The miles are the loop's leg, a `distance` line, or the way past the skipped ports. Two calls at one port are 0 miles apart, unless a leg joins them directly. If the plan's own figures aren't too short, neither are these.
+- **A skipped or canceled call is never a sailing's origin, destination or transfer.** Each line of a sailing runs between two calls that its ship makes. Between them the cargo stays aboard, on one service, and never past a "discharge only" call.
 - **Every transfer is at a hub, and allows that hub's handling time.** A sailing also leaves its origin in the period, and keeps to `--max-transfers` and `--max-days`.
-- **Transit time is exact across the date line and clock changes.** A call's window begins and ends at the first real moments at which its port's clock reaches its berth times. On the first voyage, each later call takes the first window that its leg's speed reaches. Transit is the real time from departure to arrival.
+- **Transit time is exact across the date line and clock changes.** It's the real time from departure to arrival. A berth time means the first moment at which its port's clock reaches it. On the first voyage, each later call takes the first window that its leg's speed reaches.
 
-The rules on two places and top speed hold because every leg is checked on every run, from one window's end to when the next call is due, and a plan that fails is refused. It's proved that no lateness or rounding then breaks them, and that the check refuses a leg only if its miles, counted as above, can't be sailed in that time.
+The rules on two places and top speed hold because every leg is checked on every run, and a plan that fails is refused. The check allows a leg the time from one window's end until the next call is due. It's proved that the check fails only if that's too short for the leg's miles, and that no lateness or rounding then breaks either rule.
+
+It isn't proved that a plan which could be sailed is accepted, or that the tables offer every sailing. Both can fail when a ship works another loop between two of her turns: the plan may be refused, or her homeward leg left out of the tables with no warning. REVIEWS.md has the cases.
 
 Only tested:
-- Reading the plan and the options, and refusing a line for a "discharge only" call that isn't there.
-- That a plan which can be sailed is accepted, the order in which a ship takes her voyages, and what a refusal says.
-- That adding a delay or a hold never gets a plan refused, reorders voyages or brings a call forward. The exception is at an `hourly` port, where a call's own delay can spare it the wait for the hour (NOTES.md).
-- That no sailing worth listing is missed or a beaten one listed, and so that no connection is left out for one whose cargo is due sooner.
+- Reading the plan and the options, including which call a line names, and refusing a line for a "discharge only" call that isn't there.
+- Which plans are accepted, the order in which a ship takes her voyages, and what a refusal says.
+- That adding a delay or a hold never gets a plan refused, changes the order in which a ship sails her voyages or brings a call forward. The exception is at an `hourly` port, where a call's own delay can spare it the wait for the hour (NOTES.md).
+- Which sailings are listed, and so that no connection is left out for one whose cargo is due sooner.
 - That scheduling further would change nothing on the sheets.
 - That every ship and port gets its sheets, and what they print, including local times, transit hours, cargo deadlines, previous and next ports, remarks, and the line on lateness.
 - Replacing the folder, which is tried under simulated crashes, power cuts and two runs at once. Each run checks for other people's files once its sheets are made, so one that's added between that check and the swap is lost. For three months of the network below, that moment lasted 0.3 seconds.
