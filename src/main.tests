@@ -572,6 +572,61 @@ test "cargo deadlines are compared to the minute, and a tie is listed once" with
   })
 }
 
+// Heron sails North from Monday, and South from Thursday.
+const north_and_south: Str = """
+  port HUB Hub UTC cutoff 12h hub 6h
+  port NOR North UTC cutoff 12h
+  port SOU South UTC cutoff 12h
+  ship H Heron max 18 kn
+  ship K Kite max 18 kn
+  service N North starts 2027-03-01 voyage 1
+    ships H
+    call HUB Mon 08:00 to Mon 18:00 then 200 nm at 14 kn
+    call NOR Tue 10:00 to Tue 20:00 then 200 nm at 14 kn
+  service S South starts 2027-03-04 voyage 1
+    ships H
+    call HUB Thu 08:00 to Thu 18:00 then 200 nm at 14 kn
+    call SOU Fri 10:00 to Fri 20:00 then 200 nm at 14 kn
+
+  """
+
+// South is Kite's, but for one voyage.
+const loan: Text = north_and_south.replace("ships H\n  call HUB Thu", "ships K\n  call HUB Thu")
+  + "replace S 2 with H\n"
+
+// Lists each line of a port's sailings, as its number, ports, days of March and service.
+fn sailings_from(origin: Str) -> List<Text> {
+  rows_of("connections/{origin}")
+    .map(row => "{row[0]}: {row[4]} {row[5][8..16]} {row[6]} {row[7][8..16]} {row[8]}")
+}
+
+test "a ship on two loops brings each one's cargo home" with scenarios {
+  distances = each("", "distance NOR HUB 200 nm\ndistance SOU HUB 200 nm")
+  with_plan(north_and_south + distances, () => {
+    expect run_days(1, 14) == CommandResult {
+      stdout: "Wrote 8 calls (0 skipped or canceled) and 12 port-to-port sailings.\n",
+    }
+
+    expect run_days(2, 2).exit_code == 0
+    expect last_row("ports/NOR").ends_with("Heron,N,1,2,HUB,HUB,2027-03-01T22:00+00:00,")
+    expect sailings_from("NOR") == [
+      "1: NOR 02T20:00 HUB 04T08:00 N",
+      "2: NOR 02T20:00 HUB 04T08:00 N",
+      "2: HUB 04T18:00 SOU 05T10:00 S",
+    ]
+  })
+}
+
+test "a lent ship that's home before her skipped closing call brings cargo" with scenarios {
+  with_plan(loan + "skip S 2 HUB call 3", () => {
+    expect run_days(8, 14) == CommandResult {
+      stdout: "Wrote 5 calls (0 skipped or canceled) and 6 port-to-port sailings.\n",
+    }
+
+    expect sailings_from("SOU")[0] == "1: SOU 12T20:00 HUB 15T08:00 S"
+  })
+}
+
 test "a wrong command line exits with 2" with scenarios {
   with_plan(shuttle, () => {
     for dates in [
