@@ -78,9 +78,12 @@ pub spec fn Itinerary.is_planned(self, plan: Plan) -> Bool {
   every visit in @visits { visit.call.follows(plan) }
 }
 
-// Whether cargo stays aboard from one of the visits to a later one.
+// Whether cargo stays aboard from one of the visits to a later one. It comes off at the first call
+// of another service.
 pub spec fn Itinerary.carries(self, from: Int, to: Int) -> Bool {
-  0 <= from < to < @visits.size and every i in from + 1..=to { @visits[i].has_cargo }
+  0 <= from < to < @visits.size and every i in from + 1..=to {
+    @visits[i].has_cargo and @visits[i - 1].call.service == @visits[from].call.service
+  }
 }
 
 // Why a ship can't get from `previous` to its next call.

@@ -745,8 +745,7 @@ fn check_tables(world: World, calls: [Berthing]) {
   }
 }
 
-fn compare_with_model(seed: u32) {
-  world = generator.generate(seed)
+fn compare_with_model(world: World) {
   with_plan(world.plan(), () => {
     outcome = run_command("plan {world.options()} --out sheets --format csv")
     if fleet.complaint(world) is some(complaint) {
@@ -785,5 +784,10 @@ fn expected_notes(world: World, calls: [Berthing]) -> Text {
 
 test "every sheet of a random network matches the model" (seed: u32) with scenarios {
   set_time_limit(120s)
-  compare_with_model(seed)
+  compare_with_model(generator.generate(seed))
+}
+
+test "every sheet matches the model when ships work several loops" (seed: u32) with scenarios {
+  set_time_limit(120s)
+  compare_with_model(generator.generate_shared(seed))
 }

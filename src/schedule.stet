@@ -224,7 +224,7 @@ fn passage(plan: Plan, calls: [Call]) -> Visit {
   }
 
   claim if succeeds {
-    result.miles == planned_miles(plan, calls) and result.has_cargo == is_on_loop(plan, calls)
+    result.miles == planned_miles(plan, calls) and result.has_cargo == is_laden(plan, calls)
   }
 
   // A distance is asked for only if the plan has no way to tell it.

@@ -120,27 +120,16 @@ fn track(calls: [Berthing], ship: Str) -> List<Berthing> {
 }
 
 pub fn arrivals(world: World, calls: [Berthing], ship: Str) -> List<Arrival> {
-  var made = List<Arrival>(), legs = List<Int?>(), stretches = List<Int?>()
-  route = track(calls, ship)
-  for index, call in route {
-    if index > 0 {
-      leg = loop_leg(world, route[index - 1], call)
-      legs.push(leg)
-      stretches.push(leg else distance(world, route[index - 1].place, call.place))
+  var made = List<Arrival>(), skipped = List<Berthing>()
+  for call in track(calls, ship) {
+    if call.fate is :skipped {
+      skipped.push(call)
+      continue
     }
 
-    if call.fate is not :made { continue }
     var arrival = Arrival { call, miles: none, is_laden: false }
     if made.last() is some(previous) {
-      arrival.is_laden = not legs.has(none)
-      arrival.is_added_up =
-        legs.size > 1 and distance(world, previous.call.place, call.place) is none
-
-      // Each of these overrides the one before.
-      if not stretches.has(none) { arrival.miles = stretches.filter_map(miles => miles).sum() }
-      if distance(world, previous.call.place, call.place) is some(direct) { arrival.miles = direct }
-      if legs is [some(only)] { arrival.miles = only }
-
+      arrival = passage(world, previous.call, skipped, call)
       if arrival.miles is some(miles) and previous.call.departure > previous.call.closes {
         speed = world.recovery_speeds.get(ship) else world.top_speeds[ship]
         arrival.call = after_late_start(previous.call, call, miles, speed)
@@ -154,11 +143,53 @@ pub fn arrivals(world: World, calls: [Berthing], ship: Str) -> List<Arrival> {
     }
 
     made.push(arrival)
-    legs.clear()
-    stretches.clear()
+    skipped.clear()
   }
 
   made
+}
+
+fn passage(world: World, from: Berthing, skipped: [Berthing], to: Berthing) -> Arrival {
+  way = [from] + skipped + [to]
+  var legs = List<Int?>(), stretches = List<Int?>()
+  for i in 1..way.size {
+    leg = loop_leg(world, way[i - 1], way[i])
+    legs.push(leg)
+    stretches.push(leg else straight(world, way[i - 1], way[i]))
+  }
+
+  // Each of these overrides the one before.
+  var miles: Int? = none
+  if not stretches.has(none) { miles = stretches.filter_map(stretch => stretch).sum() }
+  if straight(world, from, to) is some(direct) { miles = direct }
+  if legs is [some(only)] { miles = only }
+
+  var brings_home = joins_at_home(world, from, to) and not is_closing(world, from)
+  for call in skipped {
+    if is_closing(world, call) and call.opens <= to.opens { brings_home = false }
+  }
+
+  Arrival {
+    call: to,
+    miles,
+    is_laden: brings_home or not legs.has(none),
+    is_added_up: legs.size > 1 and straight(world, from, to) is none,
+  }
+}
+
+pub fn is_closing(world: World, call: Berthing) -> Bool {
+  call.number > world.loops[call.service].legs.size
+}
+
+pub fn joins_at_home(world: World, from: Berthing, to: Berthing) -> Bool {
+  from.service != to.service and to.place == world.loops[from.service].legs[0].place
+}
+
+fn straight(world: World, from: Berthing, to: Berthing) -> Int? {
+  if distance(world, from.place, to.place) is some(miles) { return miles }
+  legs = world.loops[from.service].legs
+  if from.number != legs.size or not joins_at_home(world, from, to) { return none }
+  legs[legs.size - 1].miles
 }
 
 // Returns the call as a ship makes it when she has left the one before late.

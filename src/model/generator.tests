@@ -21,13 +21,7 @@ pub fn generate(seed: u32) -> World {
   if dice.one_in(3) { dice.long_stay = 6 * day }
   dice.grain = dice.pick([1, 15, 6 * hour, 6 * hour])
   monday = dice.pick(places.seasons)
-  first_day = monday + day * (dice.rng.below(18) - 3)
-  var world = World {
-    first_day,
-    last_day: first_day + day * dice.rng.below(24),
-    max_days: dice.pick([1, 7, 14, 21, 21, 21, 28, 35]),
-    max_transfers: dice.pick([0, 1, 2, 2, 2, 3, 9]),
-  }
+  var world = empty_world(monday, edit dice)
 
   // In a chain, each loop has just two neighboring hubs, so cargo needs several transfers.
   is_chain = dice.one_in(4)
@@ -46,6 +40,66 @@ pub fn generate(seed: u32) -> World {
     add_loop(edit world, service, served, monday, edit dice)
   }
 
+  with_exceptions(world, edit dice)
+}
+
+// Makes three short loops, each in its own part of the week, so that one ship can work several.
+pub fn generate_shared(seed: u32) -> World {
+  var dice = Dice { rng: random.new(seed), grain: 1, long_stay: 0 }
+  dice.grain = dice.pick([1, hour])
+  monday = dice.pick(places.seasons)
+  var world = empty_world(monday, edit dice)
+  ports = Place.all[..4]
+  for place in ports {
+    handling: Int? = if dice.one_in(4) { none } else { dice.time_below(12 * hour) }
+    world.ports[place] = Terminal { cutoff: dice.time_below(day), handling }
+  }
+
+  // Loops that all start at one port need no distances.
+  has_one_home = dice.one_in(2)
+  if not has_one_home { add_distances(edit world, edit dice) }
+
+  var ships: List<Text> = ["A", "B", "C"]
+  for ship in ships { world.top_speeds[ship] = fastest }
+  for service in 0..3 {
+    var legs = List<Leg>()
+    for stop in 0..2 + dice.rng.below(2) {
+      place = if stop == 0 and (has_one_home or dice.one_in(2)) {
+        ports[0]
+      } else {
+        dice.pick(ports)
+      }
+
+      legs.push(Leg {
+        place,
+        berths: monday + (service * 3 + stop) * 18 * hour + place.winter,
+        stays: dice.grain + dice.time_below(8 * hour),
+        miles: 50 + dice.rng.below(100),
+        speed: 200,
+      })
+    }
+
+    dice.rng.shuffle(edit ships)
+    var own = Loop { first_voyage: 1, roster: copy ships[..dice.pick([1, 1, 2])], legs }
+    own.changes[dice.rng.below(4)] = Change { skipped: Set.of([dice.rng.below(legs.size)]) }
+    world.loops.push(own)
+  }
+
+  with_exceptions(world, edit dice)
+}
+
+fn empty_world(monday: Int, edit dice: Dice) -> World {
+  first_day = monday + day * (dice.rng.below(18) - 3)
+  World {
+    first_day,
+    last_day: first_day + day * dice.rng.below(24),
+    max_days: dice.pick([1, 7, 14, 21, 21, 21, 28, 35]),
+    max_transfers: dice.pick([0, 1, 2, 2, 2, 3, 9]),
+  }
+}
+
+// Also settles the ships' speeds, and which ports are hourly.
+fn with_exceptions(take world: World, edit dice: Dice) -> World {
   for spare in ["X", "Y", "Z"] { world.top_speeds[spare] = fastest }
 
   // An exception that makes the plan impossible is usually taken back. If not, it's the last.
@@ -142,7 +196,16 @@ fn random_leg(served: [Place], monday: Int, edit dice: Dice) -> Leg {
   }
 }
 
-type Exception = cancel | skip | skip_all | delay | hold | delay_and_hold | use_spare | borrow_ship
+type Exception =
+  | cancel
+  | skip
+  | skip_all
+  | delay
+  | hold
+  | delay_and_hold
+  | use_spare
+  | borrow_ship
+  | borrow_briefly
 
 fn add_exception(edit world: World, edit dice: Dice) {
   ships = world.top_speeds.keys()
@@ -168,6 +231,10 @@ fn add_exception(edit world: World, edit dice: Dice) {
     }
     :use_spare => change.replacement = dice.pick(ships.last_items(3))
     :borrow_ship => change.replacement = dice.pick(ships)
+    :borrow_briefly => {
+      change.replacement = dice.pick(ships)
+      change.skipped.add(stop_count)
+    }
   }
 }
 
@@ -233,7 +300,7 @@ fn features(world: World) -> List<Text> {
     }
   }
 
-  for call in calls.filter(call => call.number > world.loops[call.service].legs.size) {
+  for call in calls.filter(call => fleet.is_closing(world, call)) {
     if call.fate is :skipped { found.push_unique("skips closing call") }
     if call.hold > 0 { found.push_unique("holds closing call") }
     if call.delay > 0 { found.push_unique("delays closing call") }
@@ -248,7 +315,7 @@ fn features(world: World) -> List<Text> {
 fn carry_features(world: World, from: Berthing, to: Berthing) -> List<Text> {
   var found = List<Text>()
   if from.service != to.service { found.push("late into another service") }
-  if to.number > world.loops[to.service].legs.size { found.push("late into closing call") }
+  if fleet.is_closing(world, to) { found.push("late into closing call") }
   if world.recovery_speeds.has(to.ship) {
     gains = to.arrival - to.due() < from.departure - from.closes
     found.push(if gains { "gains at recovery speed" } else { "only holds her ground" })
@@ -293,6 +360,56 @@ test "the networks are varied enough to be worth comparing" {
     "rounded down",
     "rounded back to due",
     "too slow for the nearest hour",
+  ] {
+    expect seen.has(name)
+  }
+}
+
+// Names the hard cases among the passages on which a ship changes service.
+fn sharing_features(world: World) -> List<Text> {
+  if fleet.complaint(world) is not none { return [] }
+  var found = List<Text>()
+  calls = fleet.calls_until(world, fleet.horizon(world))
+  for ship, _ in world.top_speeds {
+    made = fleet.arrivals(world, calls, ship)
+    for i in 1..made.size {
+      (from, to) = (made[i - 1].call, made[i].call)
+      if from.service == to.service { continue }
+      if not fleet.joins_at_home(world, from, to) {
+        found.push("joins elsewhere")
+      } else if fleet.is_closing(world, from) {
+        found.push("empty from closing call")
+      } else if not made[i].is_laden {
+        found.push("empty past closing call")
+      } else {
+        own = world.loops[from.service]
+        if own.call_count(from.turn) > own.legs.size { found.push("home before closing call") }
+        if to.number > 1 { found.push("joins partway") }
+        if from.place == to.place { found.push("already home") }
+        if fleet.distance(world, from.place, to.place) is none {
+          found.push(if made[i].is_added_up { "added-up miles home" } else { "last leg home" })
+        }
+      }
+    }
+  }
+
+  found
+}
+
+test "the networks with shared ships are varied enough too" {
+  set_time_limit(120s)
+  seen = List
+    .filled_by(50, seed => sharing_features(generate_shared(u32(seed))))
+    .flat_map(names => names)
+  for name in [
+    "joins elsewhere",
+    "empty from closing call",
+    "empty past closing call",
+    "home before closing call",
+    "joins partway",
+    "already home",
+    "added-up miles home",
+    "last leg home",
   ] {
     expect seen.has(name)
   }

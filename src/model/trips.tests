@@ -16,6 +16,7 @@ pub fn hops(world: World, calls: [Berthing]) -> List<Hop> {
         if not made[j].is_laden or to.arrival - from.departure > world.max_days * day { break }
         passes_an_end = made[i + 1..j].any(stop => [from.place, to.place].has(stop.call.place))
         found.push(Hop { from, to, is_direct: not passes_an_end })
+        if to.service != from.service { break }
       }
     }
   }

@@ -35,12 +35,14 @@ pub spec fn Journey.is_scheduled(self, itineraries: [Itinerary]) -> Bool {
   every ride in @rides { ride.is_scheduled(itineraries) }
 }
 
-// The plan has both calls, and neither skips nor cancels them. The ship keeps to one service, and
-// nothing is loaded at a call that's only for discharging.
+// The plan has both calls, and neither skips nor cancels them. The ride ends on its own service
+// or at that loop's first port, and nothing is loaded at a call that's only for discharging.
 spec fn Ride.is_planned(self, plan: Plan) -> Bool {
   service = plan.services.get(Int(@load.service)) else return false
   are_made = every call in [@load, @discharge] { call.follows(plan) and call.status is :made }
-  are_made and @discharge.service == @load.service and @load.number <= service.rotation.size
+  are_made
+    and (@discharge.service == @load.service or @discharge.port == service.rotation[0].port)
+    and @load.number <= service.rotation.size
 }
 
 // What a journey has to be before it goes on sale. This speaks of the plan, and not of a schedule.

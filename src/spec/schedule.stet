@@ -41,7 +41,7 @@ pub proof fn never_in_two_places(plan: Plan, horizon: Moment, a: Call, b: Call) 
 }
 
 // Each visit has the plan's miles from the one before, by way of its ship's skipped calls. Cargo
-// stays aboard just if the ship keeps to its loop.
+// stays aboard just if the ship keeps to her loop, or brings it home to another service's call.
 pub spec fn has_planned_legs(plan: Plan, route: Itinerary) -> Bool {
   every i in 1..route.visits.size {
     is_planned_leg(plan, route.visits[i - 1].call, route.visits[i])
@@ -51,17 +51,17 @@ pub spec fn has_planned_legs(plan: Plan, route: Itinerary) -> Bool {
 pub spec fn is_planned_leg(plan: Plan, from: Call, to: Visit) -> Bool {
   opaque
   to.miles == planned_miles(plan, to.way_from(from))
-    and to.has_cargo == is_on_loop(plan, to.way_from(from))
+    and to.has_cargo == is_laden(plan, to.way_from(from))
     and every call in to.passed {
       call.is_planned(plan) and call.ship == to.call.ship and call.status is :skipped
     }
 }
 
-// A loop's own leg comes first, then a distance line, and last the way past each skipped port.
+// A loop's own leg comes first, then the straight way, and last the way past each skipped port.
 spec fn planned_miles(plan: Plan, way: [Call]) -> Int? {
   (from, to) = (try way.first(), try way.last())
   if way.size == 2 and loop_leg(plan, from, to) is some(leg) { return leg }
-  if plan.given_distance(from.port, to.port) is some(direct) { return direct }
+  if straight_miles(plan, from, to) is some(direct) { return direct }
   miles_along(plan, way)
 }
 
@@ -74,7 +74,40 @@ spec fn miles_along(plan: Plan, way: [Call]) -> Int? {
 }
 
 spec fn step_miles(plan: Plan, from: Call, to: Call) -> units.Miles? {
-  loop_leg(plan, from, to) else plan.given_distance(from.port, to.port)
+  loop_leg(plan, from, to) else straight_miles(plan, from, to)
+}
+
+// Without a distance line, a loop's last leg leads to another service's call at its first port.
+spec fn straight_miles(plan: Plan, from: Call, to: Call) -> units.Miles? {
+  if plan.given_distance(from.port, to.port) is some(miles) { return miles }
+  service = try plan.services.get(Int(from.service))
+  if from.number != service.rotation.size or not is_handover(plan, from, to) { return none }
+  service.rotation[service.rotation.size - 1].miles
+}
+
+// `to` is another service's call, at the first port of the loop that the ship is leaving.
+spec fn is_handover(plan: Plan, from: Call, to: Call) -> Bool {
+  service = plan.services.get(Int(from.service)) else return false
+  to.service != from.service and to.port == service.rotation[0].port
+}
+
+spec fn is_laden(plan: Plan, way: [Call]) -> Bool {
+  is_on_loop(plan, way) or is_homeward(plan, way)
+}
+
+// The way ends in a handover. It doesn't begin at a closing call, and passes one only if that would
+// have opened later.
+spec fn is_homeward(plan: Plan, way: [Call]) -> Bool {
+  from = way.first() else return false
+  to = way.last() else return false
+  is_handover(plan, from, to) and is_in_rotation(plan, from) and every i in 1..way.size - 1 {
+    is_in_rotation(plan, way[i]) or to.window.arrival < way[i].window.arrival
+  }
+}
+
+// Any call but a closing one.
+spec fn is_in_rotation(plan: Plan, call: Call) -> Bool {
+  plan.services.get(Int(call.service)) is some(service) and call.number <= service.rotation.size
 }
 
 spec fn is_on_loop(plan: Plan, way: [Call]) -> Bool {
@@ -189,13 +222,12 @@ proof fn step_is_long_enough(plan: Plan, sea: fn(PortId, PortId) -> Int, from: C
   claim if step_miles(plan, from, to) is some(miles) { miles >= sea(from.port, to.port) }
 }
 
-// Both calls are of one service, and the first isn't a closing call.
+// The first call isn't a closing one, and the second is of its service or at its loop's first port.
 pub spec fn goes_around(plan: Plan, from: Call, to: Call) -> Bool {
-  service = plan.services.get(Int(from.service)) else return false
-  to.service == from.service and from.number <= service.rotation.size
+  is_in_rotation(plan, from) and (to.service == from.service or is_handover(plan, from, to))
 }
 
-// Cargo is never carried into another service, or past a call that's only for discharging.
+// Cargo never leaves its loop's ports, and isn't loaded at a call that's only for discharging.
 pub proof fn cargo_keeps_to_loop(plan: Plan, route: Itinerary, to: Int) {
   require has_planned_legs(plan, route)
   claim every from in 0..to {
@@ -212,7 +244,9 @@ pub proof fn cargo_keeps_to_loop(plan: Plan, route: Itinerary, to: Int) {
 
 proof fn loop_has_one_service(plan: Plan, way: [Call]) {
   require way.size >= 2
-  claim if is_on_loop(plan, way) { goes_around(plan, way[0], way[way.size - 1]) }
+  claim if is_on_loop(plan, way) {
+    is_in_rotation(plan, way[0]) and way[way.size - 1].service == way[0].service
+  }
 
   if way.size > 2 { loop_has_one_service(plan, way[..way.size - 1]) }
 }
