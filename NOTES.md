@@ -8,7 +8,7 @@
 1. No ship is in two places at once, however late she is.
 2. No ship needs more than her top speed, however late she is.
 3. A skipped call, "discharge only" or not, or a call of a canceled sailing, is never an origin, a destination or a transfer.
-4. Cargo changes ships only at a hub, and always has that hub's handling time, by the times on the sheets.
+4. Cargo changes ships or services only at a hub, and always has that hub's handling time, by the times on the sheets.
 5. Transit hours are the hours that really pass, across the date line and clock changes too.
 6. The sheets in a folder all come from one run. A file of mine that's there at the run's last check is never removed. The name `.sailings` is the program's own.
 7. A `delay` or a `hold` moves only its own call and that ship's later ones, never earlier, and no later than the rules on lateness require. A `skip` skips just the one call that it names.
@@ -16,6 +16,7 @@
 9. The program has no access beyond the plan and the `--out` folder.
 10. At an `hourly` port, every carried call arrives on a whole hour of that port's clock.
 11. No call is earlier than it's due.
+12. Every direct sailing that the rules allow is listed.
 
 ## Other rules
 - `--from` and `--to` are both included, and each port goes by its own calendar. A call is listed if any of its stay is in the period, and a sailing if it departs in it.
@@ -35,6 +36,8 @@
 - A cargo deadline is the ship's arrival at the port of loading, less that port's cutoff.
 - A hub's handling time runs from the inbound ship's arrival to the outbound ship's departure.
 - Cargo stays aboard from one voyage into the ship's next on the same loop, but not past a "discharge only" call. A sailing shows the voyage on which it's loaded.
+- Cargo also stays aboard to a ship's next call if that's on another service, at the first port of the loop that she's leaving. It comes off there. It never stays past a "discharge only" call that she makes, and passes one that she skips only if that next call's window opens before the skipped one's.
+- With no `distance` line, a loop's last leg gives the miles from its last call to another service's call at its first port, whatever she skips between them. Two such calls at one port are 0 miles apart. The same goes for each stretch of added-up miles.
 - A direct sailing runs from the ship's last call at the origin to its first at the destination.
 - A port-to-port table has every direct sailing. One with transfers is left out only if another leaves as late, arrives as early, has as few transfers and has a cargo deadline as late. That other one keeps to the limits, and may leave after the period. Of several that tie on all four, one is listed.
 - A sailing may come back to its origin to change ships, if that's a hub. So cargo that's too late for a ship with a long stay can go out on another, and be back before the first one leaves.

@@ -52,9 +52,15 @@ Declare each port, ship and service before a line uses it. Codes are capital let
 - **call** gives a weekly berth window in local time, and the leg to the next port. The last leg leads back to the first. The first voyage takes the first window that each leg's speed reaches, and the others keep its local times.
 - **skip**, **delay** and **hold** name a service, a voyage and a port. If the loop has that port twice, add the call's number, as in `skip JPF 12 KRPUS call 4`. A skip drops just that call. A delay makes it due that much later. A hold, as for a strike, makes the ship leave that much later, but doesn't move her arrival or the cargo deadline. A call may have both.
 - **cancel** and **replace** cover one round trip. A ship that doesn't go on to its next turn ends its voyage with a "discharge only" call at the loop's first port. To skip, delay or hold that call, name it as the ship's sheet does, by its own voyage and one more than the loop's last call number. Zephyr's, above, is `TP 104 JPTYO call 4`.
-- **distance** gives a passage that no loop has, in both directions. It's needed when a ship moves to a service that starts at another port. It's optional for a skip, where the legs are otherwise added up. If a ship is too slow for that sum, the refusal names the line to add.
+- **distance** gives a passage that no loop has, in both directions. It's needed when a ship joins another service away from her own loop's first port. It's optional for a skip, where the legs are otherwise added up. If a ship is too slow for that sum, the refusal names the line to add.
 
 Time zone rules are built in, so rebuild with a current toolchain when a country changes its clocks. NOTES.md has the finer rules.
+
+## When a ship changes service
+
+If her next call is on another service, at the first port of the loop that she's leaving, she brings that loop's cargo home. The loop's last leg gives the miles, unless there's a `distance` line. The cargo comes off there, so going further is a transfer, even onto the same ship.
+
+If she joins another service anywhere else, nothing stays aboard, and the call before has no next port or cargo deadline. Nor does anything stay aboard past a "discharge only" call that she makes. If she skips that call, she brings the cargo home only if the other service's window opens before the skipped one's.
 
 ## When a ship is late
 

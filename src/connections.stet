@@ -208,7 +208,7 @@ fn Network.call_at(self, departure: Departure) -> Call {
 }
 
 // Returns a ride to the ship's next call at each port, this one too. They end at the deadline, or
-// once the ship is back at this port or has to be empty.
+// once the ship is back at this port, has joined another service or has to be empty.
 fn Network.rides(self, departure: Departure, deadline: Moment) -> List<Ride> {
   claim every ride in result { ride.load == @call_at(departure) }
   claim every ride in result {
@@ -216,14 +216,15 @@ fn Network.rides(self, departure: Departure, deadline: Moment) -> List<Ride> {
   }
 
   route = @itineraries[departure.route]
-  from = route.visits[departure.visit].call.port
+  from = route.visits[departure.visit].call
   var rides = List<Ride>()
   for index in departure.visit + 1..route.visits.size {
+    if route.visits[index - 1].call.service != from.service { break }
     visit = route.visits[index]
     if not visit.has_cargo or visit.call.arrival > deadline { break }
     if rides.any(ride => ride.discharge.port == visit.call.port) { continue }
     rides.push(Ride(route, departure.visit, index))
-    if visit.call.port == from { break }
+    if visit.call.port == from.port { break }
   }
 
   rides

@@ -11,6 +11,7 @@ part spec/itinerary
 pub data Visit {
   call: Call,
   miles: Size,  // From the ship's previous visit.
+  is_added_up: Bool = false,  // Whether those miles go by way of each port that it skips.
   has_cargo: Bool,  // Whether cargo stays aboard from the previous visit.
   passed: ProofOnly<List<Call>>,  // The calls that the ship has skipped on its way here.
   cause: Size? = none,  // If the call is carried, the index of the visit that made the ship late.

@@ -617,6 +617,21 @@ test "a ship on two loops brings each one's cargo home" with scenarios {
   })
 }
 
+test "going on with the same ship on another service is a transfer" with scenarios {
+  (hub, count) = each(("hub 10h", 3), ("", 1))
+  with_plan(north_and_south.replace("hub 6h", hub), () => {
+    expect run_days(2, 2).exit_code == 0
+    expect sailings_from("NOR").size == count
+  })
+}
+
+test "cargo that misses its own ship's next departure waits a week" with scenarios {
+  with_plan(north_and_south.replace("hub 6h", "hub 10h1m"), () => {
+    expect run_days(2, 2).exit_code == 0
+    expect sailings_from("NOR").last() == "2: HUB 11T18:00 SOU 12T10:00 S"
+  })
+}
+
 test "a lent ship that's home before her skipped closing call brings cargo" with scenarios {
   with_plan(loan + "skip S 2 HUB call 3", () => {
     expect run_days(8, 14) == CommandResult {

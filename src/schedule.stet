@@ -202,8 +202,7 @@ fn follow(plan: Plan, ship: ShipId, track: [Call]) -> Itinerary {
     route.add(visit, plan.ports[call.port]) catch failure {
       fail match failure {
         Conflict(:overlap(previous)) => two_places(plan, previous, call)
-        Conflict(:too_slow(previous)) =>
-          too_slow(plan, previous, visit, has_skips: last_made != index - 1)
+        Conflict(:too_slow(previous)) => too_slow(plan, previous, visit)
         berth.PastCalendar(_) => too_long(plan.services[call.service])
       }
     }
@@ -236,7 +235,8 @@ fn passage(plan: Plan, calls: [Call]) -> Visit {
     return Visit { call: to, miles: leg, has_cargo: true, passed: proof_only([]) }
   }
 
-  miles = plan.distance(from.port, to.port) else miles_past(plan, calls) else {
+  direct = direct_miles(plan, from, to)
+  miles = direct else miles_past(plan, calls) else {
     // If she's due before she can leave, no distance would help.
     if to.arrival <= from.window.departure { fail two_places(plan, from, to) }
     fail Mistake {
@@ -246,7 +246,43 @@ fn passage(plan: Plan, calls: [Call]) -> Visit {
   }
 
   keeps_to_loop = every i in 1..calls.size { leg_miles(plan, calls[i - 1], calls[i]) is not none }
-  Visit { call: to, miles, has_cargo: keeps_to_loop, passed: proof_only(calls[1..calls.size - 1]) }
+  Visit {
+    call: to,
+    miles,
+    is_added_up: direct is none,
+    has_cargo: keeps_to_loop or brings_cargo_home(plan, calls),
+    passed: proof_only(calls[1..calls.size - 1]),
+  }
+}
+
+// Whether a ship that leaves her loop for another service takes its cargo to its first port. If she
+// skips a closing call, she has to be there sooner than it would have opened.
+fn brings_cargo_home(plan: Plan, calls: [Call]) -> Bool {
+  proved require calls.size >= 2
+  claim result == is_homeward(plan, calls)
+
+  from = calls[0]
+  to = calls[calls.size - 1]
+  joins_at_first_port(plan, from, to)
+    and not from.is_closing(plan)
+    and every i in 1..calls.size - 1 {
+      not calls[i].is_closing(plan) or to.window.arrival < calls[i].window.arrival
+    }
+}
+
+// Whether `to` is on another service, at the first port of the loop that the ship is leaving.
+fn joins_at_first_port(plan: Plan, from: Call, to: Call) -> Bool {
+  to.service != from.service and to.port == plan.services[from.service].rotation[0].port
+}
+
+// Without a distance line, a loop's last leg gives the way home, to another service's call.
+fn direct_miles(plan: Plan, from: Call, to: Call) -> units.Miles? {
+  claim result == straight_miles(plan, from, to)
+
+  if plan.distance(from.port, to.port) is some(miles) { return miles }
+  rotation = plan.services[from.service].rotation
+  if from.number != rotation.size or not joins_at_first_port(plan, from, to) { return none }
+  rotation[rotation.size - 1].miles
 }
 
 // Without a direct distance, a ship is taken to sail past each port that it skips.
@@ -258,7 +294,7 @@ fn miles_past(plan: Plan, calls: [Call]) -> Int? {
   for i in 1..calls.size {
     from = calls[i - 1]
     to = calls[i]
-    total += try (leg_miles(plan, from, to) else plan.distance(from.port, to.port))
+    total += try (leg_miles(plan, from, to) else direct_miles(plan, from, to))
   }
 
   total
@@ -284,12 +320,12 @@ fn two_places(plan: Plan, from: Call, to: Call) -> Mistake {
   Mistake { message: "{ship.code} would be in two places at once: {describe(plan, from, to)}" }
 }
 
-fn too_slow(plan: Plan, from: Call, to: Visit, has_skips: Bool) -> Mistake {
+fn too_slow(plan: Plan, from: Call, to: Visit) -> Mistake {
   ship = plan.ships[from.ship]
   speed = units.needed_speed(to.miles, to.call.arrival - from.window.departure)
   var message = "{ship.code} would need {speed} kn for {to.miles} nm, but its top speed is "
     + "{ship.top_speed} kn: {describe(plan, from, to.call)}"
-  if has_skips and plan.distance(from.port, to.call.port) is none {
+  if to.is_added_up {
     message += ". Those miles were added up past each port that it skips. A line "
       + "{distance_line(plan, from, to.call)} would give the direct miles"
   }

@@ -123,6 +123,57 @@ test "a ship that moves to another port's service needs the distance, and the ti
     .contains("11.3 360 11.4 (720) 1.1 250 1.2 250 1.3 (720) 14.1")
 }
 
+// Fuji goes on from each turn of the feeder to this loop, which starts in Tokyo too.
+const weekend: Str = """
+  service WE Weekend starts 2027-03-07 voyage 21
+    ships F
+    call JPTYO Sun 08:00 to Sun 10:00 then 100 nm at 12 kn
+    call JPNGO Sun 20:00 to Sun 22:00 then 110 nm at 12 kn
+
+  """
+
+test "a loop's last leg leads to another service's call, unless there's a distance line" {
+  plan = shuttle + feeder + weekend
+  expect track_of(2, plan).contains("11.3 360 21.1 100 21.2 110 12.1")
+  expect track_of(2, plan + "distance JPTYO JPUKB 355 nm").contains("11.3 355 21.1")
+  expect track_of(2, plan.replace("JPNGO Sun", "JPTYO Sun")).contains("21.1 100 21.2 0 12.1")
+}
+
+test "the last leg is added up past a skipped port, and goes straight past the other loop's" {
+  plan = shuttle + feeder + weekend
+  expect track_of(2, plan + "skip JF 11 JPUKB").contains("11.2 610 21.1")
+
+  reversed = plan.replace("JPTYO Sun 08", "JPNGO Sun 08").replace("JPNGO Sun 20", "JPTYO Sun 20")
+  joined_late = reversed + "distance JPUKB JPNGO 250 nm\nskip WE 21 JPNGO\n"
+  expect track_of(2, joined_late).contains("11.3 360 21.2 (0) 12.1 200 12.2 250 12.3 (250) 22.1")
+}
+
+test "a refusal doesn't call the last leg's miles added up" {
+  plan = shuttle + feeder.replace("max 15", "max 9.9") + weekend + """
+    cancel JF 12
+    skip JF 11 JPTYO call 4
+    """
+  expect complaint(plan).starts_with("F would need 10.0 kn for 360 nm")
+  expect complaint(plan).ends_with("(WE 21)")
+}
+
+// Fuji's closing call would open on Tuesday 9 March at 00:00.
+test "cargo passes a skipped closing call only for another service's that opens sooner" {
+  (starts, opens, miles) = each(("08", "Mon 23:59", "360"), ("09", "Tue 00:00", "(360)"))
+  plan = shuttle + feeder + """
+    service WE Other starts 2027-03-{starts} voyage 21
+      ships G
+      call JPTYO {opens} to Tue 08:00 then 100 nm at 12 kn
+      call JPNGO Wed 08:00 to Wed 20:00 then 110 nm at 12 kn
+    replace WE 21 with F
+    delay WE 21 JPTYO by 2h
+    cancel JF 12
+    cancel JF 13
+    skip JF 11 JPTYO call 4
+    """
+  expect track_of(3, "ship G Ginga max 15 kn\n{plan}").contains("11.3 {miles} 21.1")
+}
+
 // Shows each call that a ship is late for as voyage.number, with the hours since its window opened.
 fn lateness_of(ship: Int, text: Str) -> List<Text> {
   late = march(text).itineraries[ship].visits
