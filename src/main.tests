@@ -642,6 +642,18 @@ test "a lent ship that's home before her skipped closing call brings cargo" with
   })
 }
 
+test "a loan that's called off by skips costs a ship no sailing" with scenarios {
+  skips = "skip S 2 HUB\nskip S 2 SOU\nskip S 2 HUB call 3\n"
+  with_plan(loan + skips + each("", "distance NOR HUB 200 nm"), () => {
+    expect run_days(8, 14) == CommandResult {
+      stdout: "Wrote 5 calls (2 skipped or canceled) and 3 port-to-port sailings.\n",
+    }
+
+    expect sailings_from("NOR")[0] == "1: NOR 09T20:00 HUB 15T08:00 N"
+    expect last_row("ships/H").starts_with("S,2,2,SOU,South,SKIPPED,")
+  })
+}
+
 test "a wrong command line exits with 2" with scenarios {
   with_plan(shuttle, () => {
     for dates in [
