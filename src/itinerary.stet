@@ -17,10 +17,6 @@ pub data Visit {
   cause: Size? = none,  // If the call is carried, the index of the visit that made the ship late.
 }
 
-pub spec fn Visit.way_from(self, previous: Call) -> [Call] {
-  [previous.as_due()] + @passed + [@call.as_due()]
-}
-
 pub type Itinerary {
   pub readonly ship: ShipId,
   pub readonly top_speed: Speed,

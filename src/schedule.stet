@@ -217,17 +217,18 @@ fn follow(plan: Plan, ship: ShipId, track: [Call]) -> Itinerary {
 fn passage(plan: Plan, calls: [Call]) -> Visit {
   proved require calls.size >= 2, every call in calls { call.as_due() == call }
   claim if succeeds {
-    result.way_from(calls[0]) == calls
+    result.passed == calls[1..calls.size - 1]
       and result.call == calls[calls.size - 1]
       and result.cause is none
   }
 
+  spec planned = way_between(plan, calls[0], calls[1..calls.size - 1], calls[calls.size - 1])
   claim if succeeds {
-    result.miles == planned_miles(plan, calls) and result.has_cargo == is_laden(plan, calls)
+    result.miles == planned_miles(plan, planned) and result.has_cargo == is_laden(plan, planned)
   }
 
   // A distance is asked for only if the plan has no way to tell it.
-  claim fails == (planned_miles(plan, calls) is none)
+  claim fails == (planned_miles(plan, planned) is none)
 
   from = calls[0]
   to = calls[calls.size - 1]

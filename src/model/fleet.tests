@@ -129,6 +129,7 @@ pub fn arrivals(world: World, calls: [Berthing], ship: Str) -> List<Arrival> {
 
     var arrival = Arrival { call, miles: none, is_laden: false }
     if made.last() is some(previous) {
+      skipped.retain(one => one.service == previous.call.service or is_sailed(world, one))
       arrival = passage(world, previous.call, skipped, call)
       if arrival.miles is some(miles) and previous.call.departure > previous.call.closes {
         speed = world.recovery_speeds.get(ship) else world.top_speeds[ship]
@@ -147,6 +148,11 @@ pub fn arrivals(world: World, calls: [Berthing], ship: Str) -> List<Arrival> {
   }
 
   made
+}
+
+// Whether any call of this one's voyage is made.
+pub fn is_sailed(world: World, call: Berthing) -> Bool {
+  voyage(world, call.service, call.turn).any(one => one.fate is :made)
 }
 
 fn passage(world: World, from: Berthing, skipped: [Berthing], to: Berthing) -> Arrival {

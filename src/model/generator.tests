@@ -206,6 +206,7 @@ type Exception =
   | use_spare
   | borrow_ship
   | borrow_briefly
+  | call_off_loan
 
 fn add_exception(edit world: World, edit dice: Dice) {
   ships = world.top_speeds.keys()
@@ -234,6 +235,10 @@ fn add_exception(edit world: World, edit dice: Dice) {
     :borrow_briefly => {
       change.replacement = dice.pick(ships)
       change.skipped.add(stop_count)
+    }
+    :call_off_loan => {
+      change.replacement = dice.pick(ships)
+      for index in 0..=stop_count { change.skipped.add(index) }
     }
   }
 }
@@ -306,7 +311,8 @@ fn features(world: World) -> List<Text> {
     if call.delay > 0 { found.push_unique("delays closing call") }
   }
 
-  listed = trips.worth_listing(world, trips.hops(world, calls), world.ports.keys()[0])
+  hops = trips.hops(world, calls)
+  listed = world.ports.keys().flat_map(origin => trips.worth_listing(world, hops, origin))
   if listed.any(trip => trip.transfers >= 2) { found.push("two transfers") }
   found
 }
@@ -365,7 +371,7 @@ test "the networks are varied enough to be worth comparing" {
   }
 }
 
-// Names the hard cases among the passages on which a ship changes service.
+// Names the hard cases of ships that are given to several services.
 fn sharing_features(world: World) -> List<Text> {
   if fleet.complaint(world) is not none { return [] }
   var found = List<Text>()
@@ -374,6 +380,16 @@ fn sharing_features(world: World) -> List<Text> {
     made = fleet.arrivals(world, calls, ship)
     for i in 1..made.size {
       (from, to) = (made[i - 1].call, made[i].call)
+      for idle in calls.filter(call => call.ship == ship and call.fate is :skipped) {
+        if idle.number == 1
+            and from.opens < idle.opens < to.opens
+            and not fleet.is_sailed(world, idle) {
+          found.push(
+            if idle.service == from.service { "idle turn" } else { "idle on another loop" }
+          )
+        }
+      }
+
       if from.service == to.service { continue }
       if not fleet.joins_at_home(world, from, to) {
         found.push("joins elsewhere")
@@ -410,6 +426,8 @@ test "the networks with shared ships are varied enough too" {
     "already home",
     "added-up miles home",
     "last leg home",
+    "idle turn",
+    "idle on another loop",
   ] {
     expect seen.has(name)
   }

@@ -50,11 +50,25 @@ pub spec fn has_planned_legs(plan: Plan, route: Itinerary) -> Bool {
 
 pub spec fn is_planned_leg(plan: Plan, from: Call, to: Visit) -> Bool {
   opaque
-  to.miles == planned_miles(plan, to.way_from(from))
-    and to.has_cargo == is_laden(plan, to.way_from(from))
+  way = way_between(plan, from.as_due(), to.passed, to.call.as_due())
+  to.miles == planned_miles(plan, way)
+    and to.has_cargo == is_laden(plan, way)
     and every call in to.passed {
       call.is_planned(plan) and call.ship == to.call.ship and call.status is :skipped
     }
+}
+
+// A voyage with every call skipped counts for nothing, unless it's on the service that the ship
+// comes from.
+spec fn way_between(plan: Plan, from: Call, skipped: [Call], to: Call) -> [Call] {
+  [from] + skipped.filter(call => call.service == from.service or not is_idle(plan, call)) + [to]
+}
+
+spec fn is_idle(plan: Plan, call: Call) -> Bool {
+  service = plan.services.get(Int(call.service)) else return false
+  every number in 1..=service.planned_calls(call.voyage) {
+    service.changes(call.voyage).skipped.has(number)
+  }
 }
 
 // A loop's own leg comes first, then the straight way, and last the way past each skipped port.
@@ -202,7 +216,7 @@ pub proof fn miles_are_never_too_few(
   require from.follows(plan), to.call.follows(plan), is_planned_leg(plan, from, to)
   claim to.miles >= sea(from.port, to.call.port)
 
-  way_is_long_enough(plan, sea, to.way_from(from))
+  way_is_long_enough(plan, sea, way_between(plan, from.as_due(), to.passed, to.call.as_due()))
 }
 
 proof fn way_is_long_enough(plan: Plan, sea: fn(PortId, PortId) -> Int, way: [Call]) {
@@ -238,7 +252,11 @@ pub proof fn cargo_keeps_to_loop(plan: Plan, route: Itinerary, to: Int) {
 
   if 0 < to < route.visits.size {
     cargo_keeps_to_loop(plan, route, to - 1)
-    loop_has_one_service(plan, route.visits[to].way_from(route.visits[to - 1].call))
+    (last, next) = (route.visits[to - 1], route.visits[to])
+    loop_has_one_service(
+      plan,
+      way_between(plan, last.call.as_due(), next.passed, next.call.as_due()),
+    )
   }
 }
 
