@@ -23,6 +23,7 @@
 - Skipped and canceled calls stay on the ship's and the port's sheets, marked, with the time that they were due. No call or voyage is renumbered. Calls are in order of time, so a skipped one may come before the delayed call that it follows.
 - A skip brings no call forward. The later calls keep their berth windows, and the ship sails slower.
 - With no `distance` line, a ship is counted as sailing past each port that it skips, even for a whole turn. If it's too slow for those miles, the refusal says that they were added up, and names the `distance` line that would give the direct miles, with the port that it leaves first.
+- A voyage with every call skipped, its "discharge only" call too if it has one, counts for nothing in a ship's miles or cargo, unless it's on the service of the last call that she made. Its calls still show as skipped.
 - A call is *due* at its berth window plus its own `delay`. A ship that leaves after her window's end sails at her recovery speed to the next call that she makes, on any voyage or service. That passage is rounded up to a whole minute, and takes one at least. Other ships don't wait.
 - She arrives when she gets there, or when the call is due if that's later, and her stay keeps its length in real hours. Before any rounding, she never arrives further past due than she left late, and sails faster if that needs it.
 - At an `hourly` port, an arrival that this puts past due moves to the nearest whole hour, and half past goes up. If that hour isn't after the call is due, she arrives when it's due, and the call isn't carried. If she can't be there by that time at her top speed, she takes the next whole hour instead. Her next call is worked out from the new departure.

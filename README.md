@@ -62,6 +62,8 @@ If her next call is on another service, at the first port of the loop that she's
 
 If she joins another service anywhere else, nothing stays aboard, and the call before has no next port or cargo deadline. Nor does anything stay aboard past a "discharge only" call that she makes. If she skips that call, she brings the cargo home only if the other service's window opens before the skipped one's.
 
+A voyage with every call skipped counts for nothing in her miles or cargo, unless it's on the service of the last call that she made. So a loan that's called off by skips costs her own loop nothing.
+
 ## When a ship is late
 
 A ship that leaves after her window's end sails at her recovery speed until she has made the time up, through her later voyages on any service. She sails faster only so as to lose no more ground, or when an `hourly` port moves her arrival back. Other ships don't wait, and every sheet uses the new times. A leg is refused only if she couldn't be there when due even by leaving at her window's end.

@@ -100,6 +100,15 @@ pub fn Service.longest_gap(self) -> Int {
   longest
 }
 
+// Whether all of the voyage's calls are skipped, and its closing call too if it has one.
+pub fn Service.is_idle(self, voyage: Int) -> Bool {
+  claim result == @makes_no_call(voyage)
+
+  exceptions = @exceptions.get(voyage) else return false
+  calls = @rotation.size + if @has_closing_call(voyage) { 1 } else { 0 }
+  every call in 1..=calls { exceptions.skipped.has(call) }
+}
+
 fn Service.skips_every_call(self, voyage: Int) -> Bool {
   every call in 1..=@rotation.size { @skips(voyage, call) }
 }
@@ -138,6 +147,10 @@ pub spec fn Service.planned_calls(self, voyage: Int) -> Int {
   next = voyage + @ships.size
   goes_on = not @changes(next).is_canceled and @planned_ship(next) == @planned_ship(voyage)
   if @changes(voyage).is_canceled or goes_on { @rotation.size } else { @rotation.size + 1 }
+}
+
+pub spec fn Service.makes_no_call(self, voyage: Int) -> Bool {
+  every number in 1..=@planned_calls(voyage) { @changes(voyage).skipped.has(number) }
 }
 
 pub spec fn Service.has_call(self, voyage: Int, number: Int) -> Bool {

@@ -232,12 +232,14 @@ fn passage(plan: Plan, calls: [Call]) -> Visit {
 
   from = calls[0]
   to = calls[calls.size - 1]
-  if calls.size == 2 and leg_miles(plan, from, to) is some(leg) {
-    return Visit { call: to, miles: leg, has_cargo: true, passed: proof_only([]) }
+  skipped = calls[1..calls.size - 1]
+  way = way_past(plan, from, skipped, to)
+  if way.size == 2 and leg_miles(plan, from, to) is some(leg) {
+    return Visit { call: to, miles: leg, has_cargo: true, passed: proof_only(skipped) }
   }
 
   direct = direct_miles(plan, from, to)
-  miles = direct else miles_past(plan, calls) else {
+  miles = direct else miles_past(plan, way) else {
     // If she's due before she can leave, no distance would help.
     if to.arrival <= from.window.departure { fail two_places(plan, from, to) }
     fail Mistake {
@@ -246,14 +248,25 @@ fn passage(plan: Plan, calls: [Call]) -> Visit {
     }
   }
 
-  keeps_to_loop = every i in 1..calls.size { leg_miles(plan, calls[i - 1], calls[i]) is not none }
+  keeps_to_loop = every i in 1..way.size { leg_miles(plan, way[i - 1], way[i]) is not none }
   Visit {
     call: to,
     miles,
     is_added_up: direct is none,
-    has_cargo: keeps_to_loop or brings_cargo_home(plan, calls),
-    passed: proof_only(calls[1..calls.size - 1]),
+    has_cargo: keeps_to_loop or brings_cargo_home(plan, way),
+    passed: proof_only(skipped),
   }
+}
+
+// Returns the calls that a passage goes by. A ship doesn't leave her loop for an idle voyage.
+fn way_past(plan: Plan, from: Call, skipped: [Call], to: Call) -> List<Call> {
+  claim result == way_between(plan, from, skipped, to)
+
+  passed = skipped.filter(call => {
+    call.service == from.service or not plan.services[call.service].is_idle(call.voyage)
+  })
+
+  [from] + passed + [to]
 }
 
 // Whether a ship that leaves her loop for another service takes its cargo to its first port. If she

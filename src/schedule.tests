@@ -157,6 +157,30 @@ test "a refusal doesn't call the last leg's miles added up" {
   expect complaint(plan).ends_with("(WE 21)")
 }
 
+const idle_weekend: Str = "skip WE 21 JPTYO\nskip WE 21 JPNGO\n"
+
+test "a voyage with every call skipped counts only on the service that the ship comes from" {
+  plan = shuttle + feeder + weekend
+  expect track_of(2, plan + idle_weekend).contains("11.3 360 12.1")
+
+  // She sails past all of JF 12, and JF 13 too, on her way from JF 11 to WE 23.
+  var idle = plan + idle_weekend + idle_weekend.replace("21", "22") + "skip JF 11 JPUKB\n"
+  for port in ["JPTYO", "JPNGO", "JPUKB"] { idle += "skip JF 12 {port}\nskip JF 13 {port}\n" }
+  expect track_of(2, idle).contains("11.2 {250 + 360 + 2 * 810} 23.1")
+}
+
+test "a voyage whose closing call is made isn't idle" {
+  plan = shuttle + feeder + weekend + idle_weekend + "cancel WE 22\ncancel JF 12\n"
+  expect track_of(2, plan + "skip JF 11 JPTYO call 4").contains("11.3 (360) 21.3")
+  expect track_of(2, plan + "skip JF 11 JPTYO call 4\nskip JF 11 JPUKB").contains("11.2 (820) 21.3")
+}
+
+test "a refusal doesn't say that miles were added up past an idle voyage" {
+  plan = shuttle + feeder.replace("360 nm", "720 nm").replace("max 15", "max 9") + weekend
+  expect complaint(plan + idle_weekend).starts_with("F would need 9.5 kn for 720 nm")
+  expect complaint(plan + idle_weekend).ends_with("(JF 12)")
+}
+
 // Fuji's closing call would open on Tuesday 9 March at 00:00.
 test "cargo passes a skipped closing call only for another service's that opens sooner" {
   (starts, opens, miles) = each(("08", "Mon 23:59", "360"), ("09", "Tue 00:00", "(360)"))

@@ -66,9 +66,7 @@ spec fn way_between(plan: Plan, from: Call, skipped: [Call], to: Call) -> [Call]
 
 spec fn is_idle(plan: Plan, call: Call) -> Bool {
   service = plan.services.get(Int(call.service)) else return false
-  every number in 1..=service.planned_calls(call.voyage) {
-    service.changes(call.voyage).skipped.has(number)
-  }
+  service.makes_no_call(call.voyage)
 }
 
 // A loop's own leg comes first, then the straight way, and last the way past each skipped port.
