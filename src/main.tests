@@ -500,6 +500,42 @@ test "rounding may leave a ship further past due than she left late" with scenar
   })
 }
 
+test "writing down a ship's lateness as a delay leaves her just as late" with scenarios {
+  plan = with_hourly(["USOAK"], recovery: 16) + "delay TP 101 JPTYO by 24h\n"
+  with_plan(plan + "delay TP 101 USLAX by 24h", () => {
+    expect run_days(1, 31) == CommandResult {
+      stdout: all_of_march + "Lateness carries on to 2 calls, by up to 10:00 hours.\n",
+    }
+
+    expect remarks_of("A").has("101.2 24:00 hours late")
+  })
+}
+
+// Tern is too slow for the timetable, so only the delay at B gets the leg accepted.
+test "a ship that can't hold her ground sails at her top speed" with scenarios {
+  plan = """
+    port A A UTC cutoff 12h
+    port B B UTC cutoff 12h
+    ship H Heron max 18 kn
+    ship T Tern max 10 kn recover 8 kn
+    service N North starts 2027-03-01 voyage 1
+      ships H
+      call A Mon 08:00 to Mon 18:00 then 240 nm at 15 kn
+      call B Tue 10:00 to Tue 20:00 then 240 nm at 15 kn
+    replace N 1 with T
+    delay N 1 A by 10h
+    delay N 1 B by 12h
+    """
+  with_plan(plan, () => {
+    expect run_days(1, 7) == CommandResult {
+      stdout: "Wrote 2 calls (0 skipped or canceled) and 2 port-to-port sailings.\n"
+        + "Lateness carries on to 1 call, by up to 18:00 hours.\n",
+    }
+
+    expect last_row("ships/T").contains(",240,10.0,")
+  })
+}
+
 test "a word after \"hourly\" is a mistake" with scenarios {
   with_plan(with_hourly(["USOAK"]).replace("hourly", "hourly 30m"), () => {
     expect run_days(1, 31) == CommandResult {
