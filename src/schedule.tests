@@ -1,5 +1,6 @@
 import ./helpers { feeder, moment, shuttle }
 import ./parser
+import ./plan { Exceptions }
 
 fn march(text: Str) -> Schedule { build(parser.parse(text), moment("2027-03-31T00:00:00Z")) }
 
@@ -492,6 +493,36 @@ test "a delay or a hold never refuses a plan, and only puts off its own ship" (
 
     before = march(longer) catch _ { continue }
     text = longer
+  }
+}
+
+fn times_of(dated: Schedule) -> List<(Moment, Moment)> {
+  dated.itineraries.flat_map(
+    route => route.visits.map(visit => (visit.call.arrival, visit.call.departure))
+  )
+}
+
+test "writing down any carried call's lateness as its delay moves nothing" (
+  changes: List<(Loop, Turn, Change)>,
+  recovery: units.Speed,
+  is_hourly: Bool,
+) {
+  var text = two_loops.replace("max 99 kn", "max 99.9 kn recover {recovery} kn")
+  if is_hourly { text = text.replace("cutoff 24h", "cutoff 24h hourly") }
+  for (service, turn, change) in changes {
+    longer = text + exception_line(service, turn, change)
+    _ = march(longer) catch _ { continue }
+    text = longer
+  }
+
+  plan = parser.parse(text)
+  before = march(text)
+  for call in before.itineraries.flat_map(route => route.visits.map(visit => visit.call)) {
+    if not call.is_carried() { continue }
+    var noted = copy plan
+    edit own = noted.services[call.service].exceptions.get_or_insert(call.voyage, Exceptions {})
+    own.delays[call.number] = call.lateness()
+    expect times_of(build(noted, moment("2027-03-31T00:00:00Z"))) == times_of(before)
   }
 }
 

@@ -133,7 +133,7 @@ pub fn arrivals(world: World, calls: [Berthing], ship: Str) -> List<Arrival> {
       arrival = passage(world, previous.call, skipped, call)
       if arrival.miles is some(miles) and previous.call.departure > previous.call.closes {
         speed = world.recovery_speeds.get(ship) else world.top_speeds[ship]
-        arrival.call = after_late_start(previous.call, call, miles, speed)
+        arrival.call = after_late_start(previous.call, call, miles, speed, world.top_speeds[ship])
         if world.ports[call.place].is_hourly and arrival.call.arrival > call.due() {
           booked = booked_time(previous.call, arrival.call, miles, world.top_speeds[ship])
           arrival.rounded_by = booked - arrival.call.arrival
@@ -199,15 +199,28 @@ fn straight(world: World, from: Berthing, to: Berthing) -> Int? {
 }
 
 // Returns the call as a ship makes it when she has left the one before late.
-fn after_late_start(from: Berthing, to: Berthing, miles: Int, speed: Int) -> Berthing {
+fn after_late_start(
+  from: Berthing,
+  to: Berthing,
+  miles: Int,
+  speed: Int,
+  top_speed: Int,
+) -> Berthing {
+  var arrival = from.departure + minutes_at(speed, miles)
+  left_late = from.departure - from.closes
+  if arrival - to.opens > left_late { arrival = to.opens + left_late }
+  if arrival < to.due() { arrival = to.due() }
+  if arrival <= from.departure or speed_for(miles, arrival - from.departure) > top_speed {
+    arrival = from.departure + minutes_at(top_speed, miles)
+  }
+
+  Berthing { ..to, arrival, departure: arrival + to.closes - to.opens + to.hold }
+}
+
+fn minutes_at(speed: Int, miles: Int) -> Int {
   var minutes = miles * 10 * hour / speed
   while minutes == 0 or speed_for(miles, minutes) > speed { minutes += 1 }
-
-  var arrival = from.departure + minutes
-  if arrival < to.due() { arrival = to.due() }
-  left_late = from.departure - from.closes
-  if arrival - to.due() > left_late { arrival = to.due() + left_late }
-  Berthing { ..to, arrival, departure: arrival + to.closes - to.opens + to.hold }
+  minutes
 }
 
 // Returns when a carried call arrives at an hourly port, by trying each minute.

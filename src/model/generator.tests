@@ -323,8 +323,10 @@ fn carry_features(world: World, from: Berthing, to: Berthing) -> List<Text> {
   if from.service != to.service { found.push("late into another service") }
   if fleet.is_closing(world, to) { found.push("late into closing call") }
   if world.recovery_speeds.has(to.ship) {
-    gains = to.arrival - to.due() < from.departure - from.closes
-    found.push(if gains { "gains at recovery speed" } else { "only holds her ground" })
+    gain = (from.departure - from.closes) - (to.arrival - to.opens)
+    if gain > 0 { found.push("gains at recovery speed") }
+    if gain == 0 { found.push("only holds her ground") }
+    if gain < -hour { found.push("loses ground at top speed") }
   }
 
   if to.hold > 0 { found.push("carried and held") }
@@ -362,6 +364,7 @@ test "the networks are varied enough to be worth comparing" {
     "over a week late",
     "gains at recovery speed",
     "only holds her ground",
+    "loses ground at top speed",
     "rounded up",
     "rounded down",
     "rounded back to due",

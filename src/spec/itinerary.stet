@@ -7,12 +7,15 @@ spec fn in_reach(leaves: Moment, to: Visit, speed: Speed) -> Bool {
 }
 
 // A ship that leaves after her window's end arrives when she gets there, or when the call is due if
-// that's later, but no further past due than she left late.
-spec fn unrounded_arrival(from: Call, to: Visit, speed: Speed) -> Int {
+// that's later. She's no further past its window's opening than she left late, if her top speed
+// allows that.
+spec fn unrounded_arrival(from: Call, to: Visit, recovery: Speed, top: Speed) -> Int {
   due = due_micros(to.call)
   left_late = from.departure.micros() - from.window.departure.micros()
-  gets_there = from.departure.micros() + units.passage_micros(to.miles, speed)
-  if left_late > 0 { min(max(gets_there, due), due + left_late) } else { due }
+  gets_there = from.departure.micros() + units.passage_micros(to.miles, recovery)
+  holds_ground = to.call.window.arrival.micros() + left_late
+  soonest = from.departure.micros() + units.passage_micros(to.miles, top)
+  if left_late > 0 { max(due, min(gets_there, max(holds_ground, soonest))) } else { due }
 }
 
 // At an hourly port, an arrival that's past due moves to the nearest hour, or to when it's due if
@@ -20,7 +23,7 @@ spec fn unrounded_arrival(from: Call, to: Visit, speed: Speed) -> Int {
 // hour.
 spec fn arrives_by_rules(from: Call, to: Visit, port: Port, recovery: Speed, top: Speed) -> Bool {
   due = due_micros(to.call)
-  unrounded = unrounded_arrival(from, to, recovery)
+  unrounded = unrounded_arrival(from, to, recovery, top)
   if not port.is_hourly or unrounded == due { return to.call.arrival.micros() == unrounded }
   any hour: Moment {
     rounded = if hour.micros() > due { hour.micros() } else { due }
