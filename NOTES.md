@@ -1,8 +1,7 @@
 # Notes
 
 ## Open questions
-- **Is the next hour right, where a ship can't make the nearest?** Moving an arrival back, to the hour or to when it's due, can need more than her top speed, or bring her in before she has left. Rules 1 and 2 come first, so she then takes the next whole hour: 10:27 becomes 11:00. A ship with no `recover` is already at her top speed, so she always goes up.
-- **May a call's own `delay` spare it the wait for the hour?** A ship that gets to an `hourly` port at 07:40, for a 07:00 window, comes in at 08:00. Add a `delay` of `0h45m`, and the call isn't carried, so she comes in at 07:45, and her later calls may gain too. For now it may, since such a call keeps its time to the minute, and I take "never earlier" in rule 7 to mean than it's due. The alternative is to keep her out until 08:00.
+None.
 
 ## Rules that must always hold
 1. No ship is in two places at once, however late she is.
@@ -11,7 +10,7 @@
 4. Cargo changes ships or services only at a hub, and always has that hub's handling time, by the times on the sheets.
 5. Transit hours are the hours that really pass, across the date line and clock changes too.
 6. The sheets in a folder all come from one run. A file of mine that's there at the run's last check is never removed. The name `.sailings` is the program's own.
-7. A `delay` or a `hold` moves only its own call and that ship's later ones, never earlier, and no later than the rules on lateness require. A `skip` skips just the one call that it names.
+7. A `delay` or a `hold` moves only its own call and that ship's later ones, never earlier than they're due, and no later than the rules on lateness require. A `skip` skips just the one call that it names.
 8. A connection is never left out in favor of one whose cargo is due sooner.
 9. The program has no access beyond the plan and the `--out` folder.
 10. At an `hourly` port, every carried call arrives on a whole hour of that port's clock.
@@ -25,8 +24,8 @@
 - With no `distance` line, a ship is counted as sailing past each port that it skips, even for a whole turn. If it's too slow for those miles, the refusal says that they were added up, and names the `distance` line that would give the direct miles, with the port that it leaves first.
 - A voyage with every call skipped, its "discharge only" call too if it has one, counts for nothing in a ship's miles or cargo, unless it's on the service of the last call that she made. Its calls still show as skipped.
 - A call is *due* at its berth window plus its own `delay`. A ship that leaves after her window's end sails at her recovery speed to the next call that she makes, on any voyage or service. That passage is rounded up to a whole minute, and takes one at least. Other ships don't wait.
-- She arrives when she gets there, or when the call is due if that's later, and her stay keeps its length in real hours. Before any rounding, she never arrives further past due than she left late, and sails faster if that needs it.
-- At an `hourly` port, an arrival that this puts past due moves to the nearest whole hour, and half past goes up. If that hour isn't after the call is due, she arrives when it's due, and the call isn't carried. If she can't be there by that time at her top speed, she takes the next whole hour instead. Her next call is worked out from the new departure.
+- She arrives when she gets there, or when the call is due if that's later, and her stay keeps its length in real hours. Before any rounding, she arrives no further past her window's opening than she left late, unless the call is due later, and sails faster if that needs it. If it needs more than her top speed, she sails at top speed, with that passage rounded up in the same way.
+- At an `hourly` port, an arrival that this puts past due moves to the nearest whole hour, and half past goes up. If that hour isn't after the call is due, she arrives when it's due, and the call isn't carried. If she can't be there by that time at her top speed, she takes the next whole hour instead. Her next call is worked out from the new departure. A call that isn't carried keeps its time to the minute, so its own `delay` may spare it the wait for the hour.
 - A whole hour is a moment at which the port's clock shows :00, so one that happens twice counts both times. The nearest goes by real time, which only matters as the clocks change at an odd time or by part of an hour.
 - A leg is refused only if she couldn't be there when due even by leaving at her window's end. The refusal gives that time as the one at which she leaves, and the speed that she'd need from then.
 - A `hold` moves a call's departure, on top of any lateness, but not its arrival or cargo deadline. A hold of `0h`, or on a call that isn't made, changes nothing. Skipped and canceled calls neither take lateness nor pass on their own.

@@ -66,7 +66,7 @@ A voyage with every call skipped counts for nothing in her miles or cargo, unles
 
 ## When a ship is late
 
-A ship that leaves after her window's end sails at her recovery speed until she has made the time up, through her later voyages on any service. She sails faster only so as to lose no more ground, or when an `hourly` port moves her arrival back. Other ships don't wait, and every sheet uses the new times. A leg is refused only if she couldn't be there when due even by leaving at her window's end.
+A ship that leaves after her window's end sails at her recovery speed until she has made the time up, through her later voyages on any service. She sails faster, up to her top speed, only so as to be no further past the next window's opening than she left late, or when an `hourly` port moves her arrival back. So a `delay` that only writes down her lateness moves nothing. Other ships don't wait, and every sheet uses the new times. A leg is refused only if she couldn't be there when due even by leaving at her window's end.
 
 A call that's pushed past due is *carried*, and its remark names the cause. With the plan above, Aurora's remarks in Los Angeles and Oakland are:
 

@@ -119,7 +119,7 @@ pub fn Itinerary.add(edit self, take visit: Visit, port: Port) {
     if not units.can_sail(visit.miles, @top_speed, allowed) { fail Conflict.too_slow(last.call) }
 
     due = visit.call.arrival
-    var arrival = due + knock_on(last.call, visit, @recovery_speed)
+    var arrival = knock_on(last.call, visit, @recovery_speed, @top_speed)
     if port.is_hourly and arrival > due {
       arrival = round_arrival(last.call, visit, arrival, port.clock, @top_speed)
     }
@@ -140,12 +140,16 @@ pub fn Itinerary.add(edit self, take visit: Visit, port: Port) {
   @visits.push(visit)
 }
 
-// Returns how far past due a ship arrives, before any rounding. That's never more than she left
-// late.
-fn knock_on(from: Call, to: Visit, speed: Speed) -> Duration {
-  gets_there = from.departure + units.passage_time(to.miles, speed)
+// Returns when a ship arrives, before any rounding. She speeds up so as to be no later for this
+// window than she left the last, but a ship that needs the call's delay may be too slow for that.
+fn knock_on(from: Call, to: Visit, recovery_speed: Speed, top_speed: Speed) -> Moment {
   left_late = from.departure - from.window.departure
-  max(min(gets_there - to.call.arrival, left_late), 0s)
+  if left_late <= 0s { return to.call.due() }
+
+  gets_there = from.departure + units.passage_time(to.miles, recovery_speed)
+  soonest = from.departure + units.passage_time(to.miles, top_speed)
+  limit = max(to.call.window.arrival + left_late, soonest)
+  max(min(gets_there, limit), to.call.due())
 }
 
 // Moves a carried call's arrival to the nearest hour, or to when it's due if that's later. Going

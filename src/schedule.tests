@@ -228,8 +228,20 @@ test "a late ship sails at her recovery speed, or faster so as to lose no ground
   thrifty = plan.replace("15 kn", "15 kn recover 6 kn")
   expect lateness_of(2, thrifty)[..4] == ["12.1 24:00", "12.2 24:00", "12.3 24:00", "13.1 8:00"]
 
-  // The limit counts from when the next call is due.
-  expect lateness_of(2, thrifty + "delay JF 12 JPNGO by 5h")[1] == "12.2 29:00"
+  // The limit counts from the next call's window, whatever its own delay.
+  expect lateness_of(2, thrifty + "delay JF 12 JPNGO by 5h")[1] == "12.2 24:00"
+  expect lateness_of(2, thrifty + "delay JF 12 JPNGO by 25h")[1] == "12.2 25:00"
+}
+
+// 200 nm take 28:35 at 7 kn, and the timetable allows 24 hours.
+test "a ship that's too slow to lose no ground sails at her top speed" {
+  plan = shuttle + feeder + """
+    ship G Ginga max 7 kn recover 5 kn
+    replace JF 12 with G
+    hold JF 12 JPTYO by 10h
+    delay JF 12 JPNGO by 5h
+    """
+  expect lateness_of(3, plan)[0] == "12.2 14:35"
 }
 
 test "lateness follows a ship into her closing call, and her replacement doesn't wait" {
@@ -296,7 +308,6 @@ test "rounding never brings a ship in before she has left" {
   expect lateness_of(1, plan + "hold TP 2 JPTYO by 336h{each(0, 1, 28, 59)}m") == ["4.1 13:00"]
 }
 
-// NOTES.md asks the owner about this.
 test "a call that its own delay keeps from being carried doesn't wait for the hour" {
   expect late_to_nagoya("20", "11h20m") == ["12.2 1:00"]
   expect late_to_nagoya("20", "11h20m", "delay JF 12 JPNGO by 0h45m") == ["12.2 0:45"]
