@@ -86,6 +86,19 @@ pub spec fn Slot.is_first_from(self, ready: Moment, clock: Zone) -> Bool {
   not comes_before(clock, @opens, ready) and comes_before(clock, @opens - minutes_per_week, ready)
 }
 
+// Whether a ship that leaves and is ready at these times makes the window that opens then. She does
+// if she's in time, or would have been had the clock stayed as it was when she left.
+pub spec fn is_made(clock: Zone, opens: Int, left: Moment, ready: Moment) -> Bool {
+  shown = ready.micros() + clock.offset_at(left).seconds * 1_000_000
+  not comes_before(clock, opens, ready)
+    or (not comes_before(clock, opens, left) and shown <= opens * 60_000_000)
+}
+
+// Whether she makes this slot, but not the one a week earlier.
+pub spec fn Slot.is_first_made(self, left: Moment, ready: Moment, clock: Zone) -> Bool {
+  is_made(clock, @opens, left, ready) and not is_made(clock, @opens - minutes_per_week, left, ready)
+}
+
 // Whether the clock reaches this time before `limit`.
 pub spec fn comes_before(clock: Zone, minutes: Int, limit: Moment) -> Bool {
   any at: Moment { at < limit and has_reached(clock, minutes, at) }

@@ -164,12 +164,12 @@ fn add_loop(edit world: World, service: Int, served: [Place], monday: Int, edit 
 
   legs.push(legs[0])
   for i in 1..legs.size {
-    from = legs[i - 1]
-    left = from.place.utc(from.berths + from.stays)
-    legs[i].berths -= week  // Across the date line, it may still be last week.
-    while (legs[i].place.utc(legs[i].berths) - left) * from.speed < from.miles * 10 * hour {
-      legs[i].berths += week
+    if dice.one_in(4) {
+      legs[i - 1].miles = tight_miles(legs[i - 1], legs[i]) + dice.rng.below(2)
     }
+
+    legs[i].berths -= week  // Across the date line, it may still be last week.
+    while not reaches(legs[i - 1], legs[i]) { legs[i].berths += week }
   }
 
   home = legs.pop() else panic("it was just pushed")
@@ -177,6 +177,28 @@ fn add_loop(edit world: World, service: Int, served: [Place], monday: Int, edit 
   roster = List<Text>.filled_by(ship_count, turn => "S{service}T{turn}")
   for ship in roster { world.top_speeds[ship] = fastest }
   world.loops.push(Loop { first_voyage: dice.pick([0, 1, 98]), roster, legs })
+}
+
+fn Leg.leaves(self) -> Int { @place.utc(@berths + @stays) }
+fn Leg.covers(self, minutes: Int) -> Bool { minutes * @speed >= @miles * 10 * hour }
+
+fn reaches_in_real_time(from: Leg, to: Leg) -> Bool {
+  from.covers(to.place.utc(to.berths) - from.leaves())
+}
+
+// The first voyage also makes a window that's still to open, by that port's clock as she left.
+fn reaches(from: Leg, to: Leg) -> Bool {
+  reaches_in_real_time(from, to)
+    or (to.place.utc(to.berths) > from.leaves() and from.covers(time_by_old_clock(from, to)))
+}
+
+fn time_by_old_clock(from: Leg, to: Leg) -> Int {
+  to.berths - to.place.offset(from.leaves()) - from.leaves()
+}
+
+// Returns the most miles that would get to the next window, if the clocks didn't change.
+fn tight_miles(from: Leg, to: Leg) -> Int {
+  max(time_by_old_clock(from, to).floor_mod(week) * from.speed / (10 * hour), 1)
 }
 
 fn random_leg(served: [Place], monday: Int, edit dice: Dice) -> Leg {
@@ -204,6 +226,7 @@ type Exception =
   | hold
   | delay_and_hold
   | use_spare
+  | use_slow_spare
   | borrow_ship
   | borrow_briefly
   | call_off_loan
@@ -231,6 +254,11 @@ fn add_exception(edit world: World, edit dice: Dice) {
       change.holds[stop] = dice.time_below(3 * day)
     }
     :use_spare => change.replacement = dice.pick(ships.last_items(3))
+    :use_slow_spare => {
+      // With every call delayed, `slow_down` may leave her too slow for the loop's own timetable.
+      change.replacement = dice.pick(ships.last_items(3))
+      for index in 0..=stop_count { change.delays[index] = day + dice.time_below(day) }
+    }
     :borrow_ship => change.replacement = dice.pick(ships)
     :borrow_briefly => {
       change.replacement = dice.pick(ships)
@@ -290,6 +318,12 @@ fn features(world: World) -> List<Text> {
   }
 
   var found: List<Text> = ["accepted"]
+  for own in world.loops {
+    for i in 1..own.legs.size {
+      if not reaches_in_real_time(own.legs[i - 1], own.legs[i]) { found.push("loses an hour") }
+    }
+  }
+
   calls = fleet.calls_until(world, fleet.horizon(world))
   for ship, _ in world.top_speeds {
     made = fleet.arrivals(world, calls, ship)
@@ -344,12 +378,13 @@ fn rounding_feature(made: Arrival) -> Str? {
 
 test "the networks are varied enough to be worth comparing" {
   set_time_limit(120s)
-  seen = List.filled_by(100, seed => features(generate(u32(seed)))).flat_map(names => names)
-  expect seen.count(name => name == "accepted") >= 60
+  seen = List.filled_by(300, seed => features(generate(u32(seed)))).flat_map(names => names)
+  expect seen.count(name => name == "accepted") >= 180
   for name in [
     "two places",
     "needs a line",
     "would need",
+    "loses an hour",
     "cuts across",
     "changes service",
     "two transfers",

@@ -72,7 +72,7 @@ const changes: List<List<Int>> = Place.all.map(place => {
   summers.filter(one => one.place == place).flat_map(one => [one.begins, one.ends])
 })
 
-fn Place.offset(self, utc: Int) -> Int {
+pub fn Place.offset(self, utc: Int) -> Int {
   is_summer = changes[Int(self)].count(change => change <= utc) % 2 == 1
   usual = if is_summer { @summer } else { @winter }
   if self is :apia and utc < samoa_crosses_date_line { usual - day } else { usual }

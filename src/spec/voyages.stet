@@ -124,7 +124,8 @@ spec fn is_first_voyage(plan: Plan, service: Service, slots: [Slot]) -> Bool {
 }
 
 // The first voyage begins in the week that the service starts. At each later port it takes the
-// first window that the leg's speed reaches in real time, whichever side of the date line that is.
+// first window that the leg's speed reaches, in real time or by that port's clock as the ship left,
+// whichever side of the date line that is.
 spec fn is_first_slot(plan: Plan, service: Service, index: Int, slot: Slot) -> Bool {
   stop = service.rotation.get(index) else return false
   if index == 0 { return slot == stop.window.in_week_of(service.starts) }
@@ -141,7 +142,7 @@ spec fn leads_to(plan: Plan, from: Stop, left: Slot, to: Stop, reached: Slot) ->
   at_sea = units.sailing_time(from.miles, from.speed)
   to.window.has(reached) and any departure: Moment {
     berth.means(origin.clock, left.closes, departure)
-      and reached.is_first_from(departure + at_sea, destination.clock)
+      and reached.is_first_made(departure, departure + at_sea, destination.clock)
   }
 }
 
