@@ -44,6 +44,7 @@ None.
 - A ship takes her voyages in order of the berth window of each one's first call that she makes, whatever the delays, and finishes one before she joins another. If those windows open together, the service that's first in the plan goes first, and then the lower voyage number.
 - A loop may have more ships than weeks. The spare time goes to the homeward leg.
 - A service starts on the weekday of its first call. A ship is taken to be wherever its first call is.
+- On the first voyage, a leg reaches a window in real time, or if it would have had the next port's clock stayed as it was when she left. That goes for the homeward leg too, and so for the number of ships that a loop needs. It never reaches one that opened before she left, and her top speed is checked in real hours.
 - A berth time that the clocks jump over means the moment of the jump. One that happens twice means the first. Cutoffs, handling times, delays and holds are real hours.
 - Transit hours are shown as hours:minutes. The speed that a leg needs is rounded up to a tenth of a knot.
 - Ships are checked from each service's first voyage until past the period, by `--max-days` or by the longest loop and a day, whichever is more. A loop counts once more for each turn in a row that skips every call. The check then goes on until every voyage that has begun has been joined by its ship, going by berth windows. A conflict anywhere in that time refuses the plan, and only the first is reported. An exception for a later voyage gets a note on standard error.

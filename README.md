@@ -49,7 +49,7 @@ Declare each port, ship and service before a line uses it. Codes are capital let
 - **port** gives a code, a name and an IANA time zone. Cargo is due `cutoff` before its ship arrives. Only a `hub` transfers cargo, and it needs that long from one ship's arrival to the next one's departure. End the line with `hourly`, after any `hub` and its time, if the port books a late ship in only on the hour.
 - **ship** gives a code, a name and a top speed. `recover` is how fast she sails when she's late. It's her top speed if it's left out, and can't be more.
 - **service** gives the date and number of a loop's first voyage. Another begins each week, and the `ships` take turns, so a loop needs a ship for each week that it takes.
-- **call** gives a weekly berth window in local time, and the leg to the next port. The last leg leads back to the first. The first voyage takes the first window that each leg's speed reaches, and the others keep its local times.
+- **call** gives a weekly berth window in local time, and the leg to the next port. The last leg leads back to the first. The first voyage takes the first window that each leg's speed reaches, and the others keep its local times. Clocks that go forward during a leg don't cost it that window, though her top speed is still checked in real hours. The season in which a service starts can still decide a tight leg between zones, since their clocks aren't the same hours apart all year.
 - **skip**, **delay** and **hold** name a service, a voyage and a port. If the loop has that port twice, add the call's number, as in `skip JPF 12 KRPUS call 4`. A skip drops just that call. A delay makes it due that much later. A hold, as for a strike, makes the ship leave that much later, but doesn't move her arrival or the cargo deadline. A call may have both.
 - **cancel** and **replace** cover one round trip. A ship that doesn't go on to its next turn ends its voyage with a "discharge only" call at the loop's first port. To skip, delay or hold that call, name it as the ship's sheet does, by its own voyage and one more than the loop's last call number. Zephyr's, above, is `TP 104 JPTYO call 4`.
 - **distance** gives a passage that no loop has, in both directions. It's needed when a ship joins another service away from her own loop's first port. It's optional for a skip, where the legs are otherwise added up. If a ship is too slow for that sum, the refusal names the line to add.
@@ -98,7 +98,7 @@ Proved for every plan that's accepted:
 - **No ship needs more than her top speed, however late she is.** The miles are the loop's leg, a `distance` line, or the way past the skipped ports. Two calls at one port are 0 miles apart, unless a leg joins them directly. If the plan's own figures aren't too short, neither are these.
 - **A skipped or canceled call is never a sailing's origin, destination or transfer.** Each line of a sailing runs between two calls that its ship makes. Between them the cargo stays aboard, on one service, and never past a "discharge only" call.
 - **Every transfer is at a hub, and allows that hub's handling time.** A sailing also leaves its origin in the period, and keeps to `--max-transfers` and `--max-days`.
-- **Transit time is exact across the date line and clock changes.** It's the real time from departure to arrival. A berth time means the first moment at which its port's clock reaches it. On the first voyage, each later call takes the first window that its leg's speed reaches.
+- **Transit time is exact across the date line and clock changes.** It's the real time from departure to arrival. A berth time means the first moment at which its port's clock reaches it. On the first voyage, each later call takes the first window that its leg's speed reaches, in real time or by that port's clock as it was when she left.
 
 The rules on two places and top speed hold because every leg is checked on every run, and a plan that fails is refused. The check allows a leg the time from one window's end until the next call is due. It's proved that the check fails only if that's too short for the leg's miles, and that no lateness or rounding then breaks either rule.
 

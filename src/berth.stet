@@ -67,7 +67,7 @@ pub fn Window.in_week_of(self, date: time.Date) -> Slot {
 }
 
 // Returns the first window that opens at or after `ready`.
-pub fn Window.first_from(self, ready: Moment, clock: Zone) -> Slot {
+fn Window.first_from(self, ready: Moment, clock: Zone) -> Slot {
   claim if succeeds { @has(result) and result.is_first_from(ready, clock) }
 
   // The clocks may jump into a new week at `ready`, over the opening of the last week's window.
@@ -81,14 +81,32 @@ pub fn Window.first_from(self, ready: Moment, clock: Zone) -> Slot {
   slot
 }
 
+// Returns the first window that a ship makes, if she leaves the last port at `left` and is ready
+// for this one at `ready`. Clocks that go forward while she's at sea don't cost her the window.
+pub fn Window.first_made(self, left: Moment, ready: Moment, clock: Zone) -> Slot {
+  require left <= ready
+  claim if succeeds { @has(result) and result.is_first_made(left, ready, clock) }
+
+  by_old_clock = ready.micros() + clock.offset_at(left).seconds * 1_000_000
+  var slot = @first_from(left, clock)
+  while slot.stay(clock).arrival < ready and slot.opens * 1m.micros() < by_old_clock {
+    invariant @has(slot) and not comes_before(clock, slot.opens, left)
+    invariant not is_made(clock, slot.opens - minutes_per_week, left, ready)
+
+    slot = slot.weeks_later(1)
+  }
+
+  slot
+}
+
 // Whether a ship that's ready then is in time for this slot, but not for the one a week earlier.
-pub spec fn Slot.is_first_from(self, ready: Moment, clock: Zone) -> Bool {
+spec fn Slot.is_first_from(self, ready: Moment, clock: Zone) -> Bool {
   not comes_before(clock, @opens, ready) and comes_before(clock, @opens - minutes_per_week, ready)
 }
 
 // Whether a ship that leaves and is ready at these times makes the window that opens then. She does
 // if she's in time, or would have been had the clock stayed as it was when she left.
-pub spec fn is_made(clock: Zone, opens: Int, left: Moment, ready: Moment) -> Bool {
+spec fn is_made(clock: Zone, opens: Int, left: Moment, ready: Moment) -> Bool {
   shown = ready.micros() + clock.offset_at(left).seconds * 1_000_000
   not comes_before(clock, opens, ready)
     or (not comes_before(clock, opens, left) and shown <= opens * 60_000_000)

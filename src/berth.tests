@@ -35,6 +35,27 @@ test "a ship makes a window on the dot, and waits a week if it's any later" {
   expect window.first_from(opening + 1us, los_angeles()) == window.in_week_of(day("2027-01-11"))
 }
 
+fn opening_made(opens: MinuteOfWeek, left: Str, at_sea: Duration) -> Text {
+  window = Window { opens, closes: 0 }
+  slot = window.first_made(moment(left), moment(left) + at_sea, los_angeles())
+  los_angeles().format("%d %R%:z", slot.stay(los_angeles()).arrival)
+}
+
+test "a ship makes a window that she'd have made had the clocks not gone forward" {
+  expect opening_made(480, "2027-03-13T08:00:00-08:00", 48h) == "15 08:00-07:00"
+  expect opening_made(480, "2027-03-13T08:00:00-08:00", 48h + 1us) == "22 08:00-07:00"
+  expect opening_made(480, "2027-03-14T03:00:00-07:00", 29h + 1us) == "22 08:00-07:00"
+}
+
+test "a ship keeps the hour that she gains as the clocks go back" {
+  expect opening_made(480, "2027-11-06T08:00:00-07:00", 49h) == "08 08:00-08:00"
+  expect opening_made(480, "2027-11-06T08:00:00-07:00", 49h + 1us) == "15 08:00-08:00"
+}
+
+test "a ship misses a window that opened before she left, though its time comes again" {
+  expect opening_made(sunday + 100, "2027-11-07T01:10:00-08:00", 20m) == "14 01:40-08:00"
+}
+
 test "a window after the year 9999 is refused" {
   slot = Window { opens: 0, closes: 60 }.in_week_of(day("9999-12-31"))
   expect slot.weeks_later(1).stay(los_angeles()) fails PastCalendar {}

@@ -224,8 +224,10 @@ fn first_voyage_slots(plan: Plan, service: Service) -> List<Slot> {
 
     next = service.rotation[(index + 1) % service.rotation.size]
     clock = plan.ports[next.port].clock
-    slot = next.window.first_from(ready, clock)
-    waits.push((slot.stay(clock).arrival - ready, next.port))
+    slot = next.window.first_made(departure, ready, clock)
+
+    // A ship that has to make up a lost hour doesn't wait at all.
+    waits.push((max(slot.stay(clock).arrival - ready, 0s), next.port))
   }
 
   weeks = (slot.opens - first.opens) / berth.minutes_per_week

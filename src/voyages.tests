@@ -36,3 +36,20 @@ test "a loop needs a ship for each of its weeks" {
     ..,
   }
 }
+
+// New York's clocks go forward during the first leg, and London's during the second.
+test "a loop whose every leg loses an hour has no wait" {
+  plan = """
+    port GBLON London Europe/London cutoff 24h
+    port USNYC "New York" America/New_York cutoff 24h
+    ship A Aurora max 20 kn
+    service AT Atlantic starts 2027-03-08 voyage 1
+      ships A
+      call GBLON Mon 08:00 to Mon 20:00 then 2510 nm at 10 kn
+      call USNYC Fri 02:00 to Fri 14:00 then 2300 nm at 10 kn
+    """
+  expect march(plan) fails Mistake {
+    message: "AT takes 3 weeks to go around, so it needs 3 ships, but has 1. Its longest wait for a berth is 0:00 hours, at USNYC",
+    ..,
+  }
+}
