@@ -107,3 +107,20 @@ test "a late ship's sheet has her voyages in turn, though a later one skips a ca
   expect rows(plan, :ship(2), "01", "18").map(row => copy row[3..7])
     == ["11,1", "11,2", "11,3", "12,2", "12,1", "12,3", "13,1", "13,2"]
 }
+
+const one_ship: Str = """
+  port A A UTC cutoff 12h
+  port B B UTC cutoff 12h
+  ship H Heron max 18 kn
+  service N N starts 2027-03-01 voyage 1
+    ships H
+    call A Mon 08:00 to Mon 18:00 then 100 nm at 14 kn
+    call B Fri 08:00 to Fri 18:00 then 100 nm at 14 kn
+
+  """
+
+// N 2 was due at A on the 8th, and Heron is at B on the 9th and the 12th.
+test "a skipped call doesn't put its voyage first, though no call is carried" {
+  plan = one_ship + "delay N 1 B by 96h\nskip N 2 A"
+  expect rows(plan, :ship(0), "08", "14").map(row => copy row[..5]) == ["N,1,2", "N,2,1", "N,2,2"]
+}
