@@ -124,3 +124,17 @@ test "a skipped call doesn't put its voyage first, though no call is carried" {
   plan = one_ship + "delay N 1 B by 96h\nskip N 2 A"
   expect rows(plan, :ship(0), "08", "14").map(row => copy row[..5]) == ["N,1,2", "N,2,1", "N,2,2"]
 }
+
+test "the calls that a ship makes are in order of time, whatever befalls each" {
+  var plan: Text = one_ship
+  for call in ["N 1 A", "N 1 B", "N 2 A", "N 2 B"] {
+    plan += each("", "skip *", "delay * by 96h", "delay * by 216h", "hold * by 120h")
+        .replace("*", call)
+      + "\n"
+  }
+
+  for first in ["01", "08", "15"] {
+    made = rows(plan, :ship(0), first, "21").filter(row => not row.contains("was due"))
+    expect made.map(row => copy row.split(',').list()[5]).is_sorted()
+  }
+}

@@ -60,12 +60,11 @@ fn is_in_period(world: World, call: Berthing) -> Bool {
 
 pub fn of_ship(world: World, all: [Listing], ship: Str) -> List<List<Text>> {
   own = all.filter(listing => listing.call.ship == ship)
-  is_late = own.any(listing => listing.cause is not none)
   own
     .group_by(listing => (listing.call.service, listing.call.turn))
     .values()
     .sorted_by(voyage => {
-      (voyage.filter(listing => is_late and listing.call.fate is :made) + voyage)[0].call.arrival
+      (voyage.filter(listing => listing.call.fate is :made) + voyage)[0].call.arrival
     })
     .flat_map(voyage => voyage.map(listing => ship_row(world, listing)))
 }
