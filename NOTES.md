@@ -30,7 +30,7 @@ None.
 - A leg is refused only if she couldn't be there when due even by leaving at her window's end. The refusal gives that time as the one at which she leaves, and the speed that she'd need from then.
 - A `hold` moves a call's departure, on top of any lateness, but not its arrival or cargo deadline. A hold of `0h`, or on a call that isn't made, changes nothing. Skipped and canceled calls neither take lateness nor pass on their own.
 - A call that's pushed past due is *carried*. Its remark counts from its berth window and names the cause, which is the latest earlier call that she made that was held, or was delayed and not carried. The cause has its call's number if the loop has that port more than once, or if it's a "discharge only" call. Remarks come in this order: replaces, late, held, discharge only.
-- A ship's sheet keeps each voyage's calls together, and places a voyage by its earliest listed call. If the sheet has a carried call, a voyage is placed by the first listed call that she makes, if any, so that they're in the order in which she sails them.
+- A ship's sheet keeps each voyage's calls together, and places a voyage by the first listed call that she makes, so that they're in the order in which she sails them. A voyage with no such call goes by its earliest listed one.
 - If a ship's next turn is canceled or given to another ship, its voyage gets one more call, at the loop's first port, marked "discharge only". That call has the next turn's berth window, so a replacement may be in port at the same time. A canceled voyage has no such call.
 - A `skip`, a `delay` or a `hold` for a "discharge only" call that the voyage doesn't have is a mistake, reported with its line's number. That's judged on the whole plan, whatever the period and the order of its lines.
 - A cargo deadline is the ship's arrival at the port of loading, less that port's cutoff.

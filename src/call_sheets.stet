@@ -94,11 +94,9 @@ pub fn ship_sheet(plan: Plan, all: [Entry], id: ShipId, period: Period, format: 
 // that she's still sailing.
 fn by_voyage(own: [Entry]) -> List<List<Entry>> {
   var voyages = own.group_by(entry => (entry.call.service, entry.call.voyage)).values()
-  if own.any(entry => entry.call.is_carried()) {
-    voyages.sort_by(calls => {
-      (calls.first_where(entry => entry.call.status is :made) else calls[0]).call.arrival
-    })
-  }
+  voyages.sort_by(calls => {
+    (calls.first_where(entry => entry.call.status is :made) else calls[0]).call.arrival
+  })
 
   voyages
 }
