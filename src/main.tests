@@ -259,6 +259,15 @@ test "naming a closing call that isn't there is a mistake, whatever the period" 
   })
 }
 
+test "a wrong number at the loop's first port is told the closing call's too" with scenarios {
+  with_plan(pacific + "replace TP 104 with Z\nskip TP 104 JPTYO call 5", () => {
+    expect run_days(1, 31) == CommandResult {
+      exit_code: 1,
+      stderr: "sailings: line 15: expected 1 or 4, but found \"5\"\n",
+    }
+  })
+}
+
 test "a ship that's too slow for added-up miles is told the line that would help" with scenarios {
   plan = pacific.replace("max 20.5", "max 14") + """
     replace TP 102 with Z
