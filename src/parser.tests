@@ -121,6 +121,22 @@ test "a closing call is named by the loop's first port and its own number" {
   expect plan.services[0].skips(1, 1) and not plan.services[0].skips(1, 3)
 }
 
+test "a wrong call number is told just the numbers that would be accepted" {
+  again = each("", "JPTYO", "JPNGO")
+  stop: Text = if again == "" {
+    ""
+  } else {
+    "call {again} Sun 08:00 to Sun 20:00 then 9 nm at 9 kn"
+  }
+
+  (verb, rest) = each(("skip", ""), ("delay", "by 1h"), ("hold", "by 1h"))
+  start = "{stop}\ncancel JF 12\n{verb} JF 11 {each("JPTYO", "JPNGO", "JPUKB")} call"
+  accepted = List
+    .filled_by(9, number => "{number}")
+    .filter(number => complaint_about("{start} {number} {rest}") == "accepted")
+  expect complaint_about("{start} 9 {rest}") == "expected {accepted.join(" or ")}, but found \"9\""
+}
+
 test "two ports have one distance" {
   expect complaint_about("distance JPTYO JPUKB 355 nm\ndistance JPUKB JPTYO 360 nm")
     == "that distance is already 355 nm"
