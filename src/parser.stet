@@ -224,20 +224,24 @@ fn known_call(plan: Plan, service: Service, edit line: Line) -> Int {
   }
 
   if numbers.is_empty() { fail line.mistake("{service.code} doesn't call at {code}") }
-  choices = numbers.map(number => "{number}").join(" or ")
   if line.accept("call") {
     if port == service.rotation[0].port { numbers.push(service.rotation.size + 1) }
-    return line.value<Int>(choices, word => try numbers.first_where(n => word.to_int() == n))
+    return line.value<Int>(
+      either(numbers),
+      word => try numbers.first_where(n => word.to_int() == n),
+    )
   }
 
   if numbers.size > 1 {
     fail line.mistake(
-      "{service.code} calls at {code} more than once, so add \"call\" and {choices}"
+      "{service.code} calls at {code} more than once, so add \"call\" and {either(numbers)}"
     )
   }
 
   numbers[0]
 }
+
+fn either(numbers: [Int]) -> Text { numbers.map(number => "{number}").join(" or ") }
 
 fn known_port(plan: Plan, edit line: Line) -> PortId {
   line.value("a port that's declared above", code => find_port(plan, code))

@@ -116,7 +116,7 @@ test "a closing call can be named only if the whole plan gives the voyage one" {
 
 test "a closing call is named by the loop's first port and its own number" {
   expect complaint_about("cancel TP 3\nskip TP 1 USLAX call 3") == `expected 2, but found "3"`
-  expect complaint_about("cancel TP 3\nskip TP 1 JPTYO call 4") == `expected 1, but found "4"`
+  expect complaint_about("cancel TP 3\nskip TP 1 JPTYO call 4") == `expected 1 or 3, but found "4"`
   plan = parse(shuttle + "cancel TP 3\nskip TP 1 JPTYO")
   expect plan.services[0].skips(1, 1) and not plan.services[0].skips(1, 3)
 }
