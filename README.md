@@ -95,24 +95,24 @@ Proved for every plan that's accepted:
 - **A call is just as late as the rules require, and never earlier than it's due.** A ship's first call keeps its due time, as does a skipped or canceled one. Every other arrival follows from the call that she made before it, as "When a ship is late" describes. Her stay keeps its length, plus any hold. A carried call's cause is her latest earlier call that was held, or was delayed and not carried.
 - **At an `hourly` port, every carried call arrives on a whole hour of that port's clock.** An arrival that would be past due moves to the nearest hour, or to when it's due if that's later. If she can't be there that soon at her top speed, it moves to the next hour. A call that's late only by its own delay isn't rounded.
 - **No ship is in two places at once, however late she is.** Of any two calls that the plan has her make, one ends before the other begins.
-- **No ship needs more than her top speed, however late she is.** The miles are the loop's leg, a `distance` line, or the way past the skipped ports. Two calls at one port are 0 miles apart, unless a leg joins them directly. If the plan's own figures aren't too short, neither are these.
-- **A skipped or canceled call is never a sailing's origin, destination or transfer.** Each line of a sailing runs between two calls that its ship makes. Between them the cargo stays aboard, on one service, and never past a "discharge only" call.
-- **Every transfer is at a hub, and allows that hub's handling time.** A sailing also leaves its origin in the period, and keeps to `--max-transfers` and `--max-days`.
+- **No ship needs more than her top speed, however late she is.** The miles are the loop's leg, a `distance` line, the last leg home to another service's call, or the way past the skipped ports that count. Two calls at one port are 0 miles apart, unless a leg joins them directly. If the plan's own figures aren't too short, neither are these.
+- **A skipped or canceled call is never a sailing's origin, destination or transfer.** Each line of a sailing runs between two calls that its ship makes. Between them the cargo stays aboard, and never past a "discharge only" call that she makes.
+- **Every direct sailing is listed,** if it leaves in the period and keeps to `--max-days`. From each call that a ship makes to her next, cargo stays aboard just if she keeps to her loop, or brings it home as "When a ship changes service" describes. The order in which she takes her voyages is only tested.
+- **Every transfer is at a hub, and allows that hub's handling time.** Cargo comes off at its ship's first call on another service, so it changes service only by a transfer. A sailing also leaves its origin in the period, and keeps to `--max-transfers` and `--max-days`.
 - **Transit time is exact across the date line and clock changes.** It's the real time from departure to arrival. A berth time means the first moment at which its port's clock reaches it. On the first voyage, each later call takes the first window that its leg's speed reaches, in real time or by that port's clock as it was when she left.
 
 The rules on two places and top speed hold because every leg is checked on every run, and a plan that fails is refused. The check allows a leg the time from one window's end until the next call is due. It's proved that the check fails only if that's too short for the leg's miles, and that no lateness or rounding then breaks either rule.
 
-It isn't proved that a plan which could be sailed is accepted, or that the tables offer every sailing. Both can fail when a ship works another loop between two of her turns: the plan may be refused, or her homeward leg left out of the tables with no warning. REVIEWS.md has the cases.
-
 Only tested:
 - Reading the plan and the options, including which call a line names, and refusing a line for a "discharge only" call that isn't there.
 - Which plans are accepted, the order in which a ship takes her voyages, and what a refusal says.
-- That adding a delay or a hold never gets a plan refused, changes the order in which a ship sails her voyages or brings a call forward. The exception is at an `hourly` port, where a call's own delay can spare it the wait for the hour (NOTES.md).
-- Which sailings are listed, and so that no connection is left out for one whose cargo is due sooner.
+- That adding a delay or a hold never gets a plan refused, changes the order in which a ship sails her voyages or brings a call forward. The exception is at an `hourly` port, where a call's own delay can spare it the wait for the hour.
+- That a delay which only writes down a call's lateness moves nothing.
+- Which sailings with transfers are listed, and so that no connection is left out for one whose cargo is due sooner.
 - That scheduling further would change nothing on the sheets.
-- That every ship and port gets its sheets, and what they print, including local times, transit hours, cargo deadlines, previous and next ports, remarks, and the line on lateness.
+- That every ship and port gets its sheets, and what they print, including the order of their rows, local times, transit hours, cargo deadlines, previous and next ports, remarks, and the line on lateness.
 - Replacing the folder, which is tried under simulated crashes, power cuts and two runs at once. Each run checks for other people's files once its sheets are made, so one that's added between that check and the swap is lost. For three months of the network below, that moment lasted 0.3 seconds.
 
-Besides examples, the command is run on random networks, and its refusal or every row of its CSV sheets is compared with a brute-force model, in src/model/, that shares no code with it. The networks have times to the minute, twelve zones, seven seasons, `distance` lines, ships that change service, delays, holds, recovery speeds, hourly ports, and their own periods and limits.
+Besides examples, the command is run on random networks, and its refusal or every row of its CSV sheets is compared with a brute-force model, in src/model/, that shares no code with it. The networks have times to the minute, twelve zones, seven seasons, `distance` lines, legs that a lost hour decides, ships that work several loops, loans that are called off, delays, holds, recovery speeds, hourly ports, and their own periods and limits.
 
 A year for 300 ports, 150 services and 1,200 ships (7.3 million sailings) took about a minute and 155 MB of memory, with or without a three-day delay on every service.

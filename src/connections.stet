@@ -8,16 +8,17 @@
 // departures latest first, and gives each a round for every number of transfers. What later
 // departures have achieved is kept, so an earlier one only explores what it can improve. But it
 // isn't compared with a ship that berthed before it, even though that one leaves later.
-import ./itinerary { Itinerary }
+import ./itinerary { Itinerary, Visit }
 import ./journey { Journey, Ride }
 import ./period { Span }
 import ./plan { Port, PortId }
+import ./units { Hours }
 import ./voyages { Call }
 
 part spec/connections
 
 pub type Transfers = Int where 0 <= it <= 9
-pub data Limits { max_transfers: Transfers, max_transit: Duration }
+pub data Limits { max_transfers: Transfers, max_transit: Hours }
 
 pub type Network {
   pub readonly ports: [Port],
@@ -27,6 +28,7 @@ pub type Network {
   claim every port, list in @departures {
     every departure in list { departure.leaves(port, @itineraries) }
   }
+  claim every route, ship in @itineraries { are_indexed(@departures, route, ship.visits) }
 
 // A ship leaving port. `route` and `visit` are indexes into the itineraries.
 type Departure { time: Moment, berthed: Moment, route: Size, visit: Size }
@@ -84,7 +86,12 @@ pub fn Network.new(ports: [Port], itineraries: [Itinerary]) -> Network {
 
   var departures = List.filled(ports.size, List<Departure>())
   for route, ship in itineraries {
+    invariant every i in 0..route { are_indexed(departures, i, itineraries[i].visits) }
+
     for visit, stop in ship.visits {
+      invariant every i in 0..route { are_indexed(departures, i, itineraries[i].visits) }
+      invariant are_indexed(departures, route, ship.visits[..visit])
+
       (berthed, time) = (stop.call.arrival, stop.call.departure)
       departures[Int(stop.call.port)].push(Departure { time, berthed, route, visit })
     }
@@ -105,6 +112,9 @@ pub fn Network.journeys_from(self, origin: PortId, span: Span, limits: Limits) -
   claim every listed in result { @offers(listed, origin) and is_within(listed, span, limits) }
   claim every listed in result { listed.rides[listed.rides.size - 1].discharge.port != origin }
 
+  // No direct sailing is left out.
+  claim lists_every_direct(result, @itineraries, origin, span, limits)
+
   unexplored = Round {
     earliest: List<Moment?>.filled(@ports.size, none),
     untried: @departures.map(list => list.size),
@@ -117,17 +127,47 @@ pub fn Network.journeys_from(self, origin: PortId, span: Span, limits: Limits) -
 
   var rivals = Rivals { settled: List.filled(limits.max_transfers + 1, unexplored) }
   var found = List<Journey>()
-  for together in searched.chunks_by(departure => (departure.time, departure.berthed)) {
+  groups = searched.chunks_by(departure => (departure.time, departure.berthed))
+  for done, together in groups {
+    invariant every listed in found { @offers(listed, origin) and is_within(listed, span, limits) }
+    invariant every group in groups[..done] {
+      every departure in group {
+        if departure.time < span.end {
+          @lists_direct(found, departure, departure.time + limits.max_transit)
+        }
+      }
+    }
+
     leaves = together[0].time
     search = Search { origin, leaves, deadline: leaves + limits.max_transit }
     var rounds = rivals.to_beat(together[0])
     journeys = @explore(together, search, edit rounds)
     rivals.in_port.push(Rival { berthed: together[0].berthed, rounds })
+    proof stays_listed(self, origin, found, found + journeys)
+    proof stays_listed(self, origin, journeys, found + journeys)
     if leaves < span.end { found.append(journeys) }
   }
 
+  prove groups.flat_map(group => group) == searched
+  prove every departure in searched {
+    any group in groups { group.has(departure) }
+  }
+
+  prove every departure in @departures[Int(origin)] {
+    if span.start <= departure.time < span.end { searched.has(departure) }
+  }
+
+  prove every departure in @departures[Int(origin)] {
+    if span.start <= departure.time < span.end {
+      @lists_direct(found, departure, departure.time + limits.max_transit)
+    }
+  }
+
   // A journey back to the origin is only a way to catch a ship whose cargo deadline had passed.
+  spec all = found
   found.retain(listed => listed.destination().port != origin)
+  proof stays_listed(self, origin, all, found)
+  proof departures_suffice(self, found, origin, span, limits)
   found
 }
 
@@ -148,8 +188,11 @@ fn Network.explore(
     @answers(search, listed, listed.rides.size) and listed.rides.size <= rounds.size
   }
 
+  claim every departure in together { @lists_direct(result, departure, search.deadline) }
+
   var found = List<Journey>(), improved = Improvements()
-  for departure in together {
+  for done, departure in together {
+    invariant every earlier in together[..done] { @lists_direct(found, earlier, search.deadline) }
     invariant every listed in found { @answers(search, listed, 1) }
     invariant every _, kept in improved { @answers(search, kept, 1) }
 
@@ -215,10 +258,27 @@ fn Network.rides(self, departure: Departure, deadline: Moment) -> List<Ride> {
     ride.is_scheduled(@itineraries) and ride.discharge.arrival <= deadline
   }
 
+  claim every to, end in @itineraries[departure.route].visits {
+    if is_direct(@itineraries[departure.route], departure.visit, to)
+        and end.call.arrival <= deadline {
+      any ride in result { ride.discharge == end.call }
+    }
+  }
+
   route = @itineraries[departure.route]
   from = route.visits[departure.visit].call
   var rides = List<Ride>()
   for index in departure.visit + 1..route.visits.size {
+    invariant every ride in rides {
+      any i in departure.visit + 1..index { ride.discharge == route.visits[i].call }
+    }
+
+    invariant every to in departure.visit + 1..index {
+      if is_direct(route, departure.visit, to) {
+        any ride in rides { ride.discharge == route.visits[to].call }
+      }
+    }
+
     if route.visits[index - 1].call.service != from.service { break }
     visit = route.visits[index]
     if not visit.has_cargo or visit.call.arrival > deadline { break }

@@ -86,6 +86,10 @@ fn publish(plan: Plan, dated: Schedule, options: Options) {
     every found in journeys { options.allows(plan, origin, found) }
   }
 
+  claim before connection_sheet.build(_, journeys, origin, _, _) {
+    options.misses_no_direct(plan, dated, origin, journeys)
+  }
+
   (period, limits, format) = (options.period(), options.limits(), options.format)
   calls = call_sheets.entries(plan, dated, period)
   network = Network(plan.ports, dated.itineraries)

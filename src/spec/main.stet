@@ -41,3 +41,20 @@ spec fn Options.allows(self, plan: Plan, origin: Port, found: Journey) -> Bool {
       @days().is_at(origin, span) and connections.is_within(found, span, limits)
     }
 }
+
+// These have every direct sailing that leaves this port in the period, and keeps to --max-days.
+spec fn Options.misses_no_direct(
+  self,
+  plan: Plan,
+  dated: Schedule,
+  origin: Port,
+  found: [Journey],
+) -> Bool {
+  limits = Limits { max_transfers: @max_transfers, max_transit: @max_days * 24h }
+  any id: PortId {
+    plan.ports.get(Int(id)) is some(port) and identical(port, origin) and any span: Span {
+      @days().is_at(origin, span)
+        and connections.lists_every_direct(found, dated.itineraries, id, span, limits)
+    }
+  }
+}
