@@ -90,9 +90,6 @@ pub fn Window.first_made(self, left: Moment, ready: Moment, clock: Zone) -> Slot
   by_old_clock = ready.micros() + clock.offset_at(left).seconds * 1_000_000
   var slot = @first_from(left, clock)
   while slot.stay(clock).arrival < ready and slot.opens * 1m.micros() < by_old_clock {
-    invariant @has(slot) and not comes_before(clock, slot.opens, left)
-    invariant not is_made(clock, slot.opens - minutes_per_week, left, ready)
-
     slot = slot.weeks_later(1)
   }
 

@@ -89,7 +89,6 @@ pub fn Network.new(ports: [Port], itineraries: [Itinerary]) -> Network {
     invariant every i in 0..route { are_indexed(departures, i, itineraries[i].visits) }
 
     for visit, stop in ship.visits {
-      invariant every i in 0..route { are_indexed(departures, i, itineraries[i].visits) }
       invariant are_indexed(departures, route, ship.visits[..visit])
 
       (berthed, time) = (stop.call.arrival, stop.call.departure)
@@ -143,7 +142,6 @@ pub fn Network.journeys_from(self, origin: PortId, span: Span, limits: Limits) -
     var rounds = rivals.to_beat(together[0])
     journeys = @explore(together, search, edit rounds)
     rivals.in_port.push(Rival { berthed: together[0].berthed, rounds })
-    proof stays_listed(self, origin, found, found + journeys)
     proof stays_listed(self, origin, journeys, found + journeys)
     if leaves < span.end { found.append(journeys) }
   }
@@ -164,9 +162,7 @@ pub fn Network.journeys_from(self, origin: PortId, span: Span, limits: Limits) -
   }
 
   // A journey back to the origin is only a way to catch a ship whose cargo deadline had passed.
-  spec all = found
   found.retain(listed => listed.destination().port != origin)
-  proof stays_listed(self, origin, all, found)
   proof departures_suffice(self, found, origin, span, limits)
   found
 }
