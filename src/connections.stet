@@ -146,6 +146,7 @@ pub fn Network.journeys_from(self, origin: PortId, span: Span, limits: Limits) -
     if leaves < span.end { found.append(journeys) }
   }
 
+  // Each departure in the span was in some group, so its direct sailings have been found.
   prove groups.flat_map(group => group) == searched
   prove every departure in searched {
     any group in groups { group.has(departure) }
