@@ -1,9 +1,5 @@
 # Notes
 
-## Open questions
-- **Should the other message on call numbers offer the "discharge only" call too?** A line with no number, for a first port that its loop has twice, is told to `add "call" and 1 or 4`. For now that lists only the loop's own calls, since it's those that need telling apart.
-- **May cargo pass a skipped "discharge only" call on the way to the same service?** A spare can skip that call and begin another voyage of the loop before it would have opened. For now she sails empty, since cargo passes such a call only on its way to another service's.
-
 ## Rules that must always hold
 1. No ship is in two places at once, however late she is.
 2. No ship needs more than her top speed, however late she is.
@@ -34,11 +30,11 @@
 - A ship's sheet keeps each voyage's calls together, and places a voyage by the first listed call that she makes, so that they're in the order in which she sails them. A voyage with no such call goes by its earliest listed one.
 - If a ship's next turn is canceled or given to another ship, its voyage gets one more call, at the loop's first port, marked "discharge only". That call has the next turn's berth window, so a replacement may be in port at the same time. A canceled voyage has no such call.
 - A `skip`, a `delay` or a `hold` for a "discharge only" call that the voyage doesn't have is a mistake, reported with its line's number. That's judged on the whole plan, whatever the period and the order of its lines.
-- A wrong call number at a loop's first port is told the "discharge only" call's number too, whether or not that voyage has one.
+- A wrong call number at a loop's first port is told the "discharge only" call's number too, whether or not that voyage has one. A line with no number, for a port that its loop has twice, is told only the loop's own calls.
 - A cargo deadline is the ship's arrival at the port of loading, less that port's cutoff.
 - A hub's handling time runs from the inbound ship's arrival to the outbound ship's departure.
 - Cargo stays aboard from one voyage into the ship's next on the same loop, but not past a "discharge only" call. A sailing shows the voyage on which it's loaded.
-- Cargo also stays aboard to a ship's next call if that's on another service, at the first port of the loop that she's leaving. It comes off there. It never stays past a "discharge only" call that she makes, and passes one that she skips only if that next call's window opens before the skipped one's.
+- Cargo also stays aboard to a ship's next call if that's on another service, at the first port of the loop that she's leaving. It comes off there. It never stays past a "discharge only" call that she makes, and passes one that she skips only if that next call's window opens before the skipped one's. If she skips it on her way to the same service, she sails empty.
 - With no `distance` line, a loop's last leg gives the miles from its last call to another service's call at its first port, whatever she skips between them. Two such calls at one port are 0 miles apart. The same goes for each stretch of added-up miles.
 - A direct sailing runs from the ship's last call at the origin to its first at the destination.
 - A port-to-port table has every direct sailing. One with transfers is left out only if another leaves as late, arrives as early, has as few transfers and has a cargo deadline as late. That other one keeps to the limits, and may leave after the period. Of several that tie on all four, one is listed.
