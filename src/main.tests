@@ -71,6 +71,16 @@ test "the example can be sailed" with scenarios {
   })
 }
 
+test "the limits leave the example fewer sailings" with scenarios {
+  with_plan(example, () => {
+    limits = "--max-transfers 1 --max-days 25"
+    expect run_command("plan --from 2027-03-01 --to 2027-03-31 --out sheets {limits}")
+      == CommandResult {
+        stdout: "Wrote 57 calls (5 skipped or canceled) and 163 port-to-port sailings.\n",
+      }
+  })
+}
+
 test "a mistake in the plan exits with 1, and leaves the earlier sheets" with scenarios {
   with_plan(shuttle, () => {
     expect run_command(first_week).exit_code == 0
@@ -696,6 +706,93 @@ test "a loan that's called off by skips costs a ship no sailing" with scenarios 
 
     expect sailings_from("NOR")[0] == "1: NOR 09T20:00 HUB 15T08:00 N"
     expect last_row("ships/H").starts_with("S,2,2,SOU,South,SKIPPED,")
+  })
+}
+
+test "a voyage that's left with only its closing call is still sailed" with scenarios {
+  with_plan(loan + "skip S 2 HUB\nskip S 2 SOU", () => {
+    expect run_days(15, 21) == CommandResult {
+      stdout: "Wrote 5 calls (0 skipped or canceled) and 6 port-to-port sailings.\n",
+    }
+
+    expect last_row("ships/H").starts_with("S,2,3,HUB,Hub,2027-03-18T08:00+00:00,")
+  })
+}
+
+const north_alone: Text = north_and_south.cut_text("service S").0
+
+// Heron is lent to a loop that starts at SOU, and not at her own loop's first port.
+fn loan_from_south(starts: Str, opens: Str) -> Text {
+  north_alone + """
+    service S South starts {starts} voyage 1
+      ships K
+      call SOU {opens} to Wed 14:00 then 200 nm at 14 kn
+      call HUB Thu 08:00 to Thu 18:00 then 200 nm at 14 kn
+    replace S 1 with H
+    skip S 1 SOU call 3
+
+    """
+}
+
+test "a ship that joins another loop partway, at her own first port, brings cargo" with scenarios {
+  with_plan(loan_from_south("2027-03-03", "Wed 08:00") + "skip S 1 SOU", () => {
+    expect run_days(1, 7) == CommandResult {
+      stdout: "Wrote 4 calls (1 skipped or canceled) and 3 port-to-port sailings.\n",
+    }
+
+    expect sailings_from("NOR")[0] == "1: NOR 02T20:00 HUB 04T08:00 N"
+  })
+}
+
+test "a missing distance is asked for only if the ship has any time to sail it" with scenarios {
+  (starts, opens, reason) = each(
+    ("2027-03-03", "Wed 08:00", `H needs a line "distance NOR SOU … nm"`),
+    ("2027-03-02", "Tue 20:00", "H would be in two places at once"),
+  )
+  with_plan(loan_from_south(starts, opens), () => {
+    expect run_days(1, 7) == CommandResult {
+      exit_code: 1,
+      stderr: "sailings: {reason}: it leaves NOR on 2027-03-02 20:00 +00:00 (N 1), and is due at "
+        + "SOU on {starts} {opens[4..]} +00:00 (S 1)\n",
+    }
+  })
+}
+
+// Zephyr begins N 2 a week before the call that she skips would have opened.
+test "a ship that skips a closing call on her way to the same service sails empty" with scenarios {
+  plan = north_alone.replace("ships H", "ships H K") + """
+    ship Z Zephyr max 18 kn
+    replace N 1 with Z
+    replace N 2 with Z
+    skip N 1 HUB call 3
+    """
+  with_plan(plan, () => {
+    expect run_days(1, 7) == CommandResult {
+      stdout: "Wrote 2 calls (0 skipped or canceled) and 1 port-to-port sailing.\n",
+    }
+
+    expect last_row("ports/NOR").ends_with("Zephyr,N,1,2,HUB,,,replaces Heron")
+  })
+}
+
+test "a line that needs a call's number isn't offered the closing call's" with scenarios {
+  plan = north_alone + """
+      call HUB Thu 08:00 to Thu 18:00 then 5 nm at 14 kn
+    cancel N 2
+    skip N 1 HUB
+    """
+  with_plan(plan, () => {
+    expect run_days(1, 7) == CommandResult {
+      exit_code: 1,
+      stderr: "sailings: line 12: N calls at HUB more than once, so add \"call\" and 1 or 3\n",
+    }
+  })
+}
+
+test "a second hold is a mistake, though a delay comes between the two" with scenarios {
+  with_plan(north_alone + "hold N 1 NOR by 2h\ndelay N 1 NOR by 2h\nhold N 1 NOR by 3h", () => {
+    expect run_days(1, 7)
+      == CommandResult { exit_code: 1, stderr: "sailings: line 12: that call is already held\n" }
   })
 }
 
