@@ -1,9 +1,10 @@
 // Puts the voyages of all services together, ship by ship. Every output is drawn from the result.
+import ./berth
 import ./itinerary { Conflict, Itinerary, Visit }
 import ./plan { Mistake, Plan, PortId, Service, ServiceId, ShipId }
+import ./refusals
 import ./units
 import ./voyages { Call, Voyage, any_has, copies, copies_among }
-import ./berth
 
 part spec/schedule
 
@@ -67,7 +68,9 @@ pub fn build(plan: Plan, horizon: Moment) -> Schedule {
       }
     }
 
-    expanded = voyages.expand(plan, id, end) catch berth.PastCalendar(_) { fail too_long(service) }
+    expanded = voyages.expand(plan, id, end) catch berth.PastCalendar(_) {
+      fail refusals.too_long(service)
+    }
 
     for voyage, _ in service.exceptions {
       if voyage >= service.first_voyage + expanded.size { unreached.push((id, voyage)) }
@@ -98,7 +101,9 @@ fn clean_break(plan: Plan, horizon: Moment) -> Moment {
 
   var changed = List<Voyage>()
   for id: ServiceId, service in plan.services {
-    changed.append(voyages.changed(plan, id) catch berth.PastCalendar(_) { fail too_long(service) })
+    changed.append(voyages.changed(plan, id) catch berth.PastCalendar(_) {
+      fail refusals.too_long(service)
+    })
   }
 
   var end = horizon
@@ -201,9 +206,9 @@ fn follow(plan: Plan, ship: ShipId, track: [Call]) -> Itinerary {
 
     route.add(visit, plan.ports[call.port]) catch failure {
       fail match failure {
-        Conflict(:overlap(previous)) => two_places(plan, previous, call)
-        Conflict(:too_slow(previous)) => too_slow(plan, previous, visit)
-        berth.PastCalendar(_) => too_long(plan.services[call.service])
+        Conflict(:overlap(previous)) => refusals.two_places(plan, previous, call)
+        Conflict(:too_slow(previous)) => refusals.too_slow(plan, previous, visit)
+        berth.PastCalendar(_) => refusals.too_long(plan.services[call.service])
       }
     }
 
@@ -239,15 +244,7 @@ fn passage(plan: Plan, calls: [Call]) -> Visit {
   }
 
   direct = direct_miles(plan, from, to)
-  miles = direct else miles_past(plan, way) else {
-    // If she's due before she can leave, no distance would help.
-    if to.arrival <= from.window.departure { fail two_places(plan, from, to) }
-    fail Mistake {
-      message: "{plan.ships[to.ship].code} needs a line {distance_line(plan, from, to)}: "
-        + describe(plan, from, to),
-    }
-  }
-
+  miles = direct else miles_past(plan, way) else fail refusals.unknown_miles(plan, from, to)
   keeps_to_loop = every i in 1..way.size { leg_miles(plan, way[i - 1], way[i]) is not none }
   Visit {
     call: to,
@@ -323,42 +320,4 @@ fn leg_miles(plan: Plan, from: Call, to: Call) -> units.Miles? {
   continues = to.voyage == from.voyage and to.number == from.number + 1
   comes_around = from.number == service.rotation.size and to.number == 1
   if continues or comes_around { service.rotation[from.number - 1].miles } else { none }
-}
-
-fn too_long(service: Service) -> Mistake {
-  Mistake { message: "{service.code} runs past the year 9999" }
-}
-
-fn two_places(plan: Plan, from: Call, to: Call) -> Mistake {
-  ship = plan.ships[to.ship]
-  Mistake { message: "{ship.code} would be in two places at once: {describe(plan, from, to)}" }
-}
-
-fn too_slow(plan: Plan, from: Call, to: Visit) -> Mistake {
-  ship = plan.ships[from.ship]
-  speed = units.needed_speed(to.miles, to.call.arrival - from.window.departure)
-  var message = "{ship.code} would need {speed} kn for {to.miles} nm, but its top speed is "
-    + "{ship.top_speed} kn: {describe(plan, from, to.call)}"
-  if to.is_added_up {
-    message += ". Those miles were added up past each port that it skips. A line "
-      + "{distance_line(plan, from, to.call)} would give the direct miles"
-  }
-
-  Mistake { message }
-}
-
-fn distance_line(plan: Plan, from: Call, to: Call) -> Text {
-  "\"distance {plan.ports[from.port].code} {plan.ports[to.port].code} … nm\""
-}
-
-// Lateness never gets a leg refused, so this has the ship leave at her window's end.
-fn describe(plan: Plan, from: Call, to: Call) -> Text {
-  leaves = from.window.departure
-  "it leaves {place(plan, from, leaves)}, and is due at {place(plan, to, to.arrival)}"
-}
-
-fn place(plan: Plan, call: Call, moment: Moment) -> Text {
-  port = plan.ports[call.port]
-  service = plan.services[call.service]
-  "{port.code} on {port.clock.format("%F %R %:z", moment)} ({service.code} {call.voyage})"
 }
