@@ -1,5 +1,6 @@
 // How a container travels: a ride on one ship, or several with transfers between them.
 import ./itinerary { Itinerary }
+import ./passage
 import ./plan { Plan, Port }
 import ./schedule { Schedule }
 import ./voyages { Call }

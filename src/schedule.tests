@@ -1,6 +1,7 @@
 import ./helpers { feeder, moment, shuttle }
 import ./parser
-import ./plan { Exceptions }
+import ./plan { Exceptions, Mistake }
+import ./units
 
 fn march(text: Str) -> Schedule { build(parser.parse(text), moment("2027-03-31T00:00:00Z")) }
 

@@ -65,16 +65,16 @@ pub proof fn scheduled_journey_is_planned(plan: Plan, dated: Schedule, found: Jo
 }
 
 proof fn ride_is_planned(plan: Plan, route: Itinerary, ride: Ride) {
-  require route.is_planned(plan), schedule.has_planned_legs(plan, route), ride.is_on(route)
+  require route.is_planned(plan), passage.has_planned_legs(plan, route), ride.is_on(route)
   claim ride.is_planned(plan)
 
   prove every to in 0..route.visits.size {
     every from in 0..to {
       if route.carries(from, to) {
-        schedule.goes_around(plan, route.visits[from].call, route.visits[to].call)
+        passage.goes_around(plan, route.visits[from].call, route.visits[to].call)
       }
     }
   } by {
-    schedule.cargo_keeps_to_loop(plan, route, to)
+    passage.cargo_keeps_to_loop(plan, route, to)
   }
 }

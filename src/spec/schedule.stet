@@ -40,106 +40,6 @@ pub proof fn never_in_two_places(plan: Plan, horizon: Moment, a: Call, b: Call) 
   }
 }
 
-// Each visit has the plan's miles from the one before, by way of its ship's skipped calls. Cargo
-// stays aboard just if the ship keeps to her loop, or brings it home to another service's call.
-pub spec fn has_planned_legs(plan: Plan, route: Itinerary) -> Bool {
-  every i in 1..route.visits.size {
-    is_planned_leg(plan, route.visits[i - 1].call, route.visits[i])
-  }
-}
-
-pub spec fn is_planned_leg(plan: Plan, from: Call, to: Visit) -> Bool {
-  opaque
-  way = way_between(plan, from.as_due(), to.passed, to.call.as_due())
-  to.miles == planned_miles(plan, way)
-    and to.has_cargo == is_laden(plan, way)
-    and every call in to.passed {
-      call.is_planned(plan) and call.ship == to.call.ship and call.status is :skipped
-    }
-}
-
-// A voyage with every call skipped counts for nothing, unless it's on the service that the ship
-// comes from.
-spec fn way_between(plan: Plan, from: Call, skipped: [Call], to: Call) -> [Call] {
-  [from] + skipped.filter(call => call.service == from.service or not is_idle(plan, call)) + [to]
-}
-
-spec fn is_idle(plan: Plan, call: Call) -> Bool {
-  service = plan.services.get(Int(call.service)) else return false
-  service.makes_no_call(call.voyage)
-}
-
-// A loop's own leg comes first, then the straight way, and last the way past each skipped port.
-spec fn planned_miles(plan: Plan, way: [Call]) -> Int? {
-  (from, to) = (try way.first(), try way.last())
-  if way.size == 2 and loop_leg(plan, from, to) is some(leg) { return leg }
-  if straight_miles(plan, from, to) is some(direct) { return direct }
-  miles_along(plan, way)
-}
-
-spec fn miles_along(plan: Plan, way: [Call]) -> Int? {
-  claim (result is none) == any i in 1..way.size { step_miles(plan, way[i - 1], way[i]) is none }
-
-  if way.size < 2 { return 0 }
-  before = try miles_along(plan, way[..way.size - 1])
-  before + try step_miles(plan, way[way.size - 2], way[way.size - 1])
-}
-
-spec fn step_miles(plan: Plan, from: Call, to: Call) -> units.Miles? {
-  loop_leg(plan, from, to) else straight_miles(plan, from, to)
-}
-
-// Without a distance line, a loop's last leg leads to another service's call at its first port.
-spec fn straight_miles(plan: Plan, from: Call, to: Call) -> units.Miles? {
-  if plan.given_distance(from.port, to.port) is some(miles) { return miles }
-  service = try plan.services.get(Int(from.service))
-  if from.number != service.rotation.size or not is_handover(plan, from, to) { return none }
-  service.rotation[service.rotation.size - 1].miles
-}
-
-// `to` is another service's call, at the first port of the loop that the ship is leaving.
-spec fn is_handover(plan: Plan, from: Call, to: Call) -> Bool {
-  service = plan.services.get(Int(from.service)) else return false
-  to.service != from.service and to.port == service.rotation[0].port
-}
-
-spec fn is_laden(plan: Plan, way: [Call]) -> Bool {
-  is_on_loop(plan, way) or is_homeward(plan, way)
-}
-
-// The way ends in a handover. It doesn't begin at a closing call, and passes one only if that would
-// have opened later.
-spec fn is_homeward(plan: Plan, way: [Call]) -> Bool {
-  from = way.first() else return false
-  to = way.last() else return false
-  is_handover(plan, from, to) and is_in_rotation(plan, from) and every i in 1..way.size - 1 {
-    is_in_rotation(plan, way[i]) or to.window.arrival < way[i].window.arrival
-  }
-}
-
-// Any call but a closing one.
-spec fn is_in_rotation(plan: Plan, call: Call) -> Bool {
-  plan.services.get(Int(call.service)) is some(service) and call.number <= service.rotation.size
-}
-
-spec fn is_on_loop(plan: Plan, way: [Call]) -> Bool {
-  every i in 1..way.size { loop_leg(plan, way[i - 1], way[i]) is not none }
-}
-
-// A leg leads to its voyage's next call. The last leg also leads to the start of any voyage of that
-// loop. No leg leaves a closing call.
-spec fn loop_leg(plan: Plan, from: Call, to: Call) -> units.Miles? {
-  service = try plan.services.get(Int(from.service))
-  if to.service != from.service or not 1 <= from.number <= service.rotation.size { return none }
-  is_next = if to.number == 1 {
-    from.number == service.rotation.size
-  } else {
-    to.voyage == from.voyage and to.number == from.number + 1
-  }
-
-  if is_next { service.rotation[from.number - 1].miles } else { none }
-}
-
 // The calls that a ship comes by, whether or not it stops.
 spec fn course(visits: [Visit]) -> [Call] {
   visits.flat_map(visit => visit.passed + [visit.call.as_due()])
@@ -176,93 +76,4 @@ proof fn copies_add_up(own: [Voyage]) {
   }
 
   if own.size > 0 { copies_add_up(own[..own.size - 1]) }
-}
-
-// Whether `sea` could be the true distances between ports: no detour is shorter than going direct,
-// and none of the plan's legs or distance lines is too short.
-pub spec fn could_be_true(plan: Plan, sea: fn(PortId, PortId) -> Int) -> Bool {
-  has_no_shortcuts = every a: PortId {
-    every b: PortId {
-      every c: PortId { sea(a, c) <= sea(a, b) + sea(b, c) }
-    }
-  }
-
-  fits_distances = every a: PortId {
-    every b: PortId {
-      if plan.given_distance(a, b) is some(miles) { sea(a, b) <= miles }
-    }
-  }
-
-  fits_legs = every service in plan.services {
-    every i, stop in service.rotation {
-      sea(stop.port, (service.rotation.get(i + 1) else service.rotation[0]).port) <= stop.miles
-    }
-  }
-
-  has_no_shortcuts and fits_distances and fits_legs
-}
-
-// If the planners' own figures aren't too short, no skip or change of service makes a passage seem
-// shorter than it is, which would let a ship pass that's too slow.
-pub proof fn miles_are_never_too_few(
-  plan: Plan,
-  sea: fn(PortId, PortId) -> Int,
-  from: Call,
-  to: Visit,
-) {
-  require could_be_true(plan, sea)
-  require from.follows(plan), to.call.follows(plan), is_planned_leg(plan, from, to)
-  claim to.miles >= sea(from.port, to.call.port)
-
-  way_is_long_enough(plan, sea, way_between(plan, from.as_due(), to.passed, to.call.as_due()))
-}
-
-proof fn way_is_long_enough(plan: Plan, sea: fn(PortId, PortId) -> Int, way: [Call]) {
-  require could_be_true(plan, sea), way.size >= 1, every call in way { call.is_planned(plan) }
-  claim if miles_along(plan, way) is some(miles) {
-    miles >= sea(way[0].port, way[way.size - 1].port)
-  }
-
-  if way.size >= 2 {
-    way_is_long_enough(plan, sea, way[..way.size - 1])
-    step_is_long_enough(plan, sea, way[way.size - 2], way[way.size - 1])
-  }
-}
-
-proof fn step_is_long_enough(plan: Plan, sea: fn(PortId, PortId) -> Int, from: Call, to: Call) {
-  require could_be_true(plan, sea), from.is_planned(plan), to.is_planned(plan)
-  claim if step_miles(plan, from, to) is some(miles) { miles >= sea(from.port, to.port) }
-}
-
-// The first call isn't a closing one, and the second is of its service or at its loop's first port.
-pub spec fn goes_around(plan: Plan, from: Call, to: Call) -> Bool {
-  is_in_rotation(plan, from) and (to.service == from.service or is_handover(plan, from, to))
-}
-
-// Cargo never leaves its loop's ports, and isn't loaded at a call that's only for discharging.
-pub proof fn cargo_keeps_to_loop(plan: Plan, route: Itinerary, to: Int) {
-  require has_planned_legs(plan, route)
-  claim every from in 0..to {
-    if route.carries(from, to) {
-      goes_around(plan, route.visits[from].call, route.visits[to].call)
-    }
-  }
-
-  if 0 < to < route.visits.size {
-    cargo_keeps_to_loop(plan, route, to - 1)
-    (last, next) = (route.visits[to - 1], route.visits[to])
-    loop_has_one_service(
-      plan,
-      way_between(plan, last.call.as_due(), next.passed, next.call.as_due()),
-    )
-  }
-}
-
-proof fn loop_has_one_service(plan: Plan, way: [Call]) {
-  require way.size >= 2
-  claim if is_on_loop(plan, way) {
-    is_in_rotation(plan, way[0]) and way[way.size - 1].service == way[0].service
-  }
-
-  if way.size > 2 { loop_has_one_service(plan, way[..way.size - 1]) }
 }
