@@ -71,10 +71,10 @@ proof fn ride_is_planned(plan: Plan, route: Itinerary, ride: Ride) {
   prove every to in 0..route.visits.size {
     every from in 0..to {
       if route.carries(from, to) {
-        passage.goes_around(plan, route.visits[from].call, route.visits[to].call)
+        passage.ends_on_loop_or_at_home(plan, route.visits[from].call, route.visits[to].call)
       }
     }
   } by {
-    passage.cargo_keeps_to_loop(plan, route, to)
+    passage.rides_end_on_loop_or_at_home(plan, route, to)
   }
 }

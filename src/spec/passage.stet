@@ -11,9 +11,9 @@ pub spec fn has_planned_legs(plan: Plan, route: Itinerary) -> Bool {
 
 pub spec fn is_planned_leg(plan: Plan, from: Call, to: Visit) -> Bool {
   opaque
-  way = way_between(plan, from.as_due(), to.passed, to.call.as_due())
-  to.miles == planned_miles(plan, way)
-    and to.has_cargo == is_laden(plan, way)
+  way = way_between_by_rule(plan, from.as_due(), to.passed, to.call.as_due())
+  to.miles == mileage_by_rule(plan, way)
+    and to.has_cargo == is_laden_by_rule(plan, way)
     and every call in to.passed {
       call.is_planned(plan) and call.ship == to.call.ship and call.status is :skipped
     }
@@ -21,7 +21,7 @@ pub spec fn is_planned_leg(plan: Plan, from: Call, to: Visit) -> Bool {
 
 // A voyage with every call skipped counts for nothing, unless it's on the service that the ship
 // comes from.
-spec fn way_between(plan: Plan, from: Call, skipped: [Call], to: Call) -> [Call] {
+spec fn way_between_by_rule(plan: Plan, from: Call, skipped: [Call], to: Call) -> [Call] {
   [from] + skipped.filter(call => call.service == from.service or not is_idle(plan, call)) + [to]
 }
 
@@ -30,66 +30,17 @@ spec fn is_idle(plan: Plan, call: Call) -> Bool {
   service.makes_no_call(call.voyage)
 }
 
-// A loop's own leg comes first, then the straight way, and last the way past each skipped port.
-spec fn planned_miles(plan: Plan, way: [Call]) -> Int? {
+// A loop's own leg comes first, then the direct miles, and last the way past each skipped port.
+spec fn mileage_by_rule(plan: Plan, way: [Call]) -> Int? {
   (from, to) = (try way.first(), try way.last())
-  if way.size == 2 and loop_leg(plan, from, to) is some(leg) { return leg }
-  if straight_miles(plan, from, to) is some(direct) { return direct }
-  miles_along(plan, way)
-}
-
-spec fn miles_along(plan: Plan, way: [Call]) -> Int? {
-  claim (result is none) == any i in 1..way.size { step_miles(plan, way[i - 1], way[i]) is none }
-
-  if way.size < 2 { return 0 }
-  before = try miles_along(plan, way[..way.size - 1])
-  before + try step_miles(plan, way[way.size - 2], way[way.size - 1])
-}
-
-spec fn step_miles(plan: Plan, from: Call, to: Call) -> units.Miles? {
-  loop_leg(plan, from, to) else straight_miles(plan, from, to)
-}
-
-// Without a distance line, a loop's last leg leads to another service's call at its first port.
-spec fn straight_miles(plan: Plan, from: Call, to: Call) -> units.Miles? {
-  if plan.given_distance(from.port, to.port) is some(miles) { return miles }
-  service = try plan.services.get(Int(from.service))
-  if from.number != service.rotation.size or not is_handover(plan, from, to) { return none }
-  service.rotation[service.rotation.size - 1].miles
-}
-
-// `to` is another service's call, at the first port of the loop that the ship is leaving.
-spec fn is_handover(plan: Plan, from: Call, to: Call) -> Bool {
-  service = plan.services.get(Int(from.service)) else return false
-  to.service != from.service and to.port == service.rotation[0].port
-}
-
-spec fn is_laden(plan: Plan, way: [Call]) -> Bool {
-  is_on_loop(plan, way) or is_homeward(plan, way)
-}
-
-// The way ends in a handover. It doesn't begin at a closing call, and passes one only if that would
-// have opened later.
-spec fn is_homeward(plan: Plan, way: [Call]) -> Bool {
-  from = way.first() else return false
-  to = way.last() else return false
-  is_handover(plan, from, to) and is_in_rotation(plan, from) and every i in 1..way.size - 1 {
-    is_in_rotation(plan, way[i]) or to.window.arrival < way[i].window.arrival
-  }
-}
-
-// Any call but a closing one.
-spec fn is_in_rotation(plan: Plan, call: Call) -> Bool {
-  plan.services.get(Int(call.service)) is some(service) and call.number <= service.rotation.size
-}
-
-spec fn is_on_loop(plan: Plan, way: [Call]) -> Bool {
-  every i in 1..way.size { loop_leg(plan, way[i - 1], way[i]) is not none }
+  if way.size == 2 and leg_miles_by_rule(plan, from, to) is some(leg) { return leg }
+  if direct_miles_by_rule(plan, from, to) is some(direct) { return direct }
+  added_up_miles_by_rule(plan, way)
 }
 
 // A leg leads to its voyage's next call. The last leg also leads to the start of any voyage of that
 // loop. No leg leaves a closing call.
-spec fn loop_leg(plan: Plan, from: Call, to: Call) -> units.Miles? {
+spec fn leg_miles_by_rule(plan: Plan, from: Call, to: Call) -> Miles? {
   service = try plan.services.get(Int(from.service))
   if to.service != from.service or not 1 <= from.number <= service.rotation.size { return none }
   is_next = if to.number == 1 {
@@ -99,6 +50,57 @@ spec fn loop_leg(plan: Plan, from: Call, to: Call) -> units.Miles? {
   }
 
   if is_next { service.rotation[from.number - 1].miles } else { none }
+}
+
+// Without a distance line, a loop's last leg leads to another service's call at its first port.
+spec fn direct_miles_by_rule(plan: Plan, from: Call, to: Call) -> Miles? {
+  if plan.given_distance(from.port, to.port) is some(miles) { return miles }
+  service = try plan.services.get(Int(from.service))
+  if from.number != service.rotation.size or not is_handover_by_rule(plan, from, to) { return none }
+  service.rotation[service.rotation.size - 1].miles
+}
+
+spec fn added_up_miles_by_rule(plan: Plan, way: [Call]) -> Int? {
+  claim (result is none) == any i in 1..way.size { step_miles(plan, way[i - 1], way[i]) is none }
+
+  if way.size < 2 { return 0 }
+  before = try added_up_miles_by_rule(plan, way[..way.size - 1])
+  before + try step_miles(plan, way[way.size - 2], way[way.size - 1])
+}
+
+spec fn step_miles(plan: Plan, from: Call, to: Call) -> Miles? {
+  leg_miles_by_rule(plan, from, to) else direct_miles_by_rule(plan, from, to)
+}
+
+spec fn is_laden_by_rule(plan: Plan, way: [Call]) -> Bool {
+  is_on_loop_by_rule(plan, way) or is_homeward_by_rule(plan, way)
+}
+
+spec fn is_on_loop_by_rule(plan: Plan, way: [Call]) -> Bool {
+  every i in 1..way.size { leg_miles_by_rule(plan, way[i - 1], way[i]) is not none }
+}
+
+// The way ends in a handover. It doesn't begin at a closing call, and passes one only if that would
+// have opened later.
+spec fn is_homeward_by_rule(plan: Plan, way: [Call]) -> Bool {
+  from = way.first() else return false
+  to = way.last() else return false
+  is_handover_by_rule(plan, from, to)
+    and is_in_rotation(plan, from)
+    and every i in 1..way.size - 1 {
+      is_in_rotation(plan, way[i]) or to.window.arrival < way[i].window.arrival
+    }
+}
+
+// `to` is another service's call, at the first port of the loop that the ship is leaving.
+spec fn is_handover_by_rule(plan: Plan, from: Call, to: Call) -> Bool {
+  service = plan.services.get(Int(from.service)) else return false
+  to.service != from.service and to.port == service.rotation[0].port
+}
+
+// Any call but a closing one.
+spec fn is_in_rotation(plan: Plan, call: Call) -> Bool {
+  plan.services.get(Int(call.service)) is some(service) and call.number <= service.rotation.size
 }
 
 // Whether `sea` could be the true distances between ports: no detour is shorter than going direct,
@@ -137,12 +139,16 @@ pub proof fn miles_are_never_too_few(
   require from.follows(plan), to.call.follows(plan), is_planned_leg(plan, from, to)
   claim to.miles >= sea(from.port, to.call.port)
 
-  way_is_long_enough(plan, sea, way_between(plan, from.as_due(), to.passed, to.call.as_due()))
+  way_is_long_enough(
+    plan,
+    sea,
+    way_between_by_rule(plan, from.as_due(), to.passed, to.call.as_due()),
+  )
 }
 
 proof fn way_is_long_enough(plan: Plan, sea: fn(PortId, PortId) -> Int, way: [Call]) {
   require could_be_true(plan, sea), way.size >= 1, every call in way { call.is_planned(plan) }
-  claim if miles_along(plan, way) is some(miles) {
+  claim if added_up_miles_by_rule(plan, way) is some(miles) {
     miles >= sea(way[0].port, way[way.size - 1].port)
   }
 
@@ -158,32 +164,33 @@ proof fn step_is_long_enough(plan: Plan, sea: fn(PortId, PortId) -> Int, from: C
 }
 
 // The first call isn't a closing one, and the second is of its service or at its loop's first port.
-pub spec fn goes_around(plan: Plan, from: Call, to: Call) -> Bool {
-  is_in_rotation(plan, from) and (to.service == from.service or is_handover(plan, from, to))
+pub spec fn ends_on_loop_or_at_home(plan: Plan, from: Call, to: Call) -> Bool {
+  is_in_rotation(plan, from) and (to.service == from.service or is_handover_by_rule(plan, from, to))
 }
 
-// Cargo never leaves its loop's ports, and isn't loaded at a call that's only for discharging.
-pub proof fn cargo_keeps_to_loop(plan: Plan, route: Itinerary, to: Int) {
+// Cargo comes off on its own service, or at another's call at its loop's first port. It isn't
+// loaded at a call that's only for discharging.
+pub proof fn rides_end_on_loop_or_at_home(plan: Plan, route: Itinerary, to: Int) {
   require has_planned_legs(plan, route)
   claim every from in 0..to {
     if route.carries(from, to) {
-      goes_around(plan, route.visits[from].call, route.visits[to].call)
+      ends_on_loop_or_at_home(plan, route.visits[from].call, route.visits[to].call)
     }
   }
 
   if 0 < to < route.visits.size {
-    cargo_keeps_to_loop(plan, route, to - 1)
+    rides_end_on_loop_or_at_home(plan, route, to - 1)
     (last, next) = (route.visits[to - 1], route.visits[to])
     loop_has_one_service(
       plan,
-      way_between(plan, last.call.as_due(), next.passed, next.call.as_due()),
+      way_between_by_rule(plan, last.call.as_due(), next.passed, next.call.as_due()),
     )
   }
 }
 
 proof fn loop_has_one_service(plan: Plan, way: [Call]) {
   require way.size >= 2
-  claim if is_on_loop(plan, way) {
+  claim if is_on_loop_by_rule(plan, way) {
     is_in_rotation(plan, way[0]) and way[way.size - 1].service == way[0].service
   }
 
