@@ -4,6 +4,8 @@ import zone { Zone }
 import ./berth { Window }
 import ./units { Hours, Miles, Speed }
 
+part spec/plan
+
 pub type PortId = index of Plan.ports
 pub type ShipId = index of Plan.ships
 pub type ServiceId = index of Plan.services
@@ -21,13 +23,6 @@ pub fn Plan.distance(self, from: PortId, to: PortId) -> Miles? {
 
   if from == to { return 0 }
   try (@distances.get((from, to)) else @distances.get((to, from)))
-}
-
-pub spec fn Plan.given_distance(self, from: PortId, to: PortId) -> Miles? {
-  if from == to { return 0 }
-  if @distances.get((from, to)) is some(miles) { return miles }
-  if @distances.get((to, from)) is some(miles) { return miles }
-  none
 }
 
 pub data Port {
@@ -121,40 +116,6 @@ pub fn Service.delay(self, voyage: Int, call: Int) -> Hours {
 pub fn Service.hold(self, voyage: Int, call: Int) -> Hours {
   exceptions = @exceptions.get(voyage) else return 0s
   exceptions.holds.get(call) else 0s
-}
-
-// The rules above, as claims state them. They share no code, so that one slip can't change both.
-pub spec fn Service.changes(self, voyage: Int) -> Exceptions {
-  if not Int.min_value() <= voyage <= Int.max_value() { return Exceptions {} }
-  @exceptions.get(voyage) else Exceptions {}
-}
-
-pub spec fn Service.planned_ship(self, voyage: Int) -> ShipId {
-  if @changes(voyage).replacement is some(ship) { return ship }
-  @ships[(voyage - @first_voyage).floor_mod(@ships.size)]
-}
-
-pub spec fn Service.planned_delay(self, voyage: Int, call: Int) -> Duration {
-  @changes(voyage).delays.get(call) else 0s
-}
-
-pub spec fn Service.planned_hold(self, voyage: Int, call: Int) -> Duration {
-  @changes(voyage).holds.get(call) else 0s
-}
-
-// A voyage that sails has one more call than its loop, unless its ship goes on to the next turn.
-pub spec fn Service.planned_calls(self, voyage: Int) -> Int {
-  next = voyage + @ships.size
-  goes_on = not @changes(next).is_canceled and @planned_ship(next) == @planned_ship(voyage)
-  if @changes(voyage).is_canceled or goes_on { @rotation.size } else { @rotation.size + 1 }
-}
-
-pub spec fn Service.makes_no_call(self, voyage: Int) -> Bool {
-  every number in 1..=@planned_calls(voyage) { @changes(voyage).skipped.has(number) }
-}
-
-pub spec fn Service.has_call(self, voyage: Int, number: Int) -> Bool {
-  voyage >= @first_voyage and 1 <= number <= @planned_calls(voyage)
 }
 
 // How one voyage differs from its loop. Calls are given by their numbers, a closing call too.
