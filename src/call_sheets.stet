@@ -180,7 +180,7 @@ fn remarks(plan: Plan, entry: Entry, format: Format) -> Text {
   if call.ship != rostered { notes.push("replaces {plan.ships[rostered].name}") }
   if call.lateness() > 0s { notes.push(lateness_remark(plan, entry)) }
   if call.hold > 0s { notes.push("held {units.hours_text(call.hold)} hours") }
-  if call.is_closing(plan) { notes.push("discharge only") }
+  if call.is_discharge_only(plan) { notes.push("discharge only") }
   notes.join("; ")
 }
 
@@ -195,5 +195,5 @@ fn call_name(plan: Plan, call: Call) -> Text {
   service = plan.services[call.service]
   name = "{service.code} {call.voyage} {plan.ports[call.port].code}"
   is_repeated = service.rotation.count(stop => stop.port == call.port) > 1
-  if is_repeated or call.is_closing(plan) { "{name} call {call.number}" } else { name }
+  if is_repeated or call.is_discharge_only(plan) { "{name} call {call.number}" } else { name }
 }

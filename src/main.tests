@@ -111,6 +111,17 @@ test "a ship's next port and cargo deadline are shown, though it skips whole tur
   })
 }
 
+// Zephyr's only call on TP 3 comes as TP 5 begins. The run looks two turns ahead, and reaches TP 5.
+test "a turn that's left with only its closing call still lengthens the run" with scenarios {
+  plan = shuttle + "ship Z Zephyr max 36 kn\nreplace TP 3 with Z\ndelay TP 5 USLAX by 1h\n"
+  with_plan(plan + "skip TP 3 JPTYO", () => {
+    expect run_command("{first_week} --max-days 7").stderr.contains("TP 5 is beyond these sheets")
+    write_file("plan", plan + "skip TP 3 JPTYO\nskip TP 3 USLAX")
+    outcome = run_command("{first_week} --max-days 7")
+    expect outcome.exit_code == 0 and outcome.stderr == ""
+  })
+}
+
 test "a ship's next port is shown, though the clocks go back before its next turn" with scenarios {
   plan = """
     port USLAX "Los Angeles" America/Los_Angeles cutoff 24h

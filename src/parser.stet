@@ -40,7 +40,7 @@ pub fn parse(text: Str) -> Plan {
 // This needs the whole plan, since any later line may give a voyage its closing call, or remove it.
 fn check_closing_call(plan: Plan, call: NamedCall, line: Line) {
   service = plan.services[call.service]
-  if call.number > service.rotation.size and not service.has_closing_call(call.voyage) {
+  if service.is_discharge_only(call.number) and not service.has_discharge_only_call(call.voyage) {
     fail line.mistake("{service.code} {call.voyage} has no \"discharge only\" call")
   }
 }
@@ -225,7 +225,8 @@ fn known_call(plan: Plan, service: Service, edit line: Line) -> Int {
 
   if numbers.is_empty() { fail line.mistake("{service.code} doesn't call at {code}") }
   if line.accept("call") {
-    if port == service.rotation[0].port { numbers.push(service.rotation.size + 1) }
+    extra = service.discharge_only_number()
+    if port == service.rotation[service.stop_of(extra)].port { numbers.push(extra) }
     return line.value<Int>(
       either(numbers),
       word => try numbers.first_where(n => word.to_int() == n),

@@ -73,7 +73,7 @@ fn mileage(plan: Plan, way: [Call]) -> Mileage? {
 fn leg_miles(plan: Plan, from: Call, to: Call) -> Miles? {
   claim result == leg_miles_by_rule(plan, from, to)
 
-  if to.service != from.service or from.is_closing(plan) { return none }
+  if to.service != from.service or from.is_discharge_only(plan) { return none }
   service = plan.services[from.service]
   continues = to.voyage == from.voyage and to.number == from.number + 1
   comes_around = from.number == service.rotation.size and to.number == 1
@@ -125,8 +125,8 @@ fn is_homeward(plan: Plan, way: [Call]) -> Bool {
   claim result == is_homeward_by_rule(plan, way)
 
   (from, to) = (way[0], way[way.size - 1])
-  is_handover(plan, from, to) and not from.is_closing(plan) and every i in 1..way.size - 1 {
-    not way[i].is_closing(plan) or to.window.arrival < way[i].window.arrival
+  is_handover(plan, from, to) and not from.is_discharge_only(plan) and every i in 1..way.size - 1 {
+    not way[i].is_discharge_only(plan) or to.window.arrival < way[i].window.arrival
   }
 }
 

@@ -4,7 +4,7 @@ import zone { Zone }
 import ./berth { Window }
 import ./units { Hours, Miles, Speed }
 
-part spec/plan
+part discharge_only, spec/plan
 
 pub type PortId = index of Plan.ports
 pub type ShipId = index of Plan.ships
@@ -71,41 +71,34 @@ pub fn Service.cancels(self, voyage: Int) -> Bool {
   @exceptions.get(voyage) is some(exceptions) and exceptions.is_canceled
 }
 
-// Whether the voyage sails, and its ship doesn't go on to the next turn.
-pub fn Service.has_closing_call(self, voyage: Int) -> Bool {
-  claim result == (@planned_calls(voyage) > @rotation.size)
-
-  next = @next_turn(voyage)
-  not @cancels(voyage) and (@cancels(next) or @ship_of(next) != @ship_of(voyage))
-}
-
 pub fn Service.skips(self, voyage: Int, call: Int) -> Bool {
   @exceptions.get(voyage) is some(exceptions) and exceptions.skipped.has(call)
 }
 
+fn Service.skips_up_to(self, voyage: Int, last_call: Int) -> Bool {
+  every call in 1..=last_call { @skips(voyage, call) }
+}
+
+// Whether the voyage makes no call at all. A ship still has to sail for a "discharge only" call, so
+// that has to be skipped too.
+pub fn Service.is_idle(self, voyage: Int) -> Bool {
+  claim result == @makes_no_call(voyage)
+
+  @skips_up_to(voyage, @call_count(voyage))
+}
+
 // Returns the most weeks from the start of a voyage until its ship next begins one that has a call.
+// A "discharge only" call doesn't end a gap, since it comes only as the turn after its own begins.
+// So this passes over some voyages that aren't idle.
 pub fn Service.longest_gap(self) -> Int {
   var longest = @ships.size
   for voyage, _ in @exceptions {
     var resumes = voyage
-    while @skips_every_call(resumes) { resumes = @next_turn(resumes) }
+    while @skips_up_to(resumes, @rotation.size) { resumes = @next_turn(resumes) }
     longest = max(longest, @ships.size + resumes - voyage)
   }
 
   longest
-}
-
-// Whether all of the voyage's calls are skipped, and its closing call too if it has one.
-pub fn Service.is_idle(self, voyage: Int) -> Bool {
-  claim result == @makes_no_call(voyage)
-
-  exceptions = @exceptions.get(voyage) else return false
-  calls = @rotation.size + if @has_closing_call(voyage) { 1 } else { 0 }
-  every call in 1..=calls { exceptions.skipped.has(call) }
-}
-
-fn Service.skips_every_call(self, voyage: Int) -> Bool {
-  every call in 1..=@rotation.size { @skips(voyage, call) }
 }
 
 pub fn Service.delay(self, voyage: Int, call: Int) -> Hours {
@@ -118,7 +111,8 @@ pub fn Service.hold(self, voyage: Int, call: Int) -> Hours {
   exceptions.holds.get(call) else 0s
 }
 
-// How one voyage differs from its loop. Calls are given by their numbers, a closing call too.
+// How one voyage differs from its loop. Calls are given by their numbers, from 1. That includes a
+// "discharge only" call, which discharge_only.stet explains.
 pub data Exceptions {
   is_canceled: Bool = false,
   replacement: ShipId? = none,

@@ -36,9 +36,9 @@ pub fn Call.later_by(self, time: Duration) -> Call {
 
 pub fn Call.cargo_deadline(self, plan: Plan) -> Moment { @arrival - plan.ports[@port].cutoff }
 
-// A voyage ends at the first call of its ship's next turn. If the ship won't sail that turn, the
-// voyage gets a closing call there, only to discharge, so that homeward cargo isn't stranded.
-pub fn Call.is_closing(self, plan: Plan) -> Bool { @number > plan.services[@service].rotation.size }
+pub fn Call.is_discharge_only(self, plan: Plan) -> Bool {
+  plan.services[@service].is_discharge_only(@number)
+}
 
 pub data Voyage { ship: ShipId, calls: List<Call> }
 
@@ -149,39 +149,29 @@ fn date_voyage(plan: Plan, id: ServiceId, voyage: Int, slots: [Slot]) -> Voyage 
 
   service = plan.services[id]
   var calls = List<Call>()
-  for index, slot in slots {
+  for index in 0..service.call_count(voyage) {
     invariant calls.size == index
     invariant every call: Call { copies(calls, call) <= 1 }
     invariant every i, call in calls { call.is_at(plan, id, voyage, i + 1) }
 
-    calls.push(date_call(plan, id, voyage, index + 1, slot))
-  }
-
-  if service.has_closing_call(voyage) {
-    calls.push(date_call(plan, id, voyage, slots.size + 1, slots[0]))
+    calls.push(date_call(plan, id, voyage, index + 1, slots))
   }
 
   Voyage { ship: service.ship_of(voyage), calls }
 }
 
 // Every voyage keeps the first one's local times, so a change of clocks never shifts a window.
-fn date_call(plan: Plan, id: ServiceId, voyage: Int, number: Int, first_slot: Slot) -> Call {
+fn date_call(plan: Plan, id: ServiceId, voyage: Int, number: Int, slots: [Slot]) -> Call {
   proved require plan.services.get(Int(id)) is some(own)
     and own.has_call(voyage, number)
-    and is_first_slot(plan, own, stop_index(own, number), first_slot)
+    and is_first_voyage(plan, own, slots)
   claim if succeeds { result.is_at(plan, id, voyage, number) }
 
   service = plan.services[id]
-
-  // A closing call has the berth window of the next turn's first call, but its own exceptions.
-  (turn, stop) = if number > service.rotation.size {
-    (service.next_turn(voyage), 1)
-  } else {
-    (voyage, number)
-  }
-
-  port = service.rotation[stop - 1].port
-  stay = first_slot.weeks_later(turn - service.first_voyage).stay(plan.ports[port].clock)
+  stop = service.stop_of(number)
+  port = service.rotation[stop].port
+  weeks = service.turn_of(voyage, number) - service.first_voyage
+  stay = slots[stop].weeks_later(weeks).stay(plan.ports[port].clock)
   status = status_of(service.cancels(voyage), service.skips(voyage, number))
   delay = service.delay(voyage, number)
   hold = if status is :made { service.hold(voyage, number) } else { 0s }
