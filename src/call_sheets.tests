@@ -48,13 +48,13 @@ test "a skipped call is marked, and its neighbors no longer name it" {
   expect rows(plan, :port(3), "01", "07")[0].contains("Fuji,JF,11,3,JPTYO,JPTYO,")
 }
 
-test "the sheets show a canceled sailing, a replacement and a closing call" {
+test "the sheets show a canceled sailing, a replacement and a discharge-only call" {
   times = "2027-03-15T08:00+09:00,2027-03-15T20:00+09:00"
-  closing = "{times},Aurora,TP,1,3,USLAX,,,discharge only"
+  discharge_only = "{times},Aurora,TP,1,3,USLAX,,,discharge only"
   expect rows(shuttle + "cancel TP 3", :port(0), "15", "15")
-    == [closing, "CANCELED,,Aurora,TP,3,1,,,,was due 2027-03-15T08:00+09:00"]
+    == [discharge_only, "CANCELED,,Aurora,TP,3,1,,,,was due 2027-03-15T08:00+09:00"]
   expect rows(shuttle + "ship C Castor max 36 kn\nreplace TP 3 with C", :port(0), "15", "15")
-    == [closing, "{times},Castor,TP,3,1,,USLAX,2027-03-14T08:00+09:00,replaces Aurora"]
+    == [discharge_only, "{times},Castor,TP,3,1,,USLAX,2027-03-14T08:00+09:00,replaces Aurora"]
 }
 
 test "a delay moves a call and its cargo deadline" {
@@ -88,7 +88,7 @@ test "a cause has its call's number if the loop has that port twice" {
     .any(row => row.ends_with(" hours late from {name}"))
 }
 
-test "a cause has its call's number if it's a closing call" {
+test "a cause has its call's number if it's a discharge-only call" {
   name = each("TP 1 JPTYO", "TP 1 JPTYO call 3")
   expect rows("{shuttle}cancel TP 3\ndelay {name} by 336h", :ship(0), "01", "31")
     .any(row => row.ends_with(" hours late from {name}"))

@@ -72,11 +72,11 @@ test "a call that isn't made is never an origin, a transfer or a destination" {
     == ["1.2-3.1 14.1-14.3 in 417:00"]
 }
 
-test "cargo that's brought home to a closing call can transfer there" {
+test "cargo that's brought home to a discharge-only call can transfer there" {
   expect to_kobe("hub 24h", "cancel TP 3") == ["1.2-1.3 13.1-13.3 in 249:00"]
 }
 
-test "a skipped closing call is never a destination or a transfer" {
+test "a skipped discharge-only call is never a destination or a transfer" {
   lines = "cancel TP 3\nskip TP 1 JPTYO call 3"
   expect between(shuttle + lines, "USLAX", "JPTYO").is_empty()
   expect to_kobe("hub 24h", lines).is_empty()

@@ -112,7 +112,7 @@ test "a ship's next port and cargo deadline are shown, though it skips whole tur
 }
 
 // Zephyr's only call on TP 3 comes as TP 5 begins. The run looks two turns ahead, and reaches TP 5.
-test "a turn that's left with only its closing call still lengthens the run" with scenarios {
+test "a turn that's left with only its discharge-only call still lengthens the run" with scenarios {
   plan = shuttle + "ship Z Zephyr max 36 kn\nreplace TP 3 with Z\ndelay TP 5 USLAX by 1h\n"
   with_plan(plan + "skip TP 3 JPTYO", () => {
     expect run_command("{first_week} --max-days 7").stderr.contains("TP 5 is beyond these sheets")
@@ -270,7 +270,8 @@ test "a delay of a replacement's first call leaves the homecoming ship on time" 
   })
 }
 
-test "naming a closing call that isn't there is a mistake, whatever the period" with scenarios {
+test "naming a discharge-only call that isn't there is a mistake, whatever the period"
+    with scenarios {
   voyage = each(101, 999_999_999)
   with_plan(pacific + "skip TP {voyage} JPTYO call 4\ncancel TP 102", () => {
     expect run_days(1, 31) == CommandResult {
@@ -280,7 +281,8 @@ test "naming a closing call that isn't there is a mistake, whatever the period" 
   })
 }
 
-test "a wrong number at the loop's first port is told the closing call's too" with scenarios {
+test "a wrong number at the loop's first port is told the discharge-only call's too"
+    with scenarios {
   with_plan(pacific + "replace TP 104 with Z\nskip TP 104 JPTYO call 5", () => {
     expect run_days(1, 31) == CommandResult {
       exit_code: 1,
@@ -698,7 +700,7 @@ test "cargo that misses its own ship's next departure waits a week" with scenari
   })
 }
 
-test "a lent ship that's home before her skipped closing call brings cargo" with scenarios {
+test "a lent ship that's home before her skipped discharge-only call brings cargo" with scenarios {
   with_plan(loan + "skip S 2 HUB call 3", () => {
     expect run_days(8, 14) == CommandResult {
       stdout: "Wrote 5 calls (0 skipped or canceled) and 6 port-to-port sailings.\n",
@@ -720,7 +722,7 @@ test "a loan that's called off by skips costs a ship no sailing" with scenarios 
   })
 }
 
-test "a voyage that's left with only its closing call is still sailed" with scenarios {
+test "a voyage that's left with only its discharge-only call is still sailed" with scenarios {
   with_plan(loan + "skip S 2 HUB\nskip S 2 SOU", () => {
     expect run_days(15, 21) == CommandResult {
       stdout: "Wrote 5 calls (0 skipped or canceled) and 6 port-to-port sailings.\n",
@@ -770,7 +772,8 @@ test "a missing distance is asked for only if the ship has any time to sail it" 
 }
 
 // Zephyr begins N 2 a week before the call that she skips would have opened.
-test "a ship that skips a closing call on her way to the same service sails empty" with scenarios {
+test "a ship that skips a discharge-only call on her way to the same service sails empty"
+    with scenarios {
   plan = north_alone.replace("ships H", "ships H K") + """
     ship Z Zephyr max 18 kn
     replace N 1 with Z
@@ -786,7 +789,7 @@ test "a ship that skips a closing call on her way to the same service sails empt
   })
 }
 
-test "a line that needs a call's number isn't offered the closing call's" with scenarios {
+test "a line that needs a call's number isn't offered the discharge-only call's" with scenarios {
   plan = north_alone + """
       call HUB Thu 08:00 to Thu 18:00 then 5 nm at 14 kn
     cancel N 2

@@ -33,12 +33,13 @@ pub fn parse(text: Str) -> Plan {
   }
 
   if plan.services.is_empty() { fail Mistake { message: "the plan has no service" } }
-  for (call, line) in named { check_closing_call(plan, call, line) }
+  for (call, line) in named { check_discharge_only_call(plan, call, line) }
   plan
 }
 
-// This needs the whole plan, since any later line may give a voyage its closing call, or remove it.
-fn check_closing_call(plan: Plan, call: NamedCall, line: Line) {
+// This needs the whole plan, since any later line may give a voyage its "discharge only" call, or
+// remove it.
+fn check_discharge_only_call(plan: Plan, call: NamedCall, line: Line) {
   service = plan.services[call.service]
   if service.is_discharge_only(call.number) and not service.has_discharge_only_call(call.voyage) {
     fail line.mistake("{service.code} {call.voyage} has no \"discharge only\" call")
@@ -213,8 +214,8 @@ fn known_voyage(plan: Plan, edit line: Line) -> (ServiceId, Int) {
   (id, voyage)
 }
 
-// Reads "SGSIN", or "SGSIN call 6" for a port that the loop has twice, or for a closing call.
-// Returns the call's number.
+// Reads "SGSIN", or "SGSIN call 6" for a port that the loop has twice, or for a "discharge only"
+// call. Returns the call's number.
 fn known_call(plan: Plan, service: Service, edit line: Line) -> Int {
   port = known_port(plan, edit line)
   code = plan.ports[port].code

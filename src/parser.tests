@@ -92,7 +92,7 @@ test "a port that a loop has twice needs its call's number" {
   expect plan.services[1].skips(11, 4) and not plan.services[1].skips(11, 2)
 }
 
-test "a closing call can be named only if the whole plan gives the voyage one" {
+test "a discharge-only call can be named only if the whole plan gives the voyage one" {
   named = each(
     "skip TP 1 JPTYO call 3\n",
     "delay TP 1 JPTYO call 3 by 0h\n",
@@ -114,7 +114,7 @@ test "a closing call can be named only if the whole plan gives the voyage one" {
   }
 }
 
-test "a closing call is named by the loop's first port and its own number" {
+test "a discharge-only call is named by the loop's first port and its own number" {
   expect complaint_about("cancel TP 3\nskip TP 1 USLAX call 3") == `expected 2, but found "3"`
   expect complaint_about("cancel TP 3\nskip TP 1 JPTYO call 4") == `expected 1 or 3, but found "4"`
   plan = parse(shuttle + "cancel TP 3\nskip TP 1 JPTYO")

@@ -119,7 +119,7 @@ fn is_on_loop(plan: Plan, way: [Call]) -> Bool {
 }
 
 // Whether a ship that leaves her loop for another service takes its cargo to its first port. If she
-// skips a closing call, she has to be there sooner than it would have opened.
+// skips a "discharge only" call, she has to be there sooner than it would have opened.
 fn is_homeward(plan: Plan, way: [Call]) -> Bool {
   proved require way.size >= 2
   claim result == is_homeward_by_rule(plan, way)

@@ -61,7 +61,7 @@ test "a replacement sails one round trip" {
   expect complaint(shuttle + relief.replace("36", "30")).starts_with("C would need 30.4 kn")
 }
 
-test "a ship makes its closing call, though the next turn's first call is skipped" {
+test "a ship makes its discharge-only call, though the next turn's first call is skipped" {
   plan = shuttle + "skip TP 3 JPTYO\n" + each(relief, "cancel TP 3")
   expect track_of(0, plan) == "(0) 1.1 4800 1.2 4600 1.3 (0) 5.1 4800 5.2"
 }
@@ -95,7 +95,7 @@ test "a skip or a delay changes the call that it names, and no other" {
   }
 }
 
-test "no cargo stays aboard past a skipped closing call" {
+test "no cargo stays aboard past a skipped discharge-only call" {
   plan = shuttle + "skip TP 1 JPTYO call 3\n" + each(relief, "cancel TP 3")
   expect track_of(0, plan) == "(0) 1.1 4800 1.2 (4600) 5.1 4800 5.2"
 }
@@ -171,7 +171,7 @@ test "a voyage with every call skipped counts only on the service that the ship 
   expect track_of(2, idle).contains("11.2 {250 + 360 + 2 * 810} 23.1")
 }
 
-test "a voyage whose closing call is made isn't idle" {
+test "a voyage whose discharge-only call is made isn't idle" {
   plan = shuttle + feeder + weekend + idle_weekend + "cancel WE 22\ncancel JF 12\n"
   expect track_of(2, plan + "skip JF 11 JPTYO call 4").contains("11.3 (360) 21.3")
   expect track_of(2, plan + "skip JF 11 JPTYO call 4\nskip JF 11 JPUKB").contains("11.2 (820) 21.3")
@@ -183,8 +183,8 @@ test "a refusal doesn't say that miles were added up past an idle voyage" {
   expect complaint(plan + idle_weekend).ends_with("(JF 12)")
 }
 
-// Fuji's closing call would open on Tuesday 9 March at 00:00.
-test "cargo passes a skipped closing call only for another service's that opens sooner" {
+// Fuji's "discharge only" call would open on Tuesday 9 March at 00:00.
+test "cargo passes a skipped discharge-only call only for another service's that opens sooner" {
   (starts, opens, miles) = each(("08", "Mon 23:59", "360"), ("09", "Tue 00:00", "(360)"))
   plan = shuttle + feeder + """
     service WE Other starts 2027-03-{starts} voyage 21
@@ -245,7 +245,7 @@ test "a ship that's too slow to lose no ground sails at her top speed" {
   expect lateness_of(3, plan)[0] == "12.2 14:35"
 }
 
-test "lateness follows a ship into her closing call, and her replacement doesn't wait" {
+test "lateness follows a ship into her discharge-only call, and her replacement doesn't wait" {
   plan = shuttle + relief + "delay TP 1 USLAX by 48h"
   expect lateness_of(0, plan) == ["1.2 48:00", "1.3 22:47"]
   expect lateness_of(2, plan).is_empty()
@@ -417,7 +417,7 @@ const two_loops: Str = """
   """
 
 type Loop = ocean | feeder
-type Stop = first | second | closing
+type Stop = first | second | discharge_only
 type Turn = Int where 1 <= it <= 6
 type DaysLate = Int where 1 <= it <= 20
 

@@ -170,9 +170,9 @@ fn passage(world: World, from: Berthing, skipped: [Berthing], to: Berthing) -> A
   if straight(world, from, to) is some(direct) { miles = direct }
   if legs is [some(only)] { miles = only }
 
-  var brings_home = joins_at_home(world, from, to) and not is_closing(world, from)
+  var brings_home = joins_at_home(world, from, to) and not is_discharge_only(world, from)
   for call in skipped {
-    if is_closing(world, call) and call.opens <= to.opens { brings_home = false }
+    if is_discharge_only(world, call) and call.opens <= to.opens { brings_home = false }
   }
 
   Arrival {
@@ -183,7 +183,7 @@ fn passage(world: World, from: Berthing, skipped: [Berthing], to: Berthing) -> A
   }
 }
 
-pub fn is_closing(world: World, call: Berthing) -> Bool {
+pub fn is_discharge_only(world: World, call: Berthing) -> Bool {
   call.number > world.loops[call.service].legs.size
 }
 

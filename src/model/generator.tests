@@ -106,7 +106,7 @@ fn with_exceptions(take world: World, edit dice: Dice) -> World {
   for _ in 0..dice.rng.below(46) {
     var changed = copy world
     if dice.one_in(5) {
-      change_closing_call(edit changed, edit dice)
+      change_discharge_only_call(edit changed, edit dice)
     } else {
       add_exception(edit changed, edit dice)
     }
@@ -273,7 +273,7 @@ fn add_exception(edit world: World, edit dice: Dice) {
 
 // Skips, delays or holds a "discharge only" call, and now and then one that the voyage may not
 // have.
-fn change_closing_call(edit world: World, edit dice: Dice) {
+fn change_discharge_only_call(edit world: World, edit dice: Dice) {
   edit own = world.loops[dice.rng.below(world.loops.size)]
   is_careless = dice.one_in(8)
   turns = List
@@ -339,10 +339,10 @@ fn features(world: World) -> List<Text> {
     }
   }
 
-  for call in calls.filter(call => fleet.is_closing(world, call)) {
-    if call.fate is :skipped { found.push_unique("skips closing call") }
-    if call.hold > 0 { found.push_unique("holds closing call") }
-    if call.delay > 0 { found.push_unique("delays closing call") }
+  for call in calls.filter(call => fleet.is_discharge_only(world, call)) {
+    if call.fate is :skipped { found.push_unique("skips discharge-only call") }
+    if call.hold > 0 { found.push_unique("holds discharge-only call") }
+    if call.delay > 0 { found.push_unique("delays discharge-only call") }
   }
 
   hops = trips.hops(world, calls)
@@ -355,7 +355,7 @@ fn features(world: World) -> List<Text> {
 fn carry_features(world: World, from: Berthing, to: Berthing) -> List<Text> {
   var found = List<Text>()
   if from.service != to.service { found.push("late into another service") }
-  if fleet.is_closing(world, to) { found.push("late into closing call") }
+  if fleet.is_discharge_only(world, to) { found.push("late into discharge-only call") }
   if world.recovery_speeds.has(to.ship) {
     gain = (from.departure - from.closes) - (to.arrival - to.opens)
     if gain > 0 { found.push("gains at recovery speed") }
@@ -389,13 +389,13 @@ test "the networks are varied enough to be worth comparing" {
     "changes service",
     "two transfers",
     "discharge only",
-    "skips closing call",
-    "delays closing call",
-    "holds closing call",
+    "skips discharge-only call",
+    "delays discharge-only call",
+    "holds discharge-only call",
     "carried and held",
     "carried and delayed",
     "late into another service",
-    "late into closing call",
+    "late into discharge-only call",
     "over a week late",
     "gains at recovery speed",
     "only holds her ground",
@@ -431,13 +431,16 @@ fn sharing_features(world: World) -> List<Text> {
       if from.service == to.service { continue }
       if not fleet.joins_at_home(world, from, to) {
         found.push("joins elsewhere")
-      } else if fleet.is_closing(world, from) {
-        found.push("empty from closing call")
+      } else if fleet.is_discharge_only(world, from) {
+        found.push("empty from discharge-only call")
       } else if not made[i].is_laden {
-        found.push("empty past closing call")
+        found.push("empty past discharge-only call")
       } else {
         own = world.loops[from.service]
-        if own.call_count(from.turn) > own.legs.size { found.push("home before closing call") }
+        if own.call_count(from.turn) > own.legs.size {
+          found.push("home before discharge-only call")
+        }
+
         if to.number > 1 { found.push("joins partway") }
         if from.place == to.place { found.push("already home") }
         if fleet.distance(world, from.place, to.place) is none {
@@ -457,9 +460,9 @@ test "the networks with shared ships are varied enough too" {
     .flat_map(names => names)
   for name in [
     "joins elsewhere",
-    "empty from closing call",
-    "empty past closing call",
-    "home before closing call",
+    "empty from discharge-only call",
+    "empty past discharge-only call",
+    "home before discharge-only call",
     "joins partway",
     "already home",
     "added-up miles home",

@@ -39,7 +39,7 @@ spec fn mileage_by_rule(plan: Plan, way: [Call]) -> Int? {
 }
 
 // A leg leads to its voyage's next call. The last leg also leads to the start of any voyage of that
-// loop. No leg leaves a closing call.
+// loop. No leg leaves a "discharge only" call.
 spec fn leg_miles_by_rule(plan: Plan, from: Call, to: Call) -> Miles? {
   service = try plan.services.get(Int(from.service))
   if to.service != from.service or not 1 <= from.number <= service.rotation.size { return none }
@@ -80,8 +80,8 @@ spec fn is_on_loop_by_rule(plan: Plan, way: [Call]) -> Bool {
   every i in 1..way.size { leg_miles_by_rule(plan, way[i - 1], way[i]) is not none }
 }
 
-// The way ends in a handover. It doesn't begin at a closing call, and passes one only if that would
-// have opened later.
+// The way ends in a handover. It doesn't begin at a "discharge only" call, and passes one only if
+// that would have opened later.
 spec fn is_homeward_by_rule(plan: Plan, way: [Call]) -> Bool {
   from = way.first() else return false
   to = way.last() else return false
@@ -98,7 +98,7 @@ spec fn is_handover_by_rule(plan: Plan, from: Call, to: Call) -> Bool {
   to.service != from.service and to.port == service.rotation[0].port
 }
 
-// Any call but a closing one.
+// Any call but a "discharge only" one.
 spec fn is_in_rotation(plan: Plan, call: Call) -> Bool {
   plan.services.get(Int(call.service)) is some(service) and call.number <= service.rotation.size
 }
@@ -163,7 +163,8 @@ proof fn step_is_long_enough(plan: Plan, sea: fn(PortId, PortId) -> Int, from: C
   claim if step_miles(plan, from, to) is some(miles) { miles >= sea(from.port, to.port) }
 }
 
-// The first call isn't a closing one, and the second is of its service or at its loop's first port.
+// The first call isn't a "discharge only" one, and the second is of its service or at its loop's
+// first port.
 pub spec fn ends_on_loop_or_at_home(plan: Plan, from: Call, to: Call) -> Bool {
   is_in_rotation(plan, from) and (to.service == from.service or is_handover_by_rule(plan, from, to))
 }

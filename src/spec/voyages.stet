@@ -10,7 +10,7 @@ pub spec fn Call.heeds_exceptions(self, plan: Plan) -> Bool {
   (@status is :made) == not (is_canceled or is_skipped) and (@status is :canceled) == is_canceled
 }
 
-// A closing call is back at the loop's first port.
+// A "discharge only" call is back at the loop's first port.
 spec fn stop_index(service: Service, number: Int) -> Int {
   if number > service.rotation.size { 0 } else { number - 1 }
 }
