@@ -2,6 +2,8 @@
 import time
 import zone { Zone }
 
+part spec/berth
+
 pub const minutes_per_day = 24 * 60
 pub const minutes_per_week = 7 * minutes_per_day
 pub const weekday_names: [Str; 7] = ["Mon", "Tue", "Wed", "Thu", "Fri", "Sat", "Sun"]
@@ -22,39 +24,6 @@ pub data PastCalendar {}
 
 // No clock is this far from UTC.
 const beyond_any_offset = 8 * 24h
-
-// Whether the clock shows this time or a later one. Each side of the date line has its own offset.
-pub spec fn has_reached(clock: Zone, minutes: Int, at: Moment) -> Bool {
-  at.micros() + clock.offset_at(at).seconds * 1_000_000 >= minutes * 60_000_000
-}
-
-// Whether `at` is the real time that a berth time means: the first at which the clock reaches it.
-pub spec fn means(clock: Zone, minutes: Int, at: Moment) -> Bool {
-  has_reached(clock, minutes, at) and every earlier: Moment {
-    if earlier < at { not has_reached(clock, minutes, earlier) }
-  }
-}
-
-// Weeks run from Monday to Sunday, and 1970 began on a Thursday.
-pub spec fn week_number(minutes: Int) -> Int {
-  (minutes + 3 * minutes_per_day).floor_div(minutes_per_week)
-}
-
-spec fn minute_of_week(minutes: Int) -> Int {
-  (minutes + 3 * minutes_per_day).floor_mod(minutes_per_week)
-}
-
-// Whether the slot is this window, in some week.
-pub spec fn Window.has(self, slot: Slot) -> Bool {
-  minute_of_week(slot.opens) == @opens
-    and minute_of_week(slot.closes) == @closes
-    and 0 <= slot.closes - slot.opens < minutes_per_week
-}
-
-// Whether the time is in the years 0 to 9999.
-spec fn is_in_calendar(minutes: Int) -> Bool {
-  time.min_millis <= minutes * 60_000 <= time.max_millis
-}
 
 // Returns the window in the week, from Monday to Sunday, that has this date.
 pub fn Window.in_week_of(self, date: time.Date) -> Slot {
@@ -94,29 +63,6 @@ pub fn Window.first_made(self, left: Moment, ready: Moment, clock: Zone) -> Slot
   }
 
   slot
-}
-
-// Whether a ship that's ready then is in time for this slot, but not for the one a week earlier.
-spec fn Slot.is_first_from(self, ready: Moment, clock: Zone) -> Bool {
-  not comes_before(clock, @opens, ready) and comes_before(clock, @opens - minutes_per_week, ready)
-}
-
-// Whether a ship that leaves and is ready at these times makes the window that opens then. She does
-// if she's in time, or would have been had the clock stayed as it was when she left.
-spec fn is_made(clock: Zone, opens: Int, left: Moment, ready: Moment) -> Bool {
-  shown = ready.micros() + clock.offset_at(left).seconds * 1_000_000
-  not comes_before(clock, opens, ready)
-    or (not comes_before(clock, opens, left) and shown <= opens * 60_000_000)
-}
-
-// Whether she makes this slot, but not the one a week earlier.
-pub spec fn Slot.is_first_made(self, left: Moment, ready: Moment, clock: Zone) -> Bool {
-  is_made(clock, @opens, left, ready) and not is_made(clock, @opens - minutes_per_week, left, ready)
-}
-
-// Whether the clock reaches this time before `limit`.
-pub spec fn comes_before(clock: Zone, minutes: Int, limit: Moment) -> Bool {
-  any at: Moment { at < limit and has_reached(clock, minutes, at) }
 }
 
 // Unlike `Zone.to_local`, this never clamps a date to the calendar.
@@ -164,60 +110,5 @@ fn first_reaches(clock: Zone, minutes: Int) -> Moment {
     change = clock.next_change(since) else return reached
     if reached < change { return reached }
     since = change
-  }
-}
-
-pub spec fn is_on_hour(clock: Zone, at: Moment) -> Bool {
-  (at.micros() + clock.offset_at(at).seconds * 1_000_000) % 3_600_000_000 == 0
-}
-
-// Whether `hour` is the first whole hour that the clock shows from this time on.
-pub spec fn is_next_hour(clock: Zone, micros: Int, hour: Moment) -> Bool {
-  micros <= hour.micros() and is_on_hour(clock, hour) and every other: Moment {
-    if micros <= other.micros() < hour.micros() { not is_on_hour(clock, other) }
-  }
-}
-
-// Whether `hour` is the whole hour that's nearest to this time, or the later of two that are as
-// near.
-pub spec fn is_nearest_hour(clock: Zone, micros: Int, hour: Moment) -> Bool {
-  gap = (hour.micros() - micros).abs()
-  is_on_hour(clock, hour) and every other: Moment {
-    other_gap = (other.micros() - micros).abs()
-    if is_on_hour(clock, other) { gap < other_gap or (gap == other_gap and other <= hour) }
-  }
-}
-
-// Returns the first moment from `at` on at which the clock shows a whole hour.
-pub fn next_hour(clock: Zone, at: Moment) -> Moment {
-  claim if succeeds { is_next_hour(clock, at.micros(), result) }
-
-  // Each pass tries one stretch of time in which the clocks don't change.
-  var since = at
-  loop {
-    invariant at <= since and every other: Moment {
-      if at <= other < since { not is_on_hour(clock, other) }
-    }
-
-    if since.ms() > time.max_millis { fail PastCalendar {} }
-    shown = since.micros() + clock.offset_at(since).seconds * 1_000_000
-    hour = since + (-shown).floor_mod(1h.micros()) * 1us
-    change = clock.next_change(since) else return hour
-    if hour < change { return hour }
-    since = change
-  }
-}
-
-// Half past goes up. Some clocks change by half an hour, or at a quarter to, so their whole hours
-// aren't always an hour apart.
-pub fn nearest_hour(clock: Zone, at: Moment) -> Moment {
-  claim if succeeds { is_nearest_hour(clock, at.micros(), result) }
-
-  // Each pass looks for an hour before `at` that's nearer still.
-  var nearest = next_hour(clock, at)
-  loop {
-    nearer = next_hour(clock, at - ((nearest - at).abs() - 1us))
-    if nearer >= at { return nearest }
-    nearest = nearer
   }
 }

@@ -2,6 +2,7 @@
 import time
 import zone { Zone }
 import ./berth
+import ./hourly
 import ./plan { Plan, Port, Ship, ShipId }
 import ./units { Speed }
 import ./voyages { Call }
@@ -156,8 +157,8 @@ fn knock_on(from: Call, to: Visit, recovery_speed: Speed, top_speed: Speed) -> M
 // back may take more speed than the ship has, or put her in two places. Then she takes the next
 // hour.
 fn round_arrival(from: Call, to: Visit, arrival: Moment, clock: Zone, top_speed: Speed) -> Moment {
-  rounded = max(berth.nearest_hour(clock, arrival), to.call.due())
+  rounded = max(hourly.nearest_hour(clock, arrival), to.call.due())
   at_sea = rounded - from.departure
   if at_sea > 0s and units.can_sail(to.miles, top_speed, at_sea) { return rounded }
-  berth.next_hour(clock, arrival)
+  hourly.next_hour(clock, arrival)
 }

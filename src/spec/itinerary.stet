@@ -28,11 +28,11 @@ spec fn arrives_by_rules(from: Call, to: Visit, port: Port, recovery: Speed, top
   any hour: Moment {
     rounded = if hour.micros() > due { hour.micros() } else { due }
     at_sea = rounded - from.departure.micros()
-    berth.is_nearest_hour(port.clock, unrounded, hour)
+    hourly.is_nearest_hour(port.clock, unrounded, hour)
       and if at_sea > 0 and units.covers(at_sea, top, to.miles) {
         to.call.arrival.micros() == rounded
       } else {
-        berth.is_next_hour(port.clock, unrounded, to.call.arrival)
+        hourly.is_next_hour(port.clock, unrounded, to.call.arrival)
       }
   }
 }
@@ -40,7 +40,7 @@ spec fn arrives_by_rules(from: Call, to: Visit, port: Port, recovery: Speed, top
 spec fn due_micros(call: Call) -> Int { call.window.arrival.micros() + call.delay.micros() }
 
 spec fn can_be_booked(call: Call, port: Port) -> Bool {
-  not (port.is_hourly and call.is_past_due()) or berth.is_on_hour(port.clock, call.arrival)
+  not (port.is_hourly and call.is_past_due()) or hourly.is_on_hour(port.clock, call.arrival)
 }
 
 // Only a carried call has a cause, which is the latest earlier one that could be.
