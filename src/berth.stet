@@ -1,10 +1,10 @@
-// Weekly berth windows, and how a port's clock relates to real time.
+// Weekly berth windows, and which of them a ship makes.
 import time
 import zone { Zone }
+import ./port_clock { comes_before, first_reaches, is_in_calendar, means, minutes_per_day }
 
 part spec/berth
 
-pub const minutes_per_day = 24 * 60
 pub const minutes_per_week = 7 * minutes_per_day
 pub const weekday_names: [Str; 7] = ["Mon", "Tue", "Wed", "Thu", "Fri", "Sat", "Sun"]
 
@@ -19,11 +19,6 @@ pub data Slot { opens: Int, closes: Int }
 
 // The real times at which a ship berths and leaves.
 pub data Stay { arrival: Moment, departure: Moment } where arrival <= departure
-
-pub data PastCalendar {}
-
-// No clock is this far from UTC.
-const beyond_any_offset = 8 * 24h
 
 // Returns the window in the week, from Monday to Sunday, that has this date.
 pub fn Window.in_week_of(self, date: time.Date) -> Slot {
@@ -40,7 +35,7 @@ fn Window.first_from(self, ready: Moment, clock: Zone) -> Slot {
   claim if succeeds { @has(result) and result.is_first_from(ready, clock) }
 
   // The clocks may jump into a new week at `ready`, over the opening of the last week's window.
-  var slot = @in_week_of(local_date(clock, ready - 1us))
+  var slot = @in_week_of(port_clock.local_date(clock, ready - 1us))
   while slot.stay(clock).arrival < ready {
     invariant @has(slot) and comes_before(clock, slot.opens - minutes_per_week, ready)
 
@@ -56,24 +51,13 @@ pub fn Window.first_made(self, left: Moment, ready: Moment, clock: Zone) -> Slot
   require left <= ready
   claim if succeeds { @has(result) and result.is_first_made(left, ready, clock) }
 
-  by_old_clock = ready.micros() + clock.offset_at(left).seconds * 1_000_000
+  by_old_clock = port_clock.shown_at(clock, left) + (ready - left).micros()
   var slot = @first_from(left, clock)
   while slot.stay(clock).arrival < ready and slot.opens * 1m.micros() < by_old_clock {
     slot = slot.weeks_later(1)
   }
 
   slot
-}
-
-// Unlike `Zone.to_local`, this never clamps a date to the calendar.
-fn local_date(clock: Zone, at: Moment) -> time.Date {
-  claim if succeeds {
-    has_reached(clock, result.day_number() * minutes_per_day, at)
-  }
-
-  seconds = at.seconds() + clock.offset_at(at).seconds
-  day = time.DayNumber.of(seconds.floor_div(60 * minutes_per_day)) else fail PastCalendar {}
-  time.Date.from_day_number(day)
 }
 
 pub fn Slot.weeks_later(self, weeks: Int) -> Slot {
@@ -88,27 +72,4 @@ pub fn Slot.stay(self, clock: Zone) -> Stay {
   claim succeeds == (is_in_calendar(@opens) and is_in_calendar(@closes))
 
   Stay { arrival: first_reaches(clock, @opens), departure: first_reaches(clock, @closes) }
-}
-
-// Returns the first moment at which the clock shows this time or a later one. Any other reading of
-// a time that the clocks jump over could make a window close before it opens.
-fn first_reaches(clock: Zone, minutes: Int) -> Moment {
-  claim if succeeds { means(clock, minutes, result) }
-  claim succeeds == is_in_calendar(minutes)
-
-  if time.DayNumber.of(minutes.floor_div(minutes_per_day)) is none { fail PastCalendar {} }
-  in_utc = Moment.from_seconds(minutes * 60)
-
-  // Each pass tries one stretch of time in which the clocks don't change.
-  var since = in_utc - beyond_any_offset
-  loop {
-    invariant every earlier: Moment {
-      if earlier < since { not has_reached(clock, minutes, earlier) }
-    }
-
-    reached = max(since, in_utc - clock.offset_at(since).seconds * 1s)
-    change = clock.next_change(since) else return reached
-    if reached < change { return reached }
-    since = change
-  }
 }

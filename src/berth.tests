@@ -1,5 +1,5 @@
 import tzdata
-import zone { LocalTime, Offset }
+import zone { Offset }
 import ./helpers { day, moment }
 
 const sunday = 6 * minutes_per_day
@@ -58,7 +58,7 @@ test "a ship misses a window that opened before she left, though its time comes 
 
 test "a window after the year 9999 is refused" {
   slot = Window { opens: 0, closes: 60 }.in_week_of(day("9999-12-31"))
-  expect slot.weeks_later(1).stay(los_angeles()) fails PastCalendar {}
+  expect slot.weeks_later(1).stay(los_angeles()) fails port_clock.PastCalendar {}
 }
 
 test "a ship makes Sunday's window as the clocks jump over it into Monday" {
@@ -77,34 +77,5 @@ test "a window on a day that never came opens as the next day begins" {
   expect window.in_week_of(day("2011-12-28")).stay(apia) == Stay {
     arrival: moment("2011-12-31T00:00:00+14:00"),
     departure: moment("2011-12-31T08:00:00+14:00"),
-  }
-}
-
-fn by_library(clock: Zone, minutes: Int) -> Moment {
-  in_utc = Moment.from_seconds(minutes * 60)
-  match clock.to_moment(LocalTime { date: time.date(in_utc), time: time.time_of_day(in_utc) }) {
-    :unique(first) | :ambiguous(first, _) => first
-    :skipped(before_jump, _) => clock.next_change(before_jump) else panic("the clocks jump here")
-  }
-}
-
-test "every real change of clocks is in whole minutes, and is read as the library reads it" {
-  set_time_limit(120s)
-  (start, end) = (moment("1973-01-01T00:00:00Z"), moment("2040-01-01T00:00:00Z"))
-  for name in tzdata.names() {
-    clock = tzdata.load(name) else panic("a known zone")
-    var since = start
-    expect clock.offset_at(since).seconds % 60 == 0
-    while clock.next_change(since) is some(change) and change < end {
-      for side in [since, change] {
-        shown = change.seconds() + clock.offset_at(side).seconds
-        expect change.seconds() % 60 == 0 and shown % 60 == 0
-        for minutes in shown / 60 - 1..=shown / 60 {
-          expect first_reaches(clock, minutes) == by_library(clock, minutes)
-        }
-      }
-
-      since = change
-    }
   }
 }

@@ -1,7 +1,7 @@
 // Rounding to the whole hours of a port's clock, for a port that books a late ship in on the hour.
 import time
 import zone { Zone }
-import ./berth { PastCalendar }
+import ./port_clock { PastCalendar }
 
 part spec/hourly
 
@@ -17,7 +17,7 @@ pub fn next_hour(clock: Zone, at: Moment) -> Moment {
     }
 
     if since.ms() > time.max_millis { fail PastCalendar {} }
-    shown = since.micros() + clock.offset_at(since).seconds * 1_000_000
+    shown = port_clock.shown_at(clock, since)
     hour = since + (-shown).floor_mod(1h.micros()) * 1us
     change = clock.next_change(since) else return hour
     if hour < change { return hour }

@@ -1,9 +1,9 @@
 // The calls that one ship really makes. It's impossible to build one that the ship couldn't sail.
 import time
 import zone { Zone }
-import ./berth
 import ./hourly
 import ./plan { Plan, Port, Ship, ShipId }
+import ./port_clock
 import ./units { Speed }
 import ./voyages { Call }
 
@@ -133,7 +133,7 @@ pub fn Itinerary.add(edit self, take visit: Visit, port: Port) {
   }
 
   // Enough holds could take a ship to where times can't be added exactly.
-  if visit.call.departure.ms() > time.max_millis { fail berth.PastCalendar {} }
+  if visit.call.departure.ms() > time.max_millis { fail port_clock.PastCalendar {} }
   if @visits.last() is some(last) {
     proof stays_in_reach(last.call, visit, port, @recovery_speed, @top_speed)
   }

@@ -2,6 +2,7 @@
 import time
 import ./berth { MinuteOfWeek }
 import ./plan { Day, Mistake }
+import ./port_clock
 import ./units { Hours, Knots, Miles, Speed }
 
 pub type Line { number: Int, words: List<Text>, position: Size = 0 }
@@ -114,7 +115,7 @@ pub fn Line.day(edit self) -> Day {
 // Reads "Mon 08:00".
 pub fn Line.minute_of_week(edit self) -> MinuteOfWeek {
   weekday = @value("a weekday from Mon to Sun", word => berth.weekday_names.find(word))
-  weekday * berth.minutes_per_day + @value("a time from 00:00 to 23:59", parse_minute_of_day)
+  weekday * port_clock.minutes_per_day + @value("a time from 00:00 to 23:59", parse_minute_of_day)
 }
 
 fn number_up_to(digits: Str, largest: Int) -> Int? {

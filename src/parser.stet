@@ -3,6 +3,7 @@ import tzdata
 import ./berth { Window }
 import ./line as lines { Line }
 import ./plan { Exceptions, Mistake, Plan, Port, PortId, Service, ServiceId, Ship, ShipId, Stop }
+import ./port_clock
 import ./units { Hours }
 
 // The words that begin a line, outside a service.
@@ -104,7 +105,7 @@ fn read_service(plan: Plan, edit line: Line, edit rest: Deque<Line>) -> Service 
   if rotation.size < 2 { fail line.mistake("{code} needs at least two calls") }
 
   // A start on another day is more likely a slip than meant, and would renumber every voyage.
-  weekday = berth.weekday_names[rotation[0].window.opens / berth.minutes_per_day]
+  weekday = berth.weekday_names[rotation[0].window.opens / port_clock.minutes_per_day]
   if weekday != berth.weekday_names[starts.weekday() - 1] {
     fail line.mistake("the first call of {code} is on a {weekday}, but {starts} isn't")
   }

@@ -1,8 +1,8 @@
 // Puts the voyages of all services together, ship by ship. Every output is drawn from the result.
-import ./berth
 import ./itinerary { Conflict, Itinerary, Visit }
 import ./passage { has_planned_legs }
 import ./plan { Plan, ServiceId, ShipId }
+import ./port_clock
 import ./refusals
 import ./voyages { Call, Voyage, any_has, copies, copies_among }
 
@@ -68,7 +68,7 @@ pub fn build(plan: Plan, horizon: Moment) -> Schedule {
       }
     }
 
-    expanded = voyages.expand(plan, id, end) catch berth.PastCalendar(_) {
+    expanded = voyages.expand(plan, id, end) catch port_clock.PastCalendar(_) {
       fail refusals.too_long(service)
     }
 
@@ -101,7 +101,7 @@ fn clean_break(plan: Plan, horizon: Moment) -> Moment {
 
   var changed = List<Voyage>()
   for id: ServiceId, service in plan.services {
-    changed.append(voyages.changed(plan, id) catch berth.PastCalendar(_) {
+    changed.append(voyages.changed(plan, id) catch port_clock.PastCalendar(_) {
       fail refusals.too_long(service)
     })
   }
@@ -208,7 +208,7 @@ fn follow(plan: Plan, ship: ShipId, track: [Call]) -> Itinerary {
       fail match failure {
         Conflict(:overlap(previous)) => refusals.two_places(plan, previous, call)
         Conflict(:too_slow(previous)) => refusals.too_slow(plan, previous, visit)
-        berth.PastCalendar(_) => refusals.too_long(plan.services[call.service])
+        port_clock.PastCalendar(_) => refusals.too_long(plan.services[call.service])
       }
     }
 

@@ -2,6 +2,7 @@
 import zone { Zone }
 import ./berth { Slot, Stay }
 import ./plan { Mistake, Plan, PortId, Service, ServiceId, ShipId, Stop }
+import ./port_clock
 import ./units { Hours }
 
 part spec/voyages
@@ -126,7 +127,7 @@ pub fn changed(plan: Plan, id: ServiceId) -> List<Voyage> {
     if exceptions.is_canceled { continue }
 
     // A mistyped number may be thousands of years away, where no schedule reaches.
-    voyage = date_voyage(plan, id, number, slots) catch berth.PastCalendar(_) { continue }
+    voyage = date_voyage(plan, id, number, slots) catch port_clock.PastCalendar(_) { continue }
     voyages.push(voyage)
   }
 

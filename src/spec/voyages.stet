@@ -37,8 +37,8 @@ spec fn Call.keeps_to(self, plan: Plan, service: Service) -> Bool {
 // Apart from its delay and hold, the call lasts from one of these times on the clock to the other.
 spec fn Call.is_due(self, clock: Zone, opens: Int, closes: Int) -> Bool {
   opaque
-  berth.means(clock, opens, @window.arrival)
-    and berth.means(clock, closes, @window.departure)
+  port_clock.means(clock, opens, @window.arrival)
+    and port_clock.means(clock, closes, @window.departure)
     and @arrival == @window.arrival + @delay
     and @departure == @window.departure + @delay + @hold
 }
@@ -114,8 +114,9 @@ pub spec fn begins_by(plan: Plan, id: ServiceId, voyage: Int, horizon: Moment) -
   home = plan.ports.get(Int(service.rotation[0].port)) else return false
   first = service.rotation[0].window.in_week_of(service.starts)
   opens = first.opens + (voyage - service.first_voyage) * berth.minutes_per_week
-  voyage >= service.first_voyage
-    and any at: Moment { at <= horizon and berth.has_reached(home.clock, opens, at) }
+  voyage >= service.first_voyage and any at: Moment {
+    at <= horizon and port_clock.has_reached(home.clock, opens, at)
+  }
 }
 
 spec fn is_first_voyage(plan: Plan, service: Service, slots: [Slot]) -> Bool {
@@ -141,7 +142,7 @@ spec fn leads_to(plan: Plan, from: Stop, left: Slot, to: Stop, reached: Slot) ->
   destination = plan.ports.get(Int(to.port)) else return false
   at_sea = units.sailing_time(from.miles, from.speed)
   to.window.has(reached) and any departure: Moment {
-    berth.means(origin.clock, left.closes, departure)
+    port_clock.means(origin.clock, left.closes, departure)
       and reached.is_first_made(departure, departure + at_sea, destination.clock)
   }
 }
