@@ -106,36 +106,19 @@ pub fn Network.new(ports: [Port], itineraries: [Itinerary]) -> Network {
 // Returns the journeys that leave `origin` during `span`, in no particular order. The itineraries
 // have to reach `limits.max_transit` past its end.
 pub fn Network.journeys_from(self, origin: PortId, span: Span, limits: Limits) -> List<Journey> {
-  // Cargo changes ships only at a hub, and always has its handling time.
-  claim every listed in result { listed.connects(@ports) }
+  // Cargo rides the schedule's ships, changes them only at a hub, and always has its handling time.
   claim every listed in result { @offers(listed, origin) and is_within(listed, span, limits) }
   claim every listed in result { listed.rides[listed.rides.size - 1].discharge.port != origin }
 
   // No direct sailing is left out.
   claim lists_every_direct(result, @itineraries, origin, span, limits)
 
-  unexplored = Round {
-    earliest: List<Moment?>.filled(@ports.size, none),
-    untried: @departures.map(list => list.size),
-  }
-
-  // Departures after the span are searched too, since they may beat one that's in it.
-  searched = @departures[Int(origin)]
-    .filter(departure => span.start <= departure.time < span.end + limits.max_transit)
-    .reversed()
-
-  var rivals = Rivals { settled: List.filled(limits.max_transfers + 1, unexplored) }
-  var found = List<Journey>()
+  searched = @departures_to_search(origin, span, limits)
   groups = searched.chunks_by(departure => (departure.time, departure.berthed))
+  var rivals = @no_rivals(limits), found = List<Journey>()
   for done, together in groups {
     invariant every listed in found { @offers(listed, origin) and is_within(listed, span, limits) }
-    invariant every group in groups[..done] {
-      every departure in group {
-        if departure.time < span.end {
-          @lists_direct(found, departure, departure.time + limits.max_transit)
-        }
-      }
-    }
+    invariant @lists_direct_of_groups(found, groups[..done], span, limits)
 
     leaves = together[0].time
     search = Search { origin, leaves, deadline: leaves + limits.max_transit }
@@ -146,26 +129,37 @@ pub fn Network.journeys_from(self, origin: PortId, span: Span, limits: Limits) -
     if leaves < span.end { found.append(journeys) }
   }
 
-  // Each departure in the span was in some group, so its direct sailings have been found.
-  prove groups.flat_map(group => group) == searched
-  prove every departure in searched {
-    any group in groups { group.has(departure) }
-  }
-
-  prove every departure in @departures[Int(origin)] {
-    if span.start <= departure.time < span.end { searched.has(departure) }
-  }
-
-  prove every departure in @departures[Int(origin)] {
-    if span.start <= departure.time < span.end {
-      @lists_direct(found, departure, departure.time + limits.max_transit)
-    }
-  }
-
   // A journey back to the origin is only a way to catch a ship whose cargo deadline had passed.
   found.retain(listed => listed.destination().port != origin)
-  proof departures_suffice(self, found, origin, span, limits)
+  proof groups_suffice(self, found, groups, origin, span, limits)
   found
+}
+
+// Returns the origin's departures, latest first. Those after the span are searched too, since they
+// may beat one that's in it.
+fn Network.departures_to_search(
+  self,
+  origin: PortId,
+  span: Span,
+  limits: Limits,
+) -> List<Departure> {
+  claim every departure in @departures[Int(origin)] {
+    if span.start <= departure.time < span.end { result.has(departure) }
+  }
+
+  @departures[Int(origin)]
+    .filter(departure => span.start <= departure.time < span.end + limits.max_transit)
+    .reversed()
+}
+
+// Returns what the first departure to be searched has to beat, which is nothing.
+fn Network.no_rivals(self, limits: Limits) -> Rivals {
+  unexplored = Round {
+    earliest: List<Moment?>.filled(@ports.size, none),
+    untried: @departures.map(list => list.size),
+  }
+
+  Rivals { settled: List.filled(limits.max_transfers + 1, unexplored) }
 }
 
 // Returns the journeys that begin with one of these departures, whose times are all the same.

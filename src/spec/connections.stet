@@ -91,6 +91,23 @@ spec fn Network.lists_direct(
   }
 }
 
+// Whether these have the direct sailings of each departure in the groups that isn't after the span.
+spec fn Network.lists_direct_of_groups(
+  self,
+  found: [Journey],
+  groups: [[Departure]],
+  span: Span,
+  limits: Limits,
+) -> Bool {
+  every group in groups {
+    every departure in group {
+      if departure.time < span.end {
+        @lists_direct(found, departure, departure.time + limits.max_transit)
+      }
+    }
+  }
+}
+
 // Whether each of these visits of one route is among its port's departures.
 spec fn are_indexed(departures: [List<Departure>], route: Int, visits: [Visit]) -> Bool {
   every visit, stop in visits {
@@ -113,6 +130,25 @@ proof fn stays_listed(network: Network, origin: PortId, before: [Journey], after
       }
     }
   }
+}
+
+// Each departure in the span is in some group, so its direct sailings have been found.
+proof fn groups_suffice(
+  network: Network,
+  found: [Journey],
+  groups: [[Departure]],
+  origin: PortId,
+  span: Span,
+  limits: Limits,
+) {
+  require network.lists_direct_of_groups(found, groups, span, limits)
+  require network.departures.get(Int(origin)) is some(own) and every departure in own {
+    if span.start <= departure.time < span.end { groups.flat_map(group => group).has(departure) }
+  }
+
+  claim lists_every_direct(found, network.itineraries, origin, span, limits)
+
+  departures_suffice(network, found, origin, span, limits)
 }
 
 // Every visit is among its port's departures, so it's enough to have tried those.
