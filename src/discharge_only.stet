@@ -33,3 +33,11 @@ pub fn Service.stop_of(self, number: Int) -> Int {
 pub fn Service.turn_of(self, voyage: Int, number: Int) -> Int {
   if @is_discharge_only(number) { @next_turn(voyage) } else { voyage }
 }
+
+// Returns every number that a call at this port can have, on one voyage or another.
+pub fn Service.possible_numbers_at(self, port: PortId) -> List<Int> {
+  var numbers = @loop_numbers_at(port)
+  extra = @discharge_only_number()
+  if @rotation[@stop_of(extra)].port == port { numbers.push(extra) }
+  numbers
+}

@@ -2,7 +2,7 @@
 import tzdata
 import ./berth { Window }
 import ./line as lines { Line }
-import ./plan { Exceptions, Mistake, Plan, Port, PortId, Service, ServiceId, Ship, ShipId, Stop }
+import ./plan { Mistake, Plan, Port, PortId, Service, ServiceId, Ship, ShipId, Stop }
 import ./port_clock
 import ./units { Hours }
 
@@ -11,7 +11,8 @@ type Statement = port | ship | service | distance | skip | cancel | replace | de
 
 const statement_names: Text = Statement.all.map(statement => statement.name).join(", ")
 
-// The call that a skip, a delay or a hold is for.
+// The statements that are for one call, and the call that one of them names.
+type CallChange = skip | delay | hold
 type NamedCall { service: ServiceId, voyage: Int, number: Int }
 
 pub fn parse(text: Str) -> Plan {
@@ -23,11 +24,11 @@ pub fn parse(text: Str) -> Plan {
       :ship => plan.ships.push(read_ship(plan, edit line))
       :service => plan.services.push(read_service(plan, edit line, edit rest))
       :distance => read_distance(edit plan, edit line)
-      :skip => named.push((read_skip(edit plan, edit line), line))
+      :skip => named.push((read_call_change(edit plan, edit line, :skip), line))
       :cancel => read_cancel(edit plan, edit line)
       :replace => read_replace(edit plan, edit line)
-      :delay => named.push((read_delay(edit plan, edit line), line))
-      :hold => named.push((read_hold(edit plan, edit line), line))
+      :delay => named.push((read_call_change(edit plan, edit line, :delay), line))
+      :hold => named.push((read_call_change(edit plan, edit line, :hold), line))
     }
 
     line.end()
@@ -151,19 +152,35 @@ fn read_distance(edit plan: Plan, edit line: Line) {
 }
 
 // skip TPX 103 KRPUS
-fn read_skip(edit plan: Plan, edit line: Line) -> NamedCall {
+// delay TPX 103 USLAX by 18h
+// hold TPX 103 USLAX by 36h
+fn read_call_change(edit plan: Plan, edit line: Line, change: CallChange) -> NamedCall {
   (service, voyage) = known_voyage(plan, edit line)
-  call = known_call(plan, plan.services[service], edit line)
-  edit exceptions = plan.services[service].exceptions.get_or_insert(voyage, Exceptions {})
-  if exceptions.skipped.has(call) { fail line.mistake("that call is already skipped") }
-  exceptions.skipped.add(call)
-  NamedCall { service, voyage, number: call }
+  number = known_call(plan, plan.services[service], edit line)
+  edit exceptions = plan.exceptions_to_edit(service, voyage)
+  match change {
+    :skip => {
+      if exceptions.skipped.has(number) { fail line.mistake("that call is already skipped") }
+      exceptions.skipped.add(number)
+    }
+    :delay => read_hours(edit line, edit exceptions.delays, number, "delayed")
+    :hold => read_hours(edit line, edit exceptions.holds, number, "held")
+  }
+
+  NamedCall { service, voyage, number }
+}
+
+// Reads "by 18h", for a call that isn't yet in `by_call`.
+fn read_hours(edit line: Line, edit by_call: Map<Int, Hours>, number: Int, state: Str) {
+  line.keyword("by")
+  if by_call.has(number) { fail line.mistake("that call is already {state}") }
+  by_call[number] = line.hours()
 }
 
 // cancel TPX 104
 fn read_cancel(edit plan: Plan, edit line: Line) {
   (service, voyage) = known_voyage(plan, edit line)
-  edit exceptions = plan.services[service].exceptions.get_or_insert(voyage, Exceptions {})
+  edit exceptions = plan.exceptions_to_edit(service, voyage)
   if exceptions.is_canceled { fail line.mistake("that voyage is already canceled") }
   exceptions.is_canceled = true
 }
@@ -173,34 +190,12 @@ fn read_replace(edit plan: Plan, edit line: Line) {
   (service, voyage) = known_voyage(plan, edit line)
   line.keyword("with")
   ship = known_ship(plan, edit line)
-  edit exceptions = plan.services[service].exceptions.get_or_insert(voyage, Exceptions {})
+  edit exceptions = plan.exceptions_to_edit(service, voyage)
   if exceptions.replacement is not none {
     fail line.mistake("that voyage already has a replacement")
   }
 
   exceptions.replacement = ship
-}
-
-// delay TPX 103 USLAX by 18h
-fn read_delay(edit plan: Plan, edit line: Line) -> NamedCall {
-  (service, voyage) = known_voyage(plan, edit line)
-  call = known_call(plan, plan.services[service], edit line)
-  line.keyword("by")
-  edit exceptions = plan.services[service].exceptions.get_or_insert(voyage, Exceptions {})
-  if exceptions.delays.has(call) { fail line.mistake("that call is already delayed") }
-  exceptions.delays[call] = line.hours()
-  NamedCall { service, voyage, number: call }
-}
-
-// hold TPX 103 USLAX by 36h
-fn read_hold(edit plan: Plan, edit line: Line) -> NamedCall {
-  (service, voyage) = known_voyage(plan, edit line)
-  call = known_call(plan, plan.services[service], edit line)
-  line.keyword("by")
-  edit exceptions = plan.services[service].exceptions.get_or_insert(voyage, Exceptions {})
-  if exceptions.holds.has(call) { fail line.mistake("that call is already held") }
-  exceptions.holds[call] = line.hours()
-  NamedCall { service, voyage, number: call }
 }
 
 // Reads "TPX 103".
@@ -220,28 +215,23 @@ fn known_voyage(plan: Plan, edit line: Line) -> (ServiceId, Int) {
 fn known_call(plan: Plan, service: Service, edit line: Line) -> Int {
   port = known_port(plan, edit line)
   code = plan.ports[port].code
-  var numbers = List<Int>()
-  for index, stop in service.rotation {
-    if stop.port == port { numbers.push(index + 1) }
-  }
-
-  if numbers.is_empty() { fail line.mistake("{service.code} doesn't call at {code}") }
+  in_loop = service.loop_numbers_at(port)
+  if in_loop.is_empty() { fail line.mistake("{service.code} doesn't call at {code}") }
   if line.accept("call") {
-    extra = service.discharge_only_number()
-    if port == service.rotation[service.stop_of(extra)].port { numbers.push(extra) }
-    return line.value<Int>(
-      either(numbers),
-      word => try numbers.first_where(n => word.to_int() == n),
-    )
+    return read_one_of(edit line, service.possible_numbers_at(port))
   }
 
-  if numbers.size > 1 {
+  if in_loop.size > 1 {
     fail line.mistake(
-      "{service.code} calls at {code} more than once, so add \"call\" and {either(numbers)}"
+      "{service.code} calls at {code} more than once, so add \"call\" and {either(in_loop)}"
     )
   }
 
-  numbers[0]
+  in_loop[0]
+}
+
+fn read_one_of(edit line: Line, numbers: [Int]) -> Int {
+  line.value<Int>(either(numbers), word => try numbers.first_where(n => word.to_int() == n))
 }
 
 fn either(numbers: [Int]) -> Text { numbers.map(number => "{number}").join(" or ") }

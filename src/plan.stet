@@ -25,6 +25,11 @@ pub fn Plan.distance(self, from: PortId, to: PortId) -> Miles? {
   try (@distances.get((from, to)) else @distances.get((to, from)))
 }
 
+// Gives the voyage an empty set of exceptions, if it has none yet.
+pub fn Plan.exceptions_to_edit(edit self, service: ServiceId, voyage: Int) -> edit Exceptions {
+  @services[service].exceptions.get_or_insert(voyage, Exceptions {})
+}
+
 pub data Port {
   code: Text,
   name: Text,
@@ -54,6 +59,16 @@ pub data Service {
   rotation: List<Stop>,
   exceptions: Map<Int, Exceptions> = Map(),  // By voyage number.
 } where ships.size >= 1, rotation.size >= 2
+
+// Returns the numbers of the loop's own calls at this port.
+pub fn Service.loop_numbers_at(self, port: PortId) -> List<Int> {
+  var numbers = List<Int>()
+  for index, stop in @rotation {
+    if stop.port == port { numbers.push(index + 1) }
+  }
+
+  numbers
+}
 
 // Returns the ship whose turn the voyage is, even if another replaces it.
 pub fn Service.rostered_ship(self, voyage: Int) -> ShipId {

@@ -1,6 +1,6 @@
 import ./helpers { feeder, moment, shuttle }
 import ./parser
-import ./plan { Exceptions, Mistake }
+import ./plan { Mistake }
 import ./units
 
 fn march(text: Str) -> Schedule { build(parser.parse(text), moment("2027-03-31T00:00:00Z")) }
@@ -532,7 +532,7 @@ test "writing down any carried call's lateness as its delay moves nothing" (
   for call in before.itineraries.flat_map(route => route.visits.map(visit => visit.call)) {
     if not call.is_carried() { continue }
     var noted = copy plan
-    edit own = noted.services[call.service].exceptions.get_or_insert(call.voyage, Exceptions {})
+    edit own = noted.exceptions_to_edit(call.service, call.voyage)
     own.delays[call.number] = call.lateness()
     expect times_of(build(noted, moment("2027-03-31T00:00:00Z"))) == times_of(before)
   }
