@@ -1,6 +1,6 @@
 import tzdata
 import zone { Offset }
-import ./helpers { day, moment }
+import ./helpers/times { day, moment }
 
 const sunday = 6 * minutes_per_day
 

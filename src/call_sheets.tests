@@ -1,4 +1,5 @@
-import ./helpers { day, feeder, moment, shuttle }
+import ./helpers/plans { feeder, shuttle }
+import ./helpers/times { day, moment }
 import ./parser
 
 type Subject = ship(Int) | port(Int)

@@ -1,5 +1,5 @@
 import tzdata
-import ./helpers { moment }
+import ./helpers/times { moment }
 
 fn nearest(name: Str, at: Str) -> Text {
   clock = tzdata.load(name) else panic("a known zone")

@@ -134,7 +134,7 @@ fn report(exit_code: u8, message: Str) -> u8 {
   io.report(exit_code, "sailings: {system.unquoted_line(message)}")
 }
 
-fn main() -> u8 {
+pub fn main() -> u8 {
   options = cli.read<Options>("sailings") catch e { return cli.report(e) }
   run(options) catch failure {
     return match failure {

@@ -1,9 +1,13 @@
 // These tests run the real main on a simulated machine.
-import csv
 import server/scenarios {
   CommandResult, check_all_or_nothing, check_concurrent, read_file, run_command, write_file,
 }
-import ./helpers { feeder, shuttle }
+import ./helpers/command {
+  last_row, remarks_of, rows_of, run_days, sailings_from, with_plan, written,
+}
+import ./helpers/plans {
+  example, feeder, loan, north_alone, north_and_south, pacific_shuttle, shuttle,
+}
 import ./model/fleet { Berthing }
 import ./model/generator
 import ./model/places { Place }
@@ -13,10 +17,6 @@ import ./model/world { World }
 
 const first_week = "plan --from 2027-03-01 --to 2027-03-07 --out sheets"
 const second_week = "plan --from 2027-03-08 --to 2027-03-14 --out sheets"
-
-fn with_plan(text: Str, scene: fn()) {
-  scenarios.run(main, autostart: false, files: [("plan", text)], scene)
-}
 
 test "writes a sheet for each ship and port" with scenarios {
   with_plan(shuttle, () => {
@@ -61,8 +61,6 @@ test "a port-to-port table has deadlines, transit hours and a line for each ship
     }
   })
 }
-
-const example: Str = embed "../examples/pacific.plan"
 
 test "the example can be sailed" with scenarios {
   with_plan(example, () => {
@@ -199,33 +197,8 @@ test "a ship that goes off to another service has no next port or cargo deadline
   })
 }
 
-const pacific: Str = """
-  port JPTYO Tokyo Asia/Tokyo cutoff 24h hub 12h
-  port USLAX "Los Angeles" America/Los_Angeles cutoff 48h
-  port USOAK Oakland America/Los_Angeles cutoff 48h
-  ship A Aurora max 22 kn
-  ship B Boreas max 22 kn
-  ship C Castor max 22 kn
-  ship D Dorado max 22 kn
-  ship Z Zephyr max 20.5 kn
-  service TP "Pacific Shuttle" starts 2027-03-01 voyage 101
-    ships A B C D
-    call JPTYO Mon 08:00 to Mon 20:00 then 4850 nm at 19 kn
-    call USLAX Fri 06:00 to Sun 18:00 then 370 nm at 15 kn
-    call USOAK Tue 07:00 to Wed 17:00 then 4550 nm at 19 kn
-
-  """
-
-// Writes the CSV sheets for these days of March.
-fn run_days(first: Int, last: Int) -> CommandResult {
-  days = "--from 2027-03-{first.zero_pad(2)} --to 2027-03-{last.zero_pad(2)}"
-  run_command("plan {days} --out sheets --format csv")
-}
-
-fn last_row(name: Str) -> Text { rows_of(name).last()?.join(",") else panic("it has no rows") }
-
 test "a skip of a replacement's first call leaves the homecoming ship's call" with scenarios {
-  with_plan(pacific + "replace TP 105 with Z\nskip TP 105 JPTYO", () => {
+  with_plan(pacific_shuttle + "replace TP 105 with Z\nskip TP 105 JPTYO", () => {
     expect run_days(1, 31) == CommandResult {
       stdout: "Wrote 12 calls (1 skipped or canceled) and 19 port-to-port sailings.\n",
     }
@@ -236,7 +209,7 @@ test "a skip of a replacement's first call leaves the homecoming ship's call" wi
 }
 
 test "a skip of the homecoming ship's call leaves the replacement's" with scenarios {
-  with_plan(pacific + "skip TP 101 JPTYO call 4\nreplace TP 105 with Z", () => {
+  with_plan(pacific_shuttle + "skip TP 101 JPTYO call 4\nreplace TP 105 with Z", () => {
     expect run_days(17, 31) == CommandResult {
       stdout: "Wrote 8 calls (1 skipped or canceled) and 12 port-to-port sailings.\n",
     }
@@ -247,7 +220,7 @@ test "a skip of the homecoming ship's call leaves the replacement's" with scenar
 }
 
 test "a delay of the homecoming ship's call counts from its berth window" with scenarios {
-  with_plan(pacific + "cancel TP 105\ndelay TP 101 JPTYO call 4 by 72h", () => {
+  with_plan(pacific_shuttle + "cancel TP 105\ndelay TP 101 JPTYO call 4 by 72h", () => {
     expect run_days(1, 31) == CommandResult {
       stdout: "Wrote 11 calls (1 skipped or canceled) and 19 port-to-port sailings.\n",
     }
@@ -261,7 +234,7 @@ test "a delay of the homecoming ship's call counts from its berth window" with s
 }
 
 test "a delay of a replacement's first call leaves the homecoming ship on time" with scenarios {
-  with_plan(pacific + "replace TP 105 with Z\ndelay TP 105 JPTYO by 24h", () => {
+  with_plan(pacific_shuttle + "replace TP 105 with Z\ndelay TP 105 JPTYO by 24h", () => {
     expect run_days(29, 29) == CommandResult {
       stdout: "Wrote 1 call (0 skipped or canceled) and 0 port-to-port sailings.\n",
     }
@@ -273,7 +246,7 @@ test "a delay of a replacement's first call leaves the homecoming ship on time" 
 test "naming a discharge-only call that isn't there is a mistake, whatever the period"
     with scenarios {
   voyage = each(101, 999_999_999)
-  with_plan(pacific + "skip TP {voyage} JPTYO call 4\ncancel TP 102", () => {
+  with_plan(pacific_shuttle + "skip TP {voyage} JPTYO call 4\ncancel TP 102", () => {
     expect run_days(1, 31) == CommandResult {
       exit_code: 1,
       stderr: "sailings: line 14: TP {voyage} has no \"discharge only\" call\n",
@@ -283,7 +256,7 @@ test "naming a discharge-only call that isn't there is a mistake, whatever the p
 
 test "a wrong number at the loop's first port is told the discharge-only call's too"
     with scenarios {
-  with_plan(pacific + "replace TP 104 with Z\nskip TP 104 JPTYO call 5", () => {
+  with_plan(pacific_shuttle + "replace TP 104 with Z\nskip TP 104 JPTYO call 5", () => {
     expect run_days(1, 31) == CommandResult {
       exit_code: 1,
       stderr: "sailings: line 15: expected 1 or 4, but found \"5\"\n",
@@ -292,7 +265,7 @@ test "a wrong number at the loop's first port is told the discharge-only call's 
 }
 
 test "a ship that's too slow for added-up miles is told the line that would help" with scenarios {
-  plan = pacific.replace("max 20.5", "max 14") + """
+  plan = pacific_shuttle.replace("max 20.5", "max 14") + """
     replace TP 102 with Z
     skip TP 102 JPTYO
     delay TP 102 USLAX by 48h
@@ -314,7 +287,7 @@ test "a ship that's too slow for added-up miles is told the line that would help
 }
 
 test "a late ship sails the added-up miles past a port that she skips" with scenarios {
-  with_plan(pacific + "skip TP 101 USOAK\ndelay TP 101 USLAX by 112h", () => {
+  with_plan(pacific_shuttle + "skip TP 101 USOAK\ndelay TP 101 USLAX by 112h", () => {
     expect run_days(1, 31) == CommandResult {
       stdout: "Wrote 11 calls (1 skipped or canceled) and 18 port-to-port sailings.\n"
         + "Lateness carries on to 1 call, by up to 1:39 hours.\n",
@@ -328,13 +301,8 @@ test "a late ship sails the added-up miles past a port that she skips" with scen
 
 const march_and_april = "plan --from 2027-03-01 --to 2027-04-30 --out sheets --format csv"
 
-// Returns the remarks on a ship's sheet, each after its call's voyage.number.
-fn remarks_of(ship: Str) -> List<Text> {
-  rows_of("ships/{ship}").filter(row => row[9] != "").map(row => "{row[1]}.{row[2]} {row[9]}")
-}
-
 test "a carried call names its cause, and is counted if it's in the period" with scenarios {
-  with_plan(pacific + "delay TP 101 USLAX by 96h", () => {
+  with_plan(pacific_shuttle + "delay TP 101 USLAX by 96h", () => {
     expect run_command(march_and_april) == CommandResult {
       stdout: "Wrote 24 calls (0 skipped or canceled) and 46 port-to-port sailings.\n"
         + "Lateness carries on to 2 calls, by up to 75:50 hours.\n",
@@ -370,7 +338,7 @@ test "a remark says which of the feeder's two Busan calls made her late" with sc
 }
 
 test "a hold adds to a delay, and a delay that isn't overtaken is a new cause" with scenarios {
-  plan = pacific.replace("Aurora max 22 kn", "Aurora max 22 kn recover 20 kn") + """
+  plan = pacific_shuttle.replace("Aurora max 22 kn", "Aurora max 22 kn recover 20 kn") + """
     delay TP 101 USLAX by 60h
     hold TP 101 USLAX by 36h
     delay TP 101 USOAK by 6h
@@ -393,7 +361,7 @@ test "a hold adds to a delay, and a delay that isn't overtaken is a new cause" w
 }
 
 test "a held ship sails faster than her recovery speed, to lose no more ground" with scenarios {
-  plan = pacific.replace("Aurora max 22 kn", "Aurora max 22 kn recover 14 kn")
+  plan = pacific_shuttle.replace("Aurora max 22 kn", "Aurora max 22 kn recover 14 kn")
   with_plan(plan + "hold TP 101 JPTYO by 30h", () => {
     expect run_days(2, 14) == CommandResult {
       stdout: "Wrote 3 calls (0 skipped or canceled) and 4 port-to-port sailings.\n"
@@ -405,7 +373,7 @@ test "a held ship sails faster than her recovery speed, to lose no more ground" 
 }
 
 test "a hold carries past a skipped call, into the homecoming one" with scenarios {
-  plan = pacific + """
+  plan = pacific_shuttle + """
     hold TP 101 USLAX by 150h
     skip TP 101 USOAK
     hold TP 101 USOAK by 500h
@@ -432,7 +400,7 @@ test "a feeder that's held four days makes it up on her next voyage" with scenar
 }
 
 test "a recovery speed above the top speed is a mistake" with scenarios {
-  with_plan(pacific.replace("Aurora max 22 kn", "Aurora max 22 kn recover 22.1 kn"), () => {
+  with_plan(pacific_shuttle.replace("Aurora max 22 kn", "Aurora max 22 kn recover 22.1 kn"), () => {
     refused = run_days(1, 31)
     expect refused.exit_code == 1 and refused.stderr.starts_with("sailings: line 4: ")
   })
@@ -441,7 +409,7 @@ test "a recovery speed above the top speed is a mistake" with scenarios {
 // The Pacific Shuttle, with a recovery speed for Aurora and these ports hourly.
 fn with_hourly(ports: [Str], recovery: Int = 20) -> Text {
   var plan = ""
-  for line in pacific.lines() {
+  for line in pacific_shuttle.lines() {
     plan += line
     if ports.any(code => line.starts_with("port {code}")) { plan += " hourly" }
     if line.starts_with("ship A") { plan += " recover {recovery} kn" }
@@ -640,34 +608,6 @@ test "cargo deadlines are compared to the minute, and a tie is listed once" with
   })
 }
 
-// Heron sails North from Monday, and South from Thursday.
-const north_and_south: Str = """
-  port HUB Hub UTC cutoff 12h hub 6h
-  port NOR North UTC cutoff 12h
-  port SOU South UTC cutoff 12h
-  ship H Heron max 18 kn
-  ship K Kite max 18 kn
-  service N North starts 2027-03-01 voyage 1
-    ships H
-    call HUB Mon 08:00 to Mon 18:00 then 200 nm at 14 kn
-    call NOR Tue 10:00 to Tue 20:00 then 200 nm at 14 kn
-  service S South starts 2027-03-04 voyage 1
-    ships H
-    call HUB Thu 08:00 to Thu 18:00 then 200 nm at 14 kn
-    call SOU Fri 10:00 to Fri 20:00 then 200 nm at 14 kn
-
-  """
-
-// South is Kite's, but for one voyage.
-const loan: Text = north_and_south.replace("ships H\n  call HUB Thu", "ships K\n  call HUB Thu")
-  + "replace S 2 with H\n"
-
-// Lists each line of a port's sailings, as its number, ports, days of March and service.
-fn sailings_from(origin: Str) -> List<Text> {
-  rows_of("connections/{origin}")
-    .map(row => "{row[0]}: {row[4]} {row[5][8..16]} {row[6]} {row[7][8..16]} {row[8]}")
-}
-
 test "a ship on two loops brings each one's cargo home" with scenarios {
   distances = each("", "distance NOR HUB 200 nm\ndistance SOU HUB 200 nm")
   with_plan(north_and_south + distances, () => {
@@ -731,8 +671,6 @@ test "a voyage that's left with only its discharge-only call is still sailed" wi
     expect last_row("ships/H").starts_with("S,2,3,HUB,Hub,2027-03-18T08:00+00:00,")
   })
 }
-
-const north_alone: Text = north_and_south.cut_text("service S").0
 
 // Heron is lent to a loop that starts at SOU, and not at her own loop's first port.
 fn loan_from_south(starts: Str, opens: Str) -> Text {
@@ -878,11 +816,6 @@ test "whatever fails, the sheets are all old or all new" with scenarios {
 test "two runs at once act as if one came after the other" with scenarios {
   with_plan(shuttle, () => check_concurrent(first_week, second_week, busy: ["busy"]))
 }
-
-fn written(name: Str) -> Text { read_file("sheets/{name}.csv") else panic("no such sheet") }
-
-// Returns a sheet's rows, without its titles.
-fn rows_of(name: Str) -> List<List<Text>> { csv.rows(written(name), ',')[1..] }
 
 fn check_calls(world: World, calls: [Berthing], printed: Str) {
   all = model_rows.listings(world, calls)

@@ -1,4 +1,5 @@
-import ./helpers { day, feeder, shuttle }
+import ./helpers/plans { feeder, shuttle }
+import ./helpers/times { day }
 
 // Returns the complaint about the shuttle's plan, once `from` is replaced by `to` in it.
 fn complaint(from: Str, to: Str) -> Text {

@@ -1,6 +1,6 @@
 import tzdata
 import zone { LocalTime }
-import ./helpers { moment }
+import ./helpers/times { moment }
 
 fn by_library(clock: Zone, minutes: Int) -> Moment {
   in_utc = Moment.from_seconds(minutes * 60)

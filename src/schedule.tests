@@ -1,25 +1,9 @@
-import ./helpers { feeder, moment, shuttle }
+import ./helpers/plans { feeder, shuttle }
+import ./helpers/schedules { complaint, lateness_of, march, track_of }
+import ./helpers/times { moment }
 import ./parser
 import ./plan { Mistake }
 import ./units
-
-fn march(text: Str) -> Schedule { build(parser.parse(text), moment("2027-03-31T00:00:00Z")) }
-
-// Shows a ship's visits as voyage.number, with the miles between them. An empty ship's are in
-// brackets.
-fn track_of(ship: Int, text: Str) -> Text {
-  steps = march(text).itineraries[ship].visits.map(visit => {
-    miles = if visit.has_cargo { "{visit.miles}" } else { "({visit.miles})" }
-    "{miles} {visit.call.voyage}.{visit.call.number}"
-  })
-
-  steps.join(" ")
-}
-
-fn complaint(text: Str) -> Text {
-  _ = march(text) catch e { return e.message }
-  "accepted"
-}
 
 test "a ship sails on from one turn into its next" {
   expect track_of(1, shuttle) == "(0) 2.1 4800 2.2 4600 4.1 4800 4.2"
@@ -198,14 +182,6 @@ test "cargo passes a skipped discharge-only call only for another service's that
     skip JF 11 JPTYO call 4
     """
   expect track_of(3, "ship G Ginga max 15 kn\n{plan}").contains("11.3 {miles} 21.1")
-}
-
-// Shows each call that a ship is late for as voyage.number, with the hours since its window opened.
-fn lateness_of(ship: Int, text: Str) -> List<Text> {
-  late = march(text).itineraries[ship].visits
-    .map(visit => visit.call)
-    .filter(call => call.lateness() > 0s)
-  late.map(call => "{call.voyage}.{call.number} {units.hours_text(call.lateness())}")
 }
 
 // There are 24 hours from Tokyo to Nagoya, and 200 nm take 13:20 at 15 kn.

@@ -1,4 +1,5 @@
-import ./helpers { moment, shuttle }
+import ./helpers/plans { shuttle }
+import ./helpers/times { moment }
 import ./parser
 
 fn voyages_until(text: Str, horizon: Str) -> List<Voyage> {
