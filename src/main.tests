@@ -3,14 +3,15 @@ import server/scenarios {
   CommandResult, check_all_or_nothing, check_concurrent, read_file, run_command, write_file,
 }
 import ./helpers/command {
-  last_row, remarks_of, rows_of, run_days, sailings_from, with_plan, written,
+  command_for, last_row, remarks_of, rows_of, run_days, sailings_from, with_plan, written,
 }
 import ./helpers/plans {
-  example, feeder, loan, north_alone, north_and_south, pacific_shuttle, shuttle,
+  example, feeder, loan, north_alone, north_and_south, pacific_shuttle, recovering_at, shuttle,
+  with_hourly,
 }
 
-const first_week = "plan --from 2027-03-01 --to 2027-03-07 --out sheets"
-const second_week = "plan --from 2027-03-08 --to 2027-03-14 --out sheets"
+const first_week: Text = command_for("03-01", "03-07")
+const second_week: Text = command_for("03-08", "03-14")
 
 test "writes a sheet for each ship and port" with scenarios {
   with_plan(shuttle, () => {
@@ -58,7 +59,7 @@ test "a port-to-port table has deadlines, transit hours and a line for each ship
 
 test "the example can be sailed" with scenarios {
   with_plan(example, () => {
-    march = run_command("plan --from 2027-03-01 --to 2027-03-31 --out sheets --format csv")
+    march = run_days("03-01", "03-31")
     expect march.stdout.starts_with("Wrote 57 calls (5 skipped or canceled)") and march.stderr == ""
   })
 }
@@ -66,10 +67,9 @@ test "the example can be sailed" with scenarios {
 test "the limits leave the example fewer sailings" with scenarios {
   with_plan(example, () => {
     limits = "--max-transfers 1 --max-days 25"
-    expect run_command("plan --from 2027-03-01 --to 2027-03-31 --out sheets {limits}")
-      == CommandResult {
-        stdout: "Wrote 57 calls (5 skipped or canceled) and 163 port-to-port sailings.\n",
-      }
+    expect run_command("{command_for("03-01", "03-31")} {limits}") == CommandResult {
+      stdout: "Wrote 57 calls (5 skipped or canceled) and 163 port-to-port sailings.\n",
+    }
   })
 }
 
@@ -98,7 +98,7 @@ test "a ship's next port and cargo deadline are shown, though it skips whole tur
   var plan: Text = shuttle
   for voyage in 3..=each(3, 7) by 2 { plan += "skip TP {voyage} JPTYO\nskip TP {voyage} USLAX\n" }
   with_plan(plan, () => {
-    expect run_command("{first_week} --max-days 7 --format csv").exit_code == 0
+    expect run_days("03-01", "03-07", "--max-days 7").exit_code == 0
     expect written("ports/USLAX").contains("Aurora,TP,1,2,JPTYO,JPTYO,2027-03-05T18:00-08:00,")
   })
 }
@@ -126,8 +126,7 @@ test "a ship's next port is shown, though the clocks go back before its next tur
     skip CA 1 USOAK
     """
   with_plan(plan, () => {
-    options = "--from 2027-11-01 --to 2027-11-01 --max-days 7 --format csv"
-    expect run_command("plan {options} --out sheets").exit_code == 0
+    expect run_days("11-01", "11-01", "--max-days 7").exit_code == 0
     expect written("ports/USLAX").contains("Aurora,CA,1,1,,USLAX,2027-10-31T23:30-07:00,")
   })
 }
@@ -185,15 +184,14 @@ test "a ship that goes off to another service has no next port or cargo deadline
     skip TP 5 JPTYO
     """
   with_plan(plan, () => {
-    options = "--from 2027-03-01 --to 2027-03-01 --max-days {each(7, 90)} --format csv"
-    expect run_command("plan {options} --out sheets").exit_code == 0
+    expect run_days("03-01", "03-01", "--max-days {each(7, 90)}").exit_code == 0
     expect rows_of("ports/JPTYO").map(row => row[2..].join(",")) == ["Aurora,TP,1,1,,,,"]
   })
 }
 
 test "a skip of a replacement's first call leaves the homecoming ship's call" with scenarios {
   with_plan(pacific_shuttle + "replace TP 105 with Z\nskip TP 105 JPTYO", () => {
-    expect run_days(1, 31) == CommandResult {
+    expect run_days("03-01", "03-31") == CommandResult {
       stdout: "Wrote 12 calls (1 skipped or canceled) and 19 port-to-port sailings.\n",
     }
 
@@ -204,7 +202,7 @@ test "a skip of a replacement's first call leaves the homecoming ship's call" wi
 
 test "a skip of the homecoming ship's call leaves the replacement's" with scenarios {
   with_plan(pacific_shuttle + "skip TP 101 JPTYO call 4\nreplace TP 105 with Z", () => {
-    expect run_days(17, 31) == CommandResult {
+    expect run_days("03-17", "03-31") == CommandResult {
       stdout: "Wrote 8 calls (1 skipped or canceled) and 12 port-to-port sailings.\n",
     }
 
@@ -215,12 +213,11 @@ test "a skip of the homecoming ship's call leaves the replacement's" with scenar
 
 test "a delay of the homecoming ship's call counts from its berth window" with scenarios {
   with_plan(pacific_shuttle + "cancel TP 105\ndelay TP 101 JPTYO call 4 by 72h", () => {
-    expect run_days(1, 31) == CommandResult {
+    expect run_days("03-01", "03-31") == CommandResult {
       stdout: "Wrote 11 calls (1 skipped or canceled) and 19 port-to-port sailings.\n",
     }
 
-    april = "--from 2027-04-01 --to 2027-04-01"
-    expect run_command("plan {april} --out sheets --format csv").exit_code == 0
+    expect run_days("04-01", "04-01").exit_code == 0
     expect last_row("ports/JPTYO")
       == "2027-04-01T08:00+09:00,2027-04-01T20:00+09:00,Aurora,TP,101,4,USOAK,,,"
         + "72:00 hours late; discharge only"
@@ -229,7 +226,7 @@ test "a delay of the homecoming ship's call counts from its berth window" with s
 
 test "a delay of a replacement's first call leaves the homecoming ship on time" with scenarios {
   with_plan(pacific_shuttle + "replace TP 105 with Z\ndelay TP 105 JPTYO by 24h", () => {
-    expect run_days(29, 29) == CommandResult {
+    expect run_days("03-29", "03-29") == CommandResult {
       stdout: "Wrote 1 call (0 skipped or canceled) and 0 port-to-port sailings.\n",
     }
 
@@ -241,7 +238,7 @@ test "naming a discharge-only call that isn't there is a mistake, whatever the p
     with scenarios {
   voyage = each(101, 999_999_999)
   with_plan(pacific_shuttle + "skip TP {voyage} JPTYO call 4\ncancel TP 102", () => {
-    expect run_days(1, 31) == CommandResult {
+    expect run_days("03-01", "03-31") == CommandResult {
       exit_code: 1,
       stderr: "sailings: line 14: TP {voyage} has no \"discharge only\" call\n",
     }
@@ -251,7 +248,7 @@ test "naming a discharge-only call that isn't there is a mistake, whatever the p
 test "a wrong number at the loop's first port is told the discharge-only call's too"
     with scenarios {
   with_plan(pacific_shuttle + "replace TP 104 with Z\nskip TP 104 JPTYO call 5", () => {
-    expect run_days(1, 31) == CommandResult {
+    expect run_days("03-01", "03-31") == CommandResult {
       exit_code: 1,
       stderr: "sailings: line 15: expected 1 or 4, but found \"5\"\n",
     }
@@ -267,7 +264,7 @@ test "a ship that's too slow for added-up miles is told the line that would help
 
     """
   with_plan(plan, () => {
-    expect run_days(1, 31) == CommandResult {
+    expect run_days("03-01", "03-31") == CommandResult {
       exit_code: 1,
       stderr: "sailings: Z would need 14.8 kn for 4920 nm, but its top speed is 14.0 kn: it leaves "
         + "USLAX on 2027-03-21 18:00 -07:00 (TP 102), and is due at JPTYO on 2027-04-05 08:00 "
@@ -276,13 +273,13 @@ test "a ship that's too slow for added-up miles is told the line that would help
     }
 
     write_file("plan", plan + "distance USLAX JPTYO 4500 nm")
-    expect run_days(1, 31).exit_code == 0
+    expect run_days("03-01", "03-31").exit_code == 0
   })
 }
 
 test "a late ship sails the added-up miles past a port that she skips" with scenarios {
   with_plan(pacific_shuttle + "skip TP 101 USOAK\ndelay TP 101 USLAX by 112h", () => {
-    expect run_days(1, 31) == CommandResult {
+    expect run_days("03-01", "03-31") == CommandResult {
       stdout: "Wrote 11 calls (1 skipped or canceled) and 18 port-to-port sailings.\n"
         + "Lateness carries on to 1 call, by up to 1:39 hours.\n",
     }
@@ -293,11 +290,9 @@ test "a late ship sails the added-up miles past a port that she skips" with scen
   })
 }
 
-const march_and_april = "plan --from 2027-03-01 --to 2027-04-30 --out sheets --format csv"
-
 test "a carried call names its cause, and is counted if it's in the period" with scenarios {
   with_plan(pacific_shuttle + "delay TP 101 USLAX by 96h", () => {
-    expect run_command(march_and_april) == CommandResult {
+    expect run_days("03-01", "04-30") == CommandResult {
       stdout: "Wrote 24 calls (0 skipped or canceled) and 46 port-to-port sailings.\n"
         + "Lateness carries on to 2 calls, by up to 75:50 hours.\n",
     }
@@ -309,15 +304,15 @@ test "a carried call names its cause, and is counted if it's in the period" with
     ]
 
     // Oakland was due on the 16th, and is now on the 19th.
-    expect run_days(16, 18).stdout.lines().size == 1
-    expect run_days(29, 31).stdout.ends_with("to 1 call, by up to 19:40 hours.\n")
+    expect run_days("03-16", "03-18").stdout.lines().size == 1
+    expect run_days("03-29", "03-31").stdout.ends_with("to 1 call, by up to 19:40 hours.\n")
     expect remarks_of("A") == ["105.1 19:40 hours late from TP 101 USLAX"]
   })
 }
 
 test "a feeder that's nine days late sails her voyages in turn" with scenarios {
   with_plan(example + "delay JPF 9 KRPUS call 1 by 216h", () => {
-    expect run_days(1, 31) == CommandResult {
+    expect run_days("03-01", "03-31") == CommandResult {
       stdout: "Wrote 57 calls (5 skipped or canceled) and 226 port-to-port sailings.\n"
         + "Lateness carries on to 11 calls, by up to 210:46 hours.\n",
     }
@@ -326,20 +321,20 @@ test "a feeder that's nine days late sails her voyages in turn" with scenarios {
 
 test "a remark says which of the feeder's two Busan calls made her late" with scenarios {
   with_plan(example + "delay JPF 9 KRPUS call 1 by 96h", () => {
-    expect run_days(1, 31).exit_code == 0
+    expect run_days("03-01", "03-31").exit_code == 0
     expect remarks_of("HERON").has("9.2 90:46 hours late from JPF 9 KRPUS call 1")
   })
 }
 
 test "a hold adds to a delay, and a delay that isn't overtaken is a new cause" with scenarios {
-  plan = pacific_shuttle.replace("Aurora max 22 kn", "Aurora max 22 kn recover 20 kn") + """
+  plan = recovering_at("20") + """
     delay TP 101 USLAX by 60h
     hold TP 101 USLAX by 36h
     delay TP 101 USOAK by 6h
     delay TP 105 JPTYO by 70h
     """
   with_plan(plan, () => {
-    expect run_command(march_and_april) == CommandResult {
+    expect run_days("03-01", "04-30") == CommandResult {
       stdout: "Wrote 24 calls (0 skipped or canceled) and 46 port-to-port sailings.\n"
         + "Lateness carries on to 3 calls, by up to 77:30 hours.\n",
     }
@@ -355,9 +350,9 @@ test "a hold adds to a delay, and a delay that isn't overtaken is a new cause" w
 }
 
 test "a held ship sails faster than her recovery speed, to lose no more ground" with scenarios {
-  plan = pacific_shuttle.replace("Aurora max 22 kn", "Aurora max 22 kn recover 14 kn")
+  plan = recovering_at("14")
   with_plan(plan + "hold TP 101 JPTYO by 30h", () => {
-    expect run_days(2, 14) == CommandResult {
+    expect run_days("03-02", "03-14") == CommandResult {
       stdout: "Wrote 3 calls (0 skipped or canceled) and 4 port-to-port sailings.\n"
         + "Lateness carries on to 1 call, by up to 30:00 hours.\n",
     }
@@ -375,7 +370,7 @@ test "a hold carries past a skipped call, into the homecoming one" with scenario
     replace TP 105 with Z
     """
   with_plan(plan, () => {
-    expect run_command(march_and_april) == CommandResult {
+    expect run_days("03-01", "04-30") == CommandResult {
       stdout: "Wrote 26 calls (1 skipped or canceled) and 42 port-to-port sailings.\n"
         + "Lateness carries on to 1 call, by up to 36:28 hours.\n",
     }
@@ -386,7 +381,7 @@ test "a hold carries past a skipped call, into the homecoming one" with scenario
 
 test "a feeder that's held four days makes it up on her next voyage" with scenarios {
   with_plan(example + "hold JPF 10 JPHKT by 96h", () => {
-    expect run_days(1, 31) == CommandResult {
+    expect run_days("03-01", "03-31") == CommandResult {
       stdout: "Wrote 57 calls (5 skipped or canceled) and 226 port-to-port sailings.\n"
         + "Lateness carries on to 4 calls, by up to 74:39 hours.\n",
     }
@@ -394,30 +389,17 @@ test "a feeder that's held four days makes it up on her next voyage" with scenar
 }
 
 test "a recovery speed above the top speed is a mistake" with scenarios {
-  with_plan(pacific_shuttle.replace("Aurora max 22 kn", "Aurora max 22 kn recover 22.1 kn"), () => {
-    refused = run_days(1, 31)
+  with_plan(recovering_at("22.1"), () => {
+    refused = run_days("03-01", "03-31")
     expect refused.exit_code == 1 and refused.stderr.starts_with("sailings: line 4: ")
   })
-}
-
-// The Pacific Shuttle, with a recovery speed for Aurora and these ports hourly.
-fn with_hourly(ports: [Str], recovery: Int = 20) -> Text {
-  var plan = ""
-  for line in pacific_shuttle.lines() {
-    plan += line
-    if ports.any(code => line.starts_with("port {code}")) { plan += " hourly" }
-    if line.starts_with("ship A") { plan += " recover {recovery} kn" }
-    plan += "\n"
-  }
-
-  plan
 }
 
 const all_of_march = "Wrote 11 calls (0 skipped or canceled) and 22 port-to-port sailings.\n"
 
 test "every sheet has a carried call on the hour at an hourly port" with scenarios {
-  with_plan(with_hourly(["USOAK"]) + "hold TP 101 USLAX by 36h", () => {
-    expect run_days(1, 31) == CommandResult {
+  with_plan(with_hourly(recovering_at("20"), ["USOAK"]) + "hold TP 101 USLAX by 36h", () => {
+    expect run_days("03-01", "03-31") == CommandResult {
       stdout: all_of_march + "Lateness carries on to 1 call, by up to 18:00 hours.\n",
     }
 
@@ -432,8 +414,9 @@ test "every sheet has a carried call on the hour at an hourly port" with scenari
 }
 
 test "lateness is rounded again at each hourly port, hub or not" with scenarios {
-  with_plan(with_hourly(["JPTYO", "USOAK"]) + "hold TP 101 USLAX by 100h59m", () => {
-    expect run_days(1, 31) == CommandResult {
+  plan = with_hourly(recovering_at("20"), ["JPTYO", "USOAK"])
+  with_plan(plan + "hold TP 101 USLAX by 100h59m", () => {
+    expect run_days("03-01", "03-31") == CommandResult {
       stdout: all_of_march + "Lateness carries on to 2 calls, by up to 82:00 hours.\n",
     }
 
@@ -443,23 +426,23 @@ test "lateness is rounded again at each hourly port, hub or not" with scenarios 
 
 test "a call that's rounded back to when it's due isn't carried" with scenarios {
   lines = "hold TP 101 USLAX by 18h50m\ndelay TP 101 USOAK by 0h10m"
-  with_plan(with_hourly(["USOAK"]) + lines, () => {
-    expect run_days(1, 31) == CommandResult { stdout: all_of_march }
+  with_plan(with_hourly(recovering_at("20"), ["USOAK"]) + lines, () => {
+    expect run_days("03-01", "03-31") == CommandResult { stdout: all_of_march }
     expect remarks_of("A") == ["101.2 held 18:50 hours", "101.3 0:10 hours late"]
   })
 }
 
 test "an hourly port doesn't round a call's own delay" with scenarios {
-  with_plan(with_hourly(["USLAX"]) + "delay TP 101 USLAX by 30h20m", () => {
-    expect run_days(1, 31) == CommandResult {
+  with_plan(with_hourly(recovering_at("20"), ["USLAX"]) + "delay TP 101 USLAX by 30h20m", () => {
+    expect run_days("03-01", "03-31") == CommandResult {
       stdout: all_of_march + "Lateness carries on to 1 call, by up to 11:50 hours.\n",
     }
   })
 }
 
 test "a call that's rounded before the period moves the next one" with scenarios {
-  with_plan(with_hourly(["USOAK"]) + "hold TP 101 USLAX by 90h10m", () => {
-    expect run_command("plan --from 2027-03-25 --to 2027-04-04 --out sheets") == CommandResult {
+  with_plan(with_hourly(recovering_at("20"), ["USOAK"]) + "hold TP 101 USLAX by 90h10m", () => {
+    expect run_command(command_for("03-25", "04-04")) == CommandResult {
       stdout: "Wrote 4 calls (0 skipped or canceled) and 8 port-to-port sailings.\n"
         + "Lateness carries on to 1 call, by up to 36:30 hours.\n",
     }
@@ -478,7 +461,7 @@ test "India's whole hours are half past in UTC" with scenarios {
     hold GI 2 AEJEA by 30h10m
     """
   with_plan(plan, () => {
-    expect run_days(1, 31) == CommandResult {
+    expect run_days("03-01", "03-31") == CommandResult {
       stdout: "Wrote 9 calls (0 skipped or canceled) and 9 port-to-port sailings.\n"
         + "Lateness carries on to 2 calls, by up to 20:00 hours.\n",
     }
@@ -486,8 +469,8 @@ test "India's whole hours are half past in UTC" with scenarios {
 }
 
 test "rounding may leave a ship further past due than she left late" with scenarios {
-  with_plan(with_hourly(["USOAK"], recovery: 10) + "hold TP 101 USLAX by 5h40m", () => {
-    expect run_days(1, 21) == CommandResult {
+  with_plan(with_hourly(recovering_at("10"), ["USOAK"]) + "hold TP 101 USLAX by 5h40m", () => {
+    expect run_days("03-01", "03-21") == CommandResult {
       stdout: "Wrote 6 calls (0 skipped or canceled) and 12 port-to-port sailings.\n"
         + "Lateness carries on to 1 call, by up to 6:00 hours.\n",
     }
@@ -495,9 +478,9 @@ test "rounding may leave a ship further past due than she left late" with scenar
 }
 
 test "writing down a ship's lateness as a delay leaves her just as late" with scenarios {
-  plan = with_hourly(["USOAK"], recovery: 16) + "delay TP 101 JPTYO by 24h\n"
+  plan = with_hourly(recovering_at("16"), ["USOAK"]) + "delay TP 101 JPTYO by 24h\n"
   with_plan(plan + "delay TP 101 USLAX by 24h", () => {
-    expect run_days(1, 31) == CommandResult {
+    expect run_days("03-01", "03-31") == CommandResult {
       stdout: all_of_march + "Lateness carries on to 2 calls, by up to 10:00 hours.\n",
     }
 
@@ -521,7 +504,7 @@ test "a ship that can't hold her ground sails at her top speed" with scenarios {
     delay N 1 B by 12h
     """
   with_plan(plan, () => {
-    expect run_days(1, 7) == CommandResult {
+    expect run_days("03-01", "03-07") == CommandResult {
       stdout: "Wrote 2 calls (0 skipped or canceled) and 2 port-to-port sailings.\n"
         + "Lateness carries on to 1 call, by up to 18:00 hours.\n",
     }
@@ -531,8 +514,8 @@ test "a ship that can't hold her ground sails at her top speed" with scenarios {
 }
 
 test "a word after \"hourly\" is a mistake" with scenarios {
-  with_plan(with_hourly(["USOAK"]).replace("hourly", "hourly 30m"), () => {
-    expect run_days(1, 31) == CommandResult {
+  with_plan(with_hourly(recovering_at("20"), ["USOAK"]).replace("hourly", "hourly 30m"), () => {
+    expect run_days("03-01", "03-31") == CommandResult {
       exit_code: 1,
       stderr: "sailings: line 3: expected the end of the line, but found \"30m\"\n",
     }
@@ -570,7 +553,7 @@ fn from_hakata(to: Str) -> List<Text> {
 
 test "a connection isn't beaten by a later departure whose cargo is due sooner" with scenarios {
   with_plan(two_feeders, () => {
-    expect run_days(1, 3) == CommandResult {
+    expect run_days("03-01", "03-03") == CommandResult {
       stdout: "Wrote 2 calls (0 skipped or canceled) and 4 port-to-port sailings.\n",
     }
 
@@ -580,7 +563,7 @@ test "a connection isn't beaten by a later departure whose cargo is due sooner" 
 
 test "of two connections that leave together, the later cargo deadline wins" with scenarios {
   with_plan(two_feeders.replace("Wed 18:00", "Wed 20:00"), () => {
-    expect run_days(1, 3) == CommandResult {
+    expect run_days("03-01", "03-03") == CommandResult {
       stdout: "Wrote 2 calls (0 skipped or canceled) and 3 port-to-port sailings.\n",
     }
 
@@ -596,7 +579,7 @@ test "cargo deadlines are compared to the minute, and a tie is listed once" with
     ("Mon 07:59 to Wed 20:00", 1),
   )
   with_plan(two_feeders.replace("03-03", "03-01").replace("Wed 08:00 to Wed 18:00", window), () => {
-    expect run_days(1, 3).exit_code == 0
+    expect run_days("03-01", "03-03").exit_code == 0
     expect from_hakata("CNSHA").size == count
     expect from_hakata("KRPUS") == ["Heron", "Egret"]
   })
@@ -605,11 +588,11 @@ test "cargo deadlines are compared to the minute, and a tie is listed once" with
 test "a ship on two loops brings each one's cargo home" with scenarios {
   distances = each("", "distance NOR HUB 200 nm\ndistance SOU HUB 200 nm")
   with_plan(north_and_south + distances, () => {
-    expect run_days(1, 14) == CommandResult {
+    expect run_days("03-01", "03-14") == CommandResult {
       stdout: "Wrote 8 calls (0 skipped or canceled) and 12 port-to-port sailings.\n",
     }
 
-    expect run_days(2, 2).exit_code == 0
+    expect run_days("03-02", "03-02").exit_code == 0
     expect last_row("ports/NOR").ends_with("Heron,N,1,2,HUB,HUB,2027-03-01T22:00+00:00,")
     expect sailings_from("NOR") == [
       "1: NOR 02T20:00 HUB 04T08:00 N",
@@ -622,21 +605,21 @@ test "a ship on two loops brings each one's cargo home" with scenarios {
 test "going on with the same ship on another service is a transfer" with scenarios {
   (hub, count) = each(("hub 10h", 3), ("", 1))
   with_plan(north_and_south.replace("hub 6h", hub), () => {
-    expect run_days(2, 2).exit_code == 0
+    expect run_days("03-02", "03-02").exit_code == 0
     expect sailings_from("NOR").size == count
   })
 }
 
 test "cargo that misses its own ship's next departure waits a week" with scenarios {
   with_plan(north_and_south.replace("hub 6h", "hub 10h1m"), () => {
-    expect run_days(2, 2).exit_code == 0
+    expect run_days("03-02", "03-02").exit_code == 0
     expect sailings_from("NOR").last() == "2: HUB 11T18:00 SOU 12T10:00 S"
   })
 }
 
 test "a lent ship that's home before her skipped discharge-only call brings cargo" with scenarios {
   with_plan(loan + "skip S 2 HUB call 3", () => {
-    expect run_days(8, 14) == CommandResult {
+    expect run_days("03-08", "03-14") == CommandResult {
       stdout: "Wrote 5 calls (0 skipped or canceled) and 6 port-to-port sailings.\n",
     }
 
@@ -647,7 +630,7 @@ test "a lent ship that's home before her skipped discharge-only call brings carg
 test "a loan that's called off by skips costs a ship no sailing" with scenarios {
   skips = "skip S 2 HUB\nskip S 2 SOU\nskip S 2 HUB call 3\n"
   with_plan(loan + skips + each("", "distance NOR HUB 200 nm"), () => {
-    expect run_days(8, 14) == CommandResult {
+    expect run_days("03-08", "03-14") == CommandResult {
       stdout: "Wrote 5 calls (2 skipped or canceled) and 3 port-to-port sailings.\n",
     }
 
@@ -658,7 +641,7 @@ test "a loan that's called off by skips costs a ship no sailing" with scenarios 
 
 test "a voyage that's left with only its discharge-only call is still sailed" with scenarios {
   with_plan(loan + "skip S 2 HUB\nskip S 2 SOU", () => {
-    expect run_days(15, 21) == CommandResult {
+    expect run_days("03-15", "03-21") == CommandResult {
       stdout: "Wrote 5 calls (0 skipped or canceled) and 6 port-to-port sailings.\n",
     }
 
@@ -681,7 +664,7 @@ fn loan_from_south(starts: Str, opens: Str) -> Text {
 
 test "a ship that joins another loop partway, at her own first port, brings cargo" with scenarios {
   with_plan(loan_from_south("2027-03-03", "Wed 08:00") + "skip S 1 SOU", () => {
-    expect run_days(1, 7) == CommandResult {
+    expect run_days("03-01", "03-07") == CommandResult {
       stdout: "Wrote 4 calls (1 skipped or canceled) and 3 port-to-port sailings.\n",
     }
 
@@ -695,7 +678,7 @@ test "a missing distance is asked for only if the ship has any time to sail it" 
     ("2027-03-02", "Tue 20:00", "H would be in two places at once"),
   )
   with_plan(loan_from_south(starts, opens), () => {
-    expect run_days(1, 7) == CommandResult {
+    expect run_days("03-01", "03-07") == CommandResult {
       exit_code: 1,
       stderr: "sailings: {reason}: it leaves NOR on 2027-03-02 20:00 +00:00 (N 1), and is due at "
         + "SOU on {starts} {opens[4..]} +00:00 (S 1)\n",
@@ -713,7 +696,7 @@ test "a ship that skips a discharge-only call on her way to the same service sai
     skip N 1 HUB call 3
     """
   with_plan(plan, () => {
-    expect run_days(1, 7) == CommandResult {
+    expect run_days("03-01", "03-07") == CommandResult {
       stdout: "Wrote 2 calls (0 skipped or canceled) and 1 port-to-port sailing.\n",
     }
 
@@ -728,7 +711,7 @@ test "a line that needs a call's number isn't offered the discharge-only call's"
     skip N 1 HUB
     """
   with_plan(plan, () => {
-    expect run_days(1, 7) == CommandResult {
+    expect run_days("03-01", "03-07") == CommandResult {
       exit_code: 1,
       stderr: "sailings: line 12: N calls at HUB more than once, so add \"call\" and 1 or 3\n",
     }
@@ -737,7 +720,7 @@ test "a line that needs a call's number isn't offered the discharge-only call's"
 
 test "a second hold is a mistake, though a delay comes between the two" with scenarios {
   with_plan(north_alone + "hold N 1 NOR by 2h\ndelay N 1 NOR by 2h\nhold N 1 NOR by 3h", () => {
-    expect run_days(1, 7)
+    expect run_days("03-01", "03-07")
       == CommandResult { exit_code: 1, stderr: "sailings: line 12: that call is already held\n" }
   })
 }
@@ -756,21 +739,21 @@ const coast: Str = """
 
 test "a clock change on the first voyage doesn't add a week to the others" with scenarios {
   with_plan(coast.replace("ships A B", each("ships A B", "ships A")), () => {
-    expect run_days(13, 16) == CommandResult {
+    expect run_days("03-13", "03-16") == CommandResult {
       stdout: "Wrote 2 calls (0 skipped or canceled) and 2 port-to-port sailings.\n",
     }
 
     expect last_row("ships/A").ends_with(",700,14.3,")
 
-    june = "--from 2027-06-01 --to 2027-06-14"
-    expect run_command("plan {june} --out sheets --format csv").exit_code == 0
+    expect run_days("06-01", "06-14").exit_code == 0
     expect rows_of("connections/NYC").map(row => row[3]) == ["50:00", "50:00"]
   })
 }
 
 test "the first voyage's top speed is still checked in real hours" with scenarios {
   with_plan(coast.replace("A max 22", "A max 14.2"), () => {
-    expect run_days(13, 16).stderr.starts_with("sailings: A would need 14.3 kn for 700 nm")
+    expect run_days("03-13", "03-16").stderr
+      .starts_with("sailings: A would need 14.3 kn for 700 nm")
   })
 }
 

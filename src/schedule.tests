@@ -1,4 +1,4 @@
-import ./helpers/plans { feeder, shuttle }
+import ./helpers/plans { feeder, shuttle, with_hourly }
 import ./helpers/schedules { complaint, lateness_of, march, track_of }
 import ./helpers/times { moment }
 import ./parser
@@ -238,8 +238,7 @@ test "a late ship takes a minute between two calls at one port" {
     == ["2.1 336:00", "4.1 12:01"]
 }
 
-const hourly_nagoya: Text =
-  shuttle + feeder.replace("Nagoya Asia/Tokyo cutoff 12h", "Nagoya Asia/Tokyo cutoff 12h hourly")
+const hourly_nagoya: Text = with_hourly(shuttle + feeder, ["JPNGO"])
 
 // Fuji still recovers at 15 kn, so she gets to Nagoya 10:40 less late than she left Tokyo.
 fn late_to_nagoya(top_speed: Str, hold: Str, more: Str = "") -> List<Text> {
@@ -281,7 +280,7 @@ test "a ship takes the next hour if she can't be there when due" {
 }
 
 test "rounding never brings a ship in before she has left" {
-  plan = shuttle.replace("hub 12h", "hub 12h hourly") + "skip TP 2 USLAX\n"
+  plan = with_hourly(shuttle, ["JPTYO"]) + "skip TP 2 USLAX\n"
   expect lateness_of(1, plan + "hold TP 2 JPTYO by 336h{each(0, 1, 28, 59)}m") == ["4.1 13:00"]
 }
 

@@ -7,10 +7,14 @@ pub fn with_plan(text: Str, scene: fn()) {
   scenarios.run(main.main, autostart: false, files: [("plan", text)], scene)
 }
 
-// Writes the CSV sheets for these days of March.
-pub fn run_days(first: Int, last: Int) -> CommandResult {
-  days = "--from 2027-03-{first.zero_pad(2)} --to 2027-03-{last.zero_pad(2)}"
-  run_command("plan {days} --out sheets --format csv")
+// Returns the command line for a period in 2027, whose days are given as in "03-31".
+pub fn command_for(first: Str, last: Str) -> Text {
+  "plan --from 2027-{first} --to 2027-{last} --out sheets"
+}
+
+// Writes the CSV sheets for such a period.
+pub fn run_days(first: Str, last: Str, options: Str = "") -> CommandResult {
+  run_command("{command_for(first, last)} --format csv {options}")
 }
 
 pub fn written(name: Str) -> Text { read_file("sheets/{name}.csv") else panic("no such sheet") }

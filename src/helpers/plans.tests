@@ -46,6 +46,11 @@ pub const pacific_shuttle: Str = """
 
   """
 
+// The Pacific Shuttle, with this recovery speed for Aurora.
+pub fn recovering_at(knots: Str) -> Text {
+  pacific_shuttle.replace("Aurora max 22 kn", "Aurora max 22 kn recover {knots} kn")
+}
+
 // Heron sails North from Monday, and South from Thursday.
 pub const north_and_south: Str = """
   port HUB Hub UTC cutoff 12h hub 6h
@@ -69,3 +74,14 @@ pub const loan: Text = north_and_south.replace("ships H\n  call HUB Thu", "ships
   + "replace S 2 with H\n"
 
 pub const north_alone: Text = north_and_south.cut_text("service S").0
+
+// Makes these of the plan's ports hourly.
+pub fn with_hourly(plan: Str, ports: [Str]) -> Text {
+  var changed = ""
+  for line in plan.lines() {
+    is_hourly = ports.any(code => line.starts_with("port {code} "))
+    changed += if is_hourly { "{line} hourly\n" } else { "{line}\n" }
+  }
+
+  changed
+}
