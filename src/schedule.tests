@@ -1,5 +1,8 @@
+import ./helpers/changes { Change, Loop, Turn, exception_line, grow, two_loops, two_loops_with }
 import ./helpers/plans { feeder, shuttle, with_hourly }
-import ./helpers/schedules { complaint, lateness_of, march, track_of }
+import ./helpers/schedules {
+  check_knock_on, complaint, end_of_march, lateness_of, legs, march, track_of,
+}
 import ./helpers/times { moment }
 import ./parser
 import ./plan { Mistake }
@@ -366,75 +369,13 @@ test "a delay doesn't reorder a ship's voyages" {
   expect track_through(own).map(call => call.voyage) == [11, 11, 11, 11, 13, 13, 13, 13]
 }
 
-// An ocean loop and a feeder, a spare, and a distance for every passage. Each ship is fast.
-const two_loops: Str = """
-  port TYO Tokyo Asia/Tokyo cutoff 24h
-  port UKB Kobe Asia/Tokyo cutoff 24h
-  port LAX "Los Angeles" America/Los_Angeles cutoff 24h
-  ship A Aurora max 99 kn
-  ship B Boreas max 99 kn
-  ship C Castor max 99 kn
-  ship D Dorado max 99 kn
-  ship F Fuji max 99 kn
-  ship Z Zephyr max 99 kn
-  service TP Ocean starts 2027-03-01 voyage 1
-    ships A B C D
-    call TYO Mon 08:00 to Mon 20:00 then 4800 nm at 16 kn
-    call LAX Sun 08:00 to Sun 20:00 then 4800 nm at 16 kn
-  service JF Feeder starts 2027-03-03 voyage 1
-    ships F
-    call UKB Wed 08:00 to Wed 20:00 then 360 nm at 12 kn
-    call TYO Sat 08:00 to Sat 20:00 then 360 nm at 12 kn
-  distance TYO UKB 360 nm
-  distance TYO LAX 4800 nm
-  distance UKB LAX 5100 nm
-
-  """
-
-type Loop = ocean | feeder
-type Stop = first | second | discharge_only
-type Turn = Int where 1 <= it <= 6
-type DaysLate = Int where 1 <= it <= 20
-
-type Change =
-  | skip(Stop)
-  | delay(Stop, DaysLate)
-  | hold(Stop, DaysLate)
-  | cancel
-  | use_spare
-  | use_aurora
-
-fn exception_line(service: Loop, turn: Turn, change: Change) -> Text {
-  (code, ports) = if service is :ocean { ("TP", ["TYO", "LAX"]) } else { ("JF", ["UKB", "TYO"]) }
-  calls: List<Text> = [ports[0], ports[1], "{ports[0]} call 3"]
-  match change {
-    :skip(stop) => "skip {code} {turn} {calls[Int(stop)]}\n"
-    :delay(stop, days) => "delay {code} {turn} {calls[Int(stop)]} by {days * 24}h\n"
-    :hold(stop, days) => "hold {code} {turn} {calls[Int(stop)]} by {days * 24}h\n"
-    :cancel => "cancel {code} {turn}\n"
-    :use_spare => "replace {code} {turn} with Z\n"
-    :use_aurora => "replace {code} {turn} with A\n"
-  }
-}
-
-fn legs(route: Itinerary) -> List<(Int, Int, Size, Bool)> {
-  route.visits.map(visit => (visit.call.voyage, visit.call.number, visit.miles, visit.has_cargo))
-}
-
 test "stopping sooner only cuts the end off each ship's itinerary" (
   changes: List<(Loop, Turn, Change)>,
 ) {
   start = moment("2027-03-01T00:00:00Z")
-
-  // A line that would make the plan impossible is left out.
-  var plan = parser.parse(two_loops), text: Text = two_loops, whole = build(plan, start + 2400h)
-  for (service, turn, change) in changes {
-    longer = text + exception_line(service, turn, change)
-    changed = parser.parse(longer) catch _ { continue }
-    whole = build(changed, start + 2400h) catch _ { continue }
-    (plan, text) = (changed, longer)
-  }
-
+  far_off = start + 2400h
+  plan = parser.parse(grow(two_loops, changes, far_off)[changes.size])
+  whole = build(plan, far_off)
   for day in 0..70 {
     for ship, route in build(plan, start + day * 24h).itineraries {
       expect legs(route) == legs(whole.itineraries[ship]).first_items(route.visits.size)
@@ -442,44 +383,19 @@ test "stopping sooner only cuts the end off each ship's itinerary" (
   }
 }
 
-// Checks that only this call and its ship's later ones have moved, and none of them earlier.
-fn check_knock_on(before: Schedule, after: Schedule, named: (Int, Int, Int)) {
-  expect after.dropped.size == before.dropped.size
-  for i, call in after.dropped {
-    expect call == before.dropped[i] or numbers_of(call) == named
-  }
-
-  for ship, route in after.itineraries {
-    expect legs(route) == legs(before.itineraries[ship])
-    var may_move = false
-    for i, visit in route.visits {
-      was = before.itineraries[ship].visits[i].call
-      if numbers_of(was) == named { may_move = true }
-      expect may_move or visit.call == was
-      expect visit.call.arrival >= was.arrival and visit.call.departure >= was.departure
-    }
-  }
-}
-
-fn numbers_of(call: Call) -> (Int, Int, Int) { (Int(call.service), call.voyage, call.number) }
-
 test "a delay or a hold never refuses a plan, and only puts off its own ship" (
   changes: List<(Loop, Turn, Change)>,
   recovery: units.Speed,
   is_hourly: Bool,
 ) {
-  var text = two_loops.replace("max 99 kn", "max 99.9 kn recover {recovery} kn")
-  if is_hourly { text = text.replace("cutoff 24h", "cutoff 24h hourly") }
-  var before = march(text)
-  for (service, turn, change) in changes {
-    longer = text + exception_line(service, turn, change)
-    _ = parser.parse(longer) catch _ { continue }
+  plans = grow(two_loops_with(recovery, is_hourly), changes, end_of_march)
+  for i, (service, turn, change) in changes {
     if change is :delay(stop, _) | :hold(stop, _) {
-      check_knock_on(before, march(longer), (Int(service), turn, Int(stop) + 1))
+      // The line may repeat an earlier one, or name a call that isn't there.
+      longer = plans[i] + exception_line(service, turn, change)
+      _ = parser.parse(longer) catch _ { continue }
+      check_knock_on(march(plans[i]), march(longer), (Int(service), turn, Int(stop) + 1))
     }
-
-    before = march(longer) catch _ { continue }
-    text = longer
   }
 }
 
@@ -494,14 +410,7 @@ test "writing down any carried call's lateness as its delay moves nothing" (
   recovery: units.Speed,
   is_hourly: Bool,
 ) {
-  var text = two_loops.replace("max 99 kn", "max 99.9 kn recover {recovery} kn")
-  if is_hourly { text = text.replace("cutoff 24h", "cutoff 24h hourly") }
-  for (service, turn, change) in changes {
-    longer = text + exception_line(service, turn, change)
-    _ = march(longer) catch _ { continue }
-    text = longer
-  }
-
+  text = grow(two_loops_with(recovery, is_hourly), changes, end_of_march)[changes.size]
   plan = parser.parse(text)
   before = march(text)
   for call in before.itineraries.flat_map(route => route.visits.map(visit => visit.call)) {
@@ -509,7 +418,7 @@ test "writing down any carried call's lateness as its delay moves nothing" (
     var noted = copy plan
     edit own = noted.exceptions_to_edit(call.service, call.voyage)
     own.delays[call.number] = call.lateness()
-    expect times_of(build(noted, moment("2027-03-31T00:00:00Z"))) == times_of(before)
+    expect times_of(build(noted, end_of_march)) == times_of(before)
   }
 }
 
