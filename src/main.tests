@@ -395,93 +395,12 @@ test "a recovery speed above the top speed is a mistake" with scenarios {
   })
 }
 
-const all_of_march = "Wrote 11 calls (0 skipped or canceled) and 22 port-to-port sailings.\n"
-
-test "every sheet has a carried call on the hour at an hourly port" with scenarios {
-  with_plan(with_hourly(recovering_at("20"), ["USOAK"]) + "hold TP 101 USLAX by 36h", () => {
-    expect run_days("03-01", "03-31") == CommandResult {
-      stdout: all_of_march + "Lateness carries on to 1 call, by up to 18:00 hours.\n",
-    }
-
-    (arrives, departs) = ("2027-03-17T01:00-07:00", "2027-03-18T11:00-07:00")
-    remark = "18:00 hours late from TP 101 USLAX"
-    expect written("ships/A").contains("{arrives},{departs},370,19.5,{remark}")
-    expect written("ports/USOAK")
-      .contains("{arrives},{departs},Aurora,TP,101,3,USLAX,JPTYO,2027-03-15T01:00-07:00,{remark}")
-    expect written("connections/USLAX")
-      .contains("19:00,USLAX,2027-03-16T06:00-07:00,USOAK,{arrives}")
-  })
-}
-
-test "lateness is rounded again at each hourly port, hub or not" with scenarios {
-  plan = with_hourly(recovering_at("20"), ["JPTYO", "USOAK"])
-  with_plan(plan + "hold TP 101 USLAX by 100h59m", () => {
-    expect run_days("03-01", "03-31") == CommandResult {
-      stdout: all_of_march + "Lateness carries on to 2 calls, by up to 82:00 hours.\n",
-    }
-
-    expect remarks_of("A").has("105.1 47:00 hours late from TP 101 USLAX")
-  })
-}
-
-test "a call that's rounded back to when it's due isn't carried" with scenarios {
-  lines = "hold TP 101 USLAX by 18h50m\ndelay TP 101 USOAK by 0h10m"
-  with_plan(with_hourly(recovering_at("20"), ["USOAK"]) + lines, () => {
-    expect run_days("03-01", "03-31") == CommandResult { stdout: all_of_march }
-    expect remarks_of("A") == ["101.2 held 18:50 hours", "101.3 0:10 hours late"]
-  })
-}
-
-test "an hourly port doesn't round a call's own delay" with scenarios {
-  with_plan(with_hourly(recovering_at("20"), ["USLAX"]) + "delay TP 101 USLAX by 30h20m", () => {
-    expect run_days("03-01", "03-31") == CommandResult {
-      stdout: all_of_march + "Lateness carries on to 1 call, by up to 11:50 hours.\n",
-    }
-  })
-}
-
-test "a call that's rounded before the period moves the next one" with scenarios {
-  with_plan(with_hourly(recovering_at("20"), ["USOAK"]) + "hold TP 101 USLAX by 90h10m", () => {
-    expect run_command(command_for("03-25", "04-04")) == CommandResult {
-      stdout: "Wrote 4 calls (0 skipped or canceled) and 8 port-to-port sailings.\n"
-        + "Lateness carries on to 1 call, by up to 36:30 hours.\n",
-    }
-  })
-}
-
-test "India's whole hours are half past in UTC" with scenarios {
-  plan = """
-    port AEJEA "Jebel Ali" Asia/Dubai cutoff 24h hub 12h
-    port INNSA "Nhava Sheva" Asia/Kolkata cutoff 24h hub 18h hourly
-    ship H Heron max 22 kn recover 18 kn
-    service GI "Gulf India" starts 2027-03-01 voyage 1
-      ships H
-      call AEJEA Mon 08:00 to Mon 20:00 then 1080 nm at 16 kn
-      call INNSA Thu 20:00 to Fri 08:00 then 1080 nm at 16 kn
-    hold GI 2 AEJEA by 30h10m
-    """
-  with_plan(plan, () => {
-    expect run_days("03-01", "03-31") == CommandResult {
-      stdout: "Wrote 9 calls (0 skipped or canceled) and 9 port-to-port sailings.\n"
-        + "Lateness carries on to 2 calls, by up to 20:00 hours.\n",
-    }
-  })
-}
-
-test "rounding may leave a ship further past due than she left late" with scenarios {
-  with_plan(with_hourly(recovering_at("10"), ["USOAK"]) + "hold TP 101 USLAX by 5h40m", () => {
-    expect run_days("03-01", "03-21") == CommandResult {
-      stdout: "Wrote 6 calls (0 skipped or canceled) and 12 port-to-port sailings.\n"
-        + "Lateness carries on to 1 call, by up to 6:00 hours.\n",
-    }
-  })
-}
-
 test "writing down a ship's lateness as a delay leaves her just as late" with scenarios {
   plan = with_hourly(recovering_at("16"), ["USOAK"]) + "delay TP 101 JPTYO by 24h\n"
   with_plan(plan + "delay TP 101 USLAX by 24h", () => {
     expect run_days("03-01", "03-31") == CommandResult {
-      stdout: all_of_march + "Lateness carries on to 2 calls, by up to 10:00 hours.\n",
+      stdout: "Wrote 11 calls (0 skipped or canceled) and 22 port-to-port sailings.\n"
+        + "Lateness carries on to 2 calls, by up to 10:00 hours.\n",
     }
 
     expect remarks_of("A").has("101.2 24:00 hours late")

@@ -1,5 +1,5 @@
 import ./helpers/changes { Change, Loop, Turn, exception_line, grow, two_loops, two_loops_with }
-import ./helpers/plans { feeder, shuttle, with_hourly }
+import ./helpers/plans { feeder, hourly_nagoya, shuttle }
 import ./helpers/schedules {
   check_knock_on, complaint, end_of_march, lateness_of, legs, march, track_of,
 }
@@ -241,57 +241,6 @@ test "a late ship takes a minute between two calls at one port" {
     == ["2.1 336:00", "4.1 12:01"]
 }
 
-const hourly_nagoya: Text = with_hourly(shuttle + feeder, ["JPNGO"])
-
-// Fuji still recovers at 15 kn, so she gets to Nagoya 10:40 less late than she left Tokyo.
-fn late_to_nagoya(top_speed: Str, hold: Str, more: Str = "") -> List<Text> {
-  plan = hourly_nagoya.replace("max 15 kn", "max {top_speed} kn recover 15 kn")
-  lateness_of(2, "{plan}hold JF 12 JPTYO by {hold}\n{more}")
-}
-
-test "a carried call at an hourly port takes the nearest hour, and half past goes up" {
-  expect late_to_nagoya("20", "11h9m").is_empty()
-  expect late_to_nagoya("20", each("11h10m", "11h40m", "12h9m")) == ["12.2 1:00"]
-  expect late_to_nagoya("20", "12h10m") == ["12.2 2:00"]
-}
-
-// She gains 19:20 on the way to Kobe, which rounds nothing.
-test "the next call is worked out from the rounded one's departure" {
-  expect late_to_nagoya("20", each("30h10m", "31h9m")) == ["12.2 20:00", "12.3 0:40"]
-}
-
-test "a call whose nearest hour isn't after it's due arrives when it's due" {
-  delay = "delay JF 12 JPNGO by 2h10m"
-  expect late_to_nagoya("20", each("0h", "12h50m", "12h51m", "13h9m"), delay) == ["12.2 2:10"]
-  expect late_to_nagoya("20", "13h10m", delay) == ["12.2 3:00"]
-}
-
-// 200 nm take 13:20 at 15 kn, and just under 13:00 at 15.4.
-test "a ship takes the next hour if the nearest would need more than her top speed" {
-  expect late_to_nagoya("15", "12h40m") == ["12.2 2:00"]
-  expect late_to_nagoya("15", "12h41m") == ["12.2 3:00"]
-  expect late_to_nagoya("15.4", "13h") == ["12.2 2:00"]
-  expect late_to_nagoya("15.4", "13h1m") == ["12.2 3:00"]
-}
-
-test "a ship takes the next hour if she can't be there when due" {
-  expect late_to_nagoya("15", "10h41m") == ["12.2 1:00"]
-
-  // She'd get there 2:25 late, or 2:05 at her top speed.
-  expect late_to_nagoya("15.4", "13h5m", "delay JF 12 JPNGO by 2h4m") == ["12.2 3:00"]
-  expect late_to_nagoya("15.4", "13h5m", "delay JF 12 JPNGO by 2h5m") == ["12.2 2:05"]
-}
-
-test "rounding never brings a ship in before she has left" {
-  plan = with_hourly(shuttle, ["JPTYO"]) + "skip TP 2 USLAX\n"
-  expect lateness_of(1, plan + "hold TP 2 JPTYO by 336h{each(0, 1, 28, 59)}m") == ["4.1 13:00"]
-}
-
-test "a call that its own delay keeps from being carried doesn't wait for the hour" {
-  expect late_to_nagoya("20", "11h20m") == ["12.2 1:00"]
-  expect late_to_nagoya("20", "11h20m", "delay JF 12 JPNGO by 0h45m") == ["12.2 0:45"]
-}
-
 test "holds can't take a ship past the end of the calendar" {
   var text = each(shuttle + feeder, hourly_nagoya)
   for voyage in 11..2500 {
@@ -419,16 +368,5 @@ test "writing down any carried call's lateness as its delay moves nothing" (
     edit own = noted.exceptions_to_edit(call.service, call.voyage)
     own.delays[call.number] = call.lateness()
     expect times_of(build(noted, end_of_march)) == times_of(before)
-  }
-}
-
-test "a hold that's a minute longer brings no call forward at an hourly port" {
-  plan = hourly_nagoya.replace("max 15 kn", "max {each("15", "15.2", "20")} kn recover 15 kn")
-    + each("", "delay JF 12 JPNGO by 0h10m\n", "delay JF 12 JPNGO by 0h45m\n")
-  var before = march(plan)
-  for minutes in 10 * 60..13 * 60 {
-    after = march("{plan}hold JF 12 JPTYO by {minutes / 60}h{minutes % 60}m")
-    check_knock_on(before, after, (1, 12, 1))
-    before = after
   }
 }

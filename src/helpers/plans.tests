@@ -85,3 +85,5 @@ pub fn with_hourly(plan: Str, ports: [Str]) -> Text {
 
   changed
 }
+
+pub const hourly_nagoya: Text = with_hourly(shuttle + feeder, ["JPNGO"])
