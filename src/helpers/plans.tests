@@ -26,6 +26,11 @@ pub const feeder: Str = """
 
   """
 
+// To follow `shuttle`: a spare takes over one of Aurora's turns.
+pub const relief: Str = "ship C Castor max 36 kn\nreplace TP 3 with C\n"
+
+pub const hourly_nagoya: Text = with_hourly(shuttle + feeder, ["JPNGO"])
+
 pub const example: Str = embed "../../examples/pacific.plan"
 
 // The plan in README.md's "Writing a plan", with no exceptions, recovery speed or hourly port.
@@ -85,5 +90,3 @@ pub fn with_hourly(plan: Str, ports: [Str]) -> Text {
 
   changed
 }
-
-pub const hourly_nagoya: Text = with_hourly(shuttle + feeder, ["JPNGO"])
