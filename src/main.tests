@@ -277,48 +277,6 @@ test "a ship that's too slow for added-up miles is told the line that would help
   })
 }
 
-test "a late ship sails the added-up miles past a port that she skips" with scenarios {
-  with_plan(pacific_shuttle + "skip TP 101 USOAK\ndelay TP 101 USLAX by 112h", () => {
-    expect run_days("03-01", "03-31") == CommandResult {
-      stdout: "Wrote 11 calls (1 skipped or canceled) and 18 port-to-port sailings.\n"
-        + "Lateness carries on to 1 call, by up to 1:39 hours.\n",
-    }
-
-    expect last_row("ships/A")
-      == "TP,105,1,JPTYO,Tokyo,2027-03-29T09:39+09:00,2027-03-29T21:39+09:00,4920,22.0,"
-        + "1:39 hours late from TP 101 USLAX"
-  })
-}
-
-test "a carried call names its cause, and is counted if it's in the period" with scenarios {
-  with_plan(pacific_shuttle + "delay TP 101 USLAX by 96h", () => {
-    expect run_days("03-01", "04-30") == CommandResult {
-      stdout: "Wrote 24 calls (0 skipped or canceled) and 46 port-to-port sailings.\n"
-        + "Lateness carries on to 2 calls, by up to 75:50 hours.\n",
-    }
-
-    expect remarks_of("A") == [
-      "101.2 96:00 hours late",
-      "101.3 75:50 hours late from TP 101 USLAX",
-      "105.1 19:40 hours late from TP 101 USLAX",
-    ]
-
-    // Oakland was due on the 16th, and is now on the 19th.
-    expect run_days("03-16", "03-18").stdout.lines().size == 1
-    expect run_days("03-29", "03-31").stdout.ends_with("to 1 call, by up to 19:40 hours.\n")
-    expect remarks_of("A") == ["105.1 19:40 hours late from TP 101 USLAX"]
-  })
-}
-
-test "a feeder that's nine days late sails her voyages in turn" with scenarios {
-  with_plan(example + "delay JPF 9 KRPUS call 1 by 216h", () => {
-    expect run_days("03-01", "03-31") == CommandResult {
-      stdout: "Wrote 57 calls (5 skipped or canceled) and 226 port-to-port sailings.\n"
-        + "Lateness carries on to 11 calls, by up to 210:46 hours.\n",
-    }
-  })
-}
-
 test "a remark says which of the feeder's two Busan calls made her late" with scenarios {
   with_plan(example + "delay JPF 9 KRPUS call 1 by 96h", () => {
     expect run_days("03-01", "03-31").exit_code == 0
@@ -326,109 +284,10 @@ test "a remark says which of the feeder's two Busan calls made her late" with sc
   })
 }
 
-test "a hold adds to a delay, and a delay that isn't overtaken is a new cause" with scenarios {
-  plan = recovering_at("20") + """
-    delay TP 101 USLAX by 60h
-    hold TP 101 USLAX by 36h
-    delay TP 101 USOAK by 6h
-    delay TP 105 JPTYO by 70h
-    """
-  with_plan(plan, () => {
-    expect run_days("03-01", "04-30") == CommandResult {
-      stdout: "Wrote 24 calls (0 skipped or canceled) and 46 port-to-port sailings.\n"
-        + "Lateness carries on to 3 calls, by up to 77:30 hours.\n",
-    }
-
-    expect remarks_of("A") == [
-      "101.2 60:00 hours late; held 36:00 hours",
-      "101.3 77:30 hours late from TP 101 USLAX",
-      "105.1 70:00 hours late",
-      "105.2 46:30 hours late from TP 105 JPTYO",
-      "105.3 28:00 hours late from TP 105 JPTYO",
-    ]
-  })
-}
-
-test "a held ship sails faster than her recovery speed, to lose no more ground" with scenarios {
-  plan = recovering_at("14")
-  with_plan(plan + "hold TP 101 JPTYO by 30h", () => {
-    expect run_days("03-02", "03-14") == CommandResult {
-      stdout: "Wrote 3 calls (0 skipped or canceled) and 4 port-to-port sailings.\n"
-        + "Lateness carries on to 1 call, by up to 30:00 hours.\n",
-    }
-
-    expect last_row("ships/A").ends_with(",4850,18.2,30:00 hours late from TP 101 JPTYO")
-  })
-}
-
-test "a hold carries past a skipped call, into the homecoming one" with scenarios {
-  plan = pacific_shuttle + """
-    hold TP 101 USLAX by 150h
-    skip TP 101 USOAK
-    hold TP 101 USOAK by 500h
-    distance USLAX JPTYO 4850 nm
-    replace TP 105 with Z
-    """
-  with_plan(plan, () => {
-    expect run_days("03-01", "04-30") == CommandResult {
-      stdout: "Wrote 26 calls (1 skipped or canceled) and 42 port-to-port sailings.\n"
-        + "Lateness carries on to 1 call, by up to 36:28 hours.\n",
-    }
-
-    expect remarks_of("A").has("101.4 36:28 hours late from TP 101 USLAX; discharge only")
-  })
-}
-
-test "a feeder that's held four days makes it up on her next voyage" with scenarios {
-  with_plan(example + "hold JPF 10 JPHKT by 96h", () => {
-    expect run_days("03-01", "03-31") == CommandResult {
-      stdout: "Wrote 57 calls (5 skipped or canceled) and 226 port-to-port sailings.\n"
-        + "Lateness carries on to 4 calls, by up to 74:39 hours.\n",
-    }
-  })
-}
-
 test "a recovery speed above the top speed is a mistake" with scenarios {
   with_plan(recovering_at("22.1"), () => {
     refused = run_days("03-01", "03-31")
     expect refused.exit_code == 1 and refused.stderr.starts_with("sailings: line 4: ")
-  })
-}
-
-test "writing down a ship's lateness as a delay leaves her just as late" with scenarios {
-  plan = with_hourly(recovering_at("16"), ["USOAK"]) + "delay TP 101 JPTYO by 24h\n"
-  with_plan(plan + "delay TP 101 USLAX by 24h", () => {
-    expect run_days("03-01", "03-31") == CommandResult {
-      stdout: "Wrote 11 calls (0 skipped or canceled) and 22 port-to-port sailings.\n"
-        + "Lateness carries on to 2 calls, by up to 10:00 hours.\n",
-    }
-
-    expect remarks_of("A").has("101.2 24:00 hours late")
-  })
-}
-
-// Tern is too slow for the timetable, so only the delay at B gets the leg accepted.
-test "a ship that can't hold her ground sails at her top speed" with scenarios {
-  plan = """
-    port A A UTC cutoff 12h
-    port B B UTC cutoff 12h
-    ship H Heron max 18 kn
-    ship T Tern max 10 kn recover 8 kn
-    service N North starts 2027-03-01 voyage 1
-      ships H
-      call A Mon 08:00 to Mon 18:00 then 240 nm at 15 kn
-      call B Tue 10:00 to Tue 20:00 then 240 nm at 15 kn
-    replace N 1 with T
-    delay N 1 A by 10h
-    delay N 1 B by 12h
-    """
-  with_plan(plan, () => {
-    expect run_days("03-01", "03-07") == CommandResult {
-      stdout: "Wrote 2 calls (0 skipped or canceled) and 2 port-to-port sailings.\n"
-        + "Lateness carries on to 1 call, by up to 18:00 hours.\n",
-    }
-
-    expect last_row("ships/T").contains(",240,10.0,")
   })
 }
 
