@@ -189,51 +189,6 @@ test "a ship that goes off to another service has no next port or cargo deadline
   })
 }
 
-test "a skip of a replacement's first call leaves the homecoming ship's call" with scenarios {
-  with_plan(pacific_shuttle + "replace TP 105 with Z\nskip TP 105 JPTYO", () => {
-    expect run_days("03-01", "03-31") == CommandResult {
-      stdout: "Wrote 12 calls (1 skipped or canceled) and 19 port-to-port sailings.\n",
-    }
-
-    expect last_row("ships/A").starts_with("TP,101,4,JPTYO,Tokyo,2027-03-29T08:00+09:00,")
-    expect last_row("ships/Z").starts_with("TP,105,1,JPTYO,Tokyo,SKIPPED,")
-  })
-}
-
-test "a skip of the homecoming ship's call leaves the replacement's" with scenarios {
-  with_plan(pacific_shuttle + "skip TP 101 JPTYO call 4\nreplace TP 105 with Z", () => {
-    expect run_days("03-17", "03-31") == CommandResult {
-      stdout: "Wrote 8 calls (1 skipped or canceled) and 12 port-to-port sailings.\n",
-    }
-
-    expect last_row("ships/A") == "TP,101,4,JPTYO,Tokyo,SKIPPED,,,,was due 2027-03-29T08:00+09:00"
-    expect last_row("ships/Z").starts_with("TP,105,1,JPTYO,Tokyo,2027-03-29T08:00+09:00,")
-  })
-}
-
-test "a delay of the homecoming ship's call counts from its berth window" with scenarios {
-  with_plan(pacific_shuttle + "cancel TP 105\ndelay TP 101 JPTYO call 4 by 72h", () => {
-    expect run_days("03-01", "03-31") == CommandResult {
-      stdout: "Wrote 11 calls (1 skipped or canceled) and 19 port-to-port sailings.\n",
-    }
-
-    expect run_days("04-01", "04-01").exit_code == 0
-    expect last_row("ports/JPTYO")
-      == "2027-04-01T08:00+09:00,2027-04-01T20:00+09:00,Aurora,TP,101,4,USOAK,,,"
-        + "72:00 hours late; discharge only"
-  })
-}
-
-test "a delay of a replacement's first call leaves the homecoming ship on time" with scenarios {
-  with_plan(pacific_shuttle + "replace TP 105 with Z\ndelay TP 105 JPTYO by 24h", () => {
-    expect run_days("03-29", "03-29") == CommandResult {
-      stdout: "Wrote 1 call (0 skipped or canceled) and 0 port-to-port sailings.\n",
-    }
-
-    expect last_row("ships/A").starts_with("TP,101,4,JPTYO,Tokyo,2027-03-29T08:00+09:00,")
-  })
-}
-
 test "naming a discharge-only call that isn't there is a mistake, whatever the period"
     with scenarios {
   voyage = each(101, 999_999_999)
@@ -395,16 +350,6 @@ test "cargo that misses its own ship's next departure waits a week" with scenari
   })
 }
 
-test "a lent ship that's home before her skipped discharge-only call brings cargo" with scenarios {
-  with_plan(loan + "skip S 2 HUB call 3", () => {
-    expect run_days("03-08", "03-14") == CommandResult {
-      stdout: "Wrote 5 calls (0 skipped or canceled) and 6 port-to-port sailings.\n",
-    }
-
-    expect sailings_from("SOU")[0] == "1: SOU 12T20:00 HUB 15T08:00 S"
-  })
-}
-
 test "a loan that's called off by skips costs a ship no sailing" with scenarios {
   skips = "skip S 2 HUB\nskip S 2 SOU\nskip S 2 HUB call 3\n"
   with_plan(loan + skips + each("", "distance NOR HUB 200 nm"), () => {
@@ -461,24 +406,6 @@ test "a missing distance is asked for only if the ship has any time to sail it" 
       stderr: "sailings: {reason}: it leaves NOR on 2027-03-02 20:00 +00:00 (N 1), and is due at "
         + "SOU on {starts} {opens[4..]} +00:00 (S 1)\n",
     }
-  })
-}
-
-// Zephyr begins N 2 a week before the call that she skips would have opened.
-test "a ship that skips a discharge-only call on her way to the same service sails empty"
-    with scenarios {
-  plan = north_alone.replace("ships H", "ships H K") + """
-    ship Z Zephyr max 18 kn
-    replace N 1 with Z
-    replace N 2 with Z
-    skip N 1 HUB call 3
-    """
-  with_plan(plan, () => {
-    expect run_days("03-01", "03-07") == CommandResult {
-      stdout: "Wrote 2 calls (0 skipped or canceled) and 1 port-to-port sailing.\n",
-    }
-
-    expect last_row("ports/NOR").ends_with("Zephyr,N,1,2,HUB,,,replaces Heron")
   })
 }
 

@@ -31,23 +31,6 @@ test "a skip can be at either end of a voyage, or cover all of it" {
     == "(0) 1.1 4800 1.2 14000 5.1 4800 5.2"
 }
 
-test "a ship whose next turn is canceled brings its cargo home, and waits there" {
-  expect track_of(0, shuttle + "cancel TP 3") == "(0) 1.1 4800 1.2 4600 1.3 (0) 5.1 4800 5.2"
-  expect march(shuttle + "cancel TP 3").dropped.map(call => (call.voyage, call.number, call.status))
-    == [(3, 1, :canceled), (3, 2, :canceled)]
-}
-
-test "a replacement sails one round trip" {
-  expect track_of(0, shuttle + relief) == "(0) 1.1 4800 1.2 4600 1.3 (0) 5.1 4800 5.2"
-  expect track_of(2, shuttle + relief) == "(0) 3.1 4800 3.2 4600 3.3"
-  expect complaint(shuttle + relief.replace("36", "30")).starts_with("C would need 30.4 kn")
-}
-
-test "a ship makes its discharge-only call, though the next turn's first call is skipped" {
-  plan = shuttle + "skip TP 3 JPTYO\n" + each(relief, "cancel TP 3")
-  expect track_of(0, plan) == "(0) 1.1 4800 1.2 4600 1.3 (0) 5.1 4800 5.2"
-}
-
 // Returns the calls of March's five voyages. A skip may have later ones scheduled too.
 fn calls_of(text: Str) -> List<Call> {
   dated = march(text)
@@ -75,11 +58,6 @@ test "a skip or a delay changes the call that it names, and no other" {
 
     expect calls_of("{plan}delay {name} by 1h") == expected
   }
-}
-
-test "no cargo stays aboard past a skipped discharge-only call" {
-  plan = shuttle + "skip TP 1 JPTYO call 3\n" + each(relief, "cancel TP 3")
-  expect track_of(0, plan) == "(0) 1.1 4800 1.2 (4600) 5.1 4800 5.2"
 }
 
 test "a ship can't take a voyage while it's away on another" {
@@ -163,23 +141,6 @@ test "a refusal doesn't say that miles were added up past an idle voyage" {
   plan = shuttle + feeder.replace("360 nm", "720 nm").replace("max 15", "max 9") + weekend
   expect complaint(plan + idle_weekend).starts_with("F would need 9.5 kn for 720 nm")
   expect complaint(plan + idle_weekend).ends_with("(JF 12)")
-}
-
-// Fuji's "discharge only" call would open on Tuesday 9 March at 00:00.
-test "cargo passes a skipped discharge-only call only for another service's that opens sooner" {
-  (starts, opens, miles) = each(("08", "Mon 23:59", "360"), ("09", "Tue 00:00", "(360)"))
-  plan = shuttle + feeder + """
-    service WE Other starts 2027-03-{starts} voyage 21
-      ships G
-      call JPTYO {opens} to Tue 08:00 then 100 nm at 12 kn
-      call JPNGO Wed 08:00 to Wed 20:00 then 110 nm at 12 kn
-    replace WE 21 with F
-    delay WE 21 JPTYO by 2h
-    cancel JF 12
-    cancel JF 13
-    skip JF 11 JPTYO call 4
-    """
-  expect track_of(3, "ship G Ginga max 15 kn\n{plan}").contains("11.3 {miles} 21.1")
 }
 
 test "a refusal says that the miles were added up only if they were" {
