@@ -3,10 +3,10 @@ import server/scenarios {
   CommandResult, check_all_or_nothing, check_concurrent, read_file, run_command, write_file,
 }
 import ./helpers/command {
-  command_for, last_row, remarks_of, rows_of, run_days, sailings_from, with_plan, written,
+  command_for, last_row, remarks_of, rows_of, run_days, with_plan, written,
 }
 import ./helpers/plans {
-  example, feeder, loan, north_alone, north_and_south, pacific_shuttle, recovering_at, shuttle,
+  example, feeder, loan_from_south, north_alone, pacific_shuttle, recovering_at, shuttle,
   with_hourly,
 }
 
@@ -315,83 +315,6 @@ test "cargo deadlines are compared to the minute, and a tie is listed once" with
     expect run_days("03-01", "03-03").exit_code == 0
     expect from_hakata("CNSHA").size == count
     expect from_hakata("KRPUS") == ["Heron", "Egret"]
-  })
-}
-
-test "a ship on two loops brings each one's cargo home" with scenarios {
-  distances = each("", "distance NOR HUB 200 nm\ndistance SOU HUB 200 nm")
-  with_plan(north_and_south + distances, () => {
-    expect run_days("03-01", "03-14") == CommandResult {
-      stdout: "Wrote 8 calls (0 skipped or canceled) and 12 port-to-port sailings.\n",
-    }
-
-    expect run_days("03-02", "03-02").exit_code == 0
-    expect last_row("ports/NOR").ends_with("Heron,N,1,2,HUB,HUB,2027-03-01T22:00+00:00,")
-    expect sailings_from("NOR") == [
-      "1: NOR 02T20:00 HUB 04T08:00 N",
-      "2: NOR 02T20:00 HUB 04T08:00 N",
-      "2: HUB 04T18:00 SOU 05T10:00 S",
-    ]
-  })
-}
-
-test "going on with the same ship on another service is a transfer" with scenarios {
-  (hub, count) = each(("hub 10h", 3), ("", 1))
-  with_plan(north_and_south.replace("hub 6h", hub), () => {
-    expect run_days("03-02", "03-02").exit_code == 0
-    expect sailings_from("NOR").size == count
-  })
-}
-
-test "cargo that misses its own ship's next departure waits a week" with scenarios {
-  with_plan(north_and_south.replace("hub 6h", "hub 10h1m"), () => {
-    expect run_days("03-02", "03-02").exit_code == 0
-    expect sailings_from("NOR").last() == "2: HUB 11T18:00 SOU 12T10:00 S"
-  })
-}
-
-test "a loan that's called off by skips costs a ship no sailing" with scenarios {
-  skips = "skip S 2 HUB\nskip S 2 SOU\nskip S 2 HUB call 3\n"
-  with_plan(loan + skips + each("", "distance NOR HUB 200 nm"), () => {
-    expect run_days("03-08", "03-14") == CommandResult {
-      stdout: "Wrote 5 calls (2 skipped or canceled) and 3 port-to-port sailings.\n",
-    }
-
-    expect sailings_from("NOR")[0] == "1: NOR 09T20:00 HUB 15T08:00 N"
-    expect last_row("ships/H").starts_with("S,2,2,SOU,South,SKIPPED,")
-  })
-}
-
-test "a voyage that's left with only its discharge-only call is still sailed" with scenarios {
-  with_plan(loan + "skip S 2 HUB\nskip S 2 SOU", () => {
-    expect run_days("03-15", "03-21") == CommandResult {
-      stdout: "Wrote 5 calls (0 skipped or canceled) and 6 port-to-port sailings.\n",
-    }
-
-    expect last_row("ships/H").starts_with("S,2,3,HUB,Hub,2027-03-18T08:00+00:00,")
-  })
-}
-
-// Heron is lent to a loop that starts at SOU, and not at her own loop's first port.
-fn loan_from_south(starts: Str, opens: Str) -> Text {
-  north_alone + """
-    service S South starts {starts} voyage 1
-      ships K
-      call SOU {opens} to Wed 14:00 then 200 nm at 14 kn
-      call HUB Thu 08:00 to Thu 18:00 then 200 nm at 14 kn
-    replace S 1 with H
-    skip S 1 SOU call 3
-
-    """
-}
-
-test "a ship that joins another loop partway, at her own first port, brings cargo" with scenarios {
-  with_plan(loan_from_south("2027-03-03", "Wed 08:00") + "skip S 1 SOU", () => {
-    expect run_days("03-01", "03-07") == CommandResult {
-      stdout: "Wrote 4 calls (1 skipped or canceled) and 3 port-to-port sailings.\n",
-    }
-
-    expect sailings_from("NOR")[0] == "1: NOR 02T20:00 HUB 04T08:00 N"
   })
 }
 

@@ -31,6 +31,17 @@ pub const relief: Str = "ship C Castor max 36 kn\nreplace TP 3 with C\n"
 
 pub const hourly_nagoya: Text = with_hourly(shuttle + feeder, ["JPNGO"])
 
+// Fuji goes on from each turn of the feeder to this loop, which starts in Tokyo too.
+pub const weekend: Str = """
+  service WE Weekend starts 2027-03-07 voyage 21
+    ships F
+    call JPTYO Sun 08:00 to Sun 10:00 then 100 nm at 12 kn
+    call JPNGO Sun 20:00 to Sun 22:00 then 110 nm at 12 kn
+
+  """
+
+pub const idle_weekend: Str = "skip WE 21 JPTYO\nskip WE 21 JPNGO\n"
+
 pub const example: Str = embed "../../examples/pacific.plan"
 
 // The plan in README.md's "Writing a plan", with no exceptions, recovery speed or hourly port.
@@ -79,6 +90,19 @@ pub const loan: Text = north_and_south.replace("ships H\n  call HUB Thu", "ships
   + "replace S 2 with H\n"
 
 pub const north_alone: Text = north_and_south.cut_text("service S").0
+
+// Heron is lent to a loop that starts at SOU, and not at her own loop's first port.
+pub fn loan_from_south(starts: Str, opens: Str) -> Text {
+  north_alone + """
+    service S South starts {starts} voyage 1
+      ships K
+      call SOU {opens} to Wed 14:00 then 200 nm at 14 kn
+      call HUB Thu 08:00 to Thu 18:00 then 200 nm at 14 kn
+    replace S 1 with H
+    skip S 1 SOU call 3
+
+    """
+}
 
 // Makes these of the plan's ports hourly.
 pub fn with_hourly(plan: Str, ports: [Str]) -> Text {
