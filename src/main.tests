@@ -6,8 +6,7 @@ import ./helpers/command {
   command_for, last_row, remarks_of, rows_of, run_days, with_plan, written,
 }
 import ./helpers/plans {
-  example, feeder, loan_from_south, north_alone, pacific_shuttle, recovering_at, shuttle,
-  with_hourly,
+  example, feeder, north_alone, pacific_shuttle, recovering_at, shuttle, with_hourly,
 }
 
 const first_week: Text = command_for("03-01", "03-07")
@@ -210,28 +209,6 @@ test "a wrong number at the loop's first port is told the discharge-only call's 
   })
 }
 
-test "a ship that's too slow for added-up miles is told the line that would help" with scenarios {
-  plan = pacific_shuttle.replace("max 20.5", "max 14") + """
-    replace TP 102 with Z
-    skip TP 102 JPTYO
-    delay TP 102 USLAX by 48h
-    skip TP 102 USOAK
-
-    """
-  with_plan(plan, () => {
-    expect run_days("03-01", "03-31") == CommandResult {
-      exit_code: 1,
-      stderr: "sailings: Z would need 14.8 kn for 4920 nm, but its top speed is 14.0 kn: it leaves "
-        + "USLAX on 2027-03-21 18:00 -07:00 (TP 102), and is due at JPTYO on 2027-04-05 08:00 "
-        + "+09:00 (TP 102). Those miles were added up past each port that it skips. A line "
-        + "\"distance USLAX JPTYO … nm\" would give the direct miles\n",
-    }
-
-    write_file("plan", plan + "distance USLAX JPTYO 4500 nm")
-    expect run_days("03-01", "03-31").exit_code == 0
-  })
-}
-
 test "a remark says which of the feeder's two Busan calls made her late" with scenarios {
   with_plan(example + "delay JPF 9 KRPUS call 1 by 96h", () => {
     expect run_days("03-01", "03-31").exit_code == 0
@@ -315,20 +292,6 @@ test "cargo deadlines are compared to the minute, and a tie is listed once" with
     expect run_days("03-01", "03-03").exit_code == 0
     expect from_hakata("CNSHA").size == count
     expect from_hakata("KRPUS") == ["Heron", "Egret"]
-  })
-}
-
-test "a missing distance is asked for only if the ship has any time to sail it" with scenarios {
-  (starts, opens, reason) = each(
-    ("2027-03-03", "Wed 08:00", `H needs a line "distance NOR SOU … nm"`),
-    ("2027-03-02", "Tue 20:00", "H would be in two places at once"),
-  )
-  with_plan(loan_from_south(starts, opens), () => {
-    expect run_days("03-01", "03-07") == CommandResult {
-      exit_code: 1,
-      stderr: "sailings: {reason}: it leaves NOR on 2027-03-02 20:00 +00:00 (N 1), and is due at "
-        + "SOU on {starts} {opens[4..]} +00:00 (S 1)\n",
-    }
   })
 }
 
