@@ -1,4 +1,6 @@
-import ./helpers/plans { feeder, shuttle }
+import server/scenarios
+import ./helpers/command { remarks_of, run_days, with_plan }
+import ./helpers/plans { example, feeder, shuttle }
 import ./helpers/times { day, moment }
 import ./parser
 
@@ -87,6 +89,13 @@ test "a cause has its call's number if the loop has that port twice" {
   name = each("JF 11 JPTYO", "JF 11 JPNGO call 2", "JF 11 JPUKB", "JF 11 JPNGO call 4")
   expect rows("{shuttle}{feeder}{again}hold {name} by 24h", :ship(2), "01", "14")
     .any(row => row.ends_with(" hours late from {name}"))
+}
+
+test "a remark says which of the feeder's two Busan calls made her late" with scenarios {
+  with_plan(example + "delay JPF 9 KRPUS call 1 by 96h", () => {
+    expect run_days("03-01", "03-31").exit_code == 0
+    expect remarks_of("HERON").has("9.2 90:46 hours late from JPF 9 KRPUS call 1")
+  })
 }
 
 test "a cause has its call's number if it's a discharge-only call" {

@@ -1,3 +1,5 @@
+import server/scenarios { CommandResult }
+import ./helpers/command { rows_of, run_days, with_plan }
 import ./helpers/plans { feeder, shuttle }
 import ./helpers/times { day, moment }
 import ./parser
@@ -145,4 +147,67 @@ test "cargo that's too late for a ship can go out on another, and come back to c
     == ["11.1-11.2 21.1-21.2 1.1-1.2 in 110:00", direct]
   expect between(plan.replace(" hub 12h", ""), "JPHKT", "JPMOJ") == [direct]
   expect between(plan, "JPHKT", "JPHKT").is_empty()
+}
+
+// Egret is in Hakata from Monday, and Heron only on Wednesday. Both meet Ibis in Busan.
+const two_feeders: Str = """
+  port JPHKT Hakata Asia/Tokyo cutoff 12h
+  port KRPUS Busan Asia/Seoul cutoff 24h hub 18h
+  port CNSHA Shanghai Asia/Shanghai cutoff 24h
+  ship E Egret max 17 kn
+  ship H Heron max 17 kn
+  ship I Ibis max 17 kn
+  service F1 "First Feeder" starts 2027-03-01 voyage 1
+    ships E
+    call JPHKT Mon 08:00 to Wed 20:00 then 115 nm at 12 kn
+    call KRPUS Thu 08:00 to Thu 18:00 then 115 nm at 12 kn
+  service F2 "Second Feeder" starts 2027-03-03 voyage 1
+    ships H
+    call JPHKT Wed 08:00 to Wed 18:00 then 115 nm at 12 kn
+    call KRPUS Thu 08:00 to Thu 18:00 then 115 nm at 12 kn
+  service YS "Yellow Sea" starts 2027-03-05 voyage 1
+    ships I
+    call KRPUS Fri 08:00 to Fri 20:00 then 490 nm at 14 kn
+    call CNSHA Sun 08:00 to Sun 20:00 then 490 nm at 14 kn
+
+  """
+
+// Lists Hakata's sailings to a port, each as its ships.
+fn from_hakata(to: Str) -> List<Text> {
+  rows = rows_of("connections/JPHKT").filter(row => row[1] == to)
+  rows.group_by(row => row[0]).values().map(rides => rides.map(row => row[10]).join(" "))
+}
+
+test "a connection isn't beaten by a later departure whose cargo is due sooner" with scenarios {
+  with_plan(two_feeders, () => {
+    expect run_days("03-01", "03-03") == CommandResult {
+      stdout: "Wrote 2 calls (0 skipped or canceled) and 4 port-to-port sailings.\n",
+    }
+
+    expect from_hakata("CNSHA") == ["Heron Ibis", "Egret Ibis"]
+  })
+}
+
+test "of two connections that leave together, the later cargo deadline wins" with scenarios {
+  with_plan(two_feeders.replace("Wed 18:00", "Wed 20:00"), () => {
+    expect run_days("03-01", "03-03") == CommandResult {
+      stdout: "Wrote 2 calls (0 skipped or canceled) and 3 port-to-port sailings.\n",
+    }
+
+    expect from_hakata("CNSHA") == ["Heron Ibis"]
+  })
+}
+
+test "cargo deadlines are compared to the minute, and a tie is listed once" with scenarios {
+  (window, count) = each(
+    ("Mon 08:01 to Wed 18:00", 2),
+    ("Mon 08:00 to Wed 18:00", 1),
+    ("Mon 08:00 to Wed 20:00", 1),
+    ("Mon 07:59 to Wed 20:00", 1),
+  )
+  with_plan(two_feeders.replace("03-03", "03-01").replace("Wed 08:00 to Wed 18:00", window), () => {
+    expect run_days("03-01", "03-03").exit_code == 0
+    expect from_hakata("CNSHA").size == count
+    expect from_hakata("KRPUS") == ["Heron", "Egret"]
+  })
 }

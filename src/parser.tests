@@ -1,4 +1,6 @@
-import ./helpers/plans { feeder, shuttle }
+import server/scenarios { CommandResult }
+import ./helpers/command { run_days, with_plan }
+import ./helpers/plans { feeder, north_alone, pacific_shuttle, recovering_at, shuttle, with_hourly }
 import ./helpers/times { day }
 
 // Returns the complaint about the shuttle's plan, once `from` is replaced by `to` in it.
@@ -49,12 +51,28 @@ test "a port's line may end with \"hourly\"" {
     == `2: expected the end of the line, but found "hourly"`
 }
 
+test "a word after \"hourly\" is a mistake" with scenarios {
+  with_plan(with_hourly(recovering_at("20"), ["USOAK"]).replace("hourly", "hourly 30m"), () => {
+    expect run_days("03-01", "03-31") == CommandResult {
+      exit_code: 1,
+      stderr: "sailings: line 3: expected the end of the line, but found \"30m\"\n",
+    }
+  })
+}
+
 test "a recovery speed is at most the ship's top speed" {
   expect complaint("Boreas max 36 kn", "Boreas max 36 kn recover 36 kn") == "accepted"
   expect complaint("Boreas max 36 kn", "Boreas max 36 kn recover 36.1 kn")
     == "4: B can't recover at 36.1 kn, since its top speed is 36.0 kn"
   expect complaint("Boreas max 36 kn", "Boreas max 36 kn recover 0 kn")
     .starts_with("4: expected a speed")
+}
+
+test "a recovery speed above the top speed is a mistake" with scenarios {
+  with_plan(recovering_at("22.1"), () => {
+    refused = run_days("03-01", "03-31")
+    expect refused.exit_code == 1 and refused.stderr.starts_with("sailings: line 4: ")
+  })
 }
 
 test "nothing is declared twice" {
@@ -93,6 +111,20 @@ test "a port that a loop has twice needs its call's number" {
   expect plan.services[1].skips(11, 4) and not plan.services[1].skips(11, 2)
 }
 
+test "a line that needs a call's number isn't offered the discharge-only call's" with scenarios {
+  plan = north_alone + """
+      call HUB Thu 08:00 to Thu 18:00 then 5 nm at 14 kn
+    cancel N 2
+    skip N 1 HUB
+    """
+  with_plan(plan, () => {
+    expect run_days("03-01", "03-07") == CommandResult {
+      exit_code: 1,
+      stderr: "sailings: line 12: N calls at HUB more than once, so add \"call\" and 1 or 3\n",
+    }
+  })
+}
+
 test "a discharge-only call can be named only if the whole plan gives the voyage one" {
   named = each(
     "skip TP 1 JPTYO call 3\n",
@@ -113,6 +145,17 @@ test "a discharge-only call can be named only if the whole plan gives the voyage
     expect complaint_about(named + others) == answer
     expect complaint_about(others + named) == answer
   }
+}
+
+test "naming a discharge-only call that isn't there is a mistake, whatever the period"
+    with scenarios {
+  voyage = each(101, 999_999_999)
+  with_plan(pacific_shuttle + "skip TP {voyage} JPTYO call 4\ncancel TP 102", () => {
+    expect run_days("03-01", "03-31") == CommandResult {
+      exit_code: 1,
+      stderr: "sailings: line 14: TP {voyage} has no \"discharge only\" call\n",
+    }
+  })
 }
 
 test "a discharge-only call is named by the loop's first port and its own number" {
@@ -136,6 +179,16 @@ test "a wrong call number is told just the numbers that would be accepted" {
     .filled_by(9, number => "{number}")
     .filter(number => complaint_about("{start} {number} {rest}") == "accepted")
   expect complaint_about("{start} 9 {rest}") == "expected {accepted.join(" or ")}, but found \"9\""
+}
+
+test "a wrong number at the loop's first port is told the discharge-only call's too"
+    with scenarios {
+  with_plan(pacific_shuttle + "replace TP 104 with Z\nskip TP 104 JPTYO call 5", () => {
+    expect run_days("03-01", "03-31") == CommandResult {
+      exit_code: 1,
+      stderr: "sailings: line 15: expected 1 or 4, but found \"5\"\n",
+    }
+  })
 }
 
 test "two ports have one distance" {
@@ -168,4 +221,11 @@ test "a hold has the same mistakes as a delay" {
 test "a call is held only once, but may be delayed too" {
   expect complaint_about("hold TP 2 USLAX by 0h\n".repeat(2)) == "that call is already held"
   expect complaint_about("hold TP 2 USLAX by 1h\ndelay TP 2 USLAX by 2h") == "accepted"
+}
+
+test "a second hold is a mistake, though a delay comes between the two" with scenarios {
+  with_plan(north_alone + "hold N 1 NOR by 2h\ndelay N 1 NOR by 2h\nhold N 1 NOR by 3h", () => {
+    expect run_days("03-01", "03-07")
+      == CommandResult { exit_code: 1, stderr: "sailings: line 12: that call is already held\n" }
+  })
 }

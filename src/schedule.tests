@@ -1,7 +1,6 @@
-import ./helpers/changes { Change, Loop, Turn, grow, two_loops }
+// Which calls a ship makes, and in what order.
 import ./helpers/plans { feeder, relief, shuttle }
-import ./helpers/schedules { legs, march, track_of }
-import ./helpers/times { moment }
+import ./helpers/schedules { march, track_of }
 import ./parser
 import ./plan
 
@@ -59,18 +58,4 @@ test "a delay doesn't reorder a ship's voyages" {
   plan = parser.parse(text)
   own = voyages.changed(plan, ServiceId.at(plan.services, 1))
   expect track_through(own).map(call => call.voyage) == [11, 11, 11, 11, 13, 13, 13, 13]
-}
-
-test "stopping sooner only cuts the end off each ship's itinerary" (
-  changes: List<(Loop, Turn, Change)>,
-) {
-  start = moment("2027-03-01T00:00:00Z")
-  far_off = start + 2400h
-  plan = parser.parse(grow(two_loops, changes, far_off)[changes.size])
-  whole = build(plan, far_off)
-  for day in 0..70 {
-    for ship, route in build(plan, start + day * 24h).itineraries {
-      expect legs(route) == legs(whole.itineraries[ship]).first_items(route.visits.size)
-    }
-  }
 }

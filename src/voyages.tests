@@ -1,3 +1,5 @@
+import server/scenarios { CommandResult }
+import ./helpers/command { last_row, rows_of, run_days, with_plan }
 import ./helpers/plans { shuttle }
 import ./helpers/times { moment }
 import ./parser
@@ -53,4 +55,36 @@ test "a loop whose every leg loses an hour has no wait" {
     message: "AT takes 3 weeks to go around, so it needs 3 ships, but has 1. Its longest wait for a berth is 0:00 hours, at USNYC",
     ..,
   }
+}
+
+// The clocks go forward on Sunday 14 March, so the first leg has 49 hours and not 50.
+const coast: Str = """
+  port NYC NYC America/New_York cutoff 12h
+  port SAV SAV America/New_York cutoff 12h
+  ship A A max 22 kn
+  ship B B max 22 kn
+  service X X starts 2027-03-13 voyage 1
+    ships A B
+    call NYC Sat 08:00 to Sat 18:00 then 700 nm at 14 kn
+    call SAV Mon 20:00 to Tue 08:00 then 700 nm at 14 kn
+  """
+
+test "a clock change on the first voyage doesn't add a week to the others" with scenarios {
+  with_plan(coast.replace("ships A B", each("ships A B", "ships A")), () => {
+    expect run_days("03-13", "03-16") == CommandResult {
+      stdout: "Wrote 2 calls (0 skipped or canceled) and 2 port-to-port sailings.\n",
+    }
+
+    expect last_row("ships/A").ends_with(",700,14.3,")
+
+    expect run_days("06-01", "06-14").exit_code == 0
+    expect rows_of("connections/NYC").map(row => row[3]) == ["50:00", "50:00"]
+  })
+}
+
+test "the first voyage's top speed is still checked in real hours" with scenarios {
+  with_plan(coast.replace("A max 22", "A max 14.2"), () => {
+    expect run_days("03-13", "03-16").stderr
+      .starts_with("sailings: A would need 14.3 kn for 700 nm")
+  })
 }

@@ -12,6 +12,9 @@ pub fn command_for(first: Str, last: Str) -> Text {
   "plan --from 2027-{first} --to 2027-{last} --out sheets"
 }
 
+pub const first_week: Text = command_for("03-01", "03-07")
+pub const second_week: Text = command_for("03-08", "03-14")
+
 // Writes the CSV sheets for such a period.
 pub fn run_days(first: Str, last: Str, options: Str = "") -> CommandResult {
   run_command("{command_for(first, last)} --format csv {options}")
