@@ -4,7 +4,7 @@ import ./helpers/plans { feeder, north_alone, pacific_shuttle, recovering_at, sh
 import ./helpers/times { day }
 
 // Returns the complaint about the shuttle's plan, once `from` is replaced by `to` in it.
-fn complaint(from: Str, to: Str) -> Text {
+fn complaint_with(from: Str, to: Str) -> Text {
   _ = parse(shuttle.replace(from, to)) catch e { return "{e.line else 0}: {e.message}" }
   "accepted"
 }
@@ -27,16 +27,17 @@ test "reads ports, ships and a service" {
 }
 
 test "a word that doesn't belong is named, with its line" {
-  expect complaint("Asia/Tokyo", "Tokio")
+  expect complaint_with("Asia/Tokyo", "Tokio")
     == `1: expected a time zone, such as Asia/Shanghai, but found "Tokio"`
-  expect complaint(" cutoff 48h", "") == `2: expected "cutoff", but found nothing more`
-  expect complaint("hub 12h", "hob 12h") == `1: expected the end of the line, but found "hob"`
-  expect complaint("ships A B", "ships A C")
+  expect complaint_with(" cutoff 48h", "") == `2: expected "cutoff", but found nothing more`
+  expect complaint_with("hub 12h", "hob 12h") == `1: expected the end of the line, but found "hob"`
+  expect complaint_with("ships A B", "ships A C")
     == `6: expected a ship that's declared above, but found "C"`
-  expect complaint("call USLAX", "call USOAK")
+  expect complaint_with("call USLAX", "call USOAK")
     == `8: expected a port that's declared above, but found "USOAK"`
-  expect complaint("ship B", "boat B").starts_with("4: expected one of port, ship, service")
-  expect complaint("call USLAX", "cal USLAX").starts_with("8: expected one of ships, call, port")
+  expect complaint_with("ship B", "boat B").starts_with("4: expected one of port, ship, service")
+  expect complaint_with("call USLAX", "cal USLAX")
+    .starts_with("8: expected one of ships, call, port")
 }
 
 test "a port's line may end with \"hourly\"" {
@@ -44,10 +45,10 @@ test "a port's line may end with \"hourly\"" {
     == [true, false]
   expect parse(shuttle.replace("48h", "48h hourly # Pier 400")).ports.map(port => port.is_hourly)
     == [false, true]
-  expect complaint("hub 12h", "hourly hub 12h")
+  expect complaint_with("hub 12h", "hourly hub 12h")
     == `1: expected the end of the line, but found "hub"`
-  expect complaint("hub 12h", "hub hourly").starts_with("1: expected up to 9999 hours")
-  expect complaint("48h", "48h hourly hourly")
+  expect complaint_with("hub 12h", "hub hourly").starts_with("1: expected up to 9999 hours")
+  expect complaint_with("48h", "48h hourly hourly")
     == `2: expected the end of the line, but found "hourly"`
 }
 
@@ -61,10 +62,10 @@ test "a word after \"hourly\" is a mistake" with scenarios {
 }
 
 test "a recovery speed is at most the ship's top speed" {
-  expect complaint("Boreas max 36 kn", "Boreas max 36 kn recover 36 kn") == "accepted"
-  expect complaint("Boreas max 36 kn", "Boreas max 36 kn recover 36.1 kn")
+  expect complaint_with("Boreas max 36 kn", "Boreas max 36 kn recover 36 kn") == "accepted"
+  expect complaint_with("Boreas max 36 kn", "Boreas max 36 kn recover 36.1 kn")
     == "4: B can't recover at 36.1 kn, since its top speed is 36.0 kn"
-  expect complaint("Boreas max 36 kn", "Boreas max 36 kn recover 0 kn")
+  expect complaint_with("Boreas max 36 kn", "Boreas max 36 kn recover 0 kn")
     .starts_with("4: expected a speed")
 }
 
@@ -76,17 +77,18 @@ test "a recovery speed above the top speed is a mistake" with scenarios {
 }
 
 test "nothing is declared twice" {
-  expect complaint("port USLAX", "port JPTYO") == "2: there's already a port JPTYO"
-  expect complaint("ship B", "ship A") == "4: there's already a ship A"
-  expect complaint("ships A B", "ships A B A") == "6: A is listed twice"
+  expect complaint_with("port USLAX", "port JPTYO") == "2: there's already a port JPTYO"
+  expect complaint_with("ship B", "ship A") == "4: there's already a ship A"
+  expect complaint_with("ships A B", "ships A B A") == "6: A is listed twice"
   expect parse("{shuttle}service TP") fails Mistake { message: "there's already a service TP", .. }
 }
 
 test "a service has to be whole" {
-  expect complaint("ships A B", "") == "5: TP has no ships"
-  expect complaint("call USLAX", "#") == "5: TP needs at least two calls"
-  expect complaint("Mon 20:00", "Mon 08:00") == "7: the berth window closes as it opens"
-  expect complaint("03-01", "03-02") == "5: the first call of TP is on a Mon, but 2027-03-02 isn't"
+  expect complaint_with("ships A B", "") == "5: TP has no ships"
+  expect complaint_with("call USLAX", "#") == "5: TP needs at least two calls"
+  expect complaint_with("Mon 20:00", "Mon 08:00") == "7: the berth window closes as it opens"
+  expect complaint_with("03-01", "03-02")
+    == "5: the first call of TP is on a Mon, but 2027-03-02 isn't"
   expect parse("") fails Mistake { message: "the plan has no service", .. }
 }
 

@@ -2,7 +2,6 @@
 import ./helpers/plans { feeder, relief, shuttle }
 import ./helpers/schedules { march, track_of }
 import ./parser
-import ./plan
 
 test "a ship sails on from one turn into its next" {
   expect track_of(1, shuttle) == "(0) 2.1 4800 2.2 4600 4.1 4800 4.2"

@@ -9,7 +9,7 @@ fn voyages_until(text: Str, horizon: Str) -> List<Voyage> {
   expand(plan, ServiceId.at(plan.services, 0), moment(horizon))
 }
 
-fn march(text: Str) -> List<Voyage> { voyages_until(text, "2027-03-31T00:00:00Z") }
+fn march_voyages(text: Str) -> List<Voyage> { voyages_until(text, "2027-03-31T00:00:00Z") }
 
 test "a voyage begins each week, and the ships take turns" {
   calls = voyages_until(shuttle, "2027-03-15T08:00:00+09:00").flat_map(voyage => voyage.calls)
@@ -19,7 +19,7 @@ test "a voyage begins each week, and the ships take turns" {
 }
 
 test "a call keeps its local time when the port's clocks change" {
-  voyages = march(shuttle)
+  voyages = march_voyages(shuttle)
   expect voyages[0].calls[1].arrival == moment("2027-03-07T18:00:00-08:00")
   expect voyages[1].calls[1].arrival == moment("2027-03-14T18:00:00-07:00")
 }
@@ -27,14 +27,14 @@ test "a call keeps its local time when the port's clocks change" {
 // There are 159 hours from Monday 20:00 in Tokyo to Sunday 18:00 in Los Angeles.
 test "a leg takes the first window that its speed reaches" {
   plan = "ship C Castor max 36 kn\n" + shuttle.replace("ships A B", "ships A B C")
-  just_in_time = march(plan.replace("20:00 then 4800", "20:00 then {159 * 32}"))
-  a_mile_short = march(plan.replace("20:00 then 4800", "20:00 then {159 * 32 + 1}"))
+  just_in_time = march_voyages(plan.replace("20:00 then 4800", "20:00 then {159 * 32}"))
+  a_mile_short = march_voyages(plan.replace("20:00 then 4800", "20:00 then {159 * 32 + 1}"))
   expect just_in_time[0].calls[1].arrival == moment("2027-03-07T18:00:00-08:00")
   expect a_mile_short[0].calls[1].arrival == moment("2027-03-14T18:00:00-07:00")
 }
 
 test "a loop needs a ship for each of its weeks" {
-  expect march(shuttle.replace("ships A B", "ships A")) fails Mistake {
+  expect march_voyages(shuttle.replace("ships A B", "ships A")) fails Mistake {
     message: "TP takes 2 weeks to go around, so it needs 2 ships, but has 1. Its longest wait for a berth is 9:15 hours, at JPTYO",
     ..,
   }
@@ -51,7 +51,7 @@ test "a loop whose every leg loses an hour has no wait" {
       call GBLON Mon 08:00 to Mon 20:00 then 2510 nm at 10 kn
       call USNYC Fri 02:00 to Fri 14:00 then 2300 nm at 10 kn
     """
-  expect march(plan) fails Mistake {
+  expect march_voyages(plan) fails Mistake {
     message: "AT takes 3 weeks to go around, so it needs 3 ships, but has 1. Its longest wait for a berth is 0:00 hours, at USNYC",
     ..,
   }
