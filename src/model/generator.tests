@@ -10,18 +10,16 @@ const fastest = 999
 
 // `grain` is the step between the times that are drawn. A coarse one makes ties and exact
 // connections common. In a `long_stay` of most of a week, other ships can come, go and come back.
-type Dice { rng: Rng, grain: Int, long_stay: Int }
+type Dice { rng: Rng, grain: Int = 1, long_stay: Int = 2 * day }
 
 fn Dice.one_in(edit self, count: Int) -> Bool { @rng.below(count) == 0 }
 fn Dice.pick<T: Copy>(edit self, items: [T]) -> T { items[@rng.below(items.size)] }
 fn Dice.time_below(edit self, limit: Int) -> Int { @grain * @rng.below(limit / @grain) }
 
 pub fn generate(seed: u32) -> World {
-  var dice = Dice { rng: random.new(seed), grain: 1, long_stay: 2 * day }
+  var dice = Dice { rng: random.new(seed) }
   if dice.one_in(3) { dice.long_stay = 6 * day }
-  dice.grain = dice.pick([1, 15, 6 * hour, 6 * hour])
-  monday = dice.pick(places.seasons)
-  var world = empty_world(monday, edit dice)
+  var (world, monday) = set_up([1, 15, 6 * hour, 6 * hour], edit dice)
 
   // In a chain, each loop has just two neighboring hubs, so cargo needs several transfers.
   is_chain = dice.one_in(4)
@@ -40,15 +38,13 @@ pub fn generate(seed: u32) -> World {
     add_loop(edit world, service, served, monday, edit dice)
   }
 
-  with_exceptions(world, edit dice)
+  finish(world, edit dice)
 }
 
 // Makes three short loops, each in its own part of the week, so that one ship can work several.
 pub fn generate_shared(seed: u32) -> World {
-  var dice = Dice { rng: random.new(seed), grain: 1, long_stay: 0 }
-  dice.grain = dice.pick([1, hour])
-  monday = dice.pick(places.seasons)
-  var world = empty_world(monday, edit dice)
+  var dice = Dice { rng: random.new(seed) }
+  var (world, monday) = set_up([1, hour], edit dice)
   ports = Place.all[..4]
   for place in ports {
     handling: Int? = if dice.one_in(4) { none } else { dice.time_below(12 * hour) }
@@ -85,24 +81,41 @@ pub fn generate_shared(seed: u32) -> World {
     world.loops.push(own)
   }
 
-  with_exceptions(world, edit dice)
+  finish(world, edit dice)
 }
 
-fn empty_world(monday: Int, edit dice: Dice) -> World {
+// Gives the dice one of these grains. Returns a world that has only its options, and the Monday of
+// the week in which its loops are to start.
+fn set_up(grains: [Int], edit dice: Dice) -> (World, Int) {
+  dice.grain = dice.pick(grains)
+  monday = dice.pick(places.seasons)
   first_day = monday + day * (dice.rng.below(18) - 3)
-  World {
+  world = World {
     first_day,
     last_day: first_day + day * dice.rng.below(24),
     max_days: dice.pick([1, 7, 14, 21, 21, 21, 28, 35]),
     max_transfers: dice.pick([0, 1, 2, 2, 2, 3, 9]),
   }
+
+  (world, monday)
 }
 
-// Also settles the ships' speeds, and which ports are hourly.
-fn with_exceptions(take world: World, edit dice: Dice) -> World {
+// Takes a world that has its ports and loops, and draws all the rest.
+fn finish(take world: World, edit dice: Dice) -> World {
   for spare in ["X", "Y", "Z"] { world.top_speeds[spare] = fastest }
+  can_be_sailed = add_exceptions(edit world, edit dice)
+  if can_be_sailed {
+    slow_down(edit world, edit dice)
+    add_recovery_speeds(edit world, edit dice)
+    if dice.one_in(2) { add_hourly_ports(edit world, edit dice) }
+  }
 
-  // An exception that makes the plan impossible is usually taken back. If not, it's the last.
+  world
+}
+
+// An exception that makes the plan impossible is usually taken back. If not, it's the last, and
+// this returns false.
+fn add_exceptions(edit world: World, edit dice: Dice) -> Bool {
   for _ in 0..dice.rng.below(46) {
     var changed = copy world
     if dice.one_in(5) {
@@ -114,19 +127,20 @@ fn with_exceptions(take world: World, edit dice: Dice) -> World {
     if fleet.complaint(changed) is none {
       world = changed
     } else if dice.one_in(12) {
-      return changed
+      world = changed
+      return false
     }
   }
 
-  slow_down(edit world, edit dice)
+  true
+}
+
+fn add_recovery_speeds(edit world: World, edit dice: Dice) {
   for ship, top_speed in world.top_speeds {
     if dice.one_in(2) {
       world.recovery_speeds[ship] = slowest + dice.rng.below(top_speed - slowest + 1)
     }
   }
-
-  if dice.one_in(2) { add_hourly_ports(edit world, edit dice) }
-  world
 }
 
 // Each loop also gets holds of under an hour, which rounding may undo.
