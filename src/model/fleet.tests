@@ -1,5 +1,5 @@
-// The model's schedule: where each ship goes, and whether it can. It's written from NOTES.md to be
-// slow and obvious, and shares no code with the program.
+// The model's schedule: where each ship goes, and whether it can. It's written from README.md and
+// NOTES.md to be slow and obvious, and shares no code with the program.
 import ./places { Place, day, hour, week }
 import ./world { Loop, World, knots_text }
 
