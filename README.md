@@ -90,7 +90,7 @@ A voyage with every call skipped, including any "discharge only" call, counts fo
 
 ## When a ship is late
 
-A ship that leaves after her window's end sails at her recovery speed until she has made the time up, through her later voyages on any service. She arrives when she gets there, or when the call is due if that's later, and her stay keeps its length. She sails faster, up to her top speed, only so as to be no further past the next window's opening than she left late, or when an `hourly` port moves her arrival back. So a `delay` that only writes down her lateness moves nothing. Other ships don't wait, and every sheet uses the new times. A leg is refused only if she couldn't be there when due even by leaving at her window's end.
+A ship that leaves after her window's end sails at her recovery speed until she has made the time up, through her later voyages on any service. She arrives when she gets there, or when the call is due if that's later, and her stay keeps its length, plus any hold. She sails faster, up to her top speed, only so as to be no further past the next window's opening than she left late, or when an `hourly` port moves her arrival back. So a `delay` that only writes down her lateness moves nothing. Other ships don't wait, and every sheet uses the new times. A leg is refused only if she couldn't be there when due even by leaving at her window's end.
 
 A call that's pushed past due is *carried*, and its remark names the cause. In the Pacific Shuttle, Aurora's remarks in Los Angeles and Oakland are:
 
@@ -139,7 +139,7 @@ These things are only tested:
 - Which plans are accepted, the order in which a ship takes her voyages, and what a refusal says.
 - That adding a delay or a hold never gets a plan refused, changes the order in which a ship sails her voyages or brings a call forward. The exception is at an `hourly` port, where a call's own delay can spare it the wait for the hour.
 - That a delay which only writes down a call's lateness moves nothing.
-- Which sailings with transfers are listed, and so that no connection is left out for one whose cargo is due sooner.
+- Which sailings with transfers are listed, and so that no connection is left out for one whose cargo deadline is sooner.
 - That scheduling further would change nothing on the sheets.
 - That every ship and port gets its sheets, and what they print, including the order of their rows, local times, transit hours, cargo deadlines, previous and next ports, remarks, and the line on lateness.
 - Replacing the folder, which is tried under simulated crashes, power cuts and two runs at once. Each run checks for other people's files once its sheets are made, so one that's added between that check and the swap is lost. For three months of the 300-port network below, that moment lasted 0.3 seconds.
